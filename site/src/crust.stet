@@ -1,0 +1,69 @@
+// The wax that has set, in whole micrograms. Each site of the sheet has a pile, which grows
+// outward and remembers the evening on which each part of it was laid.
+import ./sheet { CandleSite, Site, candle_sites, site_count }
+
+// A layer begins `from` micrograms out from the glass, and ends where the next one begins.
+pub data Layer { evening: Size, from: Size }
+
+pub data Pile { amount: Size = 0, layers: List<Layer> = [] }
+
+// Whether all the wax of the earlier pile is still at the same depth, in the same layer.
+pub spec fn is_built_on(pile: Pile, earlier: Pile) -> Bool {
+  pile.amount >= earlier.amount
+    and pile.layers.size >= earlier.layers.size
+    and every k in 0..pile.layers.size {
+      if k < earlier.layers.size {
+        pile.layers[k] == earlier.layers[k]
+      } else {
+        pile.layers[k].from >= earlier.amount
+      }
+    }
+}
+
+// How much of the pile had been laid by the end of an evening.
+pub fn Pile.amount_after(self, evening: Int) -> Size {
+  @layers.first_where(layer => layer.evening > evening)?.from else @amount
+}
+
+pub type Crust { pub readonly piles: List<Pile>, pub readonly weight: Size }
+  where piles.size == site_count
+  claim @weight == @piles.sum(pile => pile.amount)
+
+// Whether all the wax that had set below the candle has stayed put.
+pub spec fn preserves(crust: Crust, earlier: Crust) -> Bool {
+  every site in candle_sites..site_count { is_built_on(crust.piles[site], earlier.piles[site]) }
+}
+
+pub fn Crust.new() -> Crust {
+  claim result.weight == 0
+
+  Crust { piles: List.filled(site_count, Pile {}), weight: 0 }
+}
+
+pub fn Crust.lay(edit self, site: Site, amount: Size, evening: Size) {
+  claim @weight == old @weight + amount
+  claim @piles[site].amount == old @piles[site].amount + amount
+  claim if amount > 0 { @piles[site].layers.last()?.evening == evening }
+  claim every other in 0..site_count { other == site or @piles[other] == (old @piles)[other] }
+  claim preserves(self, old self)
+
+  if amount == 0 { return }
+  edit pile = @piles[site]
+  if pile.layers.last()?.evening != evening {
+    pile.layers.push(Layer { evening, from: pile.amount })
+  }
+
+  pile.amount += amount
+  @weight += amount
+}
+
+// Clears a site on the side of the candle, and returns what it held. No other site can be cleared.
+pub fn Crust.melt(edit self, site: CandleSite) -> Size {
+  claim result == old @piles[site].amount and @weight == old @weight - result
+  claim preserves(self, old self)
+
+  melted = @piles[site].amount
+  if melted > 0 { @piles[site] = Pile {} }
+  @weight -= melted
+  melted
+}
