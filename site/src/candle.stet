@@ -2,6 +2,8 @@
 // the rim, around a core that covers as much ground as all of them together. The pool lies on the
 // core. So a post's wax is also its height, and the core's and the pool's are shared out among
 // `post_count` to give theirs.
+import math { tau }
+import ./sheet
 
 pub const post_count = 24
 pub const full_post = 500_000
@@ -9,6 +11,7 @@ pub const full_weight = 2 * post_count * full_post
 
 // A post holds this much wax for each millimeter of its height.
 pub const post_per_mm = 8000
+pub const radius: F32 = 11
 
 pub type Post = Int where 0 <= it < post_count
 
@@ -17,6 +20,11 @@ pub data Spill { post: Post, amount: Size }
 
 pub type Candle { pub readonly rim: List<Size>, pub readonly core: Size, pub readonly pool: Size }
   where rim.size == post_count
+
+pub fn angle_of(post: Post) -> F32 { F32(post) * tau / F32(post_count) }
+
+// Where on the sheet the top of a post is, if it holds this much wax.
+pub fn y_of(height: Int) -> F32 { sheet.mouth_y - F32(height) / F32(post_per_mm) }
 
 pub fn Candle.new() -> Candle {
   claim result.unburned() == full_weight and result.pool == 0

@@ -1,0 +1,102 @@
+// The account of all the wax that has been brought to one bottle. Other modules decide when wax
+// melts, runs and sets, but they can only move it by these methods, so none is ever made or lost.
+import ./candle { Candle, Post, Spill, full_weight }
+import ./crust { Crust, preserves }
+import ./drip { Drip, Motion }
+import ./sheet { CandleSite, Site }
+
+// `evening` counts the candles before this one.
+pub type Wax {
+  pub readonly evening: Size = 0,
+  pub readonly candle: Candle,
+  pub readonly burned: Size = 0,
+  pub readonly drips: List<Drip> = [],
+  pub readonly crust: Crust,
+}
+  // All wax is unburned, burned, running or set, and the total never drifts.
+  claim @candle.unburned() + @burned + @candle.pool + @drips.sum(it => it.amount) + @crust.weight
+    == (@evening + 1) * full_weight
+
+// In micrograms. The pool counts as running.
+pub data Tally { unburned: Int, burned: Int, running: Int, set: Int }
+
+pub fn Wax.new() -> Wax { Wax { candle: Candle(), crust: Crust() } }
+
+pub fn Wax.tally(self) -> Tally {
+  claim result.unburned + result.burned + result.running + result.set
+    == (@evening + 1) * full_weight
+
+  Tally {
+    unburned: @candle.unburned(),
+    burned: @burned,
+    running: @candle.pool + @drips.sum(it => it.amount),
+    set: @crust.weight,
+  }
+}
+
+// Whether the candle is all gone, and its last drip has set.
+pub fn Wax.is_spent(self) -> Bool { @candle.weight() == 0 and @drips.is_empty() }
+
+// This does nothing until the last candle is spent, so evenings never mix.
+pub fn Wax.replace_candle(edit self) {
+  claim @evening == old @evening + (if old @is_spent() { 1 } else { 0 })
+  claim identical(@crust, old @crust)
+
+  if not @is_spent() { return }
+  @candle = Candle()
+  @evening += 1
+}
+
+// ## In the candle
+
+pub fn Wax.melt_core(edit self, most: Size) { @candle.melt_core(most) }
+
+pub fn Wax.melt_rim(edit self, post: Post, most: Size) { @candle.melt_rim(post, most) }
+
+// Wax that set on the candle's own side goes back to the pool when the flame comes down to it.
+pub fn Wax.melt_side(edit self, site: CandleSite) {
+  claim preserves(@crust, old @crust)
+
+  @candle.add_to_pool(@crust.melt(site))
+}
+
+pub fn Wax.burn(edit self, most: Size) { @burned += @candle.draw_from_pool(most) }
+
+// This is the only way that a drip begins.
+pub fn Wax.spill(edit self, bulge: Size) -> Spill? {
+  claim if result is some(spilled) {
+    spec sill = @candle.rim[spilled.post]
+    (every height in @candle.rim { sill <= height })
+      and @drips.size == old @drips.size + 1
+      and identical(@drips[@drips.size - 1].motion, Motion.over_rim(spilled.post, sill))
+  } else {
+    identical(@drips, old @drips)
+  }
+
+  spilled = try @candle.spill(bulge)
+  motion = Motion.over_rim(spilled.post, @candle.rim[spilled.post])
+  @drips.push(Drip { amount: spilled.amount, motion })
+  spilled
+}
+
+// ## On the way down
+
+pub fn Wax.move_drip(edit self, index: Size, motion: Motion) { @drips[index].motion = motion }
+
+// Sets some of a drip's wax at a site.
+pub fn Wax.set(edit self, index: Size, site: Site, most: Size) {
+  claim @crust.piles[site].amount
+    == old @crust.piles[site].amount + min(most, old @drips[index].amount)
+  claim preserves(@crust, old @crust)
+
+  amount = min(most, @drips[index].amount)
+  @drips[index].amount -= amount
+  @crust.lay(site, amount, @evening)
+}
+
+pub fn Wax.merge_drips(edit self, from: Size, into: Size) {
+  amount = replace(edit @drips[from].amount, 0)
+  @drips[into].amount += amount
+}
+
+pub fn Wax.forget_empty_drips(edit self) { @drips.retain(it => it.amount > 0) }
