@@ -1,0 +1,74 @@
+// What the flame does to the candle: it sinks the pool, wears down the rim that it leans toward,
+// and burns a share of the wax.
+import random { Rng }
+import shading { Vec2, direction, exp }
+import ./candle { Candle, Post, post_count, post_per_mm }
+import ./crown { Crown }
+import ./sheet { CandleSite }
+import ./wax { Wax }
+
+// The pool's floor sinks by this many millimeters a second, so a candle lasts about a minute.
+const sinking: F32 = 1
+
+// In still air, the rim keeps pace with the floor once it stands this many millimeters above it.
+const calm_rim: F32 = 4.5
+const micrograms_burned_a_second: F32 = 100_000
+
+// Hot wax deepens the notch that it runs through, so the next spill tends to follow it.
+const scouring = post_per_mm / 3
+
+// `bulge` is how far the pool can rise over the rim before its next spill. The candle's side is
+// melted a few lanes at each step, beginning with `next_lane`.
+pub type Melting { bulge: Size = post_per_mm / 2, next_lane: Size = 0, rng: Rng }
+
+pub fn Melting.new(seed: u32) -> Melting { Melting { rng: random.stream(seed, 0) } }
+
+// `lean` points at the angle on the sheet that the flame leans toward, and is up to 1 long.
+pub fn Melting.step(edit self, edit wax: Wax, lean: Vec2, seconds: F32) {
+  wax.melt_core(wax_in_height(sinking * seconds) * post_count)
+  for post in 0..post_count {
+    wax.melt_rim(post, wax_in_height(rim_speed(wax.candle, post, lean) * seconds))
+  }
+
+  @melt_side(edit wax)
+  wax.burn((micrograms_burned_a_second * seconds).to_int_clamped(0, candle.full_weight))
+  @spill(edit wax)
+}
+
+fn wax_in_height(millimeters: F32) -> Size {
+  (millimeters * F32(post_per_mm)).to_int_clamped(0, candle.full_post)
+}
+
+// A tall post stands nearer to the flame, and so melts faster. When the core has gone, the flame
+// gutters and takes down what's left.
+fn rim_speed(burning: Candle, post: Post, lean: Vec2) -> F32 {
+  facing = lean.dot(direction(candle.angle_of(post)))
+  exposure = exp(facing * 0.7) + max(facing, 0).powi(8) * 2.5
+  height = F32(burning.rim[post] - burning.floor()) / F32(post_per_mm)
+  guttering: F32 = if burning.core == 0 { 1 } else { 0 }
+  sinking * (exposure * height / calm_rim + guttering)
+}
+
+fn Melting.spill(edit self, edit wax: Wax) {
+  spilled = wax.spill(@bulge) else return
+  above_floor = max(wax.candle.rim[spilled.post] - wax.candle.floor(), 0)
+  wax.melt_rim(spilled.post, min(scouring, above_floor))
+  @bulge = post_per_mm / 3 + @rng.below(post_per_mm)
+}
+
+const lanes_melted_a_step = 32
+
+// The rim can't sink by this many rows before a lane's turn comes again.
+const rows_melted = 12
+
+fn Melting.melt_side(edit self, edit wax: Wax) {
+  crown = Crown.of(wax.candle)
+  for lane in @next_lane..@next_lane + lanes_melted_a_step {
+    rim_row = sheet.row_at(crown.rim_y(sheet.middle_of_lane(lane)))
+    for row in max(rim_row - rows_melted, 0)..rim_row {
+      wax.melt_side(CandleSite(sheet.site_at(lane, row)))
+    }
+  }
+
+  @next_lane = (@next_lane + lanes_melted_a_step) % sheet.wall_lanes
+}

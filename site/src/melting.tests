@@ -1,0 +1,36 @@
+fn burned_for(seconds: Int, lean: Vec2) -> Wax {
+  var wax = Wax(), melting = Melting(1)
+  for _ in 0..seconds * 60 { melting.step(edit wax, lean, 1.0 / 60.0) }
+  wax
+}
+
+test "the rim gives way on the side that the flame leans to, and stands on the other" {
+  post = each(0, 5, 12, 23)
+  angle = candle.angle_of(post)
+  wax = burned_for(10, direction(angle))
+  expect wax.drips.size > 5
+  expect wax.drips.all(drip => sheet.turn_between(angle, drip.motion.angle).abs() < 0.3)
+  expect wax.candle.rim[(post + 12) % 24] - wax.candle.rim[post] > 4 * post_per_mm
+}
+
+test "a draft spills wax sooner than still air does" {
+  expect burned_for(2, Vec2.zero()).drips.is_empty()
+  expect not burned_for(2, direction(1)).drips.is_empty()
+}
+
+test "a candle is gone in little over a minute, and about a quarter of it has burned" {
+  lean = each(Vec2.zero(), direction(2))
+  expect burned_for(60, lean).candle.weight() > 0
+  wax = burned_for(75, lean)
+  expect wax.candle.weight() == 0
+  expect 6_000_000 < wax.burned < 7_500_000
+}
+
+test "wax on the candle's side melts again when the rim comes down to it" {
+  var wax = burned_for(5, direction(0)), melting = Melting(1)
+  (high, low) = (sheet.site_at(200, 20), sheet.site_at(200, 100))
+  wax.set(0, high, 100)
+  wax.set(0, low, 100)
+  for _ in 0..20 * 60 { melting.step(edit wax, Vec2.zero(), 1.0 / 60.0) }
+  expect wax.crust.piles[high].amount == 0 and wax.crust.piles[low].amount == 100
+}
