@@ -1,0 +1,76 @@
+// The shapes that wax sets in, as portions for the sites that they cover.
+import shading { clamp, sqrt }
+import ./bottle { micrograms_per_mm3 }
+import ./sheet { Row, Site, lane_angle, wall_lanes }
+
+pub data Portion { site: Site, amount: Size }
+
+data Share { site: Site, weight: F32 }
+
+// Divides an amount in proportion to the weights. What's lost to rounding at one site is carried
+// to the next, and the last takes all that's left.
+fn divide(amount: Size, shares: [Share]) -> List<Portion> {
+  var portions = List<Portion>(), left = amount, weight_left = shares.sum(it => F64(it.weight))
+  for index, share in shares {
+    fair = (F64(left) * F64(share.weight) / weight_left).round().to_int_clamped(0, left)
+    given = if index == shares.size - 1 { left } else { fair }
+    portions.push(Portion { site: share.site, amount: given })
+    left -= given
+    weight_left -= F64(share.weight)
+  }
+
+  portions
+}
+
+// A teardrop, which is round below its middle and tapers off above it.
+pub data Bead { radius: F32, tail: F32 }
+
+// A large drip gets longer, and no wider.
+pub fn Bead.of(amount: Size) -> Bead {
+  volume = F32(amount) / micrograms_per_mm3
+  radius = clamp((volume / 6).pow(0.333), 1.1, 2.5)
+  Bead { radius, tail: clamp(volume / radius.powi(2), radius * 2, 12) }
+}
+
+// How much of its full width the bead has, this far below its middle.
+pub fn Bead.girth(self, below: F32) -> F32 {
+  if below > 0 { return sqrt(max(1 - (below / @radius).powi(2), 0)) }
+  max(1 - (below / @tail).powi(2), 0).powi(2)
+}
+
+// A place on the wall, and how far from the bottle's axis the surface is there.
+pub data Spot { angle: F32, y: F32, radius: F32 }
+
+// One row of the rounded ridge that a drip leaves behind it.
+pub fn trail(amount: Size, spot: Spot, half_width: F32) -> List<Portion> {
+  divide(amount, arch(spot, sheet.row_at(spot.y), half_width, 1))
+}
+
+// A drip that has stopped on the wall. Its tail is cut off above `top_y`.
+pub fn frozen_bead(amount: Size, spot: Spot, top_y: F32) -> List<Portion> {
+  bead = Bead.of(amount)
+  middle = max(spot.y, top_y)
+  var shares = List<Share>()
+  for row in sheet.row_at(max(middle - bead.tail, top_y))..=sheet.row_at(middle + bead.radius) {
+    girth = bead.girth(sheet.middle_of_row(row) - middle)
+    if girth > 0 { shares += arch(spot, row, bead.radius * sqrt(girth), girth) }
+  }
+
+  divide(amount, shares)
+}
+
+// An arch is never so narrow that it falls between two lanes.
+fn arch(spot: Spot, row: Row, half_width: F32, height: F32) -> List<Share> {
+  half_angle = max(half_width / spot.radius, lane_angle)
+  middle = sheet.lane_at(spot.angle)
+  reach = (half_angle / lane_angle + 1).to_int_clamped(1, wall_lanes / 4)
+  var shares = List<Share>()
+  for lane in middle - reach..=middle + reach {
+    across = sheet.turn_between(spot.angle, sheet.middle_of_lane(lane)) / half_angle
+    if across.abs() >= 1 { continue }
+    site = sheet.site_at(lane.floor_mod(wall_lanes), row)
+    shares.push(Share { site, weight: height * (1 - across * across) })
+  }
+
+  shares
+}
