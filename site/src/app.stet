@@ -1,9 +1,30 @@
-// The page: it steps the world 60 times a second.
+// The page: it steps the world 60 times a second, and draws it on each frame.
+import browser
+import gpu
+import graphics
+import ./picture/picture
 import ./world { World, step_seconds }
 
 var evening = 1
+var screen: HTMLCanvasElement? = none
+var has_gpu: Bool? = none
+
+// A browser may take its GPU away, as after a long sleep, and then have none for a while.
+task find_gpu {
+  loop {
+    @has_gpu = await gpu.start()
+    if @has_gpu == true {
+      await gpu.lost()
+      @has_gpu = none
+    }
+
+    await sleep(2s)
+  }
+}
 
 task play {
+  run while @screen is some(canvas)
+
   var world = World(1, :crimson)
   var last_frame = await Window.next_frame(), unspent = step_seconds / 4
   loop {
@@ -18,9 +39,18 @@ task play {
     }
 
     @evening = world.dyes.size
+    if @has_gpu == true {
+      graphics.resize_to_display(canvas)
+      picture.draw(canvas, world)
+    }
   }
 }
 
 view Page() {
-  <main><p>"Evening {@evening}"</p></main>
+  <main>
+    <canvas role="img" aria-label="A candle in a wine bottle" on.mount={@screen = element}></canvas>
+    <p>
+      if @has_gpu == false { "This page needs WebGPU." } else { "Evening {@evening}" }
+    </p>
+  </main>
 }

@@ -1,0 +1,60 @@
+// The bottle itself: green glass with the last of the wine in it, and a paper label.
+import shading { Rgb, Vec2, Vec3, exp, noise, rgb, saturate, smoothstep, vec2 }
+import ../sheet { table_y }
+import ./stage { Stage, candlelight, lamplight, moonlight }
+
+const label_y = table_y - 33
+const wine_y = table_y - 24
+
+// `angle` is the sheet's, so the label goes around when the bottle is turned.
+pub fn color_at(at: Vec2, angle: F32, normal: Vec3, stage: Stage) -> Rgb {
+  on_label = vec2(sheet.turn_between(0, angle) * 41, at.y - label_y)
+  inside_label = (1 - (on_label / vec2(25, 19)).length()) * 20
+  paper = label(on_label, inside_label) * stage.light_on(at, normal) * 1.3
+  bare_glass(at, normal, stage).mix(paper, stage.coverage(inside_label))
+}
+
+fn bare_glass(at: Vec2, normal: Vec3, stage: Stage) -> Rgb {
+  // The flame shines down through the glass, and is caught where the wall is seen edge on.
+  edge = 1 - saturate(normal.z)
+  caught =
+    0.1 + 0.5 * exp(-((edge - 0.5) / 0.16).powi(2)) + 0.3 * exp(-((normal.x + 0.45) / 0.3).powi(2))
+  contents =
+    rgb(0.035, 0.14, 0.03).mix(rgb(0.11, 0.006, 0.012), smoothstep(-0.4, 0.4, at.y - wine_y))
+  through = contents * (caught * (0.16 + stage.flame_reach(at) * 0.9))
+  meniscus = candlelight * (exp(-((at.y - wine_y) / 0.4).powi(2)) * 0.03)
+
+  // The room's lamps and its window show as long streaks.
+  upright = smoothstep(0.75, 0.2, normal.y.abs())
+  streaks = lamplight * (smoothstep(0.07, 0.03, (normal.x - 0.62).abs()) * 0.14)
+    + moonlight * (smoothstep(0.07, 0.04, (normal.x + 0.8).abs()) * 0.14)
+  through
+    + meniscus
+    + streaks * upright
+    + stage.glints(at, normal, 1) * 0.7
+    + candlelight * (edge.powi(5) * 0.1)
+}
+
+fn label(at: Vec2, inside: F32) -> Rgb {
+  paper = rgb(0.8, 0.68, 0.46) * (0.85 + 0.2 * noise(at * 0.3))
+  border = smoothstep(0.55, 0.3, (inside - 1.8).abs()) + smoothstep(0.3, 0.1, (inside - 3).abs())
+  leaf = max((at - vec2(5.5, -6.2)).length(), (at - vec2(3.5, -11.3)).length()) - 4.9
+  stalk = max(((at - vec2(-4, -7)).length() - 4).abs() - 0.4, max(-at.x - 3, at.y + 6))
+  paper
+    .mix(rgb(0.3, 0.03, 0.03), border)
+    .mix(rgb(0.1, 0.2, 0.04), smoothstep(0.2, -0.2, min(leaf, stalk)))
+    .mix(rgb(0.17, 0.02, 0.1), smoothstep(1.9, 1.55, distance_to_grape(at)))
+}
+
+// The bunch has rows of four, three, two and one.
+fn distance_to_grape(at: Vec2) -> F32 {
+  var nearest: F32 = 99
+  for row in 0..4 {
+    for grape in 0..4 - row {
+      middle = vec2((F32(grape) - F32(3 - row) / 2) * 3.9, F32(row) * 3.5 - 3.6)
+      nearest = min(nearest, (at - middle).length())
+    }
+  }
+
+  nearest
+}

@@ -1,0 +1,60 @@
+// What every shader knows about one frame, and the light that they all share.
+//
+// The picture is flat, and is seen from the side. Its x is in millimeters from the bottle's axis,
+// and its y is the sheet's. For lighting, a z says how far a thing stands out toward the viewer.
+import shading { Camera2d, Rgb, Vec2, Vec3, noise, rgb, saturate, smoothstep, vec2, vec3 }
+import ../candle
+import ../world { World }
+
+pub const candlelight = rgb(1, 0.66, 0.34)
+pub const lamplight = rgb(1, 0.86, 0.7)
+pub const moonlight = rgb(0.3, 0.45, 0.85)
+
+// `pixel` is a pixel's width in millimeters. `glow` is the flame's brightness, which flickers
+// around 1 while it burns.
+pub data Stage { view: Camera2d, pixel: F32, time: F32, turn: F32, light_at: Vec2, glow: F32 }
+
+pub fn Stage.of(shown: World, view: Camera2d, rows: Int) -> Stage {
+  lean = shown.draft.lean
+  flicker = (noise(vec2(shown.time() * 7, 0)) - 0.5) * (0.08 + 0.25 * lean.length_squared())
+  Stage {
+    view,
+    pixel: view.size.y / F32(rows),
+    time: shown.time(),
+    turn: shown.turn,
+    light_at: vec2(lean.y * 9, candle.y_of(shown.wax.candle.level()) - 17),
+    glow: shown.flame * (1 + flicker),
+  }
+}
+
+// How much of a pixel a shape covers, if the pixel's middle is this far inside it.
+pub fn Stage.coverage(self, inside: F32) -> F32 { saturate(inside / @pixel + 0.5) }
+
+// How much of the flame's light reaches a place.
+pub fn Stage.flame_reach(self, at: Vec2) -> F32 {
+  @glow / (1 + (at - @light_at).length_squared() / 16_000)
+}
+
+// The flame is treated as if it stood well forward, or it would only graze the bottle's face.
+fn Stage.toward_flame(self, at: Vec2) -> Vec3 { Vec3.of(@light_at - at, 42).normalize_or_zero() }
+
+const toward_lamp = vec3(0.6, -0.36, 0.71)
+const toward_window = vec3(-0.93, -0.3, 0.2)
+
+// The light that a matte surface gets from the flame, the room's lamps and the window.
+pub fn Stage.light_on(self, at: Vec2, normal: Vec3) -> Rgb {
+  from_flame = saturate(normal.dot(@toward_flame(at)) * 0.8 + 0.2)
+  candlelight * (from_flame * @flame_reach(at) * 0.95)
+    + lamplight * (0.06 + 0.42 * saturate(normal.dot(toward_lamp)).powi(2))
+    + moonlight * (0.3 * saturate(normal.dot(toward_window)).powi(2))
+}
+
+// The glints of those lights, on a surface whose `polish` is from 0 to 1.
+pub fn Stage.glints(self, at: Vec2, normal: Vec3, polish: F32) -> Rgb {
+  mirrored = normal * (2 * normal.z) - vec3(0, 0, 1)
+  edge = 0.72 + polish * 0.25
+  flame = smoothstep(edge, 1, mirrored.dot(@toward_flame(at))).powi(2) * @flame_reach(at)
+  lamp = smoothstep(edge, 1, mirrored.dot(toward_lamp)).powi(2)
+  window = smoothstep(edge, 1, mirrored.dot(toward_window)).powi(2)
+  (candlelight * (flame * 1.6) + lamplight * lamp + moonlight * window) * (0.1 + polish * 0.9)
+}
