@@ -2,8 +2,12 @@
 import browser
 import gpu
 import graphics
+import ./picture/coat { Coat }
 import ./picture/picture
 import ./world { World, step_seconds }
+
+// The first thing that a visitor sees is a bottle with some history.
+const earlier_evenings = 3
 
 var evening = 1
 var screen: HTMLCanvasElement? = none
@@ -25,7 +29,7 @@ task find_gpu {
 task play {
   run while @screen is some(canvas)
 
-  var world = World(1, :crimson)
+  var world = World.well_used(u32(Random.below(1_000_000)), earlier_evenings), coat: Coat? = none
   var last_frame = await Window.next_frame(), unspent = step_seconds / 4
   loop {
     now = await Window.next_frame()
@@ -39,9 +43,10 @@ task play {
     }
 
     @evening = world.dyes.size
-    if @has_gpu == true {
+    if @has_gpu != true { coat = none } else if coat is none { coat = Coat() }
+    if edit coat is some(set_wax) {
       graphics.resize_to_display(canvas)
-      picture.draw(canvas, world)
+      picture.draw(canvas, world, edit set_wax)
     }
   }
 }

@@ -32,12 +32,38 @@ fn is_red(color: TestColor) -> Bool { color.r > 2 * color.g and color.r > 2 * co
 
 fn is_blue(color: TestColor) -> Bool { color.b > color.r + 25 and color.b > color.g + 15 }
 
+fn is_ivory(color: TestColor) -> Bool {
+  color.b > 75 and color.r >= color.g > color.b and color.g * 5 > color.r * 4
+}
+
+fn is_yellow(color: TestColor) -> Bool { color.r > color.g > 90 and color.b * 2 < color.g }
+
+fn is_teal(color: TestColor) -> Bool { color.g > color.r + 40 and color.b > color.r + 30 }
+
+// The colors at every other pixel along a row.
+fn row_of(tab: BrowserTab, from: Int, to: Int, y: F64) -> List<TestColor> {
+  List.filled_by((to - from) / 2 + 1, k => color_at(tab, F64(from + 2 * k), y))
+}
+
+test "a teal candle stands on the drips of three earlier evenings, even after the GPU is lost" {
+  set_time_limit(120s)
+  tab = open_with_gpu()
+  for _ in 0..2 {
+    watch(tab, 3s)
+    expect row_of(tab, -8, 8, 50).all(is_teal)
+    expect not is_teal(color_at(tab, 22, 50))
+    shoulder = row_of(tab, -46, 46, 124) + row_of(tab, -46, 46, 136)
+    expect shoulder.any(is_ivory) and shoulder.any(is_red) and shoulder.any(is_yellow)
+    tab.lose_gpu(missing_for: 1s)
+  }
+}
+
 test "the bottle stands on a checked cloth, in front of a window" {
   set_time_limit(120s)
   tab = open_with_gpu()
   watch(tab, 2s)
-  expect is_green(color_at(tab, -15, 150))
-  expect is_red(color_at(tab, -15, 202))
+  expect (row_of(tab, -40, 40, 162) + row_of(tab, -36, 36, 182)).count(is_green) > 10
+  expect row_of(tab, -26, 26, 202).count(is_red) > 10
   expect is_blue(color_at(tab, -170, 60))
   cloth = List.filled_by(12, k => color_at(tab, F64(k) * 8.0 - 48.0, 228))
   expect cloth.any(is_red) and cloth.any(color => color.g > 70)

@@ -1,6 +1,6 @@
 // The shape of the bottle, and how far out a given amount of wax stands on it.
 import math { pi }
-import shading { saturate, smoothstep, sqrt }
+import shading { mix, saturate, smoothstep, sqrt }
 import ./candle
 import ./crust { Crust }
 import ./sheet { Lane, Row, lane_angle, mouth_y, row_height, table_y }
@@ -15,12 +15,11 @@ pub fn glass_radius(y: F32) -> F32 {
   depth = y - mouth_y
   lip = 1.5 * smoothstep(-0.5, 2.5, depth) * smoothstep(11, 7.5, depth)
   neck = neck_radius + lip + depth * 0.02 - 1.3 * smoothstep(2, -1, depth)
-  dome = shoulder_radius * sqrt(max(1 - ((shoulder_y - y) / 37).powi(2), 0))
-  flare = neck + 22 * max((depth - 22) / 29, 0).powi(3)
   taper = shoulder_radius - (sqrt((y - shoulder_y).powi(2) + 36) - 6) * 0.3
   heel = 4 * saturate(1 - (table_y - y) / 7).powi(3)
   if y > shoulder_y { return taper - heel }
-  flare + (dome - flare) * smoothstep(47, 52, depth)
+  flare = saturate((depth - 16) / (shoulder_y - mouth_y - 16))
+  mix(neck, shoulder_radius, smoothstep(0, 1, flare.pow(2.2) * (2.1 - 1.1 * flare)))
 }
 
 // The radius of whatever a row's wax sets on, which is the candle or the glass.

@@ -15,8 +15,16 @@ pub fn Draft.step(edit self, time: F32, seconds: F32) {
   @lean = @lean / max(@lean.length(), 1)
 }
 
+const seconds_between_shifts: F32 = 14
+
+// Turning by this much each time comes back to the same side as seldom as possible.
+const golden_angle: F32 = 2.4
+
 // Doors open and waiters pass, so a candle that's left alone still drips on every side in time.
 fn Draft.room_air(self, time: F32) -> Vec2 {
-  heading = time * 0.04 + noise(vec2(time * 0.07, @seed)) * 9
-  direction(heading) * (0.2 + 0.35 * noise(vec2(time * 0.3, @seed + 7)))
+  shifts = (time / seconds_between_shifts).floor()
+  heading = shifts * golden_angle + noise(vec2(time * 0.2, @seed)) - 0.5
+
+  // The air favors the viewer's side, where there's more to watch.
+  direction(heading - 0.55 * heading.sin()) * (0.3 + 0.3 * noise(vec2(time * 0.4, @seed + 7)))
 }

@@ -17,11 +17,12 @@ pub fn Flow.new() -> Flow { Flow { tracks: Tracks() } }
 
 pub fn Flow.step(edit self, edit wax: Wax, seconds: F32) {
   @tracks.dry(seconds)
+  crown = Crown.of(wax.candle)
   for index in 0..wax.drips.size {
-    if wax.drips[index].has_frozen() {
-      @freeze(edit wax, index)
+    if wax.drips[index].has_frozen() and not wax.drips[index].is_perched(wax.crust) {
+      @freeze(edit wax, index, crown)
     } else {
-      @run(edit wax, index, seconds)
+      @run(edit wax, index, crown, seconds)
       merge_with_neighbor(edit wax, index)
     }
   }
@@ -30,9 +31,12 @@ pub fn Flow.step(edit self, edit wax: Wax, seconds: F32) {
 }
 
 // A drip visits every row on its way, however fast it's going.
-fn Flow.run(edit self, edit wax: Wax, index: Size, seconds: F32) {
+fn Flow.run(edit self, edit wax: Wax, index: Size, crown: Crown, seconds: F32) {
   var drip = copy wax.drips[index]
   drip.cool(@tracks, seconds)
+
+  // If the rim overtakes a slow drip, it carries it down.
+  drip.motion.y = max(drip.motion.y, crown.rim_y(drip.motion.angle))
   from_row = sheet.row_at(drip.motion.y)
   drip.motion.y = min(drip.motion.y + drip.motion.speed * seconds, sheet.table_y)
   wax.move_drip(index, drip.motion)
@@ -44,14 +48,17 @@ fn Flow.cross_wall(edit self, edit wax: Wax, index: Size, row: Row) {
   drip.steer(wax.crust, @tracks)
   wax.move_drip(index, drip.motion)
   spot = spot_on(wax.crust, drip.motion.angle, sheet.middle_of_row(row))
-  @set(edit wax, index, shapes.trail(drip.trail_amount(), spot, Bead.of(drip.amount).radius))
+  @set(
+    edit wax,
+    index,
+    shapes.trail(drip.trail_amount(wax.crust), spot, Bead.of(drip.amount).radius * 0.8),
+  )
 }
 
-fn Flow.freeze(edit self, edit wax: Wax, index: Size) {
+fn Flow.freeze(edit self, edit wax: Wax, index: Size, crown: Crown) {
   Drip { amount, motion } = wax.drips[index]
   spot = spot_on(wax.crust, motion.angle, motion.y)
-  rim_y = Crown.of(wax.candle).rim_y(motion.angle)
-  @set(edit wax, index, shapes.frozen_bead(amount, spot, rim_y))
+  @set(edit wax, index, shapes.frozen_bead(amount, spot, crown.rim_y(motion.angle)))
 }
 
 fn Flow.set(edit self, edit wax: Wax, index: Size, portions: [Portion]) {

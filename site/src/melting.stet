@@ -15,7 +15,7 @@ const calm_rim: F32 = 4.5
 const micrograms_burned_a_second: F32 = 100_000
 
 // Hot wax deepens the notch that it runs through, so the next spill tends to follow it.
-const scouring = post_per_mm / 3
+const scouring = post_per_mm / 8
 
 // `bulge` is how far the pool can rise over the rim before its next spill. The candle's side is
 // melted a few lanes at each step, beginning with `next_lane`.
@@ -33,6 +33,11 @@ pub fn Melting.step(edit self, edit wax: Wax, lean: Vec2, seconds: F32) {
   @melt_side(edit wax)
   wax.burn((micrograms_burned_a_second * seconds).to_int_clamped(0, candle.full_weight))
   @spill(edit wax)
+
+  // With nothing left to stand on, the last of the candle's side falls in.
+  if wax.candle.weight() == 0 {
+    for site in 0..sheet.candle_sites { wax.melt_side(site) }
+  }
 }
 
 fn wax_in_height(millimeters: F32) -> Size {
@@ -53,7 +58,7 @@ fn Melting.spill(edit self, edit wax: Wax) {
   spilled = wax.spill(@bulge) else return
   above_floor = max(wax.candle.rim[spilled.post] - wax.candle.floor(), 0)
   wax.melt_rim(spilled.post, min(scouring, above_floor))
-  @bulge = post_per_mm / 3 + @rng.below(post_per_mm)
+  @bulge = post_per_mm / 4 + @rng.below(1 + @rng.below(2 * post_per_mm))
 }
 
 const lanes_melted_a_step = 32

@@ -28,13 +28,16 @@ pub data Bead { radius: F32, tail: F32 }
 // A large drip gets longer, and no wider.
 pub fn Bead.of(amount: Size) -> Bead {
   volume = F32(amount) / micrograms_per_mm3
-  radius = clamp((volume / 6).pow(0.333), 1.1, 2.5)
-  Bead { radius, tail: clamp(volume / radius.powi(2), radius * 2, 12) }
+  radius = clamp((volume / 4.5).pow(0.333), 1.1, 2.5)
+  Bead { radius, tail: clamp(volume / radius.powi(2), radius * 3, 12) }
 }
 
-// How much of its full width the bead has, this far below its middle.
+// How far the bead reaches below its middle.
+pub fn Bead.nose(self) -> F32 { @radius * 1.3 }
+
+// How much of its greatest cross-section the bead has, this far below its middle.
 pub fn Bead.girth(self, below: F32) -> F32 {
-  if below > 0 { return sqrt(max(1 - (below / @radius).powi(2), 0)) }
+  if below > 0 { return max(1 - (below / @nose()).powi(2), 0) }
   max(1 - (below / @tail).powi(2), 0).powi(2)
 }
 
@@ -51,7 +54,7 @@ pub fn frozen_bead(amount: Size, spot: Spot, top_y: F32) -> List<Portion> {
   bead = Bead.of(amount)
   middle = max(spot.y, top_y)
   var shares = List<Share>()
-  for row in sheet.row_at(max(middle - bead.tail, top_y))..=sheet.row_at(middle + bead.radius) {
+  for row in sheet.row_at(max(middle - bead.tail, top_y))..=sheet.row_at(middle + bead.nose()) {
     girth = bead.girth(sheet.middle_of_row(row) - middle)
     if girth > 0 { shares += arch(spot, row, bead.radius * sqrt(girth), girth) }
   }

@@ -12,7 +12,7 @@ pub const step_seconds: F32 = 1.0 / 60.0
 pub const candles_in_box = 60
 
 const smoking_seconds: F32 = 2.5
-pub const arriving_seconds: F32 = 1.2
+const arriving_seconds: F32 = 1.2
 
 // An evening goes from arriving to burning to spent.
 pub type Phase = arriving | burning | spent
@@ -43,7 +43,23 @@ pub fn World.new(seed: u32, dye: Dye) -> World {
   }
 }
 
+// A bottle that has already stood on the table for some evenings, and whose candle is dripping.
+pub fn World.well_used(seed: u32, evenings: Size) -> World {
+  require evenings < candles_in_box
+
+  var world = World(seed, :ivory)
+  while world.wax.evening < evenings or world.wax.drips.size < 3 { world.step() }
+  world
+}
+
 pub fn World.time(self) -> F32 { F32(@flow.tracks.time) }
+
+pub fn World.dye(self) -> Dye { @dyes[@wax.evening] }
+
+// This goes from 0 to 1 as a new candle is put in the bottle.
+pub fn World.arrival(self) -> F32 {
+  if @phase == :arriving { saturate(@seconds_in_phase / arriving_seconds) } else { 1 }
+}
 
 pub fn World.has_more_candles(self) -> Bool { @dyes.size < candles_in_box }
 

@@ -2,22 +2,24 @@
 import browser
 import graphics { Frame, RenderPass }
 import shading { Camera2d, Quad, Rgb, black, exp, random, sqrt, transparent, vec2, vec3 }
-import ../bottle
-import ../sheet { mouth_y, table_y }
 import ../world { World }
-import ./glass
+import ./coat { Coat }
+import ./relief { Relief }
+import ./wall
 import ./room
 import ./stage { Stage }
 
-pub fn draw(canvas: HTMLCanvasElement, shown: World) {
+pub fn draw(canvas: HTMLCanvasElement, shown: World, edit set_wax: Coat) {
+  set_wax.catch_up(shown)
   var frame = Frame.new(canvas)
+  wax = Relief.render(edit frame, shown, set_wax)
   size = vec2(F32(frame.width) / F32(frame.height), 1) * 295
   stage = Stage.of(shown, Camera2d { top_left: vec2(-size.x / 2, -48), size }, frame.height)
   evening = F32(shown.wax.evening)
   scene = frame.render_to_texture(frame.width, frame.height, transparent, (edit pass) => {
     pass.camera = stage.view
     pass.fill(pixel => room.color_at(pixel.position_2d(), stage, evening))
-    draw_bottle(edit pass, stage)
+    wall.draw(edit pass, stage, wax, set_wax.thickest)
   })
 
   frame.render_to_screen(black, (edit pass) => pass.fill(pixel => {
@@ -31,16 +33,3 @@ pub fn draw(canvas: HTMLCanvasElement, shown: World) {
 
 // Bright light fades gently to white, as it does on film.
 fn expose(light: F32) -> F32 { 1 - exp(-light * 1.5) }
-
-fn draw_bottle(edit pass: RenderPass, stage: Stage) {
-  pass.fill_with_alpha(:alpha, pixel => {
-    at = pixel.position_2d()
-    radius = bottle.glass_radius(at.y)
-    inside = min(radius - at.x.abs(), min(at.y - mouth_y, table_y - at.y))
-    if inside < -1 { return transparent }
-    facing = shading.clamp(at.x / radius, -1, 1).asin()
-    slope = bottle.glass_radius(at.y + 0.5) - bottle.glass_radius(at.y - 0.5)
-    normal = vec3(facing.sin(), -slope, facing.cos()).normalize_or_zero()
-    glass.color_at(at, facing - stage.turn, normal, stage).with_alpha(stage.coverage(inside))
-  })
-}

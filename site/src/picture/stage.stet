@@ -4,15 +4,31 @@
 // and its y is the sheet's. For lighting, a z says how far a thing stands out toward the viewer.
 import shading { Camera2d, Rgb, Vec2, Vec3, noise, rgb, saturate, smoothstep, vec2, vec3 }
 import ../candle
+import ../crown { Crown }
 import ../world { World }
 
 pub const candlelight = rgb(1, 0.66, 0.34)
 pub const lamplight = rgb(1, 0.86, 0.7)
 pub const moonlight = rgb(0.3, 0.45, 0.85)
 
+// The candle's top is drawn as if seen from a little above, so that its pool shows.
+pub const tilt: F32 = 0.3
+
 // `pixel` is a pixel's width in millimeters. `glow` is the flame's brightness, which flickers
-// around 1 while it burns.
-pub data Stage { view: Camera2d, pixel: F32, time: F32, turn: F32, light_at: Vec2, glow: F32 }
+// around 1 while it burns. As a new candle is lowered, its `lift` falls to 0 millimeters and its
+// `presence` rises to 1.
+pub data Stage {
+  view: Camera2d,
+  pixel: F32,
+  time: F32,
+  turn: F32,
+  light_at: Vec2,
+  glow: F32,
+  crown: Crown,
+  dye: Rgb,
+  lift: F32,
+  presence: F32,
+}
 
 pub fn Stage.of(shown: World, view: Camera2d, rows: Int) -> Stage {
   lean = shown.draft.lean
@@ -24,7 +40,16 @@ pub fn Stage.of(shown: World, view: Camera2d, rows: Int) -> Stage {
     turn: shown.turn,
     light_at: vec2(lean.y * 9, candle.y_of(shown.wax.candle.level()) - 17),
     glow: shown.flame * (1 + flicker),
+    crown: Crown.of(shown.wax.candle),
+    dye: shown.dye().color(),
+    lift: 30 * (1 - shown.arrival()).powi(3),
+    presence: smoothstep(0, 0.4, shown.arrival()),
   }
+}
+
+// Where the rim is in the picture, at this angle from the viewer.
+pub fn Stage.rim_y(self, facing: F32) -> F32 {
+  @crown.rim_y(facing - @turn) + tilt * candle.radius * facing.cos()
 }
 
 // How much of a pixel a shape covers, if the pixel's middle is this far inside it.
@@ -57,4 +82,14 @@ pub fn Stage.glints(self, at: Vec2, normal: Vec3, polish: F32) -> Rgb {
   lamp = smoothstep(edge, 1, mirrored.dot(toward_lamp)).powi(2)
   window = smoothstep(edge, 1, mirrored.dot(toward_window)).powi(2)
   (candlelight * (flame * 1.6) + lamplight * lamp + moonlight * window) * (0.1 + polish * 0.9)
+}
+
+// Light soaks into wax, so its shadows keep their color. It's glossy while wet, and dulls as it
+// dries.
+pub fn Stage.shade_wax(self, dye: Rgb, at: Vec2, normal: Vec3, openness: F32, wetness: F32) -> Rgb {
+  soaked =
+    dye * (dye * 0.6 + 0.4) * lamplight * (0.04 + @flame_reach(at) * (0.1 + wetness.powi(3) * 0.2))
+  lit = dye * @light_on(at, normal)
+    + @glints(at, normal, 0.15 + wetness * 0.6) * (0.4 + wetness * 0.6)
+  soaked + lit * (0.15 + 0.85 * openness)
 }
