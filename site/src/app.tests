@@ -1,4 +1,4 @@
-import test_tabs { BrowserTab, TestColor, css, open_blank_tab, open_tab, wait }
+import test_tabs { BrowserTab, TestColor, becomes_true, css, open_blank_tab, open_tab, wait }
 
 with test_tabs
 
@@ -38,6 +38,10 @@ fn is_ivory(color: TestColor) -> Bool {
 
 fn is_yellow(color: TestColor) -> Bool { color.r > color.g > 90 and color.b * 2 < color.g }
 
+fn is_pink(color: TestColor) -> Bool {
+  color.r > color.g + 45 and color.b > color.g - 8 and color.g > 80
+}
+
 fn is_teal(color: TestColor) -> Bool { color.g > color.r + 40 and color.b > color.r + 30 }
 
 // The colors at every other pixel along a row.
@@ -56,6 +60,32 @@ test "a teal candle stands on the drips of three earlier evenings, even after th
     expect shoulder.any(is_ivory) and shoulder.any(is_red) and shoulder.any(is_yellow)
     tab.lose_gpu(missing_for: 1s)
   }
+}
+
+fn is_fiery(color: TestColor) -> Bool { color.r > 245 and color.g > 225 }
+
+// The y of the flame's middle, if it's burning near the bottle's axis.
+fn flame_y(tab: BrowserTab) -> Int? {
+  lit = List.filled_by(36, k => k * 3 - 45).filter(y => row_of(tab, -4, 4, F64(y)).any(is_fiery))
+  (try lit.first() + try lit.last()) / 2
+}
+
+test "the flame sinks with its candle, goes out, and comes back on a rose one" {
+  set_time_limit(240s)
+  tab = open_with_gpu()
+  watch(tab, 1s)
+  expect flame_y(tab) is some(-20..=-8)
+  watch(tab, 40s)
+  expect flame_y(tab) is some(18..=32)
+  expect not is_teal(color_at(tab, 8, 20)) and is_teal(color_at(tab, 8, 56))
+
+  tab.set_gpu_drawing(false)
+  expect becomes_true(40s, () => tab.is_visible("Evening 5"))
+  watch(tab, 500ms)
+  expect flame_y(tab) is none
+  watch(tab, 2s)
+  expect flame_y(tab) is some(-24..=-10)
+  expect is_pink(color_at(tab, 0, 40))
 }
 
 test "the bottle stands on a checked cloth, in front of a window" {

@@ -61,6 +61,11 @@ pub fn World.arrival(self) -> F32 {
   if @phase == :arriving { saturate(@seconds_in_phase / arriving_seconds) } else { 1 }
 }
 
+// This falls from 1 to 0 after the flame goes out.
+pub fn World.smoke(self) -> F32 {
+  if @phase == :spent { saturate(1 - @seconds_in_phase / smoking_seconds) } else { 0 }
+}
+
 pub fn World.has_more_candles(self) -> Bool { @dyes.size < candles_in_box }
 
 pub fn World.step(edit self) {

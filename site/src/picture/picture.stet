@@ -1,9 +1,12 @@
 // Draws the world, from back to front.
 import browser
+import gpu
 import graphics { Frame, RenderPass }
 import shading { Camera2d, Quad, Rgb, black, exp, random, sqrt, transparent, vec2, vec3 }
 import ../world { World }
 import ./coat { Coat }
+import ./cup
+import ./flame
 import ./relief { Relief }
 import ./wall
 import ./room
@@ -19,6 +22,7 @@ pub fn draw(canvas: HTMLCanvasElement, shown: World, edit set_wax: Coat) {
   scene = frame.render_to_texture(frame.width, frame.height, transparent, (edit pass) => {
     pass.camera = stage.view
     pass.fill(pixel => room.color_at(pixel.position_2d(), stage, evening))
+    draw_cup_and_flame(edit pass, stage)
     wall.draw(edit pass, stage, wax, set_wax.thickest)
   })
 
@@ -27,9 +31,25 @@ pub fn draw(canvas: HTMLCanvasElement, shown: World, edit set_wax: Coat) {
 
     // A little grain hides the bands in dark gradients.
     grain = 0.975 + 0.05 * random(pixel.row() *% 4099 +% pixel.column())
-    (pixel.sample(scene, pixel.uv).rgb() * (vignette * grain)).map(expose)
+    halo = flame.halo_at(stage.view.top_left + pixel.uv * stage.view.size, stage)
+    ((pixel.sample(scene, pixel.uv).rgb() + halo) * (vignette * grain)).map(expose)
   }))
 }
 
 // Bright light fades gently to white, as it does on film.
 fn expose(light: F32) -> F32 { 1 - exp(-light * 1.5) }
+
+fn draw_cup_and_flame(edit pass: RenderPass, stage: Stage) {
+  pass.draw_quads(
+    gpu.Buffer.of([cup.bounds(stage)]),
+    :premultiplied,
+    it => it,
+    (pixel, _) => cup.color_at(pixel.position_2d(), stage),
+  )
+  pass.draw_quads(
+    gpu.Buffer.of([flame.bounds(stage)]),
+    :add,
+    it => it,
+    (pixel, _) => flame.color_at(pixel.position_2d(), stage).opaque(),
+  )
+}

@@ -24,6 +24,8 @@ pub data Stage {
   turn: F32,
   light_at: Vec2,
   glow: F32,
+  lean: Vec2,
+  smoke: F32,
   crown: Crown,
   dye: Rgb,
   lift: F32,
@@ -38,12 +40,21 @@ pub fn Stage.of(shown: World, view: Camera2d, rows: Int) -> Stage {
     pixel: view.size.y / F32(rows),
     time: shown.time(),
     turn: shown.turn,
-    light_at: vec2(lean.y * 9, candle.y_of(shown.wax.candle.level()) - 17),
+    light_at: vec2(
+      lean.y * 7,
+      candle.y_of(shown.wax.candle.level()) - 17 + lean.length_squared() * 5,
+    ),
     glow: shown.flame * (1 + flicker),
+    lean,
+    smoke: shown.smoke(),
     crown: Crown.of(shown.wax.candle),
     dye: shown.dye().color(),
     lift: 30 * (1 - shown.arrival()).powi(3),
-    presence: smoothstep(0, 0.4, shown.arrival()),
+    presence: smoothstep(
+      0,
+      0.4,
+      if shown.phase == :spent { shown.smoke() } else { shown.arrival() },
+    ),
   }
 }
 

@@ -39,14 +39,17 @@ fn bare_radius(y: F32) -> F32 {
 fn color_at(seen_at: Vec2, stage: Stage, wax: Relief, thickest: F32) -> Rgba? {
   // A new candle is drawn a little above its place while it's being lowered.
   is_candle = seen_at.y < mouth_y
-  at = if is_candle { seen_at + vec2(0, stage.lift) } else { seen_at }
+  at = if is_candle { vec2(seen_at.x, min(seen_at.y + stage.lift, mouth_y - 0.8)) } else { seen_at }
   if at.x.abs() > bare_radius(at.y) + thickest { return none }
 
   sight = find_facing_part(at, stage, wax, thickest)
   surface = wax.surface_at(place_on_wall(sight.facing - stage.turn, at.y))
   if is_candle {
-    below_rim = at.y - stage.rim_y(sight.facing)
-    coverage = stage.coverage(min(sight.inside, min(below_rim, mouth_y + 1 - at.y)))
+    // Wax that stands out from the candle is rounded off where it comes over the rim.
+    below_rim =
+      at.y - stage.rim_y(sight.facing) - min(surface.thickness * 0.6, (mouth_y - at.y) * 0.5)
+    coverage =
+      stage.coverage(min(sight.inside, min(below_rim, mouth_y + 12 - stage.lift - seen_at.y)))
     return candle_color(at, below_rim, sight.facing, surface, stage)
       .with_alpha(coverage * stage.presence)
   }
