@@ -88,6 +88,19 @@ test "the flame sinks with its candle, goes out, and comes back on a rose one" {
   expect is_pink(color_at(tab, 0, 40))
 }
 
+test "the flame leans toward a held pointer, and wax runs down that side" {
+  set_time_limit(120s)
+  side = each(-1, 1)
+  tab = open_with_gpu()
+  tab.point_at(css("canvas"), F64(240 + side * 44), 190.0)
+  tab.pointer_down()
+  watch(tab, 9s)
+  expect row_of(tab, side * 12 - 4, side * 12 + 4, -2).any(is_fiery)
+  expect not row_of(tab, side * -12 - 4, side * -12 + 4, -2).any(is_fiery)
+  expect row_of(tab, side * 16 - 4, side * 16 + 4, 90).any(is_teal)
+  expect not row_of(tab, side * -16 - 2, side * -16 + 2, 90).any(is_teal)
+}
+
 test "the bottle stands on a checked cloth, in front of a window" {
   set_time_limit(120s)
   tab = open_with_gpu()

@@ -1,18 +1,58 @@
 // The air around the flame. Its vectors are seen from above: x is toward the viewer, and y is to
 // the viewer's right.
-import shading { Vec2, direction, noise, vec2 }
+import shading { Vec2, clamp, direction, noise, saturate, smoothstep, sqrt, vec2 }
+import ./bottle
+import ./sheet
 
-// `lean` is where the flame points, and is never more than 1 long.
-pub type Draft { pub readonly lean: Vec2 = Vec2.zero(), swing: Vec2 = Vec2.zero(), seed: F32 }
+// The pointer, in millimeters to the right of the bottle's axis and down the sheet.
+pub data Hand { at: Vec2, is_pressed: Bool }
+
+// `lean` is where the flame points, and is never more than 1 long. `traveled` is how far the air
+// has moved to the right, in millimeters.
+pub type Draft {
+  pub readonly lean: Vec2 = Vec2.zero(),
+  pub readonly hand: Hand? = none,
+  pub readonly traveled: F32 = 0,
+  gust: Vec2 = Vec2.zero(),
+  swing: Vec2 = Vec2.zero(),
+  seed: F32,
+}
 
 pub fn Draft.new(seed: u32) -> Draft { Draft { seed: F32(seed % 1000) } }
 
+// A moving hand drags the air along with it. One that has just appeared hasn't moved.
+pub fn Draft.follow(edit self, hand: Hand?) {
+  if hand is some(now) and @hand is some(before) {
+    moved = now.at - before.at
+    @gust = at_most(@gust + vec2(moved.y * 0.5, moved.x) / 60, 2)
+  }
+
+  @hand = hand
+}
+
 // The flame is on a spring, so it overshoots a little before it settles.
-pub fn Draft.step(edit self, time: F32, seconds: F32) {
-  wind = @room_air(time)
-  @swing += ((wind - @lean) * 70 - @swing * 9) * seconds
-  @lean += @swing * seconds
-  @lean = @lean / max(@lean.length(), 1)
+pub fn Draft.step(edit self, flame_y: F32, time: F32, seconds: F32) {
+  wind = if @hand is some(hand) and hand.is_pressed {
+    toward(hand.at, flame_y)
+  } else {
+    @gust + @room_air(time) * saturate(1 - @gust.length())
+  }
+
+  @swing += ((at_most(wind, 1) - @lean) * 70 - @swing * 9) * seconds
+  @lean = at_most(@lean + @swing * seconds, 1)
+  @gust *= 1 - seconds * 0.9
+  @traveled += @lean.y.powi(3) * 120 * seconds
+}
+
+fn at_most(vector: Vec2, length: F32) -> Vec2 { vector / max(vector.length() / length, 1) }
+
+// A hand that's held on the bottle draws the flame toward that part of its face, so the wax runs
+// where the hand is. One that's held above the flame draws it toward the back.
+fn toward(at: Vec2, flame_y: F32) -> Vec2 {
+  reach = bottle.glass_radius(clamp(at.y, sheet.mouth_y, sheet.table_y)) + 6
+  right = clamp(at.x / reach, -1, 1)
+  forward = smoothstep(-20, 0, at.y - flame_y) * 2 - 1
+  vec2(forward * sqrt(1 - right * right), right)
 }
 
 const seconds_between_shifts: F32 = 14

@@ -1,5 +1,6 @@
 // One bottle, and the candles that are burned in it, evening after evening. Nothing here draws.
 import shading { direction, saturate }
+import ./candle
 import ./draft { Draft }
 import ./dye { Dye }
 import ./flow { Flow }
@@ -71,7 +72,7 @@ pub fn World.has_more_candles(self) -> Bool { @dyes.size < candles_in_box }
 pub fn World.step(edit self) {
   @seconds_in_phase += step_seconds
   @flame = saturate(@flame + step_seconds * (if @phase == :burning { 1.5 } else { -3 }))
-  @draft.step(@time(), step_seconds)
+  @draft.step(candle.y_of(@wax.candle.level()), @time(), step_seconds)
   @flow.step(edit @wax, step_seconds)
   match @phase {
     :arriving => if @seconds_in_phase > arriving_seconds { @enter(:burning) }

@@ -1,3 +1,5 @@
+import shading { vec2 }
+import ./draft { Hand }
 import ./sheet
 
 fn run_for(edit world: World, seconds: Int) {
@@ -28,4 +30,40 @@ test "a spent candle leaves no wax standing in the air above the bottle" {
   expect world.wax.crust.piles[..sheet.candle_sites].any(pile => pile.amount > 0)
   finish_evening(edit world)
   expect world.wax.crust.piles[..sheet.candle_sites].count(pile => pile.amount > 0) == 0
+}
+
+// The share of the set wax that's within an eighth of a turn of an angle on the sheet.
+fn share_near(world: World, angle: F32) -> F64 {
+  var near = 0, all = 0
+  for site, pile in world.wax.crust.piles {
+    lane = site % sheet.lane_count
+    if lane >= sheet.wall_lanes { continue }
+    all += pile.amount
+    if sheet.turn_between(angle, sheet.middle_of_lane(lane)).abs() < 0.79 { near += pile.amount }
+  }
+
+  F64(near) / F64(all)
+}
+
+test "wax runs toward a hand that's held down, however the bottle is turned" {
+  (at, facing) =
+    each((vec2(90, 30), 1.57), (vec2(-90, 140), -1.57), (vec2(0, 140), 0.0), (vec2(0, -40), 3.14))
+  var world = World(1, :teal)
+  world.turn = each(0.0, 2.0)
+  world.draft.follow(Hand { at, is_pressed: true })
+  run_for(edit world, 15)
+  expect share_near(world, F32(facing) - world.turn) > 0.9
+}
+
+test "a wave of the hand leans the flame the same way, and then dies down" {
+  side: F32 = each(-1.0, 1.0)
+  var world = World(1, :teal)
+  for k in 0..30 {
+    world.draft.follow(Hand { at: vec2(side * F32(k - 15) * 6, 0), is_pressed: false })
+    world.step()
+  }
+
+  expect world.draft.lean.y * side > 0.9
+  run_for(edit world, 8)
+  expect world.draft.lean.length() < 0.65
 }

@@ -7,21 +7,27 @@ import ../world { World }
 import ./coat { Coat }
 import ./cup
 import ./flame
+import ./motes
 import ./relief { Relief }
 import ./wall
 import ./room
 import ./stage { Stage }
 
-pub fn draw(canvas: HTMLCanvasElement, shown: World, edit set_wax: Coat) {
+pub fn draw(canvas: HTMLCanvasElement, shown: World, view: Camera2d, edit set_wax: Coat) {
   set_wax.catch_up(shown)
   var frame = Frame.new(canvas)
   wax = Relief.render(edit frame, shown, set_wax)
-  size = vec2(F32(frame.width) / F32(frame.height), 1) * 295
-  stage = Stage.of(shown, Camera2d { top_left: vec2(-size.x / 2, -48), size }, frame.height)
+  stage = Stage.of(shown, view, frame.height)
   evening = F32(shown.wax.evening)
   scene = frame.render_to_texture(frame.width, frame.height, transparent, (edit pass) => {
     pass.camera = stage.view
     pass.fill(pixel => room.color_at(pixel.position_2d(), stage, evening))
+    pass.draw_quads(
+      gpu.Buffer.of(motes.floating_in(shown.draft, stage)),
+      :add,
+      mote => mote.quad(),
+      (pixel, mote) => mote.color_at(pixel.uv),
+    )
     draw_cup_and_flame(edit pass, stage)
     wall.draw(edit pass, stage, wax, set_wax.thickest)
   })

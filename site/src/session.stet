@@ -1,0 +1,86 @@
+// Keeps the world going: it passes on what the visitor does, steps the world 60 times a second, and
+// draws it on each frame.
+import browser
+import gpu
+import graphics
+import shading { Vec2, vec2 }
+import ./draft { Hand }
+import ./picture/camera
+import ./picture/coat { Coat }
+import ./picture/picture
+import ./world { World, step_seconds }
+
+// The first thing that a visitor sees is a bottle with some history.
+const earlier_evenings = 3
+
+// `at` runs from (0, 0) to (1, 1) across the canvas.
+data Pointer { at: Vec2, is_pressed: Bool }
+
+pub var evening = 1
+pub var has_gpu: Bool? = none
+var screen: HTMLCanvasElement? = none
+var pointer: Pointer? = none
+
+pub fn draw_on(canvas: HTMLCanvasElement) { @screen = canvas }
+
+pub fn move_pointer(event: PointerEvent) {
+  at = vec2(F32(event.x / max(event.width, 1.0)), F32(event.y / max(event.height, 1.0)))
+  @pointer = Pointer { at, is_pressed: @pointer?.is_pressed == true }
+}
+
+pub fn press_pointer(event: PointerEvent, is_pressed: Bool) {
+  move_pointer(event)
+  if edit @pointer is some(seen) { seen.is_pressed = is_pressed and event.button == 0 }
+}
+
+pub fn lose_pointer() { @pointer = none }
+
+// A browser may take its GPU away, as after a long sleep, and then have none for a while.
+task find_gpu {
+  loop {
+    @has_gpu = await gpu.start()
+    if @has_gpu == true {
+      await gpu.lost()
+      @has_gpu = none
+    }
+
+    await sleep(2s)
+  }
+}
+
+// The world is all on the CPU, so it outlasts a lost GPU. It waits while it can't be seen.
+task play {
+  run while @screen is some(canvas)
+
+  var world = World.well_used(u32(Random.below(1_000_000)), earlier_evenings)
+  loop {
+    _ = await Window.next_frame()
+    if @has_gpu == true { await play_until_gpu_is_lost(canvas, edit world) }
+  }
+}
+
+fn play_until_gpu_is_lost(canvas: HTMLCanvasElement, edit world: World) {
+  var coat = Coat(), last_frame = await Window.next_frame(), unspent = step_seconds / 4
+  loop {
+    now = await Window.next_frame()
+    if @has_gpu != true { return }
+
+    graphics.resize_to_display(canvas)
+    view = camera.view_for(F32(canvas.width) / F32(max(canvas.height, 1)))
+    world.draft.follow(@pointer.map(it => Hand {
+      at: view.top_left + it.at * view.size,
+      is_pressed: it.is_pressed,
+    }))
+
+    // Steps are all the same length. A hidden tab gets no frames, so the gap is limited.
+    unspent += min(F32(now - last_frame) / 1000, 0.1)
+    last_frame = now
+    while unspent >= step_seconds {
+      world.step()
+      unspent -= step_seconds
+    }
+
+    @evening = world.dyes.size
+    picture.draw(canvas, world, view, edit coat)
+  }
+}
