@@ -3,6 +3,7 @@ import shading { clamp, mix, noise, saturate, sqrt, vec2 }
 import ./bottle { micrograms_per_mm3, wall_radius }
 import ./candle { Post }
 import ./crust { Crust }
+import ./icicles { IcicleId }
 import ./shapes { Bead }
 import ./sheet { row_height }
 import ./tracks { Tracks }
@@ -10,18 +11,43 @@ import ./tracks { Tracks }
 // `amount` is in micrograms.
 pub data Drip { amount: Size, motion: Motion }
 
+// A drip that's `dangling` has passed the tip of an icicle, and drawn it out by some rows.
+pub type Course = wall | icicle(IcicleId) | dangling(IcicleId, rows: Int) | air(IcicleId)
+
 // `speed` is in millimeters a second, and `veer` is how far the drip goes sideways for each
 // millimeter that it goes down. `heat` falls from 1 in the pool to 0, where the wax sets.
-pub data Motion { angle: F32, y: F32, speed: F32 = 0, veer: F32 = 0, heat: F32 = 1 }
+pub data Motion { angle: F32, y: F32, speed: F32 = 0, veer: F32 = 0, heat: F32 = 1, course: Course = :wall }
 
 const usual_amount: F32 = 150_000
 const smallest_amount = 24_000
+
+// A drop falls far more slowly than a real one, so that the eye can follow it.
+const gravity: F32 = 700
+const most_dangling_rows = 8
 
 pub fn Motion.over_rim(post: Post, height: Int) -> Motion {
   Motion { angle: candle.angle_of(post), y: candle.y_of(height) }
 }
 
-pub fn Drip.has_frozen(self) -> Bool { @motion.heat <= 0 or @amount < smallest_amount }
+// The icicle whose line the drip is on, if it has left the wall.
+pub fn Motion.icicle(self) -> IcicleId? {
+  match @course {
+    :wall => none
+    :icicle(id) | :dangling(id, _) | :air(id) => id
+  }
+}
+
+pub fn Drip.is_on_table(self) -> Bool { @motion.y >= sheet.table_y }
+
+// Even a cold drip slides off a knob and sets under it, and none sets in the air.
+pub fn Drip.has_frozen(self, crust: Crust) -> Bool {
+  if @motion.heat > 0 and @amount >= smallest_amount { return false }
+  match @motion.course {
+    :wall => @prominence(crust) < 0.7
+    :icicle(_) | :dangling(_, _) => true
+    :air(_) => false
+  }
+}
 
 fn Drip.size(self) -> F32 {
   (F32(max(@amount, smallest_amount)) / usual_amount).pow(0.333)
@@ -35,8 +61,23 @@ fn steepness(y: F32) -> F32 {
   1 / sqrt(1 + slope * slope)
 }
 
+// Cools the drip, and works out its speed.
+pub fn Drip.age(edit self, tracks: Tracks, seconds: F32) {
+  match @motion.course {
+    :wall => @creep(tracks, seconds)
+    :icicle(_) => @hang(18, seconds)
+    :dangling(_, _) => @hang(3, seconds)
+    :air(_) => @motion.speed += gravity * seconds
+  }
+}
+
+fn Drip.hang(edit self, speed: F32, seconds: F32) {
+  @motion.heat -= seconds * 0.08 / @size().powi(2)
+  @motion.speed = mix(@motion.speed, speed, saturate(seconds * 12))
+}
+
 // A large drip holds its heat longer, as does one on a warm track or near the flame.
-pub fn Drip.cool(edit self, tracks: Tracks, seconds: F32) {
+fn Drip.creep(edit self, tracks: Tracks, seconds: F32) {
   wetness = tracks.wetness(@motion.angle, @motion.y + 3)
   shelter = if @is_on_candle() { 0.85 } else { wetness * 0.55 }
   @motion.heat -= seconds * 0.19 * (1 - shelter) / @size().powi(2)
@@ -72,11 +113,6 @@ fn Drip.prominence(self, crust: Crust) -> F32 {
     - (wall_radius(crust, angle, y - 4) + wall_radius(crust, angle, y + 4)) / 2
 }
 
-// Even a cold drip slides off a knob, and sets under it.
-pub fn Drip.is_perched(self, crust: Crust) -> Bool {
-  @prominence(crust) > 0.7 and @motion.y < sheet.table_y
-}
-
 // How much sets in each row that the drip crosses. It leaves more as it cools, and more in a hollow
 // than on a knob.
 pub fn Drip.trail_amount(self, crust: Crust) -> Size {
@@ -88,4 +124,20 @@ pub fn Drip.trail_amount(self, crust: Crust) -> Size {
   leveling = clamp(1 - @prominence(crust) * 0.25, 0.4, 1.6)
   volume = area * leveling * row_height / steepness(@motion.y)
   (volume * micrograms_per_mm3).to_int_clamped(0, @amount)
+}
+
+// Moves one row down an icicle's line, and returns how much sets in that row. `has_wax_ahead` is
+// whether the next row has any.
+pub fn Drip.descend(edit self, has_wax_ahead: Bool) -> Size {
+  (course, amount): (Course, Size) = match @motion.course {
+    :wall => return 0
+    :air(id) => if has_wax_ahead { (:icicle(id), 4000) } else { (:air(id), 0) }
+    :icicle(id) | :dangling(id, _) if has_wax_ahead => (:icicle(id), 700)
+    :icicle(id) => (:dangling(id, 1), 2200)
+    :dangling(id, rows) if rows < most_dangling_rows => (:dangling(id, rows + 1), 2200 - rows * 150)
+    :dangling(id, _) => (:air(id), 500)
+  }
+
+  @motion.course = course
+  amount
 }

@@ -3,6 +3,7 @@ import ./bottle { wall_radius }
 import ./crown { Crown }
 import ./crust { Crust }
 import ./drip { Drip, Motion }
+import ./icicles { IcicleId, Icicles }
 import ./shapes { Bead, Portion, Spot }
 import ./sheet { Row }
 import ./tracks { Tracks }
@@ -11,16 +12,22 @@ import ./wax { Wax }
 // Drips that come this close, in millimeters, run together.
 const merging_distance: F32 = 2
 
-pub type Flow { pub readonly tracks: Tracks }
+// A drip that has reached the table spreads this much of itself at each step.
+const puddling_amount = 3000
 
-pub fn Flow.new() -> Flow { Flow { tracks: Tracks() } }
+pub type Flow { pub readonly tracks: Tracks, pub readonly icicles: Icicles }
+
+pub fn Flow.new() -> Flow { Flow { tracks: Tracks(), icicles: Icicles() } }
 
 pub fn Flow.step(edit self, edit wax: Wax, seconds: F32) {
   @tracks.dry(seconds)
   crown = Crown.of(wax.candle)
   for index in 0..wax.drips.size {
-    if wax.drips[index].has_frozen() and not wax.drips[index].is_perched(wax.crust) {
-      @freeze(edit wax, index, crown)
+    drip = wax.drips[index]
+    if drip.is_on_table() {
+      @set(edit wax, index, puddle_of(drip, wax.crust))
+    } else if drip.has_frozen(wax.crust) {
+      @set(edit wax, index, bead_of(drip, wax.crust, crown))
     } else {
       @run(edit wax, index, crown, seconds)
       merge_with_neighbor(edit wax, index)
@@ -33,32 +40,60 @@ pub fn Flow.step(edit self, edit wax: Wax, seconds: F32) {
 // A drip visits every row on its way, however fast it's going.
 fn Flow.run(edit self, edit wax: Wax, index: Size, crown: Crown, seconds: F32) {
   var drip = copy wax.drips[index]
-  drip.cool(@tracks, seconds)
+  drip.age(@tracks, seconds)
 
   // If the rim overtakes a slow drip, it carries it down.
   drip.motion.y = max(drip.motion.y, crown.rim_y(drip.motion.angle))
   from_row = sheet.row_at(drip.motion.y)
   drip.motion.y = min(drip.motion.y + drip.motion.speed * seconds, sheet.table_y)
   wax.move_drip(index, drip.motion)
-  for row in from_row + 1..=sheet.row_at(drip.motion.y) { @cross_wall(edit wax, index, row) }
+  for row in from_row + 1..=sheet.row_at(drip.motion.y) {
+    if wax.drips[index].motion.icicle() is some(id) {
+      @cross_icicle(edit wax, index, id, row)
+    } else {
+      @cross_wall(edit wax, index, row)
+    }
+  }
 }
 
 fn Flow.cross_wall(edit self, edit wax: Wax, index: Size, row: Row) {
   var drip = copy wax.drips[index]
   drip.steer(wax.crust, @tracks)
-  wax.move_drip(index, drip.motion)
   spot = spot_on(wax.crust, drip.motion.angle, sheet.middle_of_row(row))
-  @set(
-    edit wax,
-    index,
-    shapes.trail(drip.trail_amount(wax.crust), spot, Bead.of(drip.amount).radius * 0.8),
-  )
+  if @icicles.catch_drip(spot, wax.crust) is some(id) { drip.motion.course = :icicle(id) }
+  wax.move_drip(index, drip.motion)
+  half_width = Bead.of(drip.amount).radius * 0.8
+  @set(edit wax, index, shapes.trail(drip.trail_amount(wax.crust), spot, half_width))
 }
 
-fn Flow.freeze(edit self, edit wax: Wax, index: Size, crown: Crown) {
-  Drip { amount, motion } = wax.drips[index]
-  spot = spot_on(wax.crust, motion.angle, motion.y)
-  @set(edit wax, index, shapes.frozen_bead(amount, spot, crown.rim_y(motion.angle)))
+fn Flow.cross_icicle(edit self, edit wax: Wax, index: Size, id: IcicleId, row: Row) {
+  var drip = copy wax.drips[index]
+  lane = icicles.lane_of(id)
+  ahead = sheet.site_at(lane, min(row + 1, sheet.row_count - 1))
+  amount = drip.descend(wax.crust.piles[ahead].amount > 0)
+  if @icicles.meets_wall(id, sheet.middle_of_row(row), wax.crust) { drip.motion.course = :wall }
+  wax.move_drip(index, drip.motion)
+  @set(edit wax, index, [Portion { site: sheet.site_at(lane, row), amount }])
+}
+
+fn bead_of(drip: Drip, crust: Crust, crown: Crown) -> List<Portion> {
+  Drip { amount, motion } = drip
+  if motion.icicle() is some(id) {
+    return shapes.hanging_bead(amount, icicles.lane_of(id), motion.y)
+  }
+
+  shapes.frozen_bead(amount, spot_on(crust, motion.angle, motion.y), crown.rim_y(motion.angle))
+}
+
+fn puddle_of(drip: Drip, crust: Crust) -> List<Portion> {
+  amount = min(drip.amount, puddling_amount)
+  if drip.motion.icicle() is some(id) {
+    lane = icicles.lane_of(id)
+    return [Portion { site: sheet.site_at(lane, shapes.puddle_row(crust, lane)), amount }]
+  }
+
+  row = shapes.puddle_row(crust, sheet.lane_at(drip.motion.angle))
+  shapes.trail(amount, spot_on(crust, drip.motion.angle, sheet.middle_of_row(row)), 6)
 }
 
 fn Flow.set(edit self, edit wax: Wax, index: Size, portions: [Portion]) {
@@ -85,6 +120,7 @@ fn merge_with_neighbor(edit wax: Wax, index: Size) {
 fn are_touching(crust: Crust, drip: Drip, other: Drip) -> Bool {
   (a, b) = (drip.motion, other.motion)
   other.amount > 0
+    and a.icicle() == b.icicle()
     and (a.y - b.y).abs() < merging_distance
     and sheet.turn_between(a.angle, b.angle).abs() * wall_radius(crust, a.angle, a.y)
       < merging_distance

@@ -90,3 +90,32 @@ test "a hot drip that catches up with a cool one carries it on" {
   expect wax.drips.size == 1
   expect wax.drips[0].amount > 190_000 and 0.45 < wax.drips[0].motion.heat < 0.55
 }
+
+fn has_wax(wax: Wax, lane: sheet.Lane, y: F32) -> Bool {
+  wax.crust.piles[sheet.site_at(lane, sheet.row_at(y))].amount > 0
+}
+
+test "wax that runs over the shoulder hangs clear of the glass, and drops fall to the table" {
+  var wax = Wax(), flow = Flow()
+  pour(edit wax, 30_000, Motion { angle: 1, y: bottle.shoulder_y + 6, heat: 0 })
+  run_until_set(edit flow, edit wax)
+  for _ in 0..4 {
+    pour(edit wax, 120_000, Motion { angle: 1, y: bottle.shoulder_y })
+    run_until_set(edit flow, edit wax)
+  }
+
+  [root] = flow.icicles.roots else panic("there's one icicle")
+  expect root.radius > bottle.glass_radius(root.y + 14) + 3
+  lane = icicles.lane_of(0)
+  for row in 1..28 { expect has_wax(wax, lane, root.y + F32(row) / 2) }
+  expect not has_wax(wax, lane, sheet.table_y - 20)
+  expect has_wax(wax, lane, sheet.table_y)
+}
+
+test "wax that runs all the way down spreads into a puddle that's wider than it's deep" {
+  var wax = Wax(), flow = Flow()
+  pour(edit wax, 300_000, Motion { angle: 1, y: sheet.table_y })
+  run_until_set(edit flow, edit wax)
+  expect wall_radius(wax.crust, 1, sheet.table_y) > bottle.glass_radius(sheet.table_y) + 9
+  expect not has_wax(wax, sheet.lane_at(1), sheet.table_y - 6)
+}

@@ -1,7 +1,8 @@
 // The shapes that wax sets in, as portions for the sites that they cover.
 import shading { clamp, sqrt }
 import ./bottle { micrograms_per_mm3 }
-import ./sheet { Row, Site, lane_angle, wall_lanes }
+import ./crust { Crust }
+import ./sheet { Lane, Row, Site, lane_angle, row_count, wall_lanes }
 
 pub data Portion { site: Site, amount: Size }
 
@@ -60,6 +61,34 @@ pub fn frozen_bead(amount: Size, spot: Spot, top_y: F32) -> List<Portion> {
   }
 
   divide(amount, shares)
+}
+
+// A drip that has stopped on an icicle.
+pub fn hanging_bead(amount: Size, lane: Lane, y: F32) -> List<Portion> {
+  bead = Bead.of(amount)
+  var shares = List<Share>()
+  for row in sheet.row_at(y - bead.tail)..=sheet.row_at(y + bead.nose()) {
+    weight = bead.girth(sheet.middle_of_row(row) - y)
+    if weight > 0 {
+      shares.push(Share { site: sheet.site_at(lane, row), weight })
+    }
+  }
+
+  divide(amount, shares)
+}
+
+const deepest_puddle_rows = 60
+
+// Wax on the table makes a low dome. This finds the row that falls the farthest short of it.
+pub fn puddle_row(crust: Crust, lane: Lane) -> Row {
+  var found: Row = row_count - 1, least: F32? = none
+  for row in reverse row_count - deepest_puddle_rows..row_count {
+    height = sheet.table_y - sheet.middle_of_row(row)
+    reach = bottle.site_radius(crust, lane, row) + 2.2 * sqrt(height * height + 4)
+    if reach < (least else reach + 1) { (found, least) = (row, reach) }
+  }
+
+  found
 }
 
 // An arch is never so narrow that it falls between two lanes.

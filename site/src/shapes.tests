@@ -5,6 +5,7 @@ test "a shape has just the wax that it was given, wherever it lies" (
   thickness: u8,
 ) {
   spot = Spot { angle: F32(angle) / 10, y: min(F32(y), sheet.table_y), radius: 11 + F32(thickness) }
+  expect hanging_bead(amount, wall_lanes, spot.y).sum(it => it.amount) == amount
   expect trail(amount, spot, 2).sum(it => it.amount) == amount
   expect frozen_bead(amount, spot, 30).sum(it => it.amount) == amount
 }

@@ -1,0 +1,62 @@
+// Where wax hangs from the bottle's shoulder. Each icicle is a plumb line with its own lane of the
+// sheet, which also holds whatever falls from it and piles up on the table.
+import ./bottle { shoulder_y, wall_radius }
+import ./crust { Crust }
+import ./shapes { Spot }
+import ./sheet { Lane, icicle_lanes, table_y }
+
+pub type IcicleId = Int where 0 <= it < icicle_lanes
+
+pub fn lane_of(id: IcicleId) -> Lane { sheet.wall_lanes + id }
+
+// These are in millimeters. A drip that passes within `catching_distance` of a root runs onto it.
+const catching_distance: F32 = 3
+const least_spacing: F32 = 13
+const least_overhang: F32 = 2.4
+
+// Each root is the place that an icicle hangs from. Roots are only ever added.
+pub type Icicles { pub readonly roots: List<Spot> = [] } where roots.size <= icicle_lanes
+
+pub fn Icicles.new() -> Icicles { Icicles {} }
+
+// The icicle that a drip at this spot leaves the wall by, which may be a new one.
+pub fn Icicles.catch_drip(edit self, spot: Spot, crust: Crust) -> IcicleId? {
+  if not (shoulder_y - 8 < spot.y < shoulder_y + 18) { return none }
+  if @roots.find_where(root => catches(root, spot)) is some(id) { return id }
+  if @roots.any(root => crowds(root, spot)) or not overhangs(spot, crust) { return none }
+
+  id = try IcicleId.of(@roots.size)
+  @roots.push(Spot { ..spot, radius: spot.radius - 0.8 })
+  id
+}
+
+fn distance_around(root: Spot, spot: Spot) -> F32 {
+  sheet.turn_between(root.angle, spot.angle).abs() * spot.radius
+}
+
+// The mound may grow out over a root, which then no longer counts.
+fn is_buried(root: Spot, spot: Spot) -> Bool { spot.radius > root.radius + 4 }
+
+fn catches(root: Spot, spot: Spot) -> Bool {
+  root.y == spot.y and distance_around(root, spot) < catching_distance and not is_buried(root, spot)
+}
+
+fn crowds(root: Spot, spot: Spot) -> Bool {
+  distance_around(root, spot) < least_spacing and not is_buried(root, spot)
+}
+
+// Whether there's a clear drop from here to near the table.
+fn overhangs(spot: Spot, crust: Crust) -> Bool {
+  for row in sheet.row_at(spot.y + 6)..sheet.row_at(table_y - 15) by 8 {
+    below = wall_radius(crust, spot.angle, sheet.middle_of_row(row))
+    if below > spot.radius - least_overhang { return false }
+  }
+
+  true
+}
+
+// Whether the wall has since grown out across an icicle's line, at this height.
+pub fn Icicles.meets_wall(self, id: IcicleId, y: F32, crust: Crust) -> Bool {
+  root = @roots[id]
+  y > root.y + 8 and wall_radius(crust, root.angle, y) > root.radius + 1
+}
