@@ -3,13 +3,13 @@ import test_tabs { BrowserTab, TestColor, becomes_true, css, open_blank_tab, ope
 with test_tabs
 
 // At this size a pixel is a millimeter. Ten frames a second are enough to keep the world on time.
-fn open_with_gpu() -> BrowserTab {
+fn open_with_gpu(address: Str = "/?evenings=0") -> BrowserTab {
   tab = open_blank_tab()
   tab.add_gpu()
   tab.resize(480, 295)
   tab.set_frame_rate(10)
   tab.set_gpu_drawing(false)
-  tab.visit("/")
+  tab.visit(address)
   tab
 }
 
@@ -51,7 +51,7 @@ fn row_of(tab: BrowserTab, from: Int, to: Int, y: F64) -> List<TestColor> {
 
 test "a teal candle stands on the drips of three earlier evenings, even after the GPU is lost" {
   set_time_limit(120s)
-  tab = open_with_gpu()
+  tab = open_with_gpu("/")
   for _ in 0..2 {
     watch(tab, 3s)
     expect row_of(tab, -8, 8, 50).all(is_teal)
@@ -72,7 +72,7 @@ fn flame_y(tab: BrowserTab) -> Int? {
 
 test "the flame sinks with its candle, goes out, and comes back on a rose one" {
   set_time_limit(240s)
-  tab = open_with_gpu()
+  tab = open_with_gpu("/")
   watch(tab, 1s)
   expect flame_y(tab) is some(-20..=-8)
   watch(tab, 40s)
@@ -88,6 +88,11 @@ test "the flame sinks with its candle, goes out, and comes back on a rose one" {
   expect is_pink(color_at(tab, 0, 40))
 }
 
+// Which groove the wax takes depends on the ridges, so this looks at the whole side.
+fn side_of_neck(tab: BrowserTab, side: Int) -> List<TestColor> {
+  [70.0, 85.0, 100.0, 112.0].flat_map(y => row_of(tab, side * 18 - 12, side * 18 + 12, y))
+}
+
 test "the flame leans toward a held pointer, and wax runs down that side" {
   set_time_limit(120s)
   side = each(-1, 1)
@@ -97,8 +102,19 @@ test "the flame leans toward a held pointer, and wax runs down that side" {
   watch(tab, 9s)
   expect row_of(tab, side * 12 - 4, side * 12 + 4, -2).any(is_fiery)
   expect not row_of(tab, side * -12 - 4, side * -12 + 4, -2).any(is_fiery)
-  expect row_of(tab, side * 16 - 4, side * 16 + 4, 90).any(is_teal)
-  expect not row_of(tab, side * -16 - 2, side * -16 + 2, 90).any(is_teal)
+  expect side_of_neck(tab, side).count(is_ivory) > side_of_neck(tab, -side).count(is_ivory) + 3
+}
+
+test "a steady draft hangs an icicle from the shoulder, with a puddle under it" {
+  set_time_limit(240s)
+  tab = open_with_gpu()
+  tab.point_at(css("canvas"), 340.0, 100.0)
+  tab.pointer_down()
+  watch(tab, 100ms)
+  expect not (row_of(tab, 44, 54, 161) + row_of(tab, 38, 58, 208)).any(is_ivory)
+  watch(tab, 35s)
+  expect row_of(tab, 44, 54, 161).any(is_ivory)
+  expect row_of(tab, 38, 58, 208).count(is_ivory) >= 3
 }
 
 test "the bottle stands on a checked cloth, in front of a window" {

@@ -1,6 +1,6 @@
 // The shape of the bottle, and how far out a given amount of wax stands on it.
 import math { pi }
-import shading { mix, saturate, smoothstep, sqrt }
+import shading { exp, mix, saturate, smoothstep, sqrt }
 import ./candle
 import ./crust { Crust }
 import ./sheet { Lane, Row, lane_angle, mouth_y, row_height, table_y }
@@ -15,7 +15,7 @@ pub fn glass_radius(y: F32) -> F32 {
   depth = y - mouth_y
   lip = 1.5 * smoothstep(-0.5, 2.5, depth) * smoothstep(11, 7.5, depth)
   neck = neck_radius + lip + depth * 0.02 - 1.3 * smoothstep(2, -1, depth)
-  taper = shoulder_radius - (sqrt((y - shoulder_y).powi(2) + 36) - 6) * 0.3
+  taper = shoulder_radius - 21 * (1 - exp((6 - sqrt((y - shoulder_y).powi(2) + 36)) / 34))
   heel = 4 * saturate(1 - (table_y - y) / 7).powi(3)
   if y > shoulder_y { return taper - heel }
   flare = saturate((depth - 16) / (shoulder_y - mouth_y - 16))

@@ -16,14 +16,21 @@ pub type Course = wall | icicle(IcicleId) | dangling(IcicleId, rows: Int) | air(
 
 // `speed` is in millimeters a second, and `veer` is how far the drip goes sideways for each
 // millimeter that it goes down. `heat` falls from 1 in the pool to 0, where the wax sets.
-pub data Motion { angle: F32, y: F32, speed: F32 = 0, veer: F32 = 0, heat: F32 = 1, course: Course = :wall }
+pub data Motion {
+  angle: F32,
+  y: F32,
+  speed: F32 = 0,
+  veer: F32 = 0,
+  heat: F32 = 1,
+  course: Course = :wall,
+}
 
 const usual_amount: F32 = 150_000
 const smallest_amount = 24_000
 
 // A drop falls far more slowly than a real one, so that the eye can follow it.
 const gravity: F32 = 700
-const most_dangling_rows = 8
+const most_dangling_rows = 14
 
 pub fn Motion.over_rim(post: Post, height: Int) -> Motion {
   Motion { angle: candle.angle_of(post), y: candle.y_of(height) }
@@ -44,7 +51,8 @@ pub fn Drip.has_frozen(self, crust: Crust) -> Bool {
   if @motion.heat > 0 and @amount >= smallest_amount { return false }
   match @motion.course {
     :wall => @prominence(crust) < 0.7
-    :icicle(_) | :dangling(_, _) => true
+    :icicle(_) => @amount < smallest_amount / 2
+    :dangling(_, rows) => rows > most_dangling_rows / 2
     :air(_) => false
   }
 }
@@ -80,7 +88,7 @@ fn Drip.hang(edit self, speed: F32, seconds: F32) {
 fn Drip.creep(edit self, tracks: Tracks, seconds: F32) {
   wetness = tracks.wetness(@motion.angle, @motion.y + 3)
   shelter = if @is_on_candle() { 0.85 } else { wetness * 0.55 }
-  @motion.heat -= seconds * 0.19 * (1 - shelter) / @size().powi(2)
+  @motion.heat -= seconds * 0.16 * (1 - shelter) / @size().powi(2)
 
   // On a dry surface a drip catches and lets go again.
   catching = noise(vec2(@motion.angle * 9, @motion.y * 0.22))
@@ -100,7 +108,7 @@ pub fn Drip.steer(edit self, crust: Crust, tracks: Tracks) {
   downhill = (wall_radius(crust, left, ahead) - wall_radius(crust, right, ahead)) / (2 * reach)
   wetter = tracks.wetness(right, ahead) - tracks.wetness(left, ahead)
   wander = noise(vec2(angle * 5 + F32(tracks.time) * 0.4, ahead * 0.1)) - 0.5
-  freedom = mix(0.9, 0.35, saturate(tracks.wetness(angle, ahead) * 3))
+  freedom = mix(0.9, 0.24, saturate(tracks.wetness(angle, ahead) * 3))
   wanted = clamp(downhill * freedom + wetter * 0.25 + wander * 0.3, -0.7, 0.7)
   @motion.veer = mix(@motion.veer, wanted, 0.3)
   @motion.angle += @motion.veer * row_height / radius
@@ -113,16 +121,16 @@ fn Drip.prominence(self, crust: Crust) -> F32 {
     - (wall_radius(crust, angle, y - 4) + wall_radius(crust, angle, y + 4)) / 2
 }
 
-// How much sets in each row that the drip crosses. It leaves more as it cools, and more in a hollow
-// than on a knob.
-pub fn Drip.trail_amount(self, crust: Crust) -> Size {
+pub fn Drip.trail_half_width(self) -> F32 { Bead.of(@amount).radius * 0.8 }
+
+// How much sets in each row that the drip crosses. It leaves more as it cools.
+pub fn Drip.trail_amount(self) -> Size {
   chill = 1 - saturate(@motion.heat)
 
   // The bottle's mouth stays warm, so the mound is rounded there.
   rounding = sqrt(saturate((@motion.y - sheet.mouth_y) / 16))
-  area = if @is_on_candle() { 0.5 } else { (1.7 + 1.2 * chill) * @size() * rounding }
-  leveling = clamp(1 - @prominence(crust) * 0.25, 0.4, 1.6)
-  volume = area * leveling * row_height / steepness(@motion.y)
+  area = if @is_on_candle() { 0.4 } else { (1.7 + 1.2 * chill) * @size() * rounding }
+  volume = area * row_height / steepness(@motion.y)
   (volume * micrograms_per_mm3).to_int_clamped(0, @amount)
 }
 
@@ -131,11 +139,11 @@ pub fn Drip.trail_amount(self, crust: Crust) -> Size {
 pub fn Drip.descend(edit self, has_wax_ahead: Bool) -> Size {
   (course, amount): (Course, Size) = match @motion.course {
     :wall => return 0
-    :air(id) => if has_wax_ahead { (:icicle(id), 4000) } else { (:air(id), 0) }
-    :icicle(id) | :dangling(id, _) if has_wax_ahead => (:icicle(id), 700)
-    :icicle(id) => (:dangling(id, 1), 2200)
-    :dangling(id, rows) if rows < most_dangling_rows => (:dangling(id, rows + 1), 2200 - rows * 150)
-    :dangling(id, _) => (:air(id), 500)
+    :air(id) => if has_wax_ahead { (:icicle(id), 0) } else { (:air(id), 0) }
+    :icicle(id) | :dangling(id, _) if has_wax_ahead => (:icicle(id), 600)
+    :icicle(id) => (:dangling(id, 1), 1400)
+    :dangling(id, rows) if rows < most_dangling_rows => (:dangling(id, rows + 1), 1400)
+    :dangling(id, _) => (:air(id), 400)
   }
 
   @motion.course = course

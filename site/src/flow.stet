@@ -4,7 +4,7 @@ import ./crown { Crown }
 import ./crust { Crust }
 import ./drip { Drip, Motion }
 import ./icicles { IcicleId, Icicles }
-import ./shapes { Bead, Portion, Spot }
+import ./shapes { Portion, Spot }
 import ./sheet { Row }
 import ./tracks { Tracks }
 import ./wax { Wax }
@@ -60,17 +60,26 @@ fn Flow.cross_wall(edit self, edit wax: Wax, index: Size, row: Row) {
   var drip = copy wax.drips[index]
   drip.steer(wax.crust, @tracks)
   spot = spot_on(wax.crust, drip.motion.angle, sheet.middle_of_row(row))
-  if @icicles.catch_drip(spot, wax.crust) is some(id) { drip.motion.course = :icicle(id) }
+  (amount, half_width) = (drip.trail_amount(), drip.trail_half_width())
+  portions = if @icicles.catch_drip(spot, wax.crust) is some(id) {
+    drip.motion.course = :icicle(id)
+    shapes.end_of_trail(amount, spot, half_width, 12)
+  } else {
+    shapes.smoothed(shapes.trail(amount, spot, half_width), wax.crust, spot.radius)
+  }
+
   wax.move_drip(index, drip.motion)
-  half_width = Bead.of(drip.amount).radius * 0.8
-  @set(edit wax, index, shapes.trail(drip.trail_amount(wax.crust), spot, half_width))
+  @set(edit wax, index, portions)
 }
 
 fn Flow.cross_icicle(edit self, edit wax: Wax, index: Size, id: IcicleId, row: Row) {
   var drip = copy wax.drips[index]
   lane = icicles.lane_of(id)
   ahead = sheet.site_at(lane, min(row + 1, sheet.row_count - 1))
-  amount = drip.descend(wax.crust.piles[ahead].amount > 0)
+
+  // Little sets just under the root, which gives the icicle a rounded top.
+  rows_from_root = max(row - sheet.row_at(@icicles.roots[id].y), 1)
+  amount = min(drip.descend(wax.crust.piles[ahead].amount > 0), rows_from_root * 200)
   if @icicles.meets_wall(id, sheet.middle_of_row(row), wax.crust) { drip.motion.course = :wall }
   wax.move_drip(index, drip.motion)
   @set(edit wax, index, [Portion { site: sheet.site_at(lane, row), amount }])
@@ -82,7 +91,10 @@ fn bead_of(drip: Drip, crust: Crust, crown: Crown) -> List<Portion> {
     return shapes.hanging_bead(amount, icicles.lane_of(id), motion.y)
   }
 
-  shapes.frozen_bead(amount, spot_on(crust, motion.angle, motion.y), crown.rim_y(motion.angle))
+  spot = spot_on(crust, motion.angle, motion.y + sheet.row_height)
+  end = shapes.end_of_trail(drip.trail_amount(), spot, drip.trail_half_width(), 4)
+  rest = max(amount - end.sum(it => it.amount), 0)
+  end + shapes.frozen_bead(rest, spot, crown.rim_y(motion.angle))
 }
 
 fn puddle_of(drip: Drip, crust: Crust) -> List<Portion> {

@@ -10,9 +10,9 @@ pub type IcicleId = Int where 0 <= it < icicle_lanes
 pub fn lane_of(id: IcicleId) -> Lane { sheet.wall_lanes + id }
 
 // These are in millimeters. A drip that passes within `catching_distance` of a root runs onto it.
-const catching_distance: F32 = 3
-const least_spacing: F32 = 13
-const least_overhang: F32 = 2.4
+const catching_distance: F32 = 3.5
+const least_spacing: F32 = 10
+const least_overhang: F32 = 1.9
 
 // Each root is the place that an icicle hangs from. Roots are only ever added.
 pub type Icicles { pub readonly roots: List<Spot> = [] } where roots.size <= icicle_lanes
@@ -26,7 +26,7 @@ pub fn Icicles.catch_drip(edit self, spot: Spot, crust: Crust) -> IcicleId? {
   if @roots.any(root => crowds(root, spot)) or not overhangs(spot, crust) { return none }
 
   id = try IcicleId.of(@roots.size)
-  @roots.push(Spot { ..spot, radius: spot.radius - 0.8 })
+  @roots.push(Spot { ..spot, radius: spot.radius - 1.1 })
   id
 }
 

@@ -48,7 +48,8 @@ fn wax_in_height(millimeters: F32) -> Size {
 // gutters and takes down what's left.
 fn rim_speed(burning: Candle, post: Post, lean: Vec2) -> F32 {
   facing = lean.dot(direction(candle.angle_of(post)))
-  exposure = exp(facing * 0.7) + max(facing, 0).powi(8) * 2.5
+  under_tip = max(facing / max(lean.length(), 0.01), 0).powi(20) * lean.length().powi(4)
+  exposure = exp(facing * 0.9) + under_tip * 3
   height = F32(burning.rim[post] - burning.floor()) / F32(post_per_mm)
   guttering: F32 = if burning.core == 0 { 1 } else { 0 }
   sinking * (exposure * height / calm_rim + guttering)

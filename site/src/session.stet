@@ -3,6 +3,7 @@
 import browser
 import gpu
 import graphics
+import router
 import shading { Vec2, vec2 }
 import ./draft { Hand }
 import ./picture/camera
@@ -10,8 +11,14 @@ import ./picture/coat { Coat }
 import ./picture/picture
 import ./world { World, step_seconds }
 
-// The first thing that a visitor sees is a bottle with some history.
-const earlier_evenings = 3
+// The first thing that a visitor sees is a bottle with some history. An address such as
+// `?evenings=12` asks for more or less, up to what can be burned in a few seconds.
+const usual_history = 3
+const longest_history = 20
+
+fn earlier_evenings() -> Size {
+  (router.query("evenings")?.to_int() else usual_history).clamp(0, longest_history)
+}
 
 // `at` runs from (0, 0) to (1, 1) across the canvas.
 data Pointer { at: Vec2, is_pressed: Bool }
@@ -52,7 +59,7 @@ task find_gpu {
 task play {
   run while @screen is some(canvas)
 
-  var world = World.well_used(u32(Random.below(1_000_000)), earlier_evenings)
+  var world = World.well_used(u32(Random.below(1_000_000)), earlier_evenings())
   loop {
     _ = await Window.next_frame()
     if @has_gpu == true { await play_until_gpu_is_lost(canvas, edit world) }

@@ -29,12 +29,12 @@ pub data Bead { radius: F32, tail: F32 }
 // A large drip gets longer, and no wider.
 pub fn Bead.of(amount: Size) -> Bead {
   volume = F32(amount) / micrograms_per_mm3
-  radius = clamp((volume / 4.5).pow(0.333), 1.1, 2.5)
+  radius = clamp((volume / 3.5).pow(0.333), 1.1, 2.5)
   Bead { radius, tail: clamp(volume / radius.powi(2), radius * 3, 12) }
 }
 
 // How far the bead reaches below its middle.
-pub fn Bead.nose(self) -> F32 { @radius * 1.3 }
+pub fn Bead.nose(self) -> F32 { @radius * 1.5 }
 
 // How much of its greatest cross-section the bead has, this far below its middle.
 pub fn Bead.girth(self, below: F32) -> F32 {
@@ -48,6 +48,47 @@ pub data Spot { angle: F32, y: F32, radius: F32 }
 // One row of the rounded ridge that a drip leaves behind it.
 pub fn trail(amount: Size, spot: Spot, half_width: F32) -> List<Portion> {
   divide(amount, arch(spot, sheet.row_at(spot.y), half_width, 1))
+}
+
+// Where a drip stops or leaves the wall, its trail tapers off over some rows. `amount` is what a
+// full row would get.
+pub fn end_of_trail(amount: Size, spot: Spot, half_width: F32, rows: Size) -> List<Portion> {
+  var portions = List<Portion>()
+  for row in 0..rows {
+    below = Spot { ..spot, y: spot.y + F32(row) * sheet.row_height }
+    narrowing = sqrt(1 - F32(row) / F32(rows))
+    portions += trail(amount * (rows - row) / rows, below, half_width * narrowing)
+  }
+
+  portions
+}
+
+const smoothing_rows = 5
+
+// Liquid wax fills small dents and runs thin over small bumps, so each coat leaves the wall
+// smoother.
+pub fn smoothed(portions: [Portion], crust: Crust, radius: F32) -> List<Portion> {
+  per_mm = radius * lane_angle * sheet.row_height * micrograms_per_mm3
+  portions.map(portion => {
+    share = clamp(0.85 + dent_at(portion.site, crust) / per_mm * 1.3, 0.3, 1.7)
+    Portion {
+      ..portion,
+      amount: (F32(portion.amount) * share).to_int_clamped(0, 2 * portion.amount),
+    }
+  })
+}
+
+// How much less wax a site has than the average of those just above and below it.
+fn dent_at(site: Site, crust: Crust) -> F32 {
+  here = crust.piles[site].amount
+  var missing = 0
+  for rows in -smoothing_rows..=smoothing_rows {
+    if crust.piles.get(site + rows * sheet.lane_count) is some(pile) {
+      missing += pile.amount - here
+    }
+  }
+
+  F32(missing) / F32(2 * smoothing_rows)
 }
 
 // A drip that has stopped on the wall. Its tail is cut off above `top_y`.
@@ -84,8 +125,10 @@ pub fn puddle_row(crust: Crust, lane: Lane) -> Row {
   var found: Row = row_count - 1, least: F32? = none
   for row in reverse row_count - deepest_puddle_rows..row_count {
     height = sheet.table_y - sheet.middle_of_row(row)
-    reach = bottle.site_radius(crust, lane, row) + 2.2 * sqrt(height * height + 4)
-    if reach < (least else reach + 1) { (found, least) = (row, reach) }
+    spread =
+      max(bottle.site_radius(crust, lane, row) - bottle.radius_with(0, lane, row_count - 1), 0)
+    fullness = spread * spread + 24 * height
+    if fullness < (least else fullness + 1) { (found, least) = (row, fullness) }
   }
 
   found

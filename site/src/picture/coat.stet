@@ -11,11 +11,12 @@ import ../world { World }
 // `paint` is premultiplied.
 pub data Cell { thickness: F32 = 0, wetted_at: F32 = -99, paint: Rgba = transparent }
 
-// `amounts` is what each site held when it was last sent, and `thickest` is the most that each row
-// of the wall has had on it.
+// `amounts` is what each site held when it was last sent. `thickest` is the most that each row of
+// the wall has had on it, and `widest` is the same for each icicle.
 pub type Coat {
   pub readonly grid: Grid<Cell>,
   pub readonly thickest: List<F32>,
+  pub readonly widest: List<F32>,
   amounts: List<Size>,
 }
 
@@ -25,6 +26,7 @@ pub fn Coat.new() -> Coat {
   Coat {
     grid: Grid.filled(lane_count, row_count, Cell {}),
     thickest: List.filled(row_count, F32(0)),
+    widest: List.filled(sheet.icicle_lanes, F32(0)),
     amounts: List.filled(sheet.site_count, 0),
   }
 }
@@ -51,7 +53,8 @@ fn Coat.find_changes(edit self, shown: World) -> List<Patch> {
     @amounts[site] = pile.amount
     (lane, row) = (Lane(site % lane_count), Row(site / lane_count))
     thickness = bottle.radius_with(pile.amount, lane, row) - bottle.radius_with(0, lane, row)
-    if lane < wall_lanes { @thickest[row] = max(@thickest[row], thickness) }
+    edit most = if lane < wall_lanes { @thickest[row] } else { @widest[lane - wall_lanes] }
+    most = max(most, thickness)
     wetted_at = shown.flow.tracks.wetted_at[site]
     cell = Cell { thickness, wetted_at, paint: color_of(pile, thickness, colors) }
     patches.push(Patch { site: u32(site), cell })

@@ -3,13 +3,13 @@ import shading { Rgb, Vec2, Vec3, exp, noise, rgb, saturate, smoothstep, vec2 }
 import ../sheet { table_y }
 import ./stage { Stage, candlelight, lamplight, moonlight }
 
-const label_y = table_y - 33
+const label_y = table_y - 30
 const wine_y = table_y - 24
 
 // `angle` is the sheet's, so the label goes around when the bottle is turned.
 pub fn color_at(at: Vec2, angle: F32, normal: Vec3, stage: Stage) -> Rgb {
-  on_label = vec2(sheet.turn_between(0, angle) * 41, at.y - label_y)
-  inside_label = (1 - (on_label / vec2(25, 19)).length()) * 20
+  on_label = vec2(sheet.turn_between(0, angle) * 37, at.y - label_y)
+  inside_label = (1 - (on_label / vec2(22, 17)).length()) * 20
   paper = label(on_label, inside_label) * stage.light_on(at, normal) * 1.3
   bare_glass(at, normal, stage).mix(paper, stage.coverage(inside_label))
 }

@@ -7,6 +7,7 @@ import ../world { World }
 import ./coat { Coat }
 import ./cup
 import ./flame
+import ./hanging
 import ./motes
 import ./relief { Relief }
 import ./wall
@@ -29,7 +30,10 @@ pub fn draw(canvas: HTMLCanvasElement, shown: World, view: Camera2d, edit set_wa
       (pixel, mote) => mote.color_at(pixel.uv),
     )
     draw_cup_and_flame(edit pass, stage)
+    strands = hanging.strands(shown.flow.icicles.roots, set_wax.widest, stage.turn)
+    hanging.draw(edit pass, strands.filter(it => it.nearness < 0), stage, wax)
     wall.draw(edit pass, stage, wax, set_wax.thickest)
+    hanging.draw(edit pass, strands.filter(it => it.nearness >= 0), stage, wax)
   })
 
   frame.render_to_screen(black, (edit pass) => pass.fill(pixel => {

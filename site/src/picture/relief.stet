@@ -1,18 +1,14 @@
 // The surface of the wax in one frame, laid out flat as on the sheet. The running drips are added
 // to the set wax here, so that they're lit as one thing and a drip freezes without a jump.
-import gpu
 import graphics { Fragment, Frame, Grid, Output, Texture }
 import shading {
   Quad, Rgb, Rgba, Vec2, Vec4, modulo, rgba, saturate, smoothstep, sqrt, transparent, vec2, vec4,
 }
-import ../bottle
-import ../crust { Crust }
-import ../drip { Drip }
-import ../shapes { Bead }
 import ../sheet { lane_angle, row_count, row_height, wall_lanes }
 import ../tracks
 import ../world { World }
 import ./coat { Cell, Coat }
+import ./swellings
 
 // The wall's first lane is repeated after its last, so that sampling blends across the seam.
 const column_count = sheet.lane_count + 1
@@ -26,9 +22,15 @@ pub type Relief { form: Texture, paint: Texture, sheen: Texture }
 // `openness` is 0 at the bottom of a crease and 1 on a ridge, and `paint` is premultiplied.
 pub data Surface { thickness: F32, slope: Vec2, openness: F32, paint: Rgba, wetness: F32 }
 
+pub fn Surface.dye(self) -> Rgb { @paint.rgb() / max(@paint.a, 0.01) }
+
 pub fn place_on_wall(angle: F32, y: F32) -> Vec2 {
   column = modulo(angle / lane_angle - 0.5, F32(wall_lanes)) + 0.5
   vec2(column / F32(column_count), y / sheet.table_y)
+}
+
+pub fn place_on_icicle(id: u32, y: F32) -> Vec2 {
+  vec2((F32(wall_lanes) + F32(id) + 1.5) / F32(column_count), y / sheet.table_y)
 }
 
 pub fn Relief.thickness_at(self, place: Vec2) -> F32 { @form.sample(place).r }
@@ -45,7 +47,7 @@ pub fn Relief.surface_at(self, place: Vec2) -> Surface {
 }
 
 pub fn Relief.render(edit frame: Frame, shown: World, set_wax: Coat) -> Relief {
-  drips = render_drips(edit frame, shown)
+  drips = swellings.render(edit frame, shown.wax)
   (color, time) = (shown.dye().color(), shown.time())
   formats: [graphics.Format; 3] = [:rgba16_float, :rgba16_float, :r16_float]
   textures = frame.render_to_textures(column_count, row_count, formats, (edit pass) => {
@@ -56,11 +58,16 @@ pub fn Relief.render(edit frame: Frame, shown: World, set_wax: Coat) -> Relief {
 }
 
 fn describe(cells: Grid<Cell>, drips: Texture, pixel: Fragment, running: Rgb, time: F32) -> Output {
-  (lane, row) = (pixel.column() % wall_lanes, pixel.row())
+  (column, row) = (pixel.column(), pixel.row())
+  lane = if column > wall_lanes { column - 1 } else { column % wall_lanes }
   cell = cells.at(lane, row)
   liquid = saturate(drips.load(lane, row).r * 4)
   Output {
-    color: form_of_wall(cells, drips, lane, row),
+    color: if lane < wall_lanes {
+      form_of_wall(cells, drips, lane, row)
+    } else {
+      form_of_icicle(cells, drips, lane, row)
+    },
     second: cell.paint.mix(running.opaque(), liquid),
     third: rgba(max(liquid, tracks.wetness_after(time - cell.wetted_at) * 0.85), 0, 0, 1),
   }
@@ -89,58 +96,19 @@ fn form_of_wall(cells: Grid<Cell>, drips: Texture, lane: Int, row: Int) -> Rgba 
   openness = if is_at_mouth {
     0.85
   } else {
-    smoothstep(-0.9, 0.3, here - (far.x + far.y + far.z + far.w) / 4)
+    smoothstep(-0.9, 0.3, here - far.dot(vec4(0.32, 0.32, 0.24, 0.12)))
   }
 
   rgba(here, (near.y - near.x) / (2 * lane_angle), (near.w - near.z) / (2 * row_height), openness)
 }
 
-// `middle` is in lanes and rows, and `scale` is how many of each there are to a millimeter.
-data Swelling { middle: Vec2, scale: Vec2, bead: Bead, veer: F32 }
-
-fn Swelling.of(running: Drip, crust: Crust) -> Swelling {
-  (angle, y) = (running.motion.angle, running.motion.y)
-  Swelling {
-    middle: vec2(modulo(angle / lane_angle, F32(wall_lanes)), y / row_height),
-    scale: vec2(1 / (bottle.wall_radius(crust, angle, y) * lane_angle), 1 / row_height),
-    bead: Bead.of(running.amount),
-    veer: running.motion.veer,
-  }
+// A drip wraps around an icicle, so it's their cross-sections that add up.
+fn icicle_radius(cells: Grid<Cell>, drips: Texture, lane: Int, row: Int) -> F32 {
+  vec2(cells.at(lane, row).thickness, drips.load(lane, row).r).length()
 }
 
-fn Swelling.quad(self) -> Quad {
-  Quad.rectangle(@middle, vec2(@bead.radius * 4, @bead.tail * 2) * @scale, 0)
-}
-
-fn Swelling.height_at(self, at: Vec2) -> F32 {
-  offset = (at - @middle) / @scale
-  girth = @bead.girth(offset.y)
-  across = (offset.x - offset.y * @veer * 0.4) / @bead.radius
-  if at.x > F32(wall_lanes) { return 0 }
-  @bead.radius * 0.85 * max(girth - across * across, 0).pow(0.75)
-}
-
-fn render_drips(edit frame: Frame, shown: World) -> Texture {
-  var swellings = List<Swelling>()
-  for running in shown.wax.drips {
-    // A second copy, one turn away, supplies any part that lies across the seam.
-    swelling = Swelling.of(running, shown.wax.crust)
-    turn = F32(wall_lanes) * shading.sign(F32(wall_lanes / 2) - swelling.middle.x)
-    swellings += [swelling, Swelling { ..swelling, middle: swelling.middle + vec2(turn, 0) }]
-  }
-
-  frame.render_to_texture(
-    sheet.lane_count,
-    row_count,
-    transparent,
-    format: :r16_float,
-    (edit pass) => {
-      pass.draw_quads(
-        gpu.Buffer.of(swellings),
-        :max,
-        it => it.quad(),
-        (pixel, it) => rgba(it.height_at(pixel.position_2d()), 0, 0, 1),
-      )
-    },
-  )
+fn form_of_icicle(cells: Grid<Cell>, drips: Texture, lane: Int, row: Int) -> Rgba {
+  (above, below) =
+    (icicle_radius(cells, drips, lane, row - 1), icicle_radius(cells, drips, lane, row + 1))
+  rgba(icicle_radius(cells, drips, lane, row), 0, (below - above) / (2 * row_height), 1)
 }

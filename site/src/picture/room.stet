@@ -97,7 +97,7 @@ const table_radius: F32 = 310
 
 // The answer's y is toward the viewer.
 fn place_on_table(at: Vec2) -> Vec2 {
-  scale = (table_y - horizon_y) / (at.y - horizon_y + 4)
+  scale = (table_y - horizon_y) / (at.y - horizon_y)
   vec2(at.x * scale, viewer_distance * (1 - scale))
 }
 
@@ -110,7 +110,8 @@ fn tablecloth(at: Vec2, stage: Stage) -> Rgb {
     .mix(rgb(0.42, 0.02, 0.025), saturate(stripes - 1))
 
   // The bottle's shadow swings away from the flame as that leans.
-  shadow = 0.25 + 0.75 * smoothstep(35, 95, (at + vec2(stage.light_at.x * 2, 0)).length())
+  shadow = 0.3 * smoothstep(26, 52, at.length())
+    + 0.7 * smoothstep(45, 100, (at + vec2(stage.light_at.x * 2, 0)).length())
   from_flame = stage.glow * shadow / (1 + at.length_squared() / 42_000).powi(2)
   cloth
     * (candlelight * (from_flame * 0.55) + lamplight * (0.035 * smoothstep(22, 40, at.length())))

@@ -3,8 +3,10 @@
 // The picture is flat, and is seen from the side. Its x is in millimeters from the bottle's axis,
 // and its y is the sheet's. For lighting, a z says how far a thing stands out toward the viewer.
 import shading { Camera2d, Rgb, Vec2, Vec3, noise, rgb, saturate, smoothstep, vec2, vec3 }
+import ../bottle
 import ../candle
 import ../crown { Crown }
+import ../sheet
 import ../world { World }
 
 pub const candlelight = rgb(1, 0.66, 0.34)
@@ -61,6 +63,12 @@ pub fn Stage.of(shown: World, view: Camera2d, rows: Int) -> Stage {
 // Where the rim is in the picture, at this angle from the viewer.
 pub fn Stage.rim_y(self, facing: F32) -> F32 {
   @crown.rim_y(facing - @turn) + tilt * candle.radius * facing.cos()
+}
+
+// Things that stand nearer to the viewer meet the cloth lower in the picture. This takes that out
+// of a pixel's y, to give the sheet's.
+pub fn without_sag(y: F32, nearness: F32) -> F32 {
+  y - nearness * 0.15 * smoothstep(bottle.shoulder_y + 18, sheet.table_y - 5, y)
 }
 
 // How much of a pixel a shape covers, if the pixel's middle is this far inside it.

@@ -8,20 +8,17 @@ import ../candle
 import ../sheet { mouth_y, table_y }
 import ./glass
 import ./relief { Relief, Surface, place_on_wall }
-import ./stage { Stage, candlelight }
+import ./stage { Stage, candlelight, without_sag }
 
 pub fn draw(edit pass: RenderPass, stage: Stage, wax: Relief, thickest: [F32]) {
   width = 2 * (bottle.shoulder_radius + (thickest.max() else 0) + relief.tallest_drip + 1)
-  bounds = Quad.rectangle(vec2(0, table_y / 2), vec2(width, table_y + 2 * stage.lift + 2), 0)
+  bounds = Quad.rectangle(vec2(0, table_y / 2), vec2(width, table_y + 2 * stage.lift + 30), 0)
   limits = gpu.Buffer.of(search_limits(thickest))
   pass.draw_quads(
     gpu.Buffer.of([bounds]),
     :alpha,
     it => it,
-    (pixel, _) => {
-      at = pixel.position_2d()
-      color_at(at, stage, wax, limits.items().get(sheet.row_at(at.y)) else 0)
-    },
+    (pixel, _) => color_at(pixel.position_2d(), stage, wax, limits.items()),
   )
 }
 
@@ -36,10 +33,17 @@ fn bare_radius(y: F32) -> F32 {
   if y < mouth_y { candle.radius } else { bottle.glass_radius(y) }
 }
 
-fn color_at(seen_at: Vec2, stage: Stage, wax: Relief, thickest: F32) -> Rgba? {
-  // A new candle is drawn a little above its place while it's being lowered.
+// A new candle is drawn a little above its place while it's being lowered, and the bottle's foot
+// curves toward the viewer.
+fn sheet_y(seen_at: Vec2, stage: Stage) -> F32 {
+  if seen_at.y < mouth_y { return min(seen_at.y + stage.lift, mouth_y - 0.8) }
+  without_sag(seen_at.y, 32 * saturate(1 - (seen_at.x / 38).powi(2)))
+}
+
+fn color_at(seen_at: Vec2, stage: Stage, wax: Relief, limits: [F32]) -> Rgba? {
   is_candle = seen_at.y < mouth_y
-  at = if is_candle { vec2(seen_at.x, min(seen_at.y + stage.lift, mouth_y - 0.8)) } else { seen_at }
+  at = vec2(seen_at.x, sheet_y(seen_at, stage))
+  thickest = limits.get(sheet.row_at(at.y)) else 0
   if at.x.abs() > bare_radius(at.y) + thickest { return none }
 
   sight = find_facing_part(at, stage, wax, thickest)
@@ -108,7 +112,7 @@ fn bottle_color(at: Vec2, facing: F32, surface: Surface, stage: Stage) -> Rgb {
   glass_slope = vec2(0, bottle.glass_radius(at.y + 0.5) - bottle.glass_radius(at.y - 0.5))
   under = glass.color_at(at, facing - stage.turn, normal_at(facing, glass_slope), stage)
   slope = glass_slope + surface.slope / vec2(bare_radius(at.y) + surface.thickness, 1)
-  dye = surface.paint.rgb() / max(surface.paint.a, 0.01)
-  over = stage.shade_wax(dye, at, normal_at(facing, slope), surface.openness, surface.wetness)
+  over =
+    stage.shade_wax(surface.dye(), at, normal_at(facing, slope), surface.openness, surface.wetness)
   (under * min(0.35 + surface.openness * 0.8, 1)).mix(over, smoothstep(0.35, 0.65, surface.paint.a))
 }
