@@ -1,9 +1,12 @@
 // The page: a canvas that fills the window, with the controls over it.
 import browser
+import widgets/tooltips
+import ./controls { Controls }
+import ./readout { Readout }
 import ./session
 
 view Page() {
-  <main>
+  <main class="dark">
     <canvas
       role="img"
       aria-label="A candle drips down a wine bottle on a restaurant table."
@@ -14,8 +17,12 @@ view Page() {
       on.pointercancel={session.lose_pointer()}
       on.pointerleave={session.lose_pointer()}
     ></canvas>
-    <p>
-      if session.has_gpu == false { "This page needs WebGPU." } else { "Evening {session.evening}" }
-    </p>
+    if session.has_gpu == false {
+      <footer><p class="hint">"This page needs WebGPU."</p></footer>
+    } else if session.status is some(now) {
+      <Readout now={now}/>
+      <Controls now={now}/>
+    }
+    <tooltips.Tooltips/>
   </main>
 }

@@ -128,6 +128,28 @@ test "the bottle stands on a checked cloth, in front of a window" {
   expect cloth.any(is_red) and cloth.any(color => color.g > 70)
 }
 
+// The page's figures in tenths of a gram: unburned, burned, running, set and all.
+fn weights(tab: BrowserTab) -> List<Int> {
+  tab.texts(css("dd"))
+    .map(it => it.replace(".", "").replace(" g", "").to_int() else panic("it's a weight"))
+}
+
+test "the next candle has the color that was picked, and the account adds up" {
+  set_time_limit(120s)
+  tab = open_with_gpu()
+  wait(1s)
+  expect tab.texts(css("dt")) == ["Unburned", "Burned", "Running", "Set", "All wax"]
+  expect weights(tab)[..4].sum() == 240 and weights(tab)[4] == 240
+
+  tab.click("Cobalt")
+  expect tab.has_text(css(".hint"), "Cobalt is next.")
+  tab.click("Next candle")
+  expect becomes_true(5s, () => tab.is_visible("Evening 2"))
+  expect weights(tab) is [240, 60..=75, 0, 165..=180, 480]
+  watch(tab, 2s)
+  expect is_blue(color_at(tab, 0, 40)) and tab.is_visible("Evening 2")
+}
+
 test "a browser with no GPU is told what's missing" {
   expect open_tab("/").is_visible("This page needs WebGPU.")
 }

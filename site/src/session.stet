@@ -6,9 +6,11 @@ import graphics
 import router
 import shading { Vec2, vec2 }
 import ./draft { Hand }
+import ./dye { Dye }
 import ./picture/camera
 import ./picture/coat { Coat }
 import ./picture/picture
+import ./status { Status }
 import ./world { World, step_seconds }
 
 // The first thing that a visitor sees is a bottle with some history. An address such as
@@ -23,10 +25,16 @@ fn earlier_evenings() -> Size {
 // `at` runs from (0, 0) to (1, 1) across the canvas.
 data Pointer { at: Vec2, is_pressed: Bool }
 
-pub var evening = 1
+// Something that the visitor has asked for, which is done at the next frame.
+pub type Order = choose(Dye) | next_candle
+
+pub var status: Status? = none
 pub var has_gpu: Bool? = none
 var screen: HTMLCanvasElement? = none
 var pointer: Pointer? = none
+var orders: List<Order> = []
+
+pub fn order(wanted: Order) { @orders.push(wanted) }
 
 pub fn draw_on(canvas: HTMLCanvasElement) { @screen = canvas }
 
@@ -79,15 +87,24 @@ fn play_until_gpu_is_lost(canvas: HTMLCanvasElement, edit world: World) {
       is_pressed: it.is_pressed,
     }))
 
+    for wanted in replace(edit @orders, []) { carry_out(wanted, edit world) }
+
     // Steps are all the same length. A hidden tab gets no frames, so the gap is limited.
     unspent += min(F32(now - last_frame) / 1000, 0.1)
     last_frame = now
     while unspent >= step_seconds {
-      world.step()
+      world.advance()
       unspent -= step_seconds
     }
 
-    @evening = world.dyes.size
+    @status = Status.of(world)
     picture.draw(canvas, world, view, edit coat)
+  }
+}
+
+fn carry_out(wanted: Order, edit world: World) {
+  match wanted {
+    :choose(choice) => world.next_dye = choice
+    :next_candle => world.hurry()
   }
 }

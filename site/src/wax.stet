@@ -20,6 +20,8 @@ pub type Wax {
 // In micrograms. The pool counts as running.
 pub data Tally { unburned: Int, burned: Int, running: Int, set: Int }
 
+pub fn Tally.total(self) -> Int { @unburned + @burned + @running + @set }
+
 pub fn Wax.new() -> Wax { Wax { candle: Candle(), crust: Crust() } }
 
 pub fn Wax.tally(self) -> Tally {

@@ -12,6 +12,7 @@ pub const step_seconds: F32 = 1.0 / 60.0
 // Every layer is kept, so a page that's left open has to stop somewhere.
 pub const candles_in_box = 60
 
+const hurried_steps = 20
 const smoking_seconds: F32 = 2.5
 const arriving_seconds: F32 = 1.2
 
@@ -31,6 +32,7 @@ pub type World {
   pub draft: Draft,
   pub turn: F32 = 0,
   melting: Melting,
+  is_hurrying: Bool = false,
 }
 
 pub fn World.new(seed: u32, dye: Dye) -> World {
@@ -69,7 +71,15 @@ pub fn World.smoke(self) -> F32 {
 
 pub fn World.has_more_candles(self) -> Bool { @dyes.size < candles_in_box }
 
-pub fn World.step(edit self) {
+// Makes the rest of the evening pass in a few seconds.
+pub fn World.hurry(edit self) { @is_hurrying = @has_more_candles() }
+
+// Moves on by one step of the visitor's time.
+pub fn World.advance(edit self) {
+  for _ in 0..(if @is_hurrying { hurried_steps } else { 1 }) { @step() }
+}
+
+fn World.step(edit self) {
   @seconds_in_phase += step_seconds
   @flame = saturate(@flame + step_seconds * (if @phase == :burning { 1.5 } else { -3 }))
   @draft.step(candle.y_of(@wax.candle.level()), @time(), step_seconds)
@@ -93,5 +103,6 @@ fn World.bring_candle(edit self) {
   @wax.replace_candle()
   @dyes.push(@next_dye)
   @next_dye = @next_dye.following()
+  @is_hurrying = false
   @enter(:arriving)
 }

@@ -1,0 +1,43 @@
+// What the controls show of the world.
+import ./dye { Dye }
+import ./wax { Tally }
+import ./world { Phase, World }
+
+const micrograms_per_tenth = 100_000
+
+// `tally` is in tenths of a gram.
+pub data Status {
+  dyes: List<Dye>,
+  next_dye: Dye,
+  phase: Phase,
+  has_more_candles: Bool,
+  tally: Tally,
+}
+
+pub fn Status.of(shown: World) -> Status {
+  Status {
+    dyes: shown.dyes,
+    next_dye: shown.next_dye,
+    phase: shown.phase,
+    has_more_candles: shown.has_more_candles(),
+    tally: in_tenths(shown.wax.tally()),
+  }
+}
+
+// Rounding the running totals, and not each part, keeps the figures adding up on the screen too.
+fn in_tenths(exact: Tally) -> Tally {
+  claim result.total() == exact.total() / micrograms_per_tenth
+
+  unburned = exact.unburned / micrograms_per_tenth
+  with_burned = (exact.unburned + exact.burned) / micrograms_per_tenth
+  with_running = (exact.unburned + exact.burned + exact.running) / micrograms_per_tenth
+  Tally {
+    unburned,
+    burned: with_burned - unburned,
+    running: with_running - with_burned,
+    set: exact.total() / micrograms_per_tenth - with_running,
+  }
+}
+
+expect in_tenths(Tally { unburned: 150_000, burned: 250_000, running: 460_000, set: 840_000 })
+  == Tally { unburned: 1, burned: 3, running: 4, set: 9 }
