@@ -34,7 +34,7 @@ main > footer { inset: auto 0 0; display: grid; justify-items: center; gap: 0.3r
 }
 
 /* Each color is a little candle, and the chosen one stands up and is lit. */
-.dyes { display: flex; }
+.dyes, .tools { display: flex; }
 .swatch { display: grid; place-items: end center; width: 1.75rem; height: 2.5rem; padding: 0 0 0.15rem; }
 .swatch .wax { position: relative; width: 0.85rem; height: 1.25rem; border-radius: 3px; transition: height 0.2s; }
 .swatch .wax::before { content: ""; position: absolute; bottom: 100%; left: 50%; width: 1px; height: 4px; translate: -50%; background: #cdb79c; }

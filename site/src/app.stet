@@ -1,15 +1,23 @@
 // The page: a canvas that fills the window, with the controls over it.
 import browser
+import widgets/dialog
+import widgets/shortcuts
 import widgets/tooltips
+import ./commands
 import ./controls { Controls }
 import ./readout { Readout }
 import ./session
 
 view Page() {
-  <main class="dark">
+  var keys = shortcuts.Listener()
+
+  <main
+    class="dark"
+    on.keydown={if @keys.press(event, commands.all) is some(wanted) { session.order(wanted) }}
+  >
     <canvas
       role="img"
-      aria-label="A candle drips down a wine bottle on a restaurant table."
+      aria-label="A candle drips down a wine bottle on a restaurant table. The pointer and the arrow keys lean its flame."
       on.mount={session.draw_on(element)}
       on.pointerdown={session.press_pointer(event, true)}
       on.pointermove={session.move_pointer(event)}
@@ -24,5 +32,6 @@ view Page() {
       <Controls now={now}/>
     }
     <tooltips.Tooltips/>
+    <dialog.ConfirmDialog/>
   </main>
 }

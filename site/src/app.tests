@@ -36,6 +36,10 @@ fn is_ivory(color: TestColor) -> Bool {
   color.b > 75 and color.r >= color.g > color.b and color.g * 5 > color.r * 4
 }
 
+fn is_paper(color: TestColor) -> Bool {
+  color.r > color.g + 10 and color.g > color.b + 10 and color.b > 50
+}
+
 fn is_yellow(color: TestColor) -> Bool { color.r > color.g > 90 and color.b * 2 < color.g }
 
 fn is_pink(color: TestColor) -> Bool {
@@ -148,6 +152,41 @@ test "the next candle has the color that was picked, and the account adds up" {
   expect weights(tab) is [240, 60..=75, 0, 165..=180, 480]
   watch(tab, 2s)
   expect is_blue(color_at(tab, 0, 40)) and tab.is_visible("Evening 2")
+}
+
+test "the keys lean the flame, blow it out in a thread of smoke, and light it again" {
+  set_time_limit(120s)
+  tab = open_with_gpu()
+  wait(1s)
+  tab.press("left")
+  watch(tab, 400ms)
+  expect row_of(tab, -18, -10, -12).any(is_fiery) and not row_of(tab, 0, 18, -12).any(is_fiery)
+
+  tab.press("b")
+  watch(tab, 700ms)
+  expect flame_y(tab) is none
+  expect row_of(tab, -6, 6, -12).any(color => color.b > 70)
+  tab.click("Light")
+  watch(tab, 2s)
+  expect flame_y(tab) is not none
+}
+
+test "a new bottle is clean, and its label goes around when it's turned" {
+  set_time_limit(120s)
+  tab = open_with_gpu("/?evenings=1")
+  watch(tab, 500ms)
+  expect row_of(tab, -8, 8, 85).any(is_ivory)
+  tab.click("Teal")
+  tab.click("New bottle")
+  tab.click("Clear it away")
+  watch(tab, 2s)
+  expect tab.is_visible("Evening 1") and weights(tab)[3] == 0
+  expect is_teal(color_at(tab, 0, 40)) and not row_of(tab, -6, 6, 85).any(is_ivory)
+
+  expect is_paper(color_at(tab, -12, 185)) and not is_paper(color_at(tab, 27, 182))
+  tab.click("Turn right")
+  watch(tab, 1s)
+  expect not is_paper(color_at(tab, -12, 185)) and is_paper(color_at(tab, 27, 182))
 }
 
 test "a browser with no GPU is told what's missing" {

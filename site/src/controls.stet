@@ -1,5 +1,6 @@
 // The row of candles to choose from, and the buttons beside it.
 import icons { Icon }
+import ./commands
 import ./dye { Dye }
 import ./session
 import ./status { Status }
@@ -17,12 +18,41 @@ pub view Controls(now: Status) {
         class="primary"
         disabled={not now.has_more_candles}
         data-tip="Burn this one down quickly"
+        data-tip-keys="N"
         on.click={session.order(:next_candle)}
       >
         <Icon name={icons.fast_forward}/>"Next candle"
       </button>
+      <Tools now={now}/>
     </div>
   </footer>
+}
+
+view Tools(now: Status) {
+  is_out = now.phase == :blown_out
+
+  <div class="tools">
+    <Tool label="Turn left" data-tip-keys="A" on.click={session.order(:turn(-1))}>
+      <Icon name={icons.rotate_cw}/>
+    </Tool>
+    <Tool label="Turn right" data-tip-keys="D" on.click={session.order(:turn(1))}>
+      <Icon name={icons.rotate_ccw}/>
+    </Tool>
+    <Tool
+      label={if is_out { "Light" } else { "Blow out" }}
+      data-tip-keys="B"
+      on.click={session.order(:blow_out_or_light)}
+    >
+      <Icon name={if is_out { icons.flame } else { icons.wind }}/>
+    </Tool>
+    <Tool label="New bottle" on.click={await commands.ask_for_new_bottle()}>
+      <Icon name={icons.bottle_wine}/>
+    </Tool>
+  </div>
+}
+
+view Tool(label: Str, children: view(), ...button) {
+  <button class="ghost icon" aria-label={label} data-tip={label} ...>children()</button>
 }
 
 fn hint(now: Status) -> Text {

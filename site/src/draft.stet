@@ -30,6 +30,8 @@ pub fn Draft.follow(edit self, hand: Hand?) {
   @hand = hand
 }
 
+pub fn Draft.puff(edit self, heading: Vec2) { @gust = at_most(@gust * 0.5 + heading * 2, 2) }
+
 // The flame is on a spring, so it overshoots a little before it settles.
 pub fn Draft.step(edit self, flame_y: F32, time: F32, seconds: F32) {
   wind = if @hand is some(hand) and hand.is_pressed {

@@ -22,11 +22,13 @@ fn earlier_evenings() -> Size {
   (router.query("evenings")?.to_int() else usual_history).clamp(0, longest_history)
 }
 
+fn new_seed() -> u32 { u32(Random.below(1_000_000)) }
+
 // `at` runs from (0, 0) to (1, 1) across the canvas.
 data Pointer { at: Vec2, is_pressed: Bool }
 
 // Something that the visitor has asked for, which is done at the next frame.
-pub type Order = choose(Dye) | next_candle
+pub type Order = choose(Dye) | next_candle | puff(Vec2) | turn(Int) | blow_out_or_light | new_bottle
 
 pub var status: Status? = none
 pub var has_gpu: Bool? = none
@@ -67,7 +69,7 @@ task find_gpu {
 task play {
   run while @screen is some(canvas)
 
-  var world = World.well_used(u32(Random.below(1_000_000)), earlier_evenings())
+  var world = World.well_used(new_seed(), earlier_evenings())
   loop {
     _ = await Window.next_frame()
     if @has_gpu == true { await play_until_gpu_is_lost(canvas, edit world) }
@@ -87,7 +89,7 @@ fn play_until_gpu_is_lost(canvas: HTMLCanvasElement, edit world: World) {
       is_pressed: it.is_pressed,
     }))
 
-    for wanted in replace(edit @orders, []) { carry_out(wanted, edit world) }
+    for wanted in replace(edit @orders, []) { carry_out(wanted, edit world, edit coat) }
 
     // Steps are all the same length. A hidden tab gets no frames, so the gap is limited.
     unspent += min(F32(now - last_frame) / 1000, 0.1)
@@ -102,9 +104,13 @@ fn play_until_gpu_is_lost(canvas: HTMLCanvasElement, edit world: World) {
   }
 }
 
-fn carry_out(wanted: Order, edit world: World) {
+fn carry_out(wanted: Order, edit world: World, edit coat: Coat) {
   match wanted {
     :choose(choice) => world.next_dye = choice
     :next_candle => world.hurry()
+    :puff(toward) => world.draft.puff(toward)
+    :turn(notches) => world.turn_by(notches)
+    :blow_out_or_light => world.blow_out_or_light()
+    :new_bottle => (world, coat) = (World(new_seed(), world.next_dye), Coat())
   }
 }

@@ -1,4 +1,5 @@
 // One bottle, and the candles that are burned in it, evening after evening. Nothing here draws.
+import math { tau }
 import shading { direction, saturate }
 import ./candle
 import ./draft { Draft }
@@ -12,12 +13,13 @@ pub const step_seconds: F32 = 1.0 / 60.0
 // Every layer is kept, so a page that's left open has to stop somewhere.
 pub const candles_in_box = 60
 
+const notches_in_a_turn: F32 = 12
 const hurried_steps = 20
 const smoking_seconds: F32 = 2.5
 const arriving_seconds: F32 = 1.2
 
-// An evening goes from arriving to burning to spent.
-pub type Phase = arriving | burning | spent
+// An evening goes from arriving to burning to spent. The candle may be blown out on the way.
+pub type Phase = arriving | burning | blown_out | spent
 
 // `dyes` has the color of each evening so far. `flame` is the flame's size, from 0 to 1. The bottle
 // has been turned by `turn`, so an angle on the sheet faces the viewer when the two add up to 0.
@@ -30,7 +32,8 @@ pub type World {
   pub readonly flame: F32 = 0,
   pub next_dye: Dye,
   pub draft: Draft,
-  pub turn: F32 = 0,
+  pub readonly turn: F32 = 0,
+  wanted_turn: F32 = 0,
   melting: Melting,
   is_hurrying: Bool = false,
 }
@@ -66,13 +69,31 @@ pub fn World.arrival(self) -> F32 {
 
 // This falls from 1 to 0 after the flame goes out.
 pub fn World.smoke(self) -> F32 {
-  if @phase == :spent { saturate(1 - @seconds_in_phase / smoking_seconds) } else { 0 }
+  if @phase is :spent | :blown_out { saturate(1 - @seconds_in_phase / smoking_seconds) } else { 0 }
 }
 
 pub fn World.has_more_candles(self) -> Bool { @dyes.size < candles_in_box }
 
 // Makes the rest of the evening pass in a few seconds.
-pub fn World.hurry(edit self) { @is_hurrying = @has_more_candles() }
+pub fn World.hurry(edit self) {
+  if not @has_more_candles() { return }
+  if @phase == :blown_out { @enter(:burning) }
+  @is_hurrying = true
+}
+
+pub fn World.blow_out_or_light(edit self) {
+  @is_hurrying = false
+  match @phase {
+    :burning => @enter(:blown_out)
+    :blown_out => @enter(:burning)
+    :arriving | :spent => {}
+  }
+}
+
+// A positive number carries the bottle's face to the right.
+pub fn World.turn_by(edit self, notches: Int) {
+  @wanted_turn += F32(notches) * tau / notches_in_a_turn
+}
 
 // Moves on by one step of the visitor's time.
 pub fn World.advance(edit self) {
@@ -82,11 +103,13 @@ pub fn World.advance(edit self) {
 fn World.step(edit self) {
   @seconds_in_phase += step_seconds
   @flame = saturate(@flame + step_seconds * (if @phase == :burning { 1.5 } else { -3 }))
+  @turn += (@wanted_turn - @turn) * step_seconds * 7
   @draft.step(candle.y_of(@wax.candle.level()), @time(), step_seconds)
   @flow.step(edit @wax, step_seconds)
   match @phase {
     :arriving => if @seconds_in_phase > arriving_seconds { @enter(:burning) }
     :burning => @burn()
+    :blown_out => {}
     :spent => if @seconds_in_phase > smoking_seconds { @bring_candle() }
   }
 }

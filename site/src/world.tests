@@ -49,7 +49,7 @@ test "wax runs toward a hand that's held down, however the bottle is turned" {
   (at, facing) =
     each((vec2(90, 30), 1.57), (vec2(-90, 140), -1.57), (vec2(0, 140), 0.0), (vec2(0, -40), 3.14))
   var world = World(1, :teal)
-  world.turn = each(0.0, 2.0)
+  world.turn_by(each(0, 4))
   world.draft.follow(Hand { at, is_pressed: true })
   run_for(edit world, 15)
   expect share_near(world, F32(facing) - world.turn) > 0.9
@@ -66,4 +66,16 @@ test "a wave of the hand leans the flame the same way, and then dies down" {
   expect world.draft.lean.y * side > 0.9
   run_for(edit world, 8)
   expect world.draft.lean.length() < 0.65
+}
+
+test "a candle that's blown out keeps its wax, while its last drips set" {
+  var world = World.well_used(1, 0)
+  world.blow_out_or_light()
+  before = copy world.wax.candle
+  run_for(edit world, 30)
+  expect world.wax.candle == before and world.wax.drips.is_empty()
+
+  world.blow_out_or_light()
+  run_for(edit world, 1)
+  expect world.wax.candle.weight() < before.weight()
 }

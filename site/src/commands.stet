@@ -1,0 +1,26 @@
+// What the buttons and the keys do.
+import shading { vec2 }
+import widgets/dialog
+import widgets/shortcuts { Command }
+import ./session { Order }
+
+pub const all: List<Command<Order>> = [
+  Command { id: :puff(vec2(0, -1)), label: "Puff to the left", keys: "left" },
+  Command { id: :puff(vec2(0, 1)), label: "Puff to the right", keys: "right" },
+  Command { id: :puff(vec2(1, 0)), label: "Puff to the front", keys: "down" },
+  Command { id: :puff(vec2(-1, 0)), label: "Puff to the back", keys: "up" },
+  Command { id: :next_candle, label: "Next candle", keys: "n" },
+  Command { id: :turn(-1), label: "Turn left", keys: "a" },
+  Command { id: :turn(1), label: "Turn right", keys: "d" },
+  Command { id: :blow_out_or_light, label: "Blow out or light", keys: "b" },
+]
+
+pub fn ask_for_new_bottle() {
+  is_sure = await dialog.confirm(
+    "Start on a clean bottle?",
+    detail: "This one will be cleared away, with all its wax.",
+    accept: "Clear it away",
+    is_destructive: true,
+  )
+  if is_sure { session.order(:new_bottle) }
+}
