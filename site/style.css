@@ -7,7 +7,7 @@ canvas { position: fixed; inset: 0; width: 100%; height: 100%; touch-action: non
 
 /* Only the tray takes the pointer, so a draft can be made through the text. */
 main > header, main > footer { position: fixed; pointer-events: none; user-select: none; }
-main > header, .hint { text-shadow: 0 1px 4px #000, 0 0 12px #000; }
+main > header { text-shadow: 0 1px 4px #000, 0 0 12px #000; }
 
 main > header { top: 50%; right: max(1.5rem, 50vw - 66vh); width: 14rem; translate: 0 -62%; }
 h1 { margin: 0; font: italic 400 1.55rem/1.2 var(--font-heading); white-space: nowrap; }
@@ -17,9 +17,14 @@ main > header dl div { display: flex; justify-content: space-between; grid-colum
 main > header dl div:last-child { margin-top: 0.2rem; padding-top: 0.3rem; border-top: 1px solid #f6e7d033; }
 main > header dt { color: #cdb79c; }
 main > header dd { margin: 0; }
+main > header .hint { width: 100%; margin: 0.9rem 0 0; color: inherit; font-size: 0.85rem; }
+.trouble { position: fixed; inset: 45% 1rem auto; text-align: center; }
+
+.legend { display: flex; flex-wrap: wrap; gap: 0.2rem 0; width: 100%; margin: 0.7rem 0 0; padding: 0; font-size: 0.65rem; }
+.legend li { display: grid; width: 1.15rem; margin: 0; text-align: center; }
+.legend .wax { height: 0.7rem; }
 
 main > footer { inset: auto 0 0; display: grid; justify-items: center; gap: 0.3rem; padding: 0.5rem; }
-.hint { margin: 0; font-size: 0.85rem; text-align: center; }
 .tray {
   display: flex;
   flex-wrap: wrap;

@@ -26,7 +26,7 @@ view Page() {
       on.pointerleave={session.lose_pointer()}
     ></canvas>
     if session.has_gpu == false {
-      <footer><p class="hint">"This page needs WebGPU."</p></footer>
+      <p class="trouble" role="alert">"This page needs WebGPU."</p>
     } else if session.status is some(now) {
       <Readout now={now}/>
       <Controls now={now}/>

@@ -189,6 +189,53 @@ test "a new bottle is clean, and its label goes around when it's turned" {
   expect not is_paper(color_at(tab, -12, 185)) and is_paper(color_at(tab, 27, 182))
 }
 
+fn name_of(color: TestColor) -> Text? {
+  if is_ivory(color) { return "ivory" }
+  if is_red(color) and color.r > 150 { return "crimson" }
+  if is_yellow(color) { "saffron" } else { none }
+}
+
+// The bands that a slice shows on the way out from the glass. Seen close in a window that's 440
+// pixels high, a millimeter is four pixels.
+fn bands(tab: BrowserTab, side: Int, y: F64) -> List<Text> {
+  var names = List<Text>(), last: Text? = none
+  for out in 50..130 {
+    name = name_of(tab.color_at(css("canvas"), F64(240 + side * out), (y - 54.5) * 4.0))
+    if name == last and name is some(seen) and names.last() != seen { names.push(seen) }
+    last = name
+  }
+
+  names
+}
+
+// Steers one candle's wax to the right, and hurries it to its end.
+fn burn_to_the_right(tab: BrowserTab, next_evening: Int) {
+  tab.point_at(css("canvas"), 400.0, 100.0)
+  tab.pointer_down()
+  tab.press("n")
+  expect becomes_true(6s, () => tab.is_visible("Evening {next_evening}"))
+  tab.pointer_up()
+}
+
+test "a slice shows each evening's layer in order, on the side where it ran" {
+  set_time_limit(180s)
+  tab = open_with_gpu()
+  tab.resize(480, 440)
+  for evening in 2..=4 { burn_to_the_right(tab, evening) }
+  tab.click("Slice")
+  tab.click("Look closer")
+  watch(tab, 3s)
+  expect bands(tab, 1, 90) == ["ivory", "crimson", "saffron"]
+  expect bands(tab, -1, 90).is_empty()
+  expect is_green(tab.color_at(css("canvas"), 250.0, 150.0))
+  expect tab.texts(css(".legend li")) == ["1", "2", "3", "4"]
+  expect tab.attribute(css(".legend li:nth-child(2)"), "aria-label") == "Evening 2: Crimson"
+
+  tab.click("Slice")
+  wait(1s)
+  expect tab.count(css(".legend li")) == 0
+}
+
 test "a browser with no GPU is told what's missing" {
   expect open_tab("/").is_visible("This page needs WebGPU.")
 }

@@ -10,6 +10,8 @@ pub const all: List<Command<Order>> = [
   Command { id: :puff(vec2(1, 0)), label: "Puff to the front", keys: "down" },
   Command { id: :puff(vec2(-1, 0)), label: "Puff to the back", keys: "up" },
   Command { id: :next_candle, label: "Next candle", keys: "n" },
+  Command { id: :slice, label: "Slice", keys: "s" },
+  Command { id: :zoom, label: "Look closer", keys: "z" },
   Command { id: :turn(-1), label: "Turn left", keys: "a" },
   Command { id: :turn(1), label: "Turn right", keys: "d" },
   Command { id: :blow_out_or_light, label: "Blow out or light", keys: "b" },

@@ -7,7 +7,6 @@ import ./status { Status }
 
 pub view Controls(now: Status) {
   <footer>
-    <p class="hint">{hint(now)}</p>
     <div class="tray">
       <div class="dyes" role="group" aria-label="The next candle's color">
         for choice in Dye.all {
@@ -23,6 +22,14 @@ pub view Controls(now: Status) {
       >
         <Icon name={icons.fast_forward}/>"Next candle"
       </button>
+      <button
+        aria-pressed={now.is_slicing}
+        data-tip="See every evening's layer"
+        data-tip-keys="S"
+        on.click={session.order(:slice)}
+      >
+        <Icon name={icons.slice}/>"Slice"
+      </button>
       <Tools now={now}/>
     </div>
   </footer>
@@ -32,6 +39,13 @@ view Tools(now: Status) {
   is_out = now.phase == :blown_out
 
   <div class="tools">
+    <Tool
+      label={if now.is_close { "Sit back" } else { "Look closer" }}
+      data-tip-keys="Z"
+      on.click={session.order(:zoom)}
+    >
+      <Icon name={if now.is_close { icons.zoom_out } else { icons.zoom_in }}/>
+    </Tool>
     <Tool label="Turn left" data-tip-keys="A" on.click={session.order(:turn(-1))}>
       <Icon name={icons.rotate_cw}/>
     </Tool>
@@ -53,11 +67,6 @@ view Tools(now: Status) {
 
 view Tool(label: Str, children: view(), ...button) {
   <button class="ghost icon" aria-label={label} data-tip={label} ...>children()</button>
-}
-
-fn hint(now: Status) -> Text {
-  if not now.has_more_candles { return "That's the last candle in the box." }
-  "Hold or wave the pointer to lean the flame. {now.next_dye.label} is next."
 }
 
 view Swatch(choice: Dye, is_next: Bool) {

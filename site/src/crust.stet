@@ -22,7 +22,7 @@ pub spec fn is_built_on(pile: Pile, earlier: Pile) -> Bool {
 
 // How much of the pile had been laid by the end of an evening.
 pub fn Pile.amount_after(self, evening: Int) -> Size {
-  @layers.first_where(layer => layer.evening > evening)?.from else @amount
+  @layers.get(@layers.partition_point(layer => layer.evening <= evening))?.from else @amount
 }
 
 pub type Crust { pub readonly piles: List<Pile>, pub readonly weight: Size }

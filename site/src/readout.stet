@@ -1,4 +1,5 @@
-// The heading and the account of the wax, in the window's corner.
+// The heading, the account of the wax, and a hint at what to do.
+import ./controls { Chip }
 import ./status { Status }
 
 pub view Readout(now: Status) {
@@ -12,7 +13,26 @@ pub view Readout(now: Status) {
       <Weight label="Set" tenths={now.tally.set}/>
       <Weight label="All wax" tenths={now.tally.total()}/>
     </dl>
+    if now.is_slicing {
+      <ol class="legend" aria-label="The layers, from the glass outward">
+        for evening, color in now.dyes key evening {
+          <li aria-label="Evening {evening + 1}: {color.label}">
+            <Chip choice={color}/>"{evening + 1}"
+          </li>
+        }
+      </ol>
+    }
+    <p class="hint">{hint(now)}</p>
   </header>
+}
+
+fn hint(now: Status) -> Text {
+  if now.is_slicing {
+    return "Each band is one evening. Turn the bottle to cut it somewhere else."
+  }
+
+  if not now.has_more_candles { return "That's the last candle in the box." }
+  "Hold or wave the pointer to lean the flame. {now.next_dye.label} is next."
 }
 
 view Weight(label: Str, tenths: Int) {

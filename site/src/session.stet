@@ -4,10 +4,10 @@ import browser
 import gpu
 import graphics
 import router
-import shading { Vec2, vec2 }
+import shading { Camera2d, Vec2, vec2 }
 import ./draft { Hand }
 import ./dye { Dye }
-import ./picture/camera
+import ./picture/camera { Camera }
 import ./picture/coat { Coat }
 import ./picture/picture
 import ./status { Status }
@@ -27,8 +27,20 @@ fn new_seed() -> u32 { u32(Random.below(1_000_000)) }
 // `at` runs from (0, 0) to (1, 1) across the canvas.
 data Pointer { at: Vec2, is_pressed: Bool }
 
+fn Pointer.hand_in(self, view: Camera2d) -> Hand {
+  Hand { at: view.top_left + @at * view.size, is_pressed: @is_pressed }
+}
+
 // Something that the visitor has asked for, which is done at the next frame.
-pub type Order = choose(Dye) | next_candle | puff(Vec2) | turn(Int) | blow_out_or_light | new_bottle
+pub type Order =
+  | choose(Dye)
+  | next_candle
+  | puff(Vec2)
+  | turn(Int)
+  | blow_out_or_light
+  | new_bottle
+  | slice
+  | zoom
 
 pub var status: Status? = none
 pub var has_gpu: Bool? = none
@@ -77,40 +89,51 @@ task play {
 }
 
 fn play_until_gpu_is_lost(canvas: HTMLCanvasElement, edit world: World) {
-  var coat = Coat(), last_frame = await Window.next_frame(), unspent = step_seconds / 4
+  var coat = Coat(), camera = Camera()
+  var last_frame = await Window.next_frame(), unspent = step_seconds / 4
   loop {
     now = await Window.next_frame()
     if @has_gpu != true { return }
 
-    graphics.resize_to_display(canvas)
-    view = camera.view_for(F32(canvas.width) / F32(max(canvas.height, 1)))
-    world.draft.follow(@pointer.map(it => Hand {
-      at: view.top_left + it.at * view.size,
-      is_pressed: it.is_pressed,
-    }))
-
-    for wanted in replace(edit @orders, []) { carry_out(wanted, edit world, edit coat) }
-
-    // Steps are all the same length. A hidden tab gets no frames, so the gap is limited.
-    unspent += min(F32(now - last_frame) / 1000, 0.1)
+    // A hidden tab gets no frames, so the gap is limited.
+    seconds = min(F32(now - last_frame) / 1000, 0.1)
     last_frame = now
+    for wanted in replace(edit @orders, []) {
+      carry_out(wanted, edit world, edit coat, edit camera)
+    }
+
+    graphics.resize_to_display(canvas)
+    camera.glide(world.pool_y(), seconds)
+    view = camera.view(
+      F32(max(canvas.width, 1)) / F32(max(canvas.height, 1)),
+      coat.thickest.max() else 0,
+    )
+    world.draft.follow(@pointer.map(it => it.hand_in(view)))
+
+    unspent += seconds
     while unspent >= step_seconds {
       world.advance()
       unspent -= step_seconds
     }
 
-    @status = Status.of(world)
-    picture.draw(canvas, world, view, edit coat)
+    @status = Status.of(world, camera)
+    coat.catch_up(world)
+    picture.draw(canvas, world, coat, view, camera.knife_y())
   }
 }
 
-fn carry_out(wanted: Order, edit world: World, edit coat: Coat) {
+fn carry_out(wanted: Order, edit world: World, edit coat: Coat, edit camera: Camera) {
   match wanted {
     :choose(choice) => world.next_dye = choice
     :next_candle => world.hurry()
     :puff(toward) => world.draft.puff(toward)
     :turn(notches) => world.turn_by(notches)
     :blow_out_or_light => world.blow_out_or_light()
-    :new_bottle => (world, coat) = (World(new_seed(), world.next_dye), Coat())
+    :new_bottle => (world, coat, camera) = (World(new_seed(), world.next_dye), Coat(), Camera())
+    :zoom => camera.is_close = not camera.is_close
+    :slice => {
+      camera.is_slicing = not camera.is_slicing
+      if camera.is_slicing { world.turn_for_slicing() }
+    }
   }
 }

@@ -1,5 +1,6 @@
 // What the controls show of the world.
 import ./dye { Dye }
+import ./picture/camera { Camera }
 import ./wax { Tally }
 import ./world { Phase, World }
 
@@ -12,15 +13,19 @@ pub data Status {
   phase: Phase,
   has_more_candles: Bool,
   tally: Tally,
+  is_slicing: Bool,
+  is_close: Bool,
 }
 
-pub fn Status.of(shown: World) -> Status {
+pub fn Status.of(shown: World, camera: Camera) -> Status {
   Status {
     dyes: shown.dyes,
     next_dye: shown.next_dye,
     phase: shown.phase,
     has_more_candles: shown.has_more_candles(),
     tally: in_tenths(shown.wax.tally()),
+    is_slicing: camera.is_slicing,
+    is_close: camera.is_close,
   }
 }
 

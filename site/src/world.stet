@@ -6,6 +6,8 @@ import ./draft { Draft }
 import ./dye { Dye }
 import ./flow { Flow }
 import ./melting { Melting }
+import ./sheet
+import ./slice
 import ./wax { Wax }
 
 pub const step_seconds: F32 = 1.0 / 60.0
@@ -60,6 +62,8 @@ pub fn World.well_used(seed: u32, evenings: Size) -> World {
 
 pub fn World.time(self) -> F32 { F32(@flow.tracks.time) }
 
+pub fn World.pool_y(self) -> F32 { candle.y_of(@wax.candle.level()) }
+
 pub fn World.dye(self) -> Dye { @dyes[@wax.evening] }
 
 // This goes from 0 to 1 as a new candle is put in the bottle.
@@ -95,6 +99,12 @@ pub fn World.turn_by(edit self, notches: Int) {
   @wanted_turn += F32(notches) * tau / notches_in_a_turn
 }
 
+// Turns the bottle, by a quarter turn at most, until its best slice lies across the picture.
+pub fn World.turn_for_slicing(edit self) {
+  best = tau / 4 - slice.best_angle(@wax.crust, @dyes.size)
+  @wanted_turn += sheet.turn_between(2 * @wanted_turn, 2 * best) / 2
+}
+
 // Moves on by one step of the visitor's time.
 pub fn World.advance(edit self) {
   for _ in 0..(if @is_hurrying { hurried_steps } else { 1 }) { @step() }
@@ -104,7 +114,7 @@ fn World.step(edit self) {
   @seconds_in_phase += step_seconds
   @flame = saturate(@flame + step_seconds * (if @phase == :burning { 1.5 } else { -3 }))
   @turn += (@wanted_turn - @turn) * step_seconds * 7
-  @draft.step(candle.y_of(@wax.candle.level()), @time(), step_seconds)
+  @draft.step(@pool_y(), @time(), step_seconds)
   @flow.step(edit @wax, step_seconds)
   match @phase {
     :arriving => if @seconds_in_phase > arriving_seconds { @enter(:burning) }

@@ -1,6 +1,7 @@
 // The bottle itself: green glass with the last of the wine in it, and a paper label.
-import shading { Rgb, Vec2, Vec3, exp, noise, rgb, saturate, smoothstep, vec2 }
-import ../sheet { table_y }
+import shading { Rgb, Rgba, Vec2, Vec3, exp, noise, rgb, saturate, smoothstep, sqrt, vec2, vec3 }
+import ../bottle
+import ../sheet { mouth_y, table_y }
 import ./stage { Stage, candlelight, lamplight, moonlight }
 
 const label_y = table_y - 30
@@ -14,8 +15,8 @@ pub fn color_at(at: Vec2, angle: F32, normal: Vec3, stage: Stage) -> Rgb {
   bare_glass(at, normal, stage).mix(paper, stage.coverage(inside_label))
 }
 
-fn bare_glass(at: Vec2, normal: Vec3, stage: Stage) -> Rgb {
-  // The flame shines down through the glass, and is caught where the wall is seen edge on.
+// The flame shines down through the glass, and is caught where the wall is seen edge on.
+fn light_within(at: Vec2, normal: Vec3, stage: Stage) -> Rgb {
   edge = 1 - saturate(normal.z)
   caught =
     0.1 + 0.5 * exp(-((edge - 0.5) / 0.16).powi(2)) + 0.3 * exp(-((normal.x + 0.45) / 0.3).powi(2))
@@ -23,16 +24,15 @@ fn bare_glass(at: Vec2, normal: Vec3, stage: Stage) -> Rgb {
     rgb(0.035, 0.14, 0.03).mix(rgb(0.11, 0.006, 0.012), smoothstep(-0.4, 0.4, at.y - wine_y))
   through = contents * (caught * (0.16 + stage.flame_reach(at) * 0.9))
   meniscus = candlelight * (exp(-((at.y - wine_y) / 0.4).powi(2)) * 0.03)
+  through + meniscus + candlelight * (edge.powi(5) * 0.1)
+}
 
-  // The room's lamps and its window show as long streaks.
+// The room's lamps and its window show as long streaks.
+fn bare_glass(at: Vec2, normal: Vec3, stage: Stage) -> Rgb {
   upright = smoothstep(0.75, 0.2, normal.y.abs())
-  streaks = lamplight * (smoothstep(0.07, 0.03, (normal.x - 0.62).abs()) * 0.14)
-    + moonlight * (smoothstep(0.07, 0.04, (normal.x + 0.8).abs()) * 0.14)
-  through
-    + meniscus
-    + streaks * upright
-    + stage.glints(at, normal, 1) * 0.7
-    + candlelight * (edge.powi(5) * 0.1)
+  streaks = lamplight * (smoothstep(0.09, 0, (normal.x - 0.62).abs()) * 0.14)
+    + moonlight * (smoothstep(0.08, 0, (normal.x + 0.8).abs()) * 0.14)
+  light_within(at, normal, stage) + streaks * upright + stage.glints(at, normal, 1) * 0.5
 }
 
 fn label(at: Vec2, inside: F32) -> Rgb {
@@ -57,4 +57,26 @@ fn distance_to_grape(at: Vec2) -> F32 {
   }
 
   nearest
+}
+
+const glass_thickness: F32 = 2.6
+
+// The far half of the bottle, seen from inside. The candle stands on what's left of the cork.
+pub fn cut_open(at: Vec2, stage: Stage) -> Rgba {
+  radius = bottle.glass_radius(at.y)
+  slope = bottle.glass_radius(at.y + 0.5) - bottle.glass_radius(at.y - 0.5)
+  inside = min((radius - at.x.abs()) / vec2(1, slope).length(), table_y - at.y)
+  across = at.x / radius
+  normal = vec3(-across, slope, sqrt(saturate(1 - across * across))).normalize_or_zero()
+  cork = rgb(0.36, 0.2, 0.09)
+    * (0.4 + 0.3 * noise(at.rotate(vec2(1.2, 0.9))) + 0.3 * noise(at.rotate(vec2(0.3, 0.5))))
+  hollow = (light_within(at, normal, stage) * 0.6).mix(cork, stage.coverage(mouth_y + 17 - at.y))
+  edge = rgb(0.04, 0.2, 0.07) * (0.6 + 0.5 * (inside / glass_thickness * 2 - 1).powi(2))
+  color = if inside > glass_thickness + stage.pixel {
+    hollow
+  } else {
+    edge.mix(hollow, stage.coverage(inside - glass_thickness))
+  }
+
+  color.with_alpha(stage.coverage(inside + stage.pixel / 2))
 }

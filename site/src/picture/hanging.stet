@@ -42,6 +42,9 @@ fn Strand.quad(self) -> Quad {
 }
 
 fn Strand.color_at(self, seen_at: Vec2, stage: Stage, wax: Relief) -> Rgba? {
+  is_in_front = @nearness >= 0 or seen_at.y > table_y
+  if is_in_front and seen_at.y < stage.knife_y { return none }
+
   across = seen_at.x - @x
   puddle = wax.thickness_at(place_on_icicle(@id, table_y))
   puddle_front = sqrt(max(puddle * puddle - across * across, 0))

@@ -1,8 +1,8 @@
 // Draws the world, from back to front.
 import browser
 import gpu
-import graphics { Frame, RenderPass }
-import shading { Camera2d, Quad, Rgb, black, exp, random, sqrt, transparent, vec2, vec3 }
+import graphics { Frame, RenderPass, Texture }
+import shading { Camera2d, black, exp, random, transparent, vec2 }
 import ../world { World }
 import ./coat { Coat }
 import ./cup
@@ -10,44 +10,39 @@ import ./flame
 import ./hanging
 import ./motes
 import ./relief { Relief }
-import ./wall
 import ./room
+import ./section
 import ./stage { Stage }
+import ./wall
 
-pub fn draw(canvas: HTMLCanvasElement, shown: World, view: Camera2d, edit set_wax: Coat) {
-  set_wax.catch_up(shown)
+pub fn draw(canvas: HTMLCanvasElement, shown: World, set_wax: Coat, view: Camera2d, knife_y: F32) {
   var frame = Frame.new(canvas)
+  stage = Stage.of(shown, view, frame.height, knife_y)
   wax = Relief.render(edit frame, shown, set_wax)
-  stage = Stage.of(shown, view, frame.height)
-  evening = F32(shown.wax.evening)
   scene = frame.render_to_texture(frame.width, frame.height, transparent, (edit pass) => {
     pass.camera = stage.view
-    pass.fill(pixel => room.color_at(pixel.position_2d(), stage, evening))
-    pass.draw_quads(
-      gpu.Buffer.of(motes.floating_in(shown.draft, stage)),
-      :add,
-      mote => mote.quad(),
-      (pixel, mote) => mote.color_at(pixel.uv),
-    )
+    draw_room(edit pass, shown, stage)
     draw_cup_and_flame(edit pass, stage)
     strands = hanging.strands(shown.flow.icicles.roots, set_wax.widest, stage.turn)
     hanging.draw(edit pass, strands.filter(it => it.nearness < 0), stage, wax)
     wall.draw(edit pass, stage, wax, set_wax.thickest)
     hanging.draw(edit pass, strands.filter(it => it.nearness >= 0), stage, wax)
+    section.draw(edit pass, shown, strands, stage)
   })
 
-  frame.render_to_screen(black, (edit pass) => pass.fill(pixel => {
-    vignette = 1 - (pixel.uv - vec2(0.5, 0.45)).length_squared() * 1.1
-
-    // A little grain hides the bands in dark gradients.
-    grain = 0.975 + 0.05 * random(pixel.row() *% 4099 +% pixel.column())
-    halo = flame.halo_at(stage.view.top_left + pixel.uv * stage.view.size, stage)
-    ((pixel.sample(scene, pixel.uv).rgb() + halo) * (vignette * grain)).map(expose)
-  }))
+  frame.render_to_screen(black, (edit pass) => develop(edit pass, scene, stage))
 }
 
-// Bright light fades gently to white, as it does on film.
-fn expose(light: F32) -> F32 { 1 - exp(-light * 1.5) }
+fn draw_room(edit pass: RenderPass, shown: World, stage: Stage) {
+  evening = F32(shown.wax.evening)
+  pass.fill(pixel => room.color_at(pixel.position_2d(), stage, evening))
+  pass.draw_quads(
+    gpu.Buffer.of(motes.floating_in(shown.draft, stage)),
+    :add,
+    mote => mote.quad(),
+    (pixel, mote) => mote.color_at(pixel.uv),
+  )
+}
 
 fn draw_cup_and_flame(edit pass: RenderPass, stage: Stage) {
   pass.draw_quads(
@@ -63,3 +58,21 @@ fn draw_cup_and_flame(edit pass: RenderPass, stage: Stage) {
     (pixel, _) => flame.color_at(pixel.position_2d(), stage).opaque(),
   )
 }
+
+// Adds the glows that lie over everything, and turns light into the screen's colors.
+fn develop(edit pass: RenderPass, scene: Texture, stage: Stage) {
+  pass.camera = stage.view
+  pass.fill(pixel => {
+    at = pixel.position_2d()
+    light =
+      pixel.sample(scene, pixel.uv).rgb() + flame.halo_at(at, stage) + section.wire_at(at, stage)
+    vignette = 1 - (pixel.uv - vec2(0.5, 0.45)).length_squared() * 1.1
+
+    // A little grain hides the bands in dark gradients.
+    grain = 0.975 + 0.05 * random(pixel.row() *% 4099 +% pixel.column())
+    (light * (vignette * grain)).map(expose)
+  })
+}
+
+// Bright light fades gently to white, as it does on film.
+fn expose(light: F32) -> F32 { 1 - exp(-light * 1.5) }

@@ -18,7 +18,7 @@ pub const tilt: F32 = 0.3
 
 // `pixel` is a pixel's width in millimeters. `glow` is the flame's brightness, which flickers
 // around 1 while it burns. As a new candle is lowered, its `lift` falls to 0 millimeters and its
-// `presence` rises to 1.
+// `presence` rises to 1. The bottle is cut open above `knife_y`.
 pub data Stage {
   view: Camera2d,
   pixel: F32,
@@ -32,20 +32,19 @@ pub data Stage {
   dye: Rgb,
   lift: F32,
   presence: F32,
+  knife_y: F32,
 }
 
-pub fn Stage.of(shown: World, view: Camera2d, rows: Int) -> Stage {
+pub fn Stage.of(shown: World, view: Camera2d, rows: Int, knife_y: F32) -> Stage {
   lean = shown.draft.lean
   flicker = (noise(vec2(shown.time() * 7, 0)) - 0.5) * (0.08 + 0.25 * lean.length_squared())
   Stage {
     view,
+    knife_y,
     pixel: view.size.y / F32(rows),
     time: shown.time(),
     turn: shown.turn,
-    light_at: vec2(
-      lean.y * 7,
-      candle.y_of(shown.wax.candle.level()) - 17 + lean.length_squared() * 5,
-    ),
+    light_at: vec2(lean.y * 7, shown.pool_y() - 17 + lean.length_squared() * 5),
     glow: shown.flame * (1 + flicker),
     lean,
     smoke: shown.smoke(),
@@ -89,7 +88,7 @@ const toward_window = vec3(-0.93, -0.3, 0.2)
 pub fn Stage.light_on(self, at: Vec2, normal: Vec3) -> Rgb {
   from_flame = saturate(normal.dot(@toward_flame(at)) * 0.8 + 0.2)
   candlelight * (from_flame * @flame_reach(at) * 0.95)
-    + lamplight * (0.06 + 0.42 * saturate(normal.dot(toward_lamp)).powi(2))
+    + lamplight * (0.08 + 0.5 * saturate(normal.dot(toward_lamp)).powi(2))
     + moonlight * (0.3 * saturate(normal.dot(toward_window)).powi(2))
 }
 

@@ -42,6 +42,7 @@ fn sheet_y(seen_at: Vec2, stage: Stage) -> F32 {
 
 fn color_at(seen_at: Vec2, stage: Stage, wax: Relief, limits: [F32]) -> Rgba? {
   is_candle = seen_at.y < mouth_y
+  if not is_candle and seen_at.y < stage.knife_y { return none }
   at = vec2(seen_at.x, sheet_y(seen_at, stage))
   thickest = limits.get(sheet.row_at(at.y)) else 0
   if at.x.abs() > bare_radius(at.y) + thickest { return none }
