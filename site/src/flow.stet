@@ -1,7 +1,7 @@
 // Runs the drips down the sheet, and sets their wax as they go.
 import ./bottle { wall_radius }
 import ./crown { Crown }
-import ./crust { Crust }
+import ./crust { Crust, preserves }
 import ./drip { Drip, Motion }
 import ./icicles { IcicleId, Icicles }
 import ./shapes { Portion, Spot }
@@ -20,9 +20,13 @@ pub type Flow { pub readonly tracks: Tracks, pub readonly icicles: Icicles }
 pub fn Flow.new() -> Flow { Flow { tracks: Tracks(), icicles: Icicles() } }
 
 pub fn Flow.step(edit self, edit wax: Wax, seconds: F32) {
+  claim preserves(wax.crust, old wax.crust)
+
   @tracks.dry(seconds)
   crown = Crown.of(wax.candle)
   for index in 0..wax.drips.size {
+    invariant preserves(wax.crust, old wax.crust)
+
     drip = wax.drips[index]
     if drip.is_on_table() {
       @set(edit wax, index, puddle_of(drip, wax.crust))

@@ -4,6 +4,7 @@ import random { Rng }
 import shading { Vec2, direction, exp }
 import ./candle { Candle, Post, post_count, post_per_mm }
 import ./crown { Crown }
+import ./crust { preserves }
 import ./sheet { CandleSite }
 import ./wax { Wax }
 
@@ -25,6 +26,8 @@ pub fn Melting.new(seed: u32) -> Melting { Melting { rng: random.stream(seed, 0)
 
 // `lean` points at the angle on the sheet that the flame leans toward, and is up to 1 long.
 pub fn Melting.step(edit self, edit wax: Wax, lean: Vec2, seconds: F32) {
+  claim preserves(wax.crust, old wax.crust)
+
   wax.melt_core(wax_in_height(sinking * seconds) * post_count)
   for post in 0..post_count {
     wax.melt_rim(post, wax_in_height(rim_speed(wax.candle, post, lean) * seconds))

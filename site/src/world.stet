@@ -2,6 +2,7 @@
 import math { tau }
 import shading { direction, saturate }
 import ./candle
+import ./crust { preserves }
 import ./draft { Draft }
 import ./dye { Dye }
 import ./flow { Flow }
@@ -107,6 +108,9 @@ pub fn World.turn_for_slicing(edit self) {
 
 // Moves on by one step of the visitor's time.
 pub fn World.advance(edit self) {
+  // Wax that has set below the candle stays put.
+  claim preserves(@wax.crust, old @wax.crust)
+
   for _ in 0..(if @is_hurrying { hurried_steps } else { 1 }) { @step() }
 }
 
