@@ -14,6 +14,10 @@ const catching_distance: F32 = 3.5
 const least_spacing: F32 = 10
 const least_overhang: F32 = 1.9
 
+// A large mound makes a shoulder of its own, above the glass's.
+const highest_root_y = shoulder_y - 30
+const lowest_root_y = shoulder_y + 18
+
 // Each root is the place that an icicle hangs from. Roots are only ever added.
 pub type Icicles { pub readonly roots: List<Spot> = [] } where roots.size <= icicle_lanes
 
@@ -21,7 +25,7 @@ pub fn Icicles.new() -> Icicles { Icicles {} }
 
 // The icicle that a drip at this spot leaves the wall by, which may be a new one.
 pub fn Icicles.catch_drip(edit self, spot: Spot, crust: Crust) -> IcicleId? {
-  if not (shoulder_y - 8 < spot.y < shoulder_y + 18) { return none }
+  if not (highest_root_y < spot.y < lowest_root_y) { return none }
   if @roots.find_where(root => catches(root, spot)) is some(id) { return id }
   if @roots.any(root => crowds(root, spot)) or not overhangs(spot, crust) { return none }
 

@@ -79,3 +79,62 @@ test "a candle that's blown out keeps its wax, while its last drips set" {
   run_for(edit world, 1)
   expect world.wax.candle.weight() < before.weight()
 }
+
+test "after nine evenings, the knife finds a slice that shows them all" {
+  var world = World.well_used(each(1, 2, 3), 9)
+  world.blow_out_or_light()
+  world.turn_for_slicing()
+  run_for(edit world, 3)
+
+  var seen = Set<Int>()
+  for facing in [tau / 4, -tau / 4] {
+    for row in sheet.candle_rows..sheet.row_count {
+      pile = world.wax.crust.piles[sheet.site_at(sheet.lane_at(F32(facing) - world.turn), row)]
+      expect pile.layers.is_sorted_by(layer => layer.evening)
+      for layer in pile.layers { seen.add(layer.evening) }
+    }
+  }
+
+  for evening in 0..9 { expect seen.has(evening) }
+}
+
+test "a whole box burns to the end and stops, even if it all runs down one side" {
+  set_time_limit(180s)
+  var world = World(1, :ivory)
+  world.draft.follow(Hand { at: vec2(90, 30), is_pressed: each(false, true) })
+  for _ in 1..candles_in_box { finish_evening(edit world) }
+  run_for(edit world, 200)
+
+  tally = world.wax.tally()
+  expect world.phase == :spent and world.dyes.size == 60
+  expect tally.unburned == 0 and tally.running == 0 and tally.burned + tally.set == 1_440_000_000
+}
+
+type Fiddle = point(i8, u8, Bool) | leave | puff(i8) | turn(i8) | blow | slice | hurry | wait(u8)
+
+test "no fiddling stops an evening from ending with all its wax below the mouth" (
+  fiddles: [Fiddle; 12],
+) {
+  set_time_limit(300s)
+  var world = World.well_used(1, 0)
+  for fiddle in fiddles {
+    match fiddle {
+      :point(x, y, is_pressed) =>
+        world.draft.follow(Hand { at: vec2(F32(x) * 3, F32(y) - 48), is_pressed })
+      :leave => world.draft.follow(none)
+      :puff(angle) => world.draft.puff(direction(F32(angle)))
+      :turn(notches) => world.turn_by(notches)
+      :blow => world.blow_out_or_light()
+      :slice => world.turn_for_slicing()
+      :hurry => world.hurry()
+      :wait(steps) => for _ in 0..steps { world.advance() }
+    }
+
+    world.advance()
+    expect world.draft.lean.length() < 1.001
+  }
+
+  world.hurry()
+  finish_evening(edit world)
+  expect world.wax.crust.piles[..sheet.candle_sites].all(pile => pile.amount == 0)
+}
