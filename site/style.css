@@ -48,7 +48,7 @@ main > footer { inset: auto 0 0; display: grid; justify-items: center; gap: 0.3r
 
 /* A narrow window has no room beside the bottle, so the account goes along the top. */
 @media (max-aspect-ratio: 5 / 4) {
-  main > header { inset: 0.6rem 1rem auto; display: flex; flex-wrap: wrap; align-items: baseline; justify-content: space-between; width: auto; translate: none; }
+  main > header { inset: 0 0 auto; padding: 0.6rem 1rem 1.5rem; background: linear-gradient(#140b08e0 60%, transparent); display: flex; flex-wrap: wrap; align-items: baseline; justify-content: space-between; width: auto; translate: none; }
   h1 { font-size: 1.2rem; }
   main > header p { margin: 0; }
   main > header dl { display: flex; justify-content: space-between; width: 100%; font-size: 0.75rem; }

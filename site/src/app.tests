@@ -109,6 +109,24 @@ test "the flame leans toward a held pointer, and wax runs down that side" {
   expect side_of_neck(tab, side).count(is_ivory) > side_of_neck(tab, -side).count(is_ivory) + 3
 }
 
+// Set wax only ever grows, so an outline that swells and shrinks again is a drip going by.
+test "running drips stand out from the neck as they pass" {
+  set_time_limit(180s)
+  tab = open_with_gpu()
+  tab.point_at(css("canvas"), 340.0, 100.0)
+  tab.pointer_down()
+  watch(tab, 4s)
+  var widest = 0, most_shrinking = 0
+  for _ in 0..20 {
+    wait(100ms)
+    width = List.filled_by(24, k => color_at(tab, F64(14 + k % 8), F64(80 + k / 8))).count(is_ivory)
+    widest = max(widest, width)
+    most_shrinking = max(most_shrinking, widest - width)
+  }
+
+  expect most_shrinking >= 4
+}
+
 test "a steady draft hangs an icicle from the shoulder, with a puddle under it" {
   set_time_limit(240s)
   tab = open_with_gpu()
@@ -234,6 +252,16 @@ test "a slice shows each evening's layer in order, on the side where it ran" {
   tab.click("Slice")
   wait(1s)
   expect tab.count(css(".legend li")) == 0
+}
+
+test "the controls fit on a phone" {
+  set_time_limit(120s)
+  tab = open_with_gpu()
+  tab.resize(360, 740)
+  wait(500ms)
+  tray = tab.bounding_box(css(".tray"))
+  expect tray.x >= 0 and tray.x + tray.width <= 360
+  expect tray.y > 590 and tray.y + tray.height <= 740
 }
 
 test "a browser with no GPU is told what's missing" {

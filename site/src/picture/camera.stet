@@ -1,5 +1,5 @@
 // Chooses the part of the world that the window shows, and glides from one view to the next.
-import shading { Camera2d, Vec2, exp, mix, saturate, vec2 }
+import shading { Camera2d, Vec2, exp, mix, saturate, sqrt, vec2 }
 import ../bottle
 import ../sheet { mouth_y, table_y }
 
@@ -36,7 +36,7 @@ pub fn Camera.knife_y(self) -> F32 { mix(mouth_y - 30, table_y + 30, @cut) }
 // `aspect` is the window's width over its height. A narrow window draws back until the whole mound
 // fits, whose wax is `thickest` at its thickest.
 pub fn Camera.view(self, aspect: F32, thickest: F32) -> Camera2d {
-  least_width = 2 * (bottle.shoulder_radius + thickest + 16) * saturate(@span.y / 230)
+  least_width = 2 * (bottle.shoulder_radius + max(thickest + 12, 38)) * sqrt(@span.y / whole_span.y)
   size = vec2(aspect, 1) * max(@span.y, least_width / aspect)
   Camera2d { top_left: vec2(0, @span.x + @span.y / 2) - size / 2, size }
 }

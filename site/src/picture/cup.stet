@@ -30,7 +30,9 @@ fn hollow_color(from_wick: Vec2, below_rim: F32, stage: Stage) -> Rgb {
   mirrored = exp(-((from_wick.x - stage.light_at.x * 0.4) / 3.5).powi(2))
   ripple = 1 + 0.12 * sin(out * 14 - stage.time * 5)
   pool = stage.dye * light * 1.3 + candlelight * (stage.glow * (0.25 + mirrored * 0.7) * ripple)
-  rim.mix(pool, smoothstep(0.95, 0.87, out))
+
+  // On the near side, all that shows through a notch is wax on its way out.
+  rim.mix(pool, max(smoothstep(0.95, 0.87, out), smoothstep(0, 2, from_wick.y)))
 }
 
 // The wick curls over, and its tip glows.

@@ -66,7 +66,7 @@ fn color_at(seen_at: Vec2, stage: Stage, wax: Relief, limits: [F32]) -> Rgba? {
 // `facing` is the angle from the viewer, and `inside` is how far inside the outline the pixel is.
 data Sight { facing: F32, inside: F32 }
 
-const search_steps = 28
+const most_search_steps = 96
 
 // Goes around the row from the front, to the first part that reaches as far sideways as the pixel.
 // So a ridge hides what's behind it. If nothing reaches, the answer is what came closest.
@@ -78,8 +78,9 @@ fn find_facing_part(at: Vec2, stage: Stage, wax: Relief, thickest: F32) -> Sight
   var found: F32? = none
   var nearest = Sight { facing: last, inside: -99 }
   var before = Sight { facing: first, inside: -0.001 }
-  for k in 0..=search_steps {
-    facing = mix(first, last, F32(k) / F32(search_steps))
+  steps = ((last - first) / sheet.lane_angle * 1.3).to_int_clamped(6, most_search_steps)
+  for k in 0..=steps {
+    facing = mix(first, last, F32(k) / F32(steps))
     radius = bare + wax.thickness_at(place_on_wall(side * facing - stage.turn, at.y))
     here = Sight { facing, inside: radius * sin(facing) - wanted }
     if found is none and here.inside >= 0 {
