@@ -2,7 +2,7 @@
 // sent to it. It can be thrown away at any time, since a new one catches up in a single frame.
 import gpu
 import graphics { Grid }
-import shading { Rgb, Rgba, Vec2, exp, rgba, transparent, vec2 }
+import shading { Rgb, Rgba, exp, transparent }
 import ../bottle
 import ../crust { Pile }
 import ../sheet { Lane, Row, lane_count, row_count, wall_lanes }

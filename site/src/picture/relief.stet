@@ -1,9 +1,7 @@
 // The surface of the wax in one frame, laid out flat as on the sheet. The running drips are added
 // to the set wax here, so that they're lit as one thing and a drip freezes without a jump.
 import graphics { Fragment, Frame, Grid, Output, Texture }
-import shading {
-  Quad, Rgb, Rgba, Vec2, Vec4, modulo, rgba, saturate, smoothstep, sqrt, transparent, vec2, vec4,
-}
+import shading { Rgb, Rgba, Vec2, Vec4, modulo, rgba, saturate, smoothstep, vec2, vec4 }
 import ../sheet { lane_angle, row_count, row_height, wall_lanes }
 import ../tracks
 import ../world { World }
