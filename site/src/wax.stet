@@ -75,6 +75,9 @@ pub fn Wax.spill(edit self, bulge: Size) -> Spill? {
     identical(@drips, old @drips)
   }
 
+  // No liquid is left towering over a gap.
+  claim @candle.pool == 0 or every height in @candle.rim { @candle.level() <= height + bulge }
+
   spilled = try @candle.spill(bulge)
   motion = Motion.over_rim(spilled.post, @candle.rim[spilled.post])
   @drips.push(Drip { amount: spilled.amount, motion })
