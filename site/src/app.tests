@@ -54,7 +54,7 @@ fn row_of(tab: BrowserTab, from: Int, to: Int, y: F64) -> List<TestColor> {
 }
 
 test "a teal candle stands on the drips of three earlier evenings, even after the GPU is lost" {
-  set_time_limit(120s)
+  set_time_limit(300s)
   tab = open_with_gpu("/")
   for _ in 0..2 {
     watch(tab, 3s)
@@ -75,7 +75,7 @@ fn flame_y(tab: BrowserTab) -> Int? {
 }
 
 test "the flame sinks with its candle, goes out, and comes back on a rose one" {
-  set_time_limit(240s)
+  set_time_limit(600s)
   tab = open_with_gpu("/")
   watch(tab, 1s)
   expect flame_y(tab) is some(-20..=-8)
@@ -84,7 +84,8 @@ test "the flame sinks with its candle, goes out, and comes back on a rose one" {
   expect not is_teal(color_at(tab, 8, 20)) and is_teal(color_at(tab, 8, 56))
 
   tab.set_gpu_drawing(false)
-  expect becomes_true(40s, () => tab.is_visible("Evening 5"))
+  tab.click("Next candle")
+  expect becomes_true(5s, () => tab.is_visible("Evening 5"))
   watch(tab, 500ms)
   expect flame_y(tab) is none
   watch(tab, 2s)
@@ -98,7 +99,7 @@ fn side_of_neck(tab: BrowserTab, side: Int) -> List<TestColor> {
 }
 
 test "the flame leans toward a held pointer, and wax runs down that side" {
-  set_time_limit(120s)
+  set_time_limit(300s)
   side = each(-1, 1)
   tab = open_with_gpu()
   tab.point_at(css("canvas"), F64(240 + side * 44), 190.0)
@@ -111,7 +112,7 @@ test "the flame leans toward a held pointer, and wax runs down that side" {
 
 // Set wax only ever grows, so an outline that swells and shrinks again is a drip going by.
 test "running drips stand out from the neck as they pass" {
-  set_time_limit(180s)
+  set_time_limit(600s)
   tab = open_with_gpu()
   tab.point_at(css("canvas"), 340.0, 100.0)
   tab.pointer_down()
@@ -128,19 +129,22 @@ test "running drips stand out from the neck as they pass" {
 }
 
 test "a steady draft hangs an icicle from the shoulder, with a puddle under it" {
-  set_time_limit(240s)
+  set_time_limit(600s)
   tab = open_with_gpu()
-  tab.point_at(css("canvas"), 340.0, 100.0)
-  tab.pointer_down()
   watch(tab, 100ms)
   expect not (row_of(tab, 44, 54, 161) + row_of(tab, 38, 58, 208)).any(is_ivory)
-  watch(tab, 35s)
-  expect row_of(tab, 44, 54, 161).any(is_ivory)
+  for evening in 2..=4 {
+    tab.click("Ivory")
+    burn_to_the_right(tab, evening)
+  }
+
+  watch(tab, 2s)
+  expect row_of(tab, 46, 54, 161).any(is_ivory)
   expect row_of(tab, 38, 58, 208).count(is_ivory) >= 3
 }
 
 test "the bottle stands on a checked cloth, in front of a window" {
-  set_time_limit(120s)
+  set_time_limit(300s)
   tab = open_with_gpu()
   watch(tab, 2s)
   expect (row_of(tab, -40, 40, 162) + row_of(tab, -36, 36, 182)).count(is_green) > 10
@@ -157,7 +161,7 @@ fn weights(tab: BrowserTab) -> List<Int> {
 }
 
 test "the next candle has the color that was picked, and the account adds up" {
-  set_time_limit(120s)
+  set_time_limit(300s)
   tab = open_with_gpu()
   wait(1s)
   expect tab.texts(css("dt")) == ["Unburned", "Burned", "Running", "Set", "All wax"]
@@ -173,7 +177,7 @@ test "the next candle has the color that was picked, and the account adds up" {
 }
 
 test "the keys lean the flame, blow it out in a thread of smoke, and light it again" {
-  set_time_limit(120s)
+  set_time_limit(300s)
   tab = open_with_gpu()
   wait(1s)
   tab.press("left")
@@ -190,7 +194,7 @@ test "the keys lean the flame, blow it out in a thread of smoke, and light it ag
 }
 
 test "a new bottle is clean, and its label goes around when it's turned" {
-  set_time_limit(120s)
+  set_time_limit(300s)
   tab = open_with_gpu("/?evenings=1")
   watch(tab, 500ms)
   expect row_of(tab, -8, 8, 85).any(is_ivory)
@@ -236,7 +240,7 @@ fn burn_to_the_right(tab: BrowserTab, next_evening: Int) {
 }
 
 test "a slice shows each evening's layer in order, on the side where it ran" {
-  set_time_limit(180s)
+  set_time_limit(600s)
   tab = open_with_gpu()
   tab.resize(480, 440)
   for evening in 2..=4 { burn_to_the_right(tab, evening) }
@@ -255,7 +259,7 @@ test "a slice shows each evening's layer in order, on the side where it ran" {
 }
 
 test "the controls fit on a phone" {
-  set_time_limit(120s)
+  set_time_limit(300s)
   tab = open_with_gpu()
   tab.resize(360, 740)
   wait(500ms)

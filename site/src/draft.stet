@@ -65,7 +65,7 @@ const golden_angle: F32 = 2.4
 // Doors open and waiters pass, so a candle that's left alone still drips on every side in time.
 fn Draft.room_air(self, time: F32) -> Vec2 {
   shifts = (time / seconds_between_shifts).floor()
-  heading = shifts * golden_angle + noise(vec2(time * 0.2, @seed)) - 0.5
+  heading = (shifts + @seed) * golden_angle + noise(vec2(time * 0.2, @seed)) - 0.5
 
   // The air favors the viewer's side, where there's more to watch.
   direction(heading - 0.55 * heading.sin()) * (0.3 + 0.3 * noise(vec2(time * 0.4, @seed + 7)))
