@@ -32,7 +32,7 @@ These are only tested:
 - Wax hangs from the shoulder, and puddles on the table.
 - Evenings end, through a whole box and under random fiddling. Nothing proves that the program can't panic.
 - A slice shows the layers in order. The knife picks the cut that crosses the most evenings, and in the tests finds all of nine. An evening whose wax all ran elsewhere shows when the bottle is turned.
-- The picture and the page's text. Tests look at pixels for the room, the bottle, the candle, the flame, smoke, running and set wax, an icicle, a puddle and the slice. The pool, the wick, falling drops, the dust and the hot wire have no such test, and it has only been run on a software GPU.
+- The picture and the page's text. Tests look at pixels for the room, the bottle, the candle, its pool, the flame, smoke, running and set wax, an icicle, a puddle and the slice. The wick, falling drops, the dust and the hot wire have no such test, and the page has only been run on a software GPU.
 
 An icicle keeps its wax apart from the wall's. So where a mound grows out around an old icicle, or two puddles meet, their shapes overlap in the picture, though no wax is counted twice.
 

@@ -205,10 +205,24 @@ test "a new bottle is clean, and its label goes around when it's turned" {
   expect tab.is_visible("Evening 1") and weights(tab)[3] == 0
   expect is_teal(color_at(tab, 0, 40)) and not row_of(tab, -6, 6, 85).any(is_ivory)
 
+  // The pool shines behind the near side of the rim.
+  expect color_at(tab, -7, 0).g > 190 and color_at(tab, -15, 0).g < 150
+
   expect is_paper(color_at(tab, -12, 185)) and not is_paper(color_at(tab, 27, 182))
   tab.click("Turn right")
   watch(tab, 1s)
   expect not is_paper(color_at(tab, -12, 185)) and is_paper(color_at(tab, 27, 182))
+}
+
+test "wax goes around with the bottle" {
+  set_time_limit(300s)
+  tab = open_with_gpu()
+  tab.point_at(css("canvas"), 240.0, 150.0)
+  tab.pointer_down()
+  wait(7s)
+  for key in ["b", "d", "d"] { tab.press(key) }
+  watch(tab, 1s)
+  expect side_of_neck(tab, 1).count(is_ivory) > side_of_neck(tab, -1).count(is_ivory) + 3
 }
 
 fn name_of(color: TestColor) -> Text? {
