@@ -1,4 +1,8 @@
-import test_tabs { BrowserTab, TestColor, becomes_true, css, open_blank_tab, open_tab, wait }
+import shading { exp, rgb, vec2 }
+import test_tabs {
+  BoundingBox, BrowserTab, TestColor, becomes_true, css, open_blank_tab, open_tab, wait,
+}
+import ./dye { Dye }
 
 with test_tabs
 
@@ -270,6 +274,60 @@ test "a slice shows each evening's layer in order, on the side where it ran" {
   tab.click("Slice")
   wait(1s)
   expect tab.count(css(".legend li")) == 0
+}
+
+// With the flame out, a cut face is lit flatly, and more brightly than any other wax. So each dye
+// has one color there, but for the picture's darker corners.
+fn cut_dye_at(tab: BrowserTab, window: BoundingBox, x: F64, y: F64) -> Dye? {
+  seen = tab.color_at(css("canvas"), x, y)
+  from_middle = vec2(F32(x / window.width - 0.5), F32(y / window.height - 0.45))
+  light = rgb(1.2, 1.116, 1.02) * (1 - from_middle.length_squared() * 1.1)
+  Dye.all.first_where(it => {
+    wanted = (it.color() * light).map(part => 1 - exp(-part)).to_srgb() * 255
+    off = (wanted - rgb(F32(seen.r), F32(seen.g), F32(seen.b))).map(part => part.abs())
+    max(off.r, max(off.g, off.b)) < 5
+  })
+}
+
+// The cut wax in a part of the window, sampled this many pixels apart.
+fn cut_wax_in(tab: BrowserTab, part: BoundingBox, apart: Int) -> List<Dye> {
+  window = tab.bounding_box(css("canvas"))
+  var found = List<Dye>()
+  for down in 0..part.height.to_int_clamped(0, 9999) by apart {
+    for across in 0..part.width.to_int_clamped(0, 9999) by apart {
+      found.push(cut_dye_at(tab, window, part.x + F64(across), part.y + F64(down)) else continue)
+    }
+  }
+
+  found
+}
+
+// A candle that has just arrived is blown out before its first drip.
+fn blow_out_and_slice(tab: BrowserTab) {
+  wait(1300ms)
+  tab.click("Blow out")
+  tab.resize(1100, 700)
+  tab.click("Slice")
+  watch(tab, 3s)
+}
+
+test "a slice shows all six evenings of a striped bottle" {
+  set_time_limit(600s)
+  tab = open_with_gpu()
+  tab.point_at(css("canvas"), 240.0, 180.0)
+  tab.pointer_down()
+  for evening in 2..=7 {
+    tab.press("n")
+    expect becomes_true(6s, () => tab.is_visible("Evening {evening}"))
+    for key in ["d", "d"] { tab.press(key) }
+  }
+
+  tab.pointer_up()
+  blow_out_and_slice(tab)
+  cut = cut_wax_in(tab, tab.bounding_box(css("canvas")), 12)
+  shown = Dye.all.filter(color => cut.count(it => it == color) >= 4)
+  expect shown == [Dye.ivory, :crimson, :saffron, :teal, :rose, :cobalt]
+  expect cut.all(it => shown.has(it))
 }
 
 test "the controls fit on a phone" {
