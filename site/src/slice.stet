@@ -1,7 +1,13 @@
 // A slice through the middle of the bottle. It's only a way of looking, and moves no wax.
+import math { pi }
 import ./bottle
 import ./crust { Crust }
 import ./sheet { Lane, candle_rows, row_count, wall_lanes }
+
+// Where the knife goes through the wall of a bottle that has been turned by `turn`.
+pub fn wall_cuts(turn: F32) -> List<Lane> {
+  [sheet.lane_at(-pi / 2 - turn), sheet.lane_at(pi / 2 - turn)]
+}
 
 // The outer radius of the wax in a lane at the end of each evening, row after row from the mouth
 // down. Each row begins with its radius before the first evening.

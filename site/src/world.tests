@@ -112,29 +112,103 @@ test "a whole box burns to the end and stops, even if it all runs down one side"
 
 type Fiddle = point(i8, u8, Bool) | leave | puff(i8) | turn(i8) | blow | slice | hurry | wait(u8)
 
+fn play(edit world: World, fiddle: Fiddle) {
+  match fiddle {
+    :point(x, y, is_pressed) =>
+      world.draft.follow(Hand { at: vec2(F32(x) * 3, F32(y) - 48), is_pressed })
+    :leave => world.draft.follow(none)
+    :puff(angle) => world.draft.puff(direction(F32(angle)))
+    :turn(notches) => world.turn_by(notches)
+    :blow => world.blow_out_or_light()
+    :slice => world.turn_for_slicing()
+    :hurry => world.hurry()
+    :wait(steps) => for _ in 0..steps { world.advance() }
+  }
+
+  world.advance()
+}
+
 test "no fiddling stops an evening from ending with all its wax below the mouth" (
   fiddles: [Fiddle; 12],
 ) {
   set_time_limit(300s)
   var world = World.well_used(1, 0)
   for fiddle in fiddles {
-    match fiddle {
-      :point(x, y, is_pressed) =>
-        world.draft.follow(Hand { at: vec2(F32(x) * 3, F32(y) - 48), is_pressed })
-      :leave => world.draft.follow(none)
-      :puff(angle) => world.draft.puff(direction(F32(angle)))
-      :turn(notches) => world.turn_by(notches)
-      :blow => world.blow_out_or_light()
-      :slice => world.turn_for_slicing()
-      :hurry => world.hurry()
-      :wait(steps) => for _ in 0..steps { world.advance() }
-    }
-
-    world.advance()
+    play(edit world, fiddle)
     expect world.draft.lean.length() < 1.001
   }
 
   world.hurry()
   finish_evening(edit world)
   expect world.wax.crust.piles[..sheet.candle_sites].all(pile => pile.amount == 0)
+}
+
+// Presses Slice, and gives each finished evening's greatest thickness in it, in millimeters.
+fn bands_in_slice(edit world: World) -> List<F32> {
+  finished = world.wax.evening
+  world.turn_for_slicing()
+  run_for(edit world, 2)
+
+  var thickest = List.filled(finished, F32(0))
+  for cut in slice.wall_cuts(world.turn) {
+    for radii in slice.rings(world.wax.crust, cut, finished).chunks(finished + 1) {
+      for evening in 0..finished {
+        thickest[evening] = max(thickest[evening], radii[evening + 1] - radii[evening])
+      }
+    }
+  }
+
+  thickest
+}
+
+// The last two spread each evening thin, and give each drip a cold track.
+pub type Steering = alone | to_the_right | stripes(notches: Int) | spinning | drip_by_drip
+
+pub fn steered(steering: Steering, evenings: Int) -> World {
+  var world = World(1, :ivory)
+  at = if steering == :to_the_right { vec2(90, 30) } else { vec2(0, 140) }
+  world.draft.follow(Hand { at, is_pressed: steering != :alone })
+  for evening in 0..evenings {
+    while world.wax.evening == evening {
+      for _ in 0..20 { world.step() }
+      if steering == :spinning { world.turn_by(1) }
+      if steering == :drip_by_drip and world.wax.drips.is_empty() == (world.phase == :blown_out) {
+        world.blow_out_or_light()
+      }
+    }
+
+    if steering is :stripes(notches) { world.turn_by(notches) }
+  }
+
+  world
+}
+
+test "a slice has a band for every evening, up to a whole box" {
+  set_time_limit(600s)
+  (steering, evenings): (Steering, Int) = each(
+    (:stripes(2), 20),
+    (:alone, 59),
+    (:to_the_right, 59),
+    (:stripes(1), 59),
+    (:spinning, 59),
+    (:drip_by_drip, 59),
+  )
+  var world = steered(steering, evenings)
+  expect bands_in_slice(edit world).count(thickness => thickness >= 2) == evenings
+}
+
+data Evening { notches: i8, hand_x: i8, fiddles: [Fiddle; 2] }
+
+test "a slice has a band for every evening, however each was steered" (evenings: [Evening; 4]) {
+  set_time_limit(600s)
+  var world = World(1, :ivory)
+  for evening in evenings {
+    play(edit world, :turn(evening.notches))
+    play(edit world, :point(evening.hand_x, 180, true))
+    for fiddle in evening.fiddles { play(edit world, fiddle) }
+    world.hurry()
+    finish_evening(edit world)
+  }
+
+  expect bands_in_slice(edit world).count(thickness => thickness >= 2) == world.wax.evening
 }

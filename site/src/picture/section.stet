@@ -1,7 +1,6 @@
 // The face that the knife leaves, with a band for each evening.
 import gpu
 import graphics { RenderPass }
-import math { pi }
 import shading { Quad, Rgb, Rgba, Vec2, exp, fract, mix, rgb, saturate, smoothstep, vec2 }
 import ../bottle
 import ../icicles { IcicleId }
@@ -55,9 +54,10 @@ fn between(left: F32, right: F32, stage: Stage) -> Quad {
 
 fn faces_of(strands: [Strand], stage: Stage) -> List<Face> {
   edge = stage.view.size.x / 2
+  cuts = slice.wall_cuts(stage.turn)
   var faces: List<Face> = [
-    Face { lane: sheet.lane_at(-pi / 2 - stage.turn), left: -edge, right: 0 },
-    Face { lane: sheet.lane_at(pi / 2 - stage.turn), left: 0, right: edge },
+    Face { lane: cuts[0], left: -edge, right: 0 },
+    Face { lane: cuts[1], left: 0, right: edge },
   ]
   for strand in strands {
     if strand.nearness.abs() > strand.half_width { continue }
