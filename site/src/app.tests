@@ -229,25 +229,6 @@ test "wax goes around with the bottle" {
   expect side_of_neck(tab, 1).count(is_ivory) > side_of_neck(tab, -1).count(is_ivory) + 3
 }
 
-fn name_of(color: TestColor) -> Text? {
-  if is_ivory(color) { return "ivory" }
-  if is_red(color) and color.r > 150 { return "crimson" }
-  if is_yellow(color) { "saffron" } else { none }
-}
-
-// The bands that a slice shows on the way out from the glass. Seen close in a window that's 440
-// pixels high, a millimeter is four pixels.
-fn bands(tab: BrowserTab, side: Int, y: F64) -> List<Text> {
-  var names = List<Text>(), last: Text? = none
-  for out in 50..130 {
-    name = name_of(tab.color_at(css("canvas"), F64(240 + side * out), (y - 54.5) * 4.0))
-    if name == last and name is some(seen) and names.last() != seen { names.push(seen) }
-    last = name
-  }
-
-  names
-}
-
 // Steers one candle's wax to the right, and hurries it to its end.
 fn burn_to_the_right(tab: BrowserTab, next_evening: Int) {
   tab.point_at(css("canvas"), 400.0, 100.0)
@@ -257,29 +238,9 @@ fn burn_to_the_right(tab: BrowserTab, next_evening: Int) {
   tab.pointer_up()
 }
 
-test "a slice shows each evening's layer in order, on the side where it ran" {
-  set_time_limit(600s)
-  tab = open_with_gpu()
-  tab.resize(480, 440)
-  for evening in 2..=4 { burn_to_the_right(tab, evening) }
-  tab.click("Slice")
-  tab.click("Look closer")
-  watch(tab, 3s)
-  expect bands(tab, 1, 90) == ["ivory", "crimson", "saffron"]
-  expect bands(tab, -1, 90).is_empty()
-  expect is_green(tab.color_at(css("canvas"), 250.0, 150.0))
-  expect tab.texts(css(".legend li")) == ["1", "2", "3", "4"]
-  expect tab.attribute(css(".legend li:nth-child(2)"), "aria-label") == "Evening 2: Crimson"
-
-  tab.click("Slice")
-  wait(1s)
-  expect tab.count(css(".legend li")) == 0
-}
-
 // With the flame out, a cut face is lit flatly, and more brightly than any other wax. So each dye
 // has one color there, but for the picture's darker corners.
-fn cut_dye_at(tab: BrowserTab, window: BoundingBox, x: F64, y: F64) -> Dye? {
-  seen = tab.color_at(css("canvas"), x, y)
+fn cut_dye(seen: TestColor, window: BoundingBox, x: F64, y: F64) -> Dye? {
   from_middle = vec2(F32(x / window.width - 0.5), F32(y / window.height - 0.45))
   light = rgb(1.2, 1.116, 1.02) * (1 - from_middle.length_squared() * 1.1)
   Dye.all.first_where(it => {
@@ -295,7 +256,8 @@ fn cut_wax_in(tab: BrowserTab, part: BoundingBox, apart: Int) -> List<Dye> {
   var found = List<Dye>()
   for down in 0..part.height.to_int_clamped(0, 9999) by apart {
     for across in 0..part.width.to_int_clamped(0, 9999) by apart {
-      found.push(cut_dye_at(tab, window, part.x + F64(across), part.y + F64(down)) else continue)
+      (x, y) = (part.x + F64(across), part.y + F64(down))
+      found.push(cut_dye(tab.color_at(css("canvas"), x, y), window, x, y) else continue)
     }
   }
 
@@ -309,6 +271,101 @@ fn blow_out_and_slice(tab: BrowserTab) {
   tab.resize(1100, 700)
   tab.click("Slice")
   watch(tab, 3s)
+}
+
+fn brightness(color: TestColor) -> Int { color.r + color.g + color.b }
+
+// The cut glass and wax along a row of the window, from left to right. Two bands of one color count
+// as two only if there's a plainly darker line between them.
+fn bands_along(tab: BrowserTab, y: F64) -> List<Text> {
+  window = tab.bounding_box(css("canvas"))
+  var names = List<Text>(), bright = 0, is_parted = false
+  for x in 0..window.width.to_int_clamped(0, 9999) {
+    seen = tab.color_at(css("canvas"), F64(x), y)
+    wax = cut_dye(seen, window, F64(x), y)
+    if wax is none and not (is_green(seen) and seen.g > 80 and seen.g > seen.r * 2) {
+      is_parted = is_parted or brightness(seen) * 5 < bright * 4
+      continue
+    }
+
+    name = wax?.name else "glass"
+    if is_parted or names.last() != name { names.push(name) }
+    (bright, is_parted) = (brightness(seen), false)
+  }
+
+  names
+}
+
+// How far down the window the dashed line is, with three evenings on one side of the bottle.
+const dashes_y = 187.0
+
+test "both cuts show each evening's layer in order, on the side where it ran" {
+  set_time_limit(600s)
+  tab = open_with_gpu()
+  for evening in 2..=4 { burn_to_the_right(tab, evening) }
+  tab.click("Look closer")
+  blow_out_and_slice(tab)
+  face: List<Text> = ["glass", "glass", "ivory", "crimson", "saffron"]
+  expect bands_along(tab, dashes_y + 4) == face + face
+  expect tab.texts(css(".legend li")) == ["1", "2", "3", "4"]
+  expect tab.attribute(css(".legend li:nth-child(2)"), "aria-label") == "Evening 2: Crimson"
+
+  tab.click("Look closer")
+  watch(tab, 3s)
+  expect bands_along(tab, 180) == face
+  expect is_green(tab.color_at(css("canvas"), 565.0, 180.0))
+
+  // Turned to the front, the wax is on the near side of the level cut, and all but a stray trail is
+  // out of the upright one.
+  for key in ["z", "a", "a", "a"] { tab.press(key) }
+  watch(tab, 3s)
+  expect bands_along(tab, dashes_y - 45) == ["glass", "glass", "saffron", "glass", "glass"]
+  near_side = bands_along(tab, dashes_y + 80)
+  expect face.all(it => near_side.has(it))
+
+  tab.click("Slice")
+  watch(tab, 1s)
+  expect tab.count(css(".legend li")) == 0 and bands_along(tab, 350).is_empty()
+}
+
+test "three ivory evenings can be counted in both cuts" {
+  set_time_limit(600s)
+  tab = open_with_gpu()
+  for evening in 2..=4 {
+    tab.click("Ivory")
+    burn_to_the_right(tab, evening)
+  }
+
+  blow_out_and_slice(tab)
+  face: List<Text> = ["glass", "glass", "ivory", "ivory", "ivory"]
+  expect bands_along(tab, dashes_y + 4) == face + face
+
+  // The dashed line runs through the level face on the left, and the upright one on the right.
+  for from in [60, 420] {
+    line = List.filled_by(300, k => tab.color_at(css("canvas"), F64(from + k), dashes_y))
+    expect line.count(color => color.b > color.r > 160) > 50
+  }
+}
+
+test "a new bottle's slice is bare glass, until the burning candle's wax sets in it" {
+  set_time_limit(600s)
+  tab = open_with_gpu("/?evenings=1")
+  wait(500ms)
+  tab.click("New bottle")
+  tab.click("Clear it away")
+  blow_out_and_slice(tab)
+  expect bands_along(tab, dashes_y + 4) == ["glass", "glass", "glass", "glass"]
+  expect cut_wax_in(tab, tab.bounding_box(css("canvas")), 20).is_empty()
+
+  tab.set_gpu_drawing(false)
+  tab.click("Light")
+  tab.point_at(css("canvas"), 1050.0, 100.0)
+  tab.pointer_down()
+  wait(25s)
+  tab.press("b")
+  watch(tab, 2s)
+  face: List<Text> = ["glass", "glass", "saffron"]
+  expect tab.is_visible("Evening 1") and bands_along(tab, dashes_y + 4) == face + face
 }
 
 test "a slice shows all six evenings of a striped bottle" {

@@ -28,7 +28,8 @@ pub view Readout(now: Status) {
 
 fn hint(now: Status) -> Text {
   if now.is_slicing {
-    return "Each band is one evening. Turn the bottle to cut it somewhere else."
+    return "Each band is one evening. The round cut is seen from above, and the two cuts meet at "
+      + "the dashes. Turn the bottle to move the upright one."
   }
 
   if not now.has_more_candles { return "That's the last candle in the box." }

@@ -9,6 +9,7 @@ import ./draft { Hand }
 import ./dye { Dye }
 import ./picture/camera { Camera }
 import ./picture/coat { Coat }
+import ./picture/layout { Layout }
 import ./picture/picture
 import ./status { Status }
 import ./world { World, step_seconds }
@@ -103,12 +104,10 @@ fn play_until_gpu_is_lost(canvas: HTMLCanvasElement, edit world: World) {
     }
 
     graphics.resize_to_display(canvas)
-    camera.glide(world.pool_y(), seconds)
-    view = camera.view(
-      F32(max(canvas.width, 1)) / F32(max(canvas.height, 1)),
-      coat.thickest.max() else 0,
-    )
-    world.draft.follow(@pointer.map(it => it.hand_in(view)))
+    camera.glide(world.pool_y(), Layout.of(world, coat.widest), seconds)
+    window = vec2(F32(max(canvas.width, 1)), F32(max(canvas.height, 1)))
+    shot = camera.shot(window, coat.thickest.max() else 0)
+    world.draft.follow(@pointer.map(it => it.hand_in(shot.view)))
 
     unspent += seconds
     while unspent >= step_seconds {
@@ -118,7 +117,7 @@ fn play_until_gpu_is_lost(canvas: HTMLCanvasElement, edit world: World) {
 
     @status = Status.of(world, camera)
     coat.catch_up(world)
-    picture.draw(canvas, world, coat, view, camera.knife_y())
+    picture.draw(canvas, world, coat, shot)
   }
 }
 
@@ -132,7 +131,7 @@ fn carry_out(wanted: Order, edit world: World, edit coat: Coat, edit camera: Cam
     :new_bottle => (world, coat, camera) = (World(new_seed(), world.next_dye), Coat(), Camera())
     :zoom => camera.is_close = not camera.is_close
     :slice => {
-      camera.is_slicing = not camera.is_slicing
+      camera.start_or_stop_slicing()
       if camera.is_slicing { world.turn_for_slicing() }
     }
   }

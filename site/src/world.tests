@@ -195,6 +195,11 @@ test "a slice has a band for every evening, up to a whole box" {
   )
   var world = steered(steering, evenings)
   expect bands_in_slice(edit world).count(thickness => thickness >= 2) == evenings
+
+  // The level cut leaves out the icicles' lanes, so they must have nothing that high.
+  for lane in sheet.wall_lanes..sheet.lane_count {
+    expect world.wax.crust.piles[sheet.site_at(lane, slice.level_row)].amount == 0
+  }
 }
 
 data Evening { notches: i8, hand_x: i8, fiddles: [Fiddle; 2] }

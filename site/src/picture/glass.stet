@@ -2,6 +2,7 @@
 import shading { Rgb, Rgba, Vec2, Vec3, exp, noise, rgb, saturate, smoothstep, sqrt, vec2, vec3 }
 import ../bottle
 import ../sheet { mouth_y, table_y }
+import ../slice { level_y }
 import ./stage { Stage, candlelight, lamplight, moonlight }
 
 const label_y = table_y - 30
@@ -71,6 +72,17 @@ pub fn cut_open(at: Vec2, stage: Stage) -> Rgba {
   cork = rgb(0.36, 0.2, 0.09)
     * (0.4 + 0.3 * noise(at.rotate(vec2(1.2, 0.9))) + 0.3 * noise(at.rotate(vec2(0.3, 0.5))))
   hollow = (light_within(at, normal, stage) * 0.6).mix(cork, stage.coverage(mouth_y + 17 - at.y))
+  cut_edge(inside, hollow, stage)
+}
+
+// The neck, seen from above, with the wine far down inside it.
+pub fn cut_across(from_axis: Vec2, stage: Stage) -> Rgba {
+  inside = bottle.glass_radius(level_y) - from_axis.length()
+  cut = cut_edge(inside, rgb(0.03, 0.002, 0.004) * smoothstep(0, 12, inside), stage)
+  cut.rgb().with_alpha(cut.a * stage.level_presence())
+}
+
+fn cut_edge(inside: F32, hollow: Rgb, stage: Stage) -> Rgba {
   edge = rgb(0.04, 0.2, 0.07) * (0.6 + 0.5 * (inside / glass_thickness * 2 - 1).powi(2))
   color = if inside > glass_thickness + stage.pixel {
     hollow

@@ -2,8 +2,9 @@
 import browser
 import gpu
 import graphics { Frame, RenderPass, Texture }
-import shading { Camera2d, black, exp, random, transparent, vec2 }
+import shading { black, exp, random, transparent, vec2 }
 import ../world { World }
+import ./camera { Shot }
 import ./coat { Coat }
 import ./cup
 import ./flame
@@ -15,9 +16,9 @@ import ./section
 import ./stage { Stage }
 import ./wall
 
-pub fn draw(canvas: HTMLCanvasElement, shown: World, set_wax: Coat, view: Camera2d, knife_y: F32) {
+pub fn draw(canvas: HTMLCanvasElement, shown: World, set_wax: Coat, shot: Shot) {
   var frame = Frame.new(canvas)
-  stage = Stage.of(shown, view, frame.height, knife_y)
+  stage = Stage.of(shown, shot.view, frame.height, shot.knife_y)
   wax = Relief.render(edit frame, shown, set_wax)
   scene = frame.render_to_texture(frame.width, frame.height, transparent, (edit pass) => {
     pass.camera = stage.view
@@ -27,7 +28,7 @@ pub fn draw(canvas: HTMLCanvasElement, shown: World, set_wax: Coat, view: Camera
     hanging.draw(edit pass, strands.filter(it => it.nearness < 0), stage, wax)
     wall.draw(edit pass, stage, wax, set_wax.thickest)
     hanging.draw(edit pass, strands.filter(it => it.nearness >= 0), stage, wax)
-    section.draw(edit pass, shown, strands, stage)
+    section.draw(edit pass, shown, strands, shot, stage)
   })
 
   frame.render_to_screen(black, (edit pass) => develop(edit pass, scene, stage))

@@ -1,104 +1,157 @@
-// The face that the knife leaves, with a band for each evening.
+// The faces that the knife leaves, with a band for each evening.
 import gpu
 import graphics { RenderPass }
-import shading { Quad, Rgb, Rgba, Vec2, exp, fract, mix, rgb, saturate, smoothstep, vec2 }
+import shading { Quad, Rgb, Rgba, Vec2, exp, fract, mix, modulo, rgb, saturate, smoothstep, vec2 }
 import ../bottle
 import ../icicles { IcicleId }
-import ../sheet { Lane, candle_rows, mouth_y, row_count, row_height, table_y }
-import ../slice
+import ../sheet { candle_rows, lane_angle, mouth_y, row_count, row_height, table_y, wall_lanes }
+import ../slice { Cut, level_y }
 import ../world { World }
+import ./area { Area }
+import ./camera { Shot }
 import ./glass
+import ./guides
 import ./hanging { Strand }
 import ./stage { Stage }
 
 const cut_rows = row_count - candle_rows
 
-// Where the knife has gone through one lane. It lies from `left` to `right`, and its rings are
-// around an axis that's `nearness` in front of the cut.
+// Where one cut is drawn. Its rings are around an axis, which is `nearness` in front of an upright
+// cut. A level one is seen from above, with the viewer's side at the bottom.
 data Face {
-  lane: Lane,
-  left: F32,
-  right: F32,
-  axis_x: F32 = 0,
+  bounds: Quad,
+  axis: Vec2 = Vec2.zero(),
   nearness: F32 = 0,
+  is_level: Bool = false,
   first_ring: u32 = 0,
 }
 
-pub fn draw(edit pass: RenderPass, shown: World, strands: [Strand], stage: Stage) {
+pub fn draw(edit pass: RenderPass, shown: World, strands: [Strand], shot: Shot, stage: Stage) {
   if stage.knife_y < mouth_y { return }
-  var faces = faces_of(strands, stage), radii = List<F32>()
-  for edit face in faces {
-    face.first_ring = u32(radii.size)
-    radii += slice.rings(shown.wax.crust, face.lane, shown.dyes.size)
+  var faces = List<Face>(), radii = List<F32>()
+  for (cut, face) in faces_of(strands, shot, stage) {
+    faces.push(Face { ..face, first_ring: u32(radii.size) })
+    radii += slice.rings(shown.wax.crust, cut, shown.dyes.size)
   }
 
+  guides.draw_behind_wax(edit pass, shot, stage)
   (rings, colors) = (gpu.Buffer.of(radii), gpu.Buffer.of(shown.dyes.map(it => it.color())))
   pass.draw_quads(
     gpu.Buffer.of(faces),
     :alpha,
-    face => between(face.left, face.right, stage),
+    face => face.bounds,
     (pixel, face) => face.color_at(pixel.position_2d(), rings.items(), colors.items(), stage),
   )
+  draw_glass(edit pass, shot.level_axis, stage)
+  guides.draw_inside_glass(edit pass, shot, stage)
+}
+
+fn draw_glass(edit pass: RenderPass, level_axis: Vec2, stage: Stage) {
   pass.draw_quads(
     gpu.Buffer.of([between(-bottle.shoulder_radius - 1, bottle.shoulder_radius + 1, stage)]),
     :alpha,
     it => it,
     (pixel, _) => glass.cut_open(pixel.position_2d(), stage),
   )
+  pass.draw_quads(
+    gpu.Buffer.of([Quad.square(level_axis, bottle.glass_radius(level_y) + 2)]),
+    :alpha,
+    it => it,
+    (pixel, it) => glass.cut_across(pixel.position_2d() - it.center, stage),
+  )
 }
 
 fn between(left: F32, right: F32, stage: Stage) -> Quad {
-  bottom = min(stage.knife_y, table_y)
-  Quad.rectangle(vec2(left + right, mouth_y + bottom) / 2, vec2(right - left, bottom - mouth_y), 0)
+  Area { low: vec2(left, mouth_y), high: vec2(right, min(stage.knife_y, table_y)) }.quad()
 }
 
-fn faces_of(strands: [Strand], stage: Stage) -> List<Face> {
-  edge = stage.view.size.x / 2
-  cuts = slice.wall_cuts(stage.turn)
-  var faces: List<Face> = [
-    Face { lane: cuts[0], left: -edge, right: 0 },
-    Face { lane: cuts[1], left: 0, right: edge },
+fn faces_of(strands: [Strand], shot: Shot, stage: Stage) -> List<(Cut, Face)> {
+  [left, right, across] = slice.wall_cuts(stage.turn)
+  var faces: List<(Cut, Face)> = [
+    (left, Face { bounds: between(shot.upright.low.x, 0, stage) }),
+    (right, Face { bounds: between(0, shot.upright.high.x, stage) }),
+    (across, Face { bounds: shot.level.quad(), axis: shot.level_axis, is_level: true }),
   ]
   for strand in strands {
     if strand.nearness.abs() > strand.half_width { continue }
-    faces.push(Face {
-      lane: icicles.lane_of(IcicleId(Int(strand.id))),
-      left: strand.x - strand.half_width,
-      right: strand.x + strand.half_width,
-      axis_x: strand.x,
+    face = Face {
+      bounds: between(strand.x - strand.half_width, strand.x + strand.half_width, stage),
+      axis: vec2(strand.x, 0),
       nearness: strand.nearness,
-    })
+    }
+
+    faces.push((:upright(icicles.lane_of(IcicleId(Int(strand.id)))), face))
   }
 
   faces
 }
 
-// The radius of one of `count` rings, blended between the rows above and below y.
-fn Face.ring_at(self, rings: [F32], count: Size, ring: Int, y: F32) -> F32 {
-  place = max((y - mouth_y) / row_height - 0.5, 0)
-  above = @first_ring + place.to_int_clamped(0, cut_rows - 1) * count + ring
-  below = @first_ring + (place + 1).to_int_clamped(0, cut_rows - 1) * count + ring
-  mix(rings[above], rings[below], fract(place))
+// A point of a face is `out` from the axis, and a `share` of the way from one of the cut's places
+// to the next, which are `apart` by some millimeters.
+data Point { out: F32, before: u32, after: u32, share: F32, apart: F32 }
+
+fn Face.point_at(self, at: Vec2, turn: F32) -> Point {
+  offset = at - @axis
+  if @is_level {
+    lane = modulo((offset.x.atan2(offset.y) - turn) / lane_angle - 0.5, F32(wall_lanes))
+    before = u32(lane.to_int_clamped(0, wall_lanes - 1))
+    out = offset.length()
+    return Point {
+      out,
+      before,
+      after: (before + 1) % wall_lanes,
+      share: fract(lane),
+      apart: out * lane_angle,
+    }
+  }
+
+  row = max((at.y - mouth_y) / row_height - 0.5, 0)
+  Point {
+    out: vec2(offset.x, @nearness).length(),
+    before: u32(row.to_int_clamped(0, cut_rows - 1)),
+    after: u32((row + 1).to_int_clamped(0, cut_rows - 1)),
+    share: fract(row),
+    apart: row_height,
+  }
+}
+
+data Ring { radius: F32, slope: F32 }
+
+// One of `count` rings, as it passes a point.
+fn Face.ring_at(self, rings: [F32], count: Size, ring: Int, point: Point) -> Ring {
+  before = rings[@first_ring + point.before * count + ring]
+  after = rings[@first_ring + point.after * count + ring]
+  Ring { radius: mix(before, after, point.share), slope: (after - before) / max(point.apart, 0.01) }
 }
 
 fn Face.color_at(self, at: Vec2, rings: [F32], colors: [Rgb], stage: Stage) -> Rgba? {
-  (out, count) = (vec2(at.x - @axis_x, @nearness).length(), colors.size + 1)
-  (bare, outermost) = (@ring_at(rings, count, 0, at.y), @ring_at(rings, count, colors.size, at.y))
-  if out < bare - stage.pixel or out > outermost + stage.pixel { return none }
+  (point, count) = (@point_at(at, stage.turn), colors.size + 1)
+  (bare, outermost) = (@ring_at(rings, count, 0, point), @ring_at(rings, count, colors.size, point))
+  out = point.out
+  if out < bare.radius - stage.pixel or out > outermost.radius + stage.pixel { return none }
 
-  // Each band counts for as much of the pixel as it covers. It darkens toward its inner edge, which
-  // tells two evenings of one color apart.
-  var sum = shading.transparent, inner = bare
+  // Each band counts for as much of the pixel as it covers.
+  var sum = shading.transparent, inner = bare, under = shading.black
   for evening, color in colors {
-    outer = @ring_at(rings, count, evening + 1, at.y)
-    share = stage.coverage(outer - out)
-      - (if inner == 0 and outer > 0 { 0 } else { stage.coverage(inner - out) })
-    sum += (color * mix(0.62, 1, smoothstep(0, 0.5, out - inner))).opaque() * share
-    inner = outer
+    outer = @ring_at(rings, count, evening + 1, point)
+    if outer.radius <= inner.radius { continue }
+    share = stage.coverage(outer.radius - out)
+      - (if inner.radius == 0 { 0 } else { stage.coverage(inner.radius - out) })
+    sum += (color * edge_shade(out, inner, color == under, stage)).opaque() * share
+    (inner, under) = (outer, color)
   }
 
   light = rgb(1, 0.93, 0.85) * (0.8 + 0.25 * stage.flame_reach(at))
-  (sum.rgb() / max(sum.a, 0.001) * light).with_alpha(sum.a)
+  presence = if @is_level { stage.level_presence() } else { 1 }
+  (sum.rgb() / max(sum.a, 0.001) * light).with_alpha(sum.a * presence)
+}
+
+// A band darkens toward its inner edge. Where it lies on its own color, that's all that parts the
+// two, so it's a stronger line, and is wider than a pixel at any scale and any slope.
+fn edge_shade(out: F32, inner: Ring, is_on_own_color: Bool, stage: Stage) -> F32 {
+  if not is_on_own_color { return mix(0.62, 1, smoothstep(0, 0.5, out - inner.radius)) }
+  width = max(0.5, 1.5 * stage.pixel)
+  mix(0.3, 1, smoothstep(width / 3, width, (out - inner.radius) / vec2(1, inner.slope).length()))
 }
 
 // The knife is a hot wire, which is seen only while it's cutting.

@@ -7,6 +7,7 @@ import ../bottle
 import ../candle
 import ../crown { Crown }
 import ../sheet
+import ../slice
 import ../world { World }
 
 pub const candlelight = rgb(1, 0.66, 0.34)
@@ -69,6 +70,9 @@ pub fn Stage.rim_y(self, facing: F32) -> F32 {
 pub fn without_sag(y: F32, nearness: F32) -> F32 {
   y - nearness * 0.15 * smoothstep(bottle.shoulder_y + 18, sheet.table_y - 5, y)
 }
+
+// The level face fades in as the knife passes it.
+pub fn Stage.level_presence(self) -> F32 { smoothstep(0, 40, @knife_y - slice.level_y) }
 
 // How much of a pixel a shape covers, if the pixel's middle is this far inside it.
 pub fn Stage.coverage(self, inside: F32) -> F32 { saturate(inside / @pixel + 0.5) }
