@@ -387,6 +387,17 @@ test "a slice shows all six evenings of a striped bottle" {
   expect cut.all(it => shown.has(it))
 }
 
+test "no words lie over a slice of twenty evenings that's seen close" {
+  set_time_limit(600s)
+  tab = open_with_gpu("/?evenings=20")
+  blow_out_and_slice(tab)
+  tab.click("Look closer")
+  watch(tab, 2s)
+  expect cut_wax_in(tab, tab.bounding_box(css("canvas")), 40).size > 30
+  expect cut_wax_in(tab, tab.bounding_box(css("main > header")), 10).size == 0
+  expect cut_wax_in(tab, tab.bounding_box(css(".tray")), 6).size == 0
+}
+
 test "the controls fit on a phone" {
   set_time_limit(300s)
   tab = open_with_gpu()
