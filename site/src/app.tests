@@ -398,6 +398,48 @@ test "no words lie over a slice of twenty evenings that's seen close" {
   expect cut_wax_in(tab, tab.bounding_box(css(".tray")), 6).size == 0
 }
 
+fn sides_of(box: BoundingBox) -> [BoundingBox; 4] {
+  BoundingBox { x, y, width, height } = box
+  [
+    BoundingBox { x, y, width, height: 1 },
+    BoundingBox { x, y, width: 1, height },
+    BoundingBox { x, y: y + height - 1, width, height: 1 },
+    BoundingBox { x: x + width - 1, y, width: 1, height },
+  ]
+}
+
+fn expect_words_clear_of_wax(tab: BrowserTab) {
+  window = tab.bounding_box(css("canvas"))
+  (words, tray) = (tab.bounding_box(css("main > header")), tab.bounding_box(css(".tray")))
+  expect not words.overlaps(tray) and not tab.overflows_horizontally(css("main > header"))
+  for box in [words, tray] {
+    expect box.x >= 0 and box.x + box.width <= window.width
+    expect box.y >= 0 and box.y + box.height <= window.height
+    expect cut_wax_in(tab, box, 12).size == 0
+    expect sides_of(box).sum(side => cut_wax_in(tab, side, 5).size) == 0
+  }
+}
+
+test "the words and controls are clear of the slice in every window and view" {
+  set_time_limit(1800s)
+  tab = open_with_gpu()
+  for evening in 2..=each(4, 60) { burn_to_the_right(tab, evening) }
+  blow_out_and_slice(tab)
+  for (width, height) in [(1100, 700), (375, 740), (740, 375), (700, 700), (820, 640)] {
+    tab.resize(width, height)
+    watch(tab, 2s)
+    expect_words_clear_of_wax(tab)
+    window = tab.bounding_box(css("canvas"))
+    expect cut_wax_in(tab, window, 16).size > 3
+    expect sides_of(window).sum(side => cut_wax_in(tab, side, 5).size) == 0
+
+    tab.press("z")
+    watch(tab, 1s)
+    expect_words_clear_of_wax(tab)
+    tab.press("z")
+  }
+}
+
 test "the controls fit on a phone" {
   set_time_limit(300s)
   tab = open_with_gpu()
