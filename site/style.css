@@ -7,9 +7,12 @@ canvas { position: fixed; inset: 0; width: 100%; height: 100%; touch-action: non
 
 /* Only the tray takes the pointer, so a draft can be made through the text. */
 main > header, main > footer { position: fixed; pointer-events: none; user-select: none; }
-main > header { text-shadow: 0 1px 4px #000, 0 0 12px #000; }
 
-main > header { top: 50%; right: max(1.5rem, 50vw - 66vh); width: 14rem; translate: 0 -62%; }
+/* A large mound can grow in behind the words, so they have a backing of their own. */
+main > header { background: #140b08e6; }
+
+main > header { top: 50%; right: max(0.5rem, 50vw - 66vh - 1rem); box-sizing: border-box; width: 16rem; padding: 1rem; border-radius: 1rem; translate: 0 -62%; }
+main > header:where(.slicing) { top: calc(50% - 2rem); right: max(0.5rem, 50vw - 100vh); translate: 0 -50%; }
 h1 { margin: 0; font: italic 400 1.55rem/1.2 var(--font-heading); white-space: nowrap; }
 main > header p { margin: 0.2rem 0 0.9rem; color: #f0b765; }
 main > header dl { display: grid; gap: 0.15rem; margin: 0; font-size: 0.85rem; font-variant-numeric: tabular-nums; }
@@ -46,9 +49,24 @@ main > footer { inset: auto 0 0; display: grid; justify-items: center; gap: 0.3r
 .swatch:hover .wax, .swatch[aria-pressed=true] .wax { height: 1.6rem; }
 .swatch[aria-pressed=true] .wax::before { width: 6px; height: 11px; border-radius: 50% / 70% 70% 30% 30%; background: #ffe9a8; box-shadow: 0 0 8px 2px #ff9d2e; }
 
-/* A narrow window has no room beside the bottle, so the account goes along the top. */
+/* A narrow window has no room beside the bottle, so the account goes along the top. A short one has
+   no room for a column with the legend in it. Both lay the words out in rows. */
+@media (max-aspect-ratio: 5 / 4), (max-height: 38rem) {
+  .legend { gap: 0.1rem 0; margin-top: 0.4rem; line-height: 1.15; }
+  .legend .wax { height: 0.4rem; }
+  main > header .hint { margin-top: 0.4rem; font-size: 0.75rem; line-height: 1.3; }
+}
+
+@media (max-height: 38rem) {
+  main > header:where(.slicing) { top: 0.5rem; right: 0.5rem; width: 21rem; padding: 0.6rem 1rem; translate: none; display: flex; flex-wrap: wrap; align-items: baseline; justify-content: space-between; }
+  .slicing h1 { font-size: 1.2rem; }
+  main > .slicing [role=status] { margin: 0; }
+  main > .slicing dl { display: flex; justify-content: space-between; width: 100%; font-size: 0.75rem; }
+  main > .slicing dl div, main > .slicing dl div:last-child { display: block; margin: 0.2rem 0 0; padding: 0; border: 0; }
+}
+
 @media (max-aspect-ratio: 5 / 4) {
-  main > header { inset: 0 0 auto; padding: 0.6rem 1rem 1.5rem; background: linear-gradient(#140b08e0 60%, transparent); display: flex; flex-wrap: wrap; align-items: baseline; justify-content: space-between; width: auto; translate: none; }
+  main > header { inset: 0 0 auto; padding: 0.6rem 1rem; border-radius: 0; display: flex; flex-wrap: wrap; align-items: baseline; justify-content: space-between; width: auto; translate: none; }
   h1 { font-size: 1.2rem; }
   main > header p { margin: 0; }
   main > header dl { display: flex; justify-content: space-between; width: 100%; font-size: 0.75rem; }

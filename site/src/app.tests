@@ -1,3 +1,6 @@
+import codec
+import colors
+import palette
 import shading { exp, rgb, vec2 }
 import test_tabs {
   BoundingBox, BrowserTab, TestColor, becomes_true, css, open_blank_tab, open_tab, wait,
@@ -297,7 +300,7 @@ fn bands_along(tab: BrowserTab, y: F64) -> List<Text> {
 }
 
 // How far down the window the dashed line is, with three evenings on one side of the bottle.
-const dashes_y = 187.0
+const dashes_y = 174.0
 
 test "both cuts show each evening's layer in order, on the side where it ran" {
   set_time_limit(600s)
@@ -313,14 +316,14 @@ test "both cuts show each evening's layer in order, on the side where it ran" {
   tab.click("Look closer")
   watch(tab, 3s)
   expect bands_along(tab, 180) == face
-  expect is_green(tab.color_at(css("canvas"), 565.0, 180.0))
+  expect is_green(tab.color_at(css("canvas"), 438.0, 180.0))
 
   // Turned to the front, the wax is on the near side of the level cut, and all but a stray trail is
   // out of the upright one.
   for key in ["z", "a", "a", "a"] { tab.press(key) }
   watch(tab, 3s)
-  expect bands_along(tab, dashes_y - 45) == ["glass", "glass", "saffron", "glass", "glass"]
-  near_side = bands_along(tab, dashes_y + 80)
+  expect bands_along(tab, dashes_y - 40) == ["glass", "glass", "saffron", "glass", "glass"]
+  near_side = bands_along(tab, dashes_y + 72)
   expect face.all(it => near_side.has(it))
 
   tab.click("Slice")
@@ -341,7 +344,7 @@ test "three ivory evenings can be counted in both cuts" {
   expect bands_along(tab, dashes_y + 4) == face + face
 
   // The dashed line runs through the level face on the left, and the upright one on the right.
-  for from in [60, 420] {
+  for from in [10, 330] {
     line = List.filled_by(300, k => tab.color_at(css("canvas"), F64(from + k), dashes_y))
     expect line.count(color => color.b > color.r > 160) > 50
   }
@@ -420,10 +423,9 @@ fn expect_words_clear_of_wax(tab: BrowserTab) {
   }
 }
 
-test "the words and controls are clear of the slice in every window and view" {
-  set_time_limit(1800s)
+fn expect_slice_clear_in_every_window(last_evening: Int) {
   tab = open_with_gpu()
-  for evening in 2..=each(4, 60) { burn_to_the_right(tab, evening) }
+  for evening in 2..=last_evening { burn_to_the_right(tab, evening) }
   blow_out_and_slice(tab)
   for (width, height) in [(1100, 700), (375, 740), (740, 375), (700, 700), (820, 640)] {
     tab.resize(width, height)
@@ -438,6 +440,37 @@ test "the words and controls are clear of the slice in every window and view" {
     expect_words_clear_of_wax(tab)
     tab.press("z")
   }
+}
+
+test "the words and controls are clear of a small slice, in every window and view" {
+  set_time_limit(900s)
+  expect_slice_clear_in_every_window(4)
+}
+
+test "the words and controls are clear of a whole box's slice, in every window and view" {
+  set_time_limit(1500s)
+  expect_slice_clear_in_every_window(60)
+}
+
+const style_sheet: [u8] = embed "../style.css"
+
+// The red, green, blue and any alpha of the color that comes after some text in the style sheet.
+fn color_after(text: Str) -> List<Int> {
+  rest = style_sheet.cut_bytes("{text}#").1 else panic("the style sheet has that rule")
+  digits = rest.cut(';').0
+  (codec.from_hex(digits.utf8_lossy()) else panic("it's a color")).map(part => Int(part))
+}
+
+// A tab only gives the canvas's own pixels, so this goes by the style sheet.
+test "the words can be read on their backing, even with white wax behind it" {
+  backing = color_after("main > header \{ background: ")
+  behind = backing[..3].map(part => u8(255 - (255 - part) * backing[3] / 255))
+  ink = color_after(each("overflow: hidden; color: ", "0.9rem; color: ", "dt \{ color: "))
+    .map(it => u8(it))
+  expect palette.contrast(
+    colors.rgb(ink[0], ink[1], ink[2]),
+    colors.rgb(behind[0], behind[1], behind[2]),
+  ) >= 4.5
 }
 
 test "the controls fit on a phone" {

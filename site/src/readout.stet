@@ -3,7 +3,7 @@ import ./controls { Chip }
 import ./status { Status }
 
 pub view Readout(now: Status) {
-  <header>
+  <header class.slicing={now.is_slicing}>
     <h1>"Candle in a Bottle"</h1>
     <p role="status">"Evening {now.dyes.size}"</p>
     <dl>
@@ -27,6 +27,11 @@ pub view Readout(now: Status) {
 }
 
 fn hint(now: Status) -> Text {
+  if now.is_slicing and now.is_close {
+    return "Each band is one evening. Turn the bottle to cut it somewhere else, or sit back to "
+      + "see the round cut, which has every evening."
+  }
+
   if now.is_slicing {
     return "Each band is one evening. The round cut is seen from above, and the two cuts meet at "
       + "the dashes. Turn the bottle to move the upright one."

@@ -3,11 +3,14 @@
 import browser
 import gpu
 import graphics
+import page
 import router
 import shading { Camera2d, Vec2, vec2 }
 import ./draft { Hand }
 import ./dye { Dye }
+import ./picture/area { Area }
 import ./picture/camera { Camera }
+import ./picture/clearing
 import ./picture/coat { Coat }
 import ./picture/layout { Layout }
 import ./picture/picture
@@ -104,8 +107,9 @@ fn play_until_gpu_is_lost(canvas: HTMLCanvasElement, edit world: World) {
     }
 
     graphics.resize_to_display(canvas)
-    camera.glide(world.pool_y(), Layout.of(world, coat.widest), seconds)
-    window = vec2(F32(max(canvas.width, 1)), F32(max(canvas.height, 1)))
+    window = area_of("canvas").size().max(vec2(1, 1))
+    free = clearing.left_by(area_of("main > header"), area_of(".tray"), window)
+    camera.glide(world.pool_y(), Layout.of(world, coat.widest), free, seconds)
     shot = camera.shot(window, coat.thickest.max() else 0)
     world.draft.follow(@pointer.map(it => it.hand_in(shot.view)))
 
@@ -119,6 +123,13 @@ fn play_until_gpu_is_lost(canvas: HTMLCanvasElement, edit world: World) {
     coat.catch_up(world)
     picture.draw(canvas, world, coat, shot)
   }
+}
+
+// The words and the controls take no room until the first frame has given them a status.
+fn area_of(selector: Str) -> Area {
+  box = page.rect(selector) else return Area.around(Vec2.zero(), 0)
+  low = vec2(F32(box.x), F32(box.y))
+  Area { low, high: low + vec2(F32(box.width), F32(box.height)) }
 }
 
 fn carry_out(wanted: Order, edit world: World, edit coat: Coat, edit camera: Camera) {

@@ -1,5 +1,6 @@
 import shading { vec2 }
 import ./draft { Hand }
+import ./helpers { Steering, steered }
 import ./sheet
 
 fn run_for(edit world: World, seconds: Int) {
@@ -159,28 +160,6 @@ fn bands_in_slice(edit world: World) -> List<F32> {
   }
 
   thickest
-}
-
-// The last two spread each evening thin, and give each drip a cold track.
-pub type Steering = alone | to_the_right | stripes(notches: Int) | spinning | drip_by_drip
-
-pub fn steered(steering: Steering, evenings: Int) -> World {
-  var world = World(1, :ivory)
-  at = if steering == :to_the_right { vec2(90, 30) } else { vec2(0, 140) }
-  world.draft.follow(Hand { at, is_pressed: steering != :alone })
-  for evening in 0..evenings {
-    while world.wax.evening == evening {
-      for _ in 0..20 { world.step() }
-      if steering == :spinning { world.turn_by(1) }
-      if steering == :drip_by_drip and world.wax.drips.is_empty() == (world.phase == :blown_out) {
-        world.blow_out_or_light()
-      }
-    }
-
-    if steering is :stripes(notches) { world.turn_by(notches) }
-  }
-
-  world
 }
 
 test "a slice has a band for every evening, up to a whole box" {

@@ -3,6 +3,7 @@ import shading { Camera2d, Vec2, exp, mix, saturate, sqrt, vec2 }
 import ../bottle
 import ../sheet { mouth_y, table_y }
 import ./area { Area }
+import ./clearing { gap }
 import ./layout { Layout }
 
 const slicing_seconds: F32 = 1.8
@@ -11,7 +12,7 @@ const slicing_seconds: F32 = 1.8
 const whole_span = vec2(-48, 295)
 
 // `cut` goes from 0 to 1 as the knife comes down. `opening` and `closeness` glide between 0 and 1,
-// after `is_slicing` and `is_close`.
+// after `is_slicing` and `is_close`. The slice is fitted into `clearing`, which is in pixels.
 pub type Camera {
   pub is_close: Bool = false,
   pub readonly is_slicing: Bool = false,
@@ -20,11 +21,21 @@ pub type Camera {
   opening: F32 = 0,
   closeness: F32 = 0,
   faces: Layout = layout.bare,
+  clearing: Area = Area { low: vec2(0, 0), high: vec2(1, 1) },
 }
 
 // What one frame shows, in millimeters. The bottle is cut open above `knife_y`. `upright` and
-// `level` are where the slice's faces lie, with their margins.
-pub data Shot { view: Camera2d, knife_y: F32, upright: Area, level: Area, level_axis: Vec2 }
+// `level` are where the slice's faces lie, with their margins. A bottle that's cut fades out over
+// `fringe` as it leaves the `clearing`.
+pub data Shot {
+  view: Camera2d,
+  knife_y: F32,
+  upright: Area,
+  level: Area,
+  level_axis: Vec2,
+  clearing: Area,
+  fringe: F32,
+}
 
 pub fn Camera.new() -> Camera { Camera {} }
 
@@ -34,18 +45,19 @@ pub fn Camera.start_or_stop_slicing(edit self) {
   if @is_slicing { @is_close = false }
 }
 
-pub fn Camera.glide(edit self, pool_y: F32, faces: Layout, seconds: F32) {
+pub fn Camera.glide(edit self, pool_y: F32, faces: Layout, free: Area, seconds: F32) {
   share = 1 - exp(-seconds * 4)
   @span = @span.mix(if @is_close { vec2(pool_y * 0.85 - 38, 175) } else { whole_span }, share)
   @opening = mix(@opening, if @is_slicing { 1 } else { 0 }, share)
   @closeness = mix(@closeness, if @is_close { 1 } else { 0 }, share)
   @faces = @faces.following(faces, share)
+  if @is_slicing { @clearing = free }
   @cut = saturate(@cut + seconds / slicing_seconds * (if @is_slicing { 1 } else { -3 }))
 }
 
 // `window` is its size in pixels, and the mound's wax is `thickest` at its thickest.
 pub fn Camera.shot(self, window: Vec2, thickest: F32) -> Shot {
-  level_axis = @faces.level_axis(window.x > window.y)
+  level_axis = @faces.level_axis(@clearing.size().x > @clearing.size().y)
   upright = @faces.upright.grown(layout.margin)
   level = @faces.level.grown(layout.margin).moved(level_axis)
   shoulders = Area {
@@ -53,14 +65,17 @@ pub fn Camera.shot(self, window: Vec2, thickest: F32) -> Shot {
     high: vec2(@faces.upright.high.x, mouth_y + 102),
   }
 
-  sliced = fitting(upright.joined(level), window).mix(fitting(shoulders, window), @closeness)
+  sliced = @fitting(upright.joined(level), window).mix(@fitting(shoulders, window), @closeness)
   seen = @uncut_view(window.x / window.y, thickest).mix(sliced, @opening)
+  pixel = seen.size().y / window.y
   Shot {
     view: Camera2d { top_left: seen.low, size: seen.size() },
     knife_y: mix(mouth_y - 30, table_y + 30, @cut),
     upright,
     level,
     level_axis,
+    clearing: Area { low: @clearing.low * pixel, high: @clearing.high * pixel }.moved(seen.low),
+    fringe: gap * pixel,
   }
 }
 
@@ -71,8 +86,9 @@ fn Camera.uncut_view(self, aspect: F32, thickest: F32) -> Area {
   Area { low: size / -2, high: size / 2 }.moved(vec2(0, @span.x + @span.y / 2))
 }
 
-// What the window shows when `wanted` just fits in it.
-fn fitting(wanted: Area, window: Vec2) -> Area {
-  size = window * wanted.size().over(window).max_abs_component()
-  Area { low: size / -2, high: size / 2 }.moved(wanted.middle())
+// What the whole window shows when `wanted` just fits in the clearing.
+fn Camera.fitting(self, wanted: Area, window: Vec2) -> Area {
+  pixel = wanted.size().over(@clearing.size()).max_abs_component()
+  low = wanted.middle() - @clearing.middle() * pixel
+  Area { low, high: low + window * pixel }
 }

@@ -2,7 +2,8 @@
 import browser
 import gpu
 import graphics { Frame, RenderPass, Texture }
-import shading { black, exp, random, transparent, vec2 }
+import shading { black, exp, random, saturate, smoothstep, transparent, vec2 }
+import ../sheet { mouth_y }
 import ../world { World }
 import ./camera { Shot }
 import ./coat { Coat }
@@ -29,6 +30,7 @@ pub fn draw(canvas: HTMLCanvasElement, shown: World, set_wax: Coat, shot: Shot) 
     wall.draw(edit pass, stage, wax, set_wax.thickest)
     hanging.draw(edit pass, strands.filter(it => it.nearness >= 0), stage, wax)
     section.draw(edit pass, shown, strands, shot, stage)
+    hide_outside_clearing(edit pass, shown, shot, stage)
   })
 
   frame.render_to_screen(black, (edit pass) => develop(edit pass, scene, stage))
@@ -43,6 +45,19 @@ fn draw_room(edit pass: RenderPass, shown: World, stage: Stage) {
     mote => mote.quad(),
     (pixel, mote) => mote.color_at(pixel.uv),
   )
+}
+
+// Paints the room back over whatever part of a cut bottle would lie under the words or the
+// controls. It's done by the time that the knife reaches the wax.
+fn hide_outside_clearing(edit pass: RenderPass, shown: World, shot: Shot, stage: Stage) {
+  (hiding, evening) = (smoothstep(mouth_y - 30, mouth_y, shot.knife_y), F32(shown.wax.evening))
+  if hiding == 0 { return }
+  pass.fill_with_alpha(:alpha, pixel => {
+    at = pixel.position_2d()
+    outside = saturate(shot.clearing.distance_to(at) / shot.fringe)
+    if outside == 0 { return transparent }
+    room.color_at(at, stage, evening).with_alpha(outside * hiding)
+  })
 }
 
 fn draw_cup_and_flame(edit pass: RenderPass, stage: Stage) {

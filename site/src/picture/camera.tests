@@ -1,0 +1,66 @@
+import shading { cos, sin }
+import ../helpers { Steering, steered }
+import ../icicles
+import ../slice
+import ../world { World }
+import ./coat { Coat }
+
+// Points all along the outer edge of the cut wax: the wall's, the icicles' and the level face's.
+fn edge_of_cut_wax(shown: World, shot: Shot) -> List<Vec2> {
+  crust = shown.wax.crust
+  var points = List<Vec2>()
+  for row in sheet.candle_rows..sheet.row_count {
+    y = sheet.middle_of_row(row)
+    for side in [F32(-1), 1] {
+      points.push(vec2(side * bottle.wall_radius(crust, side * 1.5708 - shown.turn, y), y))
+    }
+
+    for id, root in shown.flow.icicles.roots {
+      from_above = vec2(sin(root.angle + shown.turn), cos(root.angle + shown.turn)) * root.radius
+      chord = bottle.site_radius(crust, icicles.lane_of(id), row).powi(2) - from_above.y.powi(2)
+      if chord > 0 {
+        points += [-sqrt(chord), sqrt(chord)].map(x => vec2(from_above.x + x, y))
+      }
+    }
+  }
+
+  for degrees in 0..360 {
+    facing = F32(degrees) / 57.296
+    radius = bottle.wall_radius(crust, facing - shown.turn, slice.level_y)
+    points.push(shot.level_axis + vec2(sin(facing), cos(facing)) * radius)
+  }
+
+  points
+}
+
+// A window, and its clearing when the legend is full.
+const screens: List<(Vec2, Area)> = [
+  (vec2(1100, 700), Area { low: vec2(8, 8), high: vec2(828, 632) }),
+  (vec2(375, 740), Area { low: vec2(8, 227), high: vec2(367, 600) }),
+  (vec2(740, 375), Area { low: vec2(8, 8), high: vec2(388, 307) }),
+]
+
+test "all the cut wax is in the clearing, and large enough to see, even as the bottle turns" {
+  set_time_limit(600s)
+  (steering, evenings): (Steering, Int) = each((:stripes(2), 6), (:alone, 59), (:to_the_right, 59))
+  var shown = steered(steering, evenings), set_wax = Coat()
+  for _ in 0..80 { shown.advance() }
+  shown.blow_out_or_light()
+  set_wax.catch_up(shown)
+  for (window, free) in screens {
+    var camera = Camera()
+    camera.start_or_stop_slicing()
+    for tenths in 0..60 {
+      if tenths >= 24 and tenths % 3 == 0 { shown.turn_by(1) }
+      for _ in 0..6 { shown.advance() }
+      camera.glide(shown.pool_y(), Layout.of(shown, set_wax.widest), free, 0.1)
+      if tenths < 20 { continue }
+
+      shot = camera.shot(window, 0)
+      pixels_per_mm = window.over(shot.view.size)
+      pixels = edge_of_cut_wax(shown, shot).map(at => (at - shot.view.top_left) * pixels_per_mm)
+      expect pixels.count(at => free.distance_to(at) > 0) == 0
+      expect pixels_per_mm.x > 0.8 and (pixels_per_mm.x - pixels_per_mm.y).abs() < 0.001
+    }
+  }
+}
