@@ -390,6 +390,25 @@ test "a slice shows all six evenings of a striped bottle" {
   expect cut.all(it => shown.has(it))
 }
 
+test "slicing and turning all the way around changes none of the five weights" {
+  set_time_limit(300s)
+  tab = open_with_gpu("/")
+  wait(500ms)
+  tab.click("Blow out")
+  wait(15s)
+  before = weights(tab)
+  tab.click("Slice")
+  for _ in 0..12 {
+    tab.press("d")
+    wait(300ms)
+  }
+
+  expect tab.count(css(".legend li")) == 4
+  tab.click("Slice")
+  wait(1s)
+  expect weights(tab) == before and before[4] == 960
+}
+
 test "no words lie over a slice of twenty evenings that's seen close" {
   set_time_limit(600s)
   tab = open_with_gpu("/?evenings=20")

@@ -20,9 +20,41 @@ pub spec fn is_built_on(pile: Pile, earlier: Pile) -> Bool {
     }
 }
 
+// Whether the layers fill the pile from the glass outward, each with some wax, and each from a
+// later evening than those under it, up to `latest`.
+pub spec fn is_layered(pile: Pile, latest: Int) -> Bool {
+  (pile.layers.first()?.from else pile.amount) == 0
+    and (every layer in pile.layers { layer.evening <= latest and layer.from < pile.amount })
+    and every outer in 0..pile.layers.size {
+      every inner in 0..outer {
+        pile.layers[inner].evening < pile.layers[outer].evening
+          and pile.layers[inner].from < pile.layers[outer].from
+      }
+    }
+}
+
 // How much of the pile had been laid by the end of an evening.
 pub fn Pile.amount_after(self, evening: Int) -> Size {
   @layers.get(@layers.partition_point(layer => layer.evening <= evening))?.from else @amount
+}
+
+// A slice draws an evening's band from the amount before that evening to the amount after it.
+pub proof fn bands_are_layers(pile: Pile, latest: Size, evening: Size) {
+  require is_layered(pile, latest)
+
+  // Bands run outward in order, and stay within the wax.
+  claim pile.amount_after(evening - 1) <= pile.amount_after(evening) <= pile.amount
+  claim pile.amount_after(-1) == 0 and pile.amount_after(latest) == pile.amount
+
+  // An evening has a band just if it left wax here, and the band begins and ends with that wax.
+  claim (pile.amount_after(evening - 1) < pile.amount_after(evening))
+    == (any layer in pile.layers { layer.evening == evening })
+  claim every k, layer in pile.layers {
+    if layer.evening == evening {
+      pile.amount_after(evening - 1) == layer.from
+        and pile.amount_after(evening) == (pile.layers.get(k + 1)?.from else pile.amount)
+    }
+  }
 }
 
 pub type Crust { pub readonly piles: List<Pile>, pub readonly weight: Size }

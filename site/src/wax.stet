@@ -1,7 +1,7 @@
 // The account of all the wax that has been brought to one bottle. Other modules decide when wax
 // melts, runs and sets, but they can only move it by these methods, so none is ever made or lost.
 import ./candle { Candle, Post, Spill, full_weight }
-import ./crust { Crust, preserves }
+import ./crust { Crust, is_layered, preserves }
 import ./drip { Drip, Motion }
 import ./sheet { CandleSite, Site }
 
@@ -16,6 +16,8 @@ pub type Wax {
   // All wax is unburned, burned, running or set, and the total never drifts.
   claim @candle.unburned() + @burned + @candle.pool + @drips.sum(it => it.amount) + @crust.weight
     == (@evening + 1) * full_weight
+  // Older wax is always nearer the glass.
+  claim every pile in @crust.piles { is_layered(pile, @evening) }
 
 // In micrograms. The pool counts as running.
 pub data Tally { unburned: Int, burned: Int, running: Int, set: Int }

@@ -196,3 +196,17 @@ test "a slice has a band for every evening, however each was steered" (evenings:
 
   expect bands_in_slice(edit world).count(thickness => thickness >= 2) == world.wax.evening
 }
+
+test "slicing a cold bottle and turning it all the way around leaves its wax as it was" {
+  var world = World.well_used(1, 2)
+  world.blow_out_or_light()
+  run_for(edit world, 30)
+  before = copy world.wax
+  world.turn_for_slicing()
+  for _ in 0..12 {
+    world.turn_by(1)
+    run_for(edit world, 1)
+  }
+
+  expect world.wax == before
+}
