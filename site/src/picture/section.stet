@@ -138,7 +138,10 @@ fn Face.color_at(self, at: Vec2, rings: [F32], colors: [Rgb], stage: Stage) -> R
     share = stage.coverage(outer.radius - out)
       - (if inner.radius == 0 { 0 } else { stage.coverage(inner.radius - out) })
     sum += (color * edge_shade(out, inner, color == under, stage)).opaque() * share
-    (inner, under) = (outer, color)
+
+    // A trace that's too thin to see doesn't part the bands on either side of it.
+    if outer.radius - inner.radius > stage.pixel / 2 { under = color }
+    inner = outer
   }
 
   light = rgb(1, 0.93, 0.85) * (0.8 + 0.25 * stage.flame_reach(at))
