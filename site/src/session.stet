@@ -108,10 +108,8 @@ fn play_until_gpu_is_lost(canvas: HTMLCanvasElement, edit world: World) {
 
     graphics.resize_to_display(canvas)
     window = area_of("canvas").size().max(vec2(1, 1))
-    free = clearing.left_by(area_of("main > header"), area_of(".tray"), window)
-    camera.glide(world.pool_y(), Layout.of(world, coat.widest), free, seconds)
-    shot = camera.shot(window, coat.thickest.max() else 0)
-    world.draft.follow(@pointer.map(it => it.hand_in(shot.view)))
+    view = camera.shot(window, coat.thickest.max() else 0).view
+    world.draft.follow(@pointer.map(it => it.hand_in(view)))
 
     unspent += seconds
     while unspent >= step_seconds {
@@ -121,7 +119,9 @@ fn play_until_gpu_is_lost(canvas: HTMLCanvasElement, edit world: World) {
 
     @status = Status.of(world, camera)
     coat.catch_up(world)
-    picture.draw(canvas, world, coat, shot)
+    free = clearing.left_by(area_of("main > header"), area_of(".tray"), window)
+    camera.glide(world.pool_y(), Layout.of(world, coat.widest), free, seconds)
+    picture.draw(canvas, world, coat, camera.shot(window, coat.thickest.max() else 0))
   }
 }
 
