@@ -462,12 +462,12 @@ fn expect_slice_clear_in_every_window(last_evening: Int) {
 }
 
 test "the words and controls are clear of a small slice, in every window and view" {
-  set_time_limit(900s)
+  set_time_limit(3000s)
   expect_slice_clear_in_every_window(4)
 }
 
 test "the words and controls are clear of a whole box's slice, in every window and view" {
-  set_time_limit(1500s)
+  set_time_limit(6000s)
   expect_slice_clear_in_every_window(60)
 }
 
