@@ -133,6 +133,11 @@ fn area_of(selector: Str) -> Area {
 }
 
 fn carry_out(wanted: Order, edit world: World, edit coat: Coat, edit camera: Camera) {
+  // Nothing that the visitor asks for moves or recolors any wax, short of starting a new bottle.
+  claim if wanted is not :new_bottle {
+    identical(world.wax, old world.wax) and world.dyes == old world.dyes
+  }
+
   match wanted {
     :choose(choice) => world.next_dye = choice
     :next_candle => world.hurry()

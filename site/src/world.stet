@@ -40,6 +40,8 @@ pub type World {
   melting: Melting,
   is_hurrying: Bool = false,
 }
+  // Only time moves wax. Hurrying, blowing out, turning and slicing leave it as it is.
+  claim every pub method except [advance] { identical(@wax, old @wax) and @dyes == old @dyes }
 
 pub fn World.new(seed: u32, dye: Dye) -> World {
   World {
@@ -97,16 +99,11 @@ pub fn World.blow_out_or_light(edit self) {
 
 // A positive number carries the bottle's face to the right.
 pub fn World.turn_by(edit self, notches: Int) {
-  claim identical(@wax, old @wax)
-
   @wanted_turn += F32(notches) * tau / notches_in_a_turn
 }
 
 // Turns the bottle, by a quarter turn at most, until its best upright cut lies across the picture.
 pub fn World.turn_for_slicing(edit self) {
-  // Slicing is only a view, which moves no wax and changes no weight.
-  claim identical(@wax, old @wax)
-
   best = tau / 4 - slice.best_angle(@wax.crust, @dyes.size)
   @wanted_turn += sheet.turn_between(2 * @wanted_turn, 2 * best) / 2
 }
