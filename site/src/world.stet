@@ -40,10 +40,15 @@ pub type World {
   melting: Melting,
   is_hurrying: Bool = false,
 }
+  // Each evening has one dye, which never changes, so set wax keeps its color.
+  claim @dyes.size == @wax.evening + 1 and @dyes.size <= candles_in_box
+  claim every method { (old @dyes).is_prefix_of(@dyes) }
   // Only time moves wax. Hurrying, blowing out, turning and slicing leave it as it is.
   claim every pub method except [advance] { identical(@wax, old @wax) and @dyes == old @dyes }
 
 pub fn World.new(seed: u32, dye: Dye) -> World {
+  claim result.dyes == [dye]
+
   World {
     wax: Wax(),
     flow: Flow(),
@@ -67,7 +72,11 @@ pub fn World.time(self) -> F32 { F32(@flow.tracks.time) }
 
 pub fn World.pool_y(self) -> F32 { candle.y_of(@wax.candle.level()) }
 
-pub fn World.dye(self) -> Dye { @dyes[@wax.evening] }
+pub fn World.dye(self) -> Dye {
+  claim result == @dyes.last()
+
+  @dyes[@wax.evening]
+}
 
 // This goes from 0 to 1 as a new candle is put in the bottle.
 pub fn World.arrival(self) -> F32 {
@@ -117,6 +126,9 @@ pub fn World.advance(edit self) {
 }
 
 fn World.step(edit self) {
+  // A new candle has the color that was picked for it.
+  claim @dyes == old @dyes or @dyes == old @dyes + [old @next_dye]
+
   @seconds_in_phase += step_seconds
   @flame = saturate(@flame + step_seconds * (if @phase == :burning { 1.5 } else { -3 }))
   @turn += (@wanted_turn - @turn) * step_seconds * 7
