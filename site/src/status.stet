@@ -29,20 +29,21 @@ pub fn Status.of(shown: World, camera: Camera) -> Status {
   }
 }
 
-// Rounding the running totals, and not each part, keeps the figures adding up on the screen too.
+// The figures have to add up on the screen too, so they can't each be rounded alone. Running takes
+// up the difference, since it rises and falls anyway.
 fn in_tenths(exact: Tally) -> Tally {
   claim result.total() == exact.total() / micrograms_per_tenth
 
   unburned = exact.unburned / micrograms_per_tenth
-  with_burned = (exact.unburned + exact.burned) / micrograms_per_tenth
-  with_running = (exact.unburned + exact.burned + exact.running) / micrograms_per_tenth
+  burned = exact.burned / micrograms_per_tenth
+  all_but_set = (exact.unburned + exact.burned + exact.running) / micrograms_per_tenth
   Tally {
     unburned,
-    burned: with_burned - unburned,
-    running: with_running - with_burned,
-    set: exact.total() / micrograms_per_tenth - with_running,
+    burned,
+    running: all_but_set - unburned - burned,
+    set: exact.total() / micrograms_per_tenth - all_but_set,
   }
 }
 
 expect in_tenths(Tally { unburned: 150_000, burned: 250_000, running: 460_000, set: 840_000 })
-  == Tally { unburned: 1, burned: 3, running: 4, set: 9 }
+  == Tally { unburned: 1, burned: 2, running: 5, set: 9 }
