@@ -18,6 +18,22 @@ pub data Status {
 }
 
 pub fn Status.of(shown: World, camera: Camera) -> Status {
+  spec wax = shown.wax
+  spec figures = result.tally
+
+  // The figures are in tenths of a gram, and add up to 24 grams for each evening that's shown.
+  claim figures.unburned + figures.burned + figures.running + figures.set == 240 * result.dyes.size
+  claim result.dyes == shown.dyes
+
+  // Unburned and Burned are rounded down, and Set up. So none moves against its true weight.
+  claim figures.unburned == (wax.candle.core + wax.candle.rim.sum()) / 100_000
+  claim figures.burned == wax.burned / 100_000
+  claim figures.set == (wax.crust.piles.sum(pile => pile.amount) + 99_999) / 100_000
+
+  // Running is never negative, and is less than two tenths off.
+  spec running = wax.candle.pool + wax.drips.sum(drip => drip.amount)
+  claim figures.running >= 0 and -100_000 < figures.running * 100_000 - running < 200_000
+
   Status {
     dyes: shown.dyes,
     next_dye: shown.next_dye,

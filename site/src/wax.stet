@@ -16,6 +16,12 @@ pub type Wax {
   // All wax is unburned, burned, running or set, and the total never drifts.
   claim @candle.unburned() + @burned + @candle.pool + @drips.sum(it => it.amount) + @crust.weight
     == (@evening + 1) * full_weight
+  // What has burned never comes back, and melted wax never becomes candle again.
+  claim every method { @burned >= old @burned }
+  claim every method except [burn] { @burned == old @burned }
+  claim every method except [replace_candle] {
+    @evening == old @evening and @candle.unburned() <= old @candle.unburned()
+  }
   // Older wax is always nearer the glass.
   claim every pile in @crust.piles { is_layered(pile, @evening) }
 
@@ -29,6 +35,9 @@ pub fn Wax.new() -> Wax { Wax { candle: Candle(), crust: Crust() } }
 pub fn Wax.tally(self) -> Tally {
   claim result.unburned + result.burned + result.running + result.set
     == (@evening + 1) * full_weight
+  claim result.unburned == @candle.core + @candle.rim.sum() and result.burned == @burned
+  claim result.running == @candle.pool + @drips.sum(it => it.amount)
+  claim result.set == @crust.piles.sum(pile => pile.amount)
 
   Tally {
     unburned: @candle.unburned(),
@@ -64,7 +73,11 @@ pub fn Wax.melt_side(edit self, site: CandleSite) {
   @candle.add_to_pool(@crust.melt(site))
 }
 
-pub fn Wax.burn(edit self, most: Size) { @burned += @candle.draw_from_pool(most) }
+pub fn Wax.burn(edit self, most: Size) {
+  claim @burned == old @burned + min(most, old @candle.pool)
+
+  @burned += @candle.draw_from_pool(most)
+}
 
 // This is the only way that a drip begins.
 pub fn Wax.spill(edit self, bulge: Size) -> Spill? {

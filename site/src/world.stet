@@ -43,6 +43,11 @@ pub type World {
   // Each evening has one dye, which never changes, so set wax keeps its color.
   claim @dyes.size == @wax.evening + 1 and @dyes.size <= candles_in_box
   claim every method { (old @dyes).is_prefix_of(@dyes) }
+  // The burned weight never falls, and the unburned weight rises only with a new candle.
+  claim every method { @wax.burned >= old @wax.burned }
+  claim every method {
+    @wax.evening > old @wax.evening or @wax.candle.unburned() <= old @wax.candle.unburned()
+  }
   // Only time moves wax. Hurrying, blowing out, turning and slicing leave it as it is.
   claim every pub method except [advance] { identical(@wax, old @wax) and @dyes == old @dyes }
 
