@@ -20,6 +20,14 @@ pub spec fn is_built_on(pile: Pile, earlier: Pile) -> Bool {
     }
 }
 
+// Whether all the wax that has been added to the earlier pile is in layers of `evening` or later.
+// If the earlier pile's outermost layer is older than that, it has to end where it did.
+pub spec fn has_grown_since(pile: Pile, earlier: Pile, evening: Int) -> Bool {
+  (every k in earlier.layers.size..pile.layers.size { pile.layers[k].evening >= evening })
+    and ((earlier.layers.last() is some(outermost) and outermost.evening >= evening)
+      or (pile.layers.get(earlier.layers.size)?.from else pile.amount) == earlier.amount)
+}
+
 // Whether the layers fill the pile from the glass outward, each with some wax, and each from a
 // later evening than those under it, up to `latest`.
 pub spec fn is_layered(pile: Pile, latest: Int) -> Bool {
@@ -61,9 +69,13 @@ pub type Crust { pub readonly piles: List<Pile>, pub readonly weight: Size }
   where piles.size == site_count
   claim @weight == @piles.sum(pile => pile.amount)
 
-// Whether all the wax that had set below the candle has stayed put.
-pub spec fn preserves(crust: Crust, earlier: Crust) -> Bool {
-  every site in candle_sites..site_count { is_built_on(crust.piles[site], earlier.piles[site]) }
+// Whether all the wax that had set below the candle has stayed put, and no evening before this one
+// has gained any.
+pub spec fn preserves(crust: Crust, earlier: Crust, evening: Int) -> Bool {
+  every site in candle_sites..site_count {
+    is_built_on(crust.piles[site], earlier.piles[site])
+      and has_grown_since(crust.piles[site], earlier.piles[site], evening)
+  }
 }
 
 pub fn Crust.new() -> Crust {
@@ -77,7 +89,7 @@ pub fn Crust.lay(edit self, site: Site, amount: Size, evening: Size) {
   claim @piles[site].amount == old @piles[site].amount + amount
   claim if amount > 0 { @piles[site].layers.last()?.evening == evening }
   claim every other in 0..site_count { other == site or @piles[other] == (old @piles)[other] }
-  claim preserves(self, old self)
+  claim preserves(self, old self, evening)
 
   if amount == 0 { return }
   edit pile = @piles[site]
@@ -92,7 +104,7 @@ pub fn Crust.lay(edit self, site: Site, amount: Size, evening: Size) {
 // Clears a site on the side of the candle, and returns what it held. No other site can be cleared.
 pub fn Crust.melt(edit self, site: CandleSite) -> Size {
   claim result == old @piles[site].amount and @weight == old @weight - result
-  claim preserves(self, old self)
+  claim every other in 0..site_count { other == site or @piles[other] == (old @piles)[other] }
 
   melted = @piles[site].amount
   if melted > 0 { @piles[site] = Pile {} }

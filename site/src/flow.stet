@@ -20,12 +20,12 @@ pub type Flow { pub readonly tracks: Tracks, pub readonly icicles: Icicles }
 pub fn Flow.new() -> Flow { Flow { tracks: Tracks(), icicles: Icicles() } }
 
 pub fn Flow.step(edit self, edit wax: Wax, seconds: F32) {
-  claim preserves(wax.crust, old wax.crust)
+  claim preserves(wax.crust, old wax.crust, wax.evening)
 
   @tracks.dry(seconds)
   crown = Crown.of(wax.candle)
   for index in 0..wax.drips.size {
-    invariant preserves(wax.crust, old wax.crust)
+    invariant preserves(wax.crust, old wax.crust, wax.evening)
 
     drip = wax.drips[index]
     if drip.is_on_table() {

@@ -26,7 +26,7 @@ pub fn Melting.new(seed: u32) -> Melting { Melting { rng: random.stream(seed, 0)
 
 // `lean` points at the angle on the sheet that the flame leans toward, and is up to 1 long.
 pub fn Melting.step(edit self, edit wax: Wax, lean: Vec2, seconds: F32) {
-  claim preserves(wax.crust, old wax.crust)
+  claim preserves(wax.crust, old wax.crust, wax.evening)
 
   wax.melt_core(wax_in_height(sinking * seconds) * post_count)
   for post in 0..post_count {

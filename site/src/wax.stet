@@ -1,7 +1,7 @@
 // The account of all the wax that has been brought to one bottle. Other modules decide when wax
 // melts, runs and sets, but they can only move it by these methods, so none is ever made or lost.
 import ./candle { Candle, Post, Spill, full_weight }
-import ./crust { Crust, is_layered, preserves }
+import ./crust { Crust, has_grown_since, is_layered, preserves }
 import ./drip { Drip, Motion }
 import ./sheet { CandleSite, Site }
 
@@ -24,6 +24,8 @@ pub type Wax {
   }
   // Older wax is always nearer the glass.
   claim every pile in @crust.piles { is_layered(pile, @evening) }
+  // Wax that has set below the candle stays put, and only this evening's layer grows.
+  claim every method { preserves(@crust, old @crust, old @evening) }
 
 // In micrograms. The pool counts as running.
 pub data Tally { unburned: Int, burned: Int, running: Int, set: Int }
@@ -67,11 +69,7 @@ pub fn Wax.melt_core(edit self, most: Size) { @candle.melt_core(most) }
 pub fn Wax.melt_rim(edit self, post: Post, most: Size) { @candle.melt_rim(post, most) }
 
 // Wax that set on the candle's own side goes back to the pool when the flame comes down to it.
-pub fn Wax.melt_side(edit self, site: CandleSite) {
-  claim preserves(@crust, old @crust)
-
-  @candle.add_to_pool(@crust.melt(site))
-}
+pub fn Wax.melt_side(edit self, site: CandleSite) { @candle.add_to_pool(@crust.melt(site)) }
 
 pub fn Wax.burn(edit self, most: Size) {
   claim @burned == old @burned + min(most, old @candle.pool)
@@ -107,7 +105,16 @@ pub fn Wax.move_drip(edit self, index: Size, motion: Motion) { @drips[index].mot
 pub fn Wax.set(edit self, index: Size, site: Site, most: Size) {
   claim @crust.piles[site].amount
     == old @crust.piles[site].amount + min(most, old @drips[index].amount)
-  claim preserves(@crust, old @crust)
+  claim every other in 0..sheet.site_count {
+    other == site or @crust.piles[other] == (old @crust.piles)[other]
+  }
+
+  // It joins this evening's layer, and no earlier one.
+  claim if min(most, old @drips[index].amount) > 0 {
+    @crust.piles[site].layers.last()?.evening == @evening
+  }
+
+  claim has_grown_since(@crust.piles[site], (old @crust.piles)[site], @evening)
 
   amount = min(most, @drips[index].amount)
   @drips[index].amount -= amount

@@ -30,3 +30,22 @@ test "the next candle waits until the last drip has set" {
   wax.replace_candle()
   expect wax.tally() == Tally { unburned: 24_000_000, burned: 0, running: 0, set: 24_000_000 }
 }
+
+test "wax that sets on an earlier evening's makes a layer of its own" {
+  var wax = Wax()
+  site = sheet.site_at(0, 200)
+  for _ in 0..2 {
+    wax.melt_core(full_weight)
+    for post in 0..candle.post_count { wax.melt_rim(post, full_weight) }
+    wax.burn(full_weight - 700_000)
+    _ = wax.spill(0)
+    wax.set(0, site, 300_000)
+    wax.set(0, site, full_weight)
+    wax.forget_empty_drips()
+    wax.replace_candle()
+  }
+
+  pile = wax.crust.piles[site]
+  expect pile.layers.map(it => (it.evening, it.from)) == [(0, 0), (1, 700_000)]
+  expect pile.amount == 1_400_000
+}

@@ -43,6 +43,8 @@ pub type World {
   // Each evening has one dye, which never changes, so set wax keeps its color.
   claim @dyes.size == @wax.evening + 1 and @dyes.size <= candles_in_box
   claim every method { (old @dyes).is_prefix_of(@dyes) }
+  // Wax that has set below the candle stays put, and no finished evening gains any.
+  claim every method { preserves(@wax.crust, old @wax.crust, old @wax.evening) }
   // The burned weight never falls, and the unburned weight rises only with a new candle.
   claim every method { @wax.burned >= old @wax.burned }
   claim every method {
@@ -124,8 +126,13 @@ pub fn World.turn_for_slicing(edit self) {
 
 // Moves on by one step of the visitor's time.
 pub fn World.advance(edit self) {
-  // Wax that has set below the candle stays put.
-  claim preserves(@wax.crust, old @wax.crust)
+  // A slice shows each finished evening's band just where it was, and just as thick.
+  claim every site in sheet.candle_sites..sheet.site_count {
+    every finished in 0..old @wax.evening {
+      @wax.crust.piles[site].amount_after(finished)
+        == (old @wax.crust.piles)[site].amount_after(finished)
+    }
+  }
 
   for _ in 0..(if @is_hurrying { hurried_steps } else { 1 }) { @step() }
 }
