@@ -15,6 +15,9 @@ pub const radius: F32 = 11
 
 pub type Post = Int where 0 <= it < post_count
 
+// How far surface tension lets the pool stand above the rim, which is 2.25 millimeters at most.
+pub type Bulge = Int where 0 <= it <= post_per_mm * 9 / 4
+
 // The wax that has left the pool, and the post that it ran over.
 pub data Spill { post: Post, amount: Size }
 
@@ -41,6 +44,12 @@ pub fn Candle.floor(self) -> Int { @core / post_count }
 
 // The height of the pool's surface, to compare with a post's.
 pub fn Candle.level(self) -> Int { (@core + @pool) / post_count }
+
+// Whether no liquid stands more than `bulge` above any part of the rim.
+pub spec fn holds_pool(candle: Candle, bulge: Int) -> Bool {
+  candle.pool == 0
+    or every height in candle.rim { (candle.core + candle.pool) / post_count <= height + bulge }
+}
 
 // If several posts are equally low, this is the first of them.
 pub fn Candle.lowest_post(self) -> Post {
@@ -90,7 +99,7 @@ pub fn Candle.add_to_pool(edit self, amount: Size) {
 }
 
 // Surface tension lets the pool stand as much as `bulge` above the rim. Past that, it breaks.
-pub fn Candle.spill(edit self, bulge: Size) -> Spill? {
+pub fn Candle.spill(edit self, bulge: Bulge) -> Spill? {
   // It spills just when it stands too high above some part of the rim.
   claim (result is not none)
     == (old @pool > 0 and any height in @rim { old @level() > height + bulge })
@@ -105,7 +114,7 @@ pub fn Candle.spill(edit self, bulge: Size) -> Spill? {
   }
 
   // No liquid is left towering over a gap, and nothing solid is carried off.
-  claim @pool == 0 or every height in @rim { @level() <= height + bulge }
+  claim holds_pool(self, bulge)
   claim @rim == old @rim and @core == old @core
 
   post = @lowest_post()

@@ -21,6 +21,7 @@ pub fn Flow.new() -> Flow { Flow { tracks: Tracks(), icicles: Icicles() } }
 
 pub fn Flow.step(edit self, edit wax: Wax, seconds: F32) {
   claim preserves(wax.crust, old wax.crust, wax.evening)
+  claim identical(wax.candle, old wax.candle)
 
   @tracks.dry(seconds)
   crown = Crown.of(wax.candle)

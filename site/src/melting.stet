@@ -2,9 +2,10 @@
 // and burns a share of the wax.
 import random { Rng }
 import shading { Vec2, direction, exp }
-import ./candle { Candle, Post, post_count, post_per_mm }
+import ./candle { Bulge, Candle, Post, holds_pool, post_count, post_per_mm }
 import ./crown { Crown }
 import ./crust { preserves }
+import ./drip { Drip }
 import ./sheet { CandleSite }
 import ./wax { Wax }
 
@@ -20,16 +21,39 @@ const scouring = post_per_mm / 8
 
 // `bulge` is how far the pool can rise over the rim before its next spill. The candle's side is
 // melted a few lanes at each step, beginning with `next_lane`.
-pub type Melting { bulge: Size = post_per_mm / 2, next_lane: Size = 0, rng: Rng }
+pub type Melting { bulge: Bulge = post_per_mm / 2, next_lane: Size = 0, rng: Rng }
 
 pub fn Melting.new(seed: u32) -> Melting { Melting { rng: random.stream(seed, 0) } }
+
+spec fn is_at_lowest_post(drip: Drip, burning: Candle) -> Bool {
+  any post in 0..post_count {
+    identical(drip.motion.angle, candle.angle_of(post))
+      and every height in burning.rim { burning.rim[post] <= height }
+  }
+}
 
 // `lean` points at the angle on the sheet that the flame leans toward, and is up to 1 long.
 pub fn Melting.step(edit self, edit wax: Wax, lean: Vec2, seconds: F32) {
   claim preserves(wax.crust, old wax.crust, wax.evening)
+  claim wax.evening == old wax.evening and wax.burned >= old wax.burned
+  claim wax.candle.unburned() <= old wax.candle.unburned()
+
+  // The pool ends each step within what its rim can hold, and any new drip is at the lowest post.
+  claim holds_pool(wax.candle, @bulge)
+  claim every k in old wax.drips.size..wax.drips.size {
+    is_at_lowest_post(wax.drips[k], wax.candle)
+  }
+
+  // A candle that's gone leaves no wax standing in the air.
+  claim if wax.candle.weight() == 0 {
+    every site in 0..sheet.candle_sites { wax.crust.piles[site].amount == 0 }
+  }
 
   wax.melt_core(wax_in_height(sinking * seconds) * post_count)
   for post in 0..post_count {
+    invariant wax.candle.unburned() <= old wax.candle.unburned()
+      and identical(wax.drips, old wax.drips)
+
     wax.melt_rim(post, wax_in_height(rim_speed(wax.candle, post, lean) * seconds))
   }
 
@@ -37,10 +61,31 @@ pub fn Melting.step(edit self, edit wax: Wax, lean: Vec2, seconds: F32) {
   wax.burn((micrograms_burned_a_second * seconds).to_int_clamped(0, candle.full_weight))
   @spill(edit wax)
 
-  // With nothing left to stand on, the last of the candle's side falls in.
+  // With nothing left to stand on, the last of the candle's side falls in and runs off.
   if wax.candle.weight() == 0 {
-    for site in 0..sheet.candle_sites { wax.melt_side(site) }
+    prove every height in wax.candle.rim { height == 0 }
+    melt_whole_side(edit wax)
+    @spill(edit wax)
   }
+}
+
+// Whether all that has changed is the wax on the candle's side, and the pool.
+spec fn has_only_lost_side(wax: Wax, earlier: Wax) -> Bool {
+  wax.evening == earlier.evening
+    and wax.burned == earlier.burned
+    and wax.candle.rim == earlier.candle.rim
+    and wax.candle.core == earlier.candle.core
+    and identical(wax.drips, earlier.drips)
+    and every site in sheet.candle_sites..sheet.site_count {
+      wax.crust.piles[site] == earlier.crust.piles[site]
+    }
+}
+
+fn melt_whole_side(edit wax: Wax) {
+  claim every site in 0..sheet.candle_sites { wax.crust.piles[site].amount == 0 }
+  claim has_only_lost_side(wax, old wax)
+
+  for site in 0..sheet.candle_sites { wax.melt_side(site) }
 }
 
 fn wax_in_height(millimeters: F32) -> Size {
@@ -59,9 +104,22 @@ fn rim_speed(burning: Candle, post: Post, lean: Vec2) -> F32 {
 }
 
 fn Melting.spill(edit self, edit wax: Wax) {
+  claim holds_pool(wax.candle, @bulge)
+  claim every k in old wax.drips.size..wax.drips.size {
+    is_at_lowest_post(wax.drips[k], wax.candle)
+  }
+
+  claim wax.candle.unburned() <= old wax.candle.unburned()
+  claim identical(wax.crust, old wax.crust) and wax.drips.size >= old wax.drips.size
+  claim every k in 0..old wax.drips.size { identical(wax.drips[k], (old wax.drips)[k]) }
+
   spilled = wax.spill(@bulge) else return
   above_floor = max(wax.candle.rim[spilled.post] - wax.candle.floor(), 0)
   wax.melt_rim(spilled.post, min(scouring, above_floor))
+
+  // What's scoured from the notch is too little to spill again.
+  prove every height in wax.candle.rim { wax.candle.rim[spilled.post] <= height }
+  prove wax.candle.pool == 0 or wax.candle.level() <= wax.candle.rim[spilled.post] + 2 * scouring
   @bulge = post_per_mm / 4 + @rng.below(1 + @rng.below(2 * post_per_mm))
 }
 
@@ -71,10 +129,16 @@ const lanes_melted_a_step = 32
 const rows_melted = 12
 
 fn Melting.melt_side(edit self, edit wax: Wax) {
+  claim has_only_lost_side(wax, old wax)
+
   crown = Crown.of(wax.candle)
   for lane in @next_lane..@next_lane + lanes_melted_a_step {
+    invariant has_only_lost_side(wax, old wax)
+
     rim_row = sheet.row_at(crown.rim_y(sheet.middle_of_lane(lane)))
     for row in max(rim_row - rows_melted, 0)..rim_row {
+      invariant has_only_lost_side(wax, old wax)
+
       wax.melt_side(CandleSite(sheet.site_at(lane, row)))
     }
   }

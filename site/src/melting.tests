@@ -34,3 +34,13 @@ test "wax on the candle's side melts again when the rim comes down to it" {
   for _ in 0..20 * 60 { melting.step(edit wax, Vec2.zero(), 1.0 / 60.0) }
   expect wax.crust.piles[high].amount == 0 and wax.crust.piles[low].amount == 100
 }
+
+test "the last of the candle's side spills as it falls in, and never stands as a pool with no rim" {
+  var wax = burned_for(10, direction(0)), melting = Melting(1)
+  stub = sheet.site_at(sheet.wall_lanes, sheet.candle_rows - 1)
+  for index in 0..wax.drips.size { wax.set(index, stub, candle.full_weight) }
+  expect wax.crust.weight > 1_000_000
+
+  while wax.crust.weight > 0 { melting.step(edit wax, Vec2.zero(), 1.0 / 60.0) }
+  expect wax.candle.unburned() == 0 and wax.candle.pool == 0
+}

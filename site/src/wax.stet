@@ -1,6 +1,6 @@
 // The account of all the wax that has been brought to one bottle. Other modules decide when wax
 // melts, runs and sets, but they can only move it by these methods, so none is ever made or lost.
-import ./candle { Candle, Post, Spill, full_weight }
+import ./candle { Bulge, Candle, Post, Spill, full_weight, holds_pool }
 import ./crust { Crust, has_grown_since, is_layered, preserves }
 import ./drip { Drip, Motion }
 import ./sheet { CandleSite, Site }
@@ -22,6 +22,11 @@ pub type Wax {
   claim every method except [replace_candle] {
     @evening == old @evening and @candle.unburned() <= old @candle.unburned()
   }
+  // Wax leaves the candle only by burning or by a spill, and only a spill begins a drip.
+  claim every method except [burn, spill] {
+    @candle.unburned() + @candle.pool >= old @candle.unburned() + old @candle.pool
+  }
+  claim every method except [spill] { @drips.size <= old @drips.size }
   // Older wax is always nearer the glass.
   claim every pile in @crust.piles { is_layered(pile, @evening) }
   // Wax that has set below the candle stays put, and only this evening's layer grows.
@@ -78,18 +83,20 @@ pub fn Wax.burn(edit self, most: Size) {
 }
 
 // This is the only way that a drip begins.
-pub fn Wax.spill(edit self, bulge: Size) -> Spill? {
+pub fn Wax.spill(edit self, bulge: Bulge) -> Spill? {
   claim if result is some(spilled) {
     spec sill = @candle.rim[spilled.post]
     (every height in @candle.rim { sill <= height })
       and @drips.size == old @drips.size + 1
       and identical(@drips[@drips.size - 1].motion, Motion.over_rim(spilled.post, sill))
+      and @drips[@drips.size - 1].amount == old @candle.pool - @candle.pool
   } else {
     identical(@drips, old @drips)
   }
 
-  // No liquid is left towering over a gap.
-  claim @candle.pool == 0 or every height in @candle.rim { @candle.level() <= height + bulge }
+  // It spills just when it stands too high, and no liquid is left towering over a gap.
+  claim (result is none) == holds_pool(old @candle, bulge)
+  claim holds_pool(@candle, bulge)
 
   spilled = try @candle.spill(bulge)
   motion = Motion.over_rim(spilled.post, @candle.rim[spilled.post])

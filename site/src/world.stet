@@ -1,7 +1,7 @@
 // One bottle, and the candles that are burned in it, evening after evening. Nothing here draws.
 import math { tau }
 import shading { direction, saturate }
-import ./candle
+import ./candle { holds_pool, post_per_mm }
 import ./crust { preserves }
 import ./draft { Draft }
 import ./dye { Dye }
@@ -40,6 +40,8 @@ pub type World {
   melting: Melting,
   is_hurrying: Bool = false,
 }
+  // The pool never stands more than 2.25 millimeters above any part of its rim.
+  claim holds_pool(@wax.candle, post_per_mm * 9 / 4)
   // Each evening has one dye, which never changes, so set wax keeps its color.
   claim @dyes.size == @wax.evening + 1 and @dyes.size <= candles_in_box
   claim every method { (old @dyes).is_prefix_of(@dyes) }
@@ -138,6 +140,13 @@ pub fn World.advance(edit self) {
 }
 
 fn World.step(edit self) {
+  // The pool is checked for a spill at each step in which the candle burns. At any other, the
+  // candle is left as it is, unless it's replaced.
+  claim if old @phase == :burning { Wax.spill called }
+  claim if old @phase != :burning and @wax.evening == old @wax.evening {
+    identical(@wax.candle, old @wax.candle)
+  }
+
   // A new candle has the color that was picked for it.
   claim @dyes == old @dyes or @dyes == old @dyes + [old @next_dye]
 
