@@ -46,6 +46,14 @@ pub fn Coat.catch_up(edit self, shown: World) {
 
 // The patches are in the order of their sites.
 fn Coat.find_changes(edit self, shown: World) -> List<Patch> {
+  // No change is left unsent, and the GPU's search can find each one.
+  claim every site, pile in shown.wax.crust.piles {
+    @amounts.get(site) == pile.amount
+      and ((old @amounts).get(site) == pile.amount or any patch in result { patch.site == site })
+  }
+
+  claim every k in 1..result.size { result[k - 1].site < result[k].site }
+
   colors = shown.dyes.map(it => it.color())
   var patches = List<Patch>()
   for site, pile in shown.wax.crust.piles {

@@ -27,6 +27,11 @@ data Face {
 }
 
 pub fn draw(edit pass: RenderPass, shown: World, strands: [Strand], shot: Shot, stage: Stage) {
+  // The rings are those of this world's wax, with none of its evenings left out.
+  claim before slice.rings(crust, _, evenings) {
+    identical(crust, shown.wax.crust) and evenings == shown.wax.evening + 1
+  }
+
   if stage.knife_y < mouth_y { return }
   var faces = List<Face>(), radii = List<F32>()
   for (cut, face) in faces_of(strands, shot, stage) {
