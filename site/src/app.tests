@@ -200,6 +200,130 @@ test "the keys lean the flame, blow it out in a thread of smoke, and light it ag
   expect flame_y(tab) is not none
 }
 
+// The wick and the dust are about a millimeter wide, so this has two pixels to each.
+fn open_enlarged() -> BrowserTab {
+  tab = open_with_gpu()
+  tab.resize(400, 590)
+  tab
+}
+
+// The colors down a column of the enlarged picture, which is measured as `color_at`'s is.
+fn enlarged_column(tab: BrowserTab, x: F64, from_y: Int, to_y: Int) -> List<TestColor> {
+  List.filled_by(
+    2 * (to_y - from_y),
+    k => tab.color_at(css("canvas"), 200.0 + 2.0 * x, F64(96 + 2 * from_y + k)),
+  )
+}
+
+// The top of the candle, from this far to the right of its axis.
+fn strip_of_cup(tab: BrowserTab, from_x: F64, from_y: Int, to_y: Int) -> List<TestColor> {
+  [0.0, 0.5, 1.0, 1.5, 2.0, 2.5].flat_map(x => enlarged_column(tab, from_x + x, from_y, to_y))
+}
+
+fn is_dark(color: TestColor) -> Bool { brightness(color) < 250 }
+
+fn is_ember(color: TestColor) -> Bool { color.r > 200 and color.r > color.b + 80 }
+
+test "a dark wick stands in the pool, and its tip glows for a while after it's blown out" {
+  set_time_limit(600s)
+  tab = open_enlarged()
+  wait(2500ms)
+  tab.press("b")
+  watch(tab, 500ms)
+  expect strip_of_cup(tab, -0.5, -7, 0).any(is_ember)
+
+  watch(tab, 3s)
+  expect not strip_of_cup(tab, -0.5, -7, 0).any(is_ember)
+  expect strip_of_cup(tab, -1, 1, 2).count(is_dark) >= 4
+  for x in [-5.0, 2.0] { expect not strip_of_cup(tab, x, 1, 2).any(is_dark) }
+}
+
+// The length in millimeters of each bright, thin mark on the wall beside the candle. The mortar and
+// the bulbs are blurred, so only dust is brighter than both the pixel above it and the one below.
+fn dust_marks(tab: BrowserTab) -> List<Int> {
+  var lengths = List<Int>()
+  for left in [-52.0, 20.0] {
+    columns = List.filled_by(32, k => enlarged_column(tab, left + F64(k), -2, 40).map(brightness))
+    for y in 2..columns[0].size - 2 {
+      is_marked = columns.map(column => column[y] > max(column[y - 2], column[y + 2]) + 25)
+      var length = 0
+      for is_dust in is_marked + [false] {
+        if not is_dust and length > 0 { lengths.push(length) }
+        length = if is_dust { length + 1 } else { 0 }
+      }
+    }
+  }
+
+  lengths
+}
+
+test "dust floats in the candlelight, is drawn into streaks by a draft, and goes with the flame" {
+  set_time_limit(900s)
+  tab = open_enlarged()
+  watch(tab, 2500ms)
+  specks = dust_marks(tab)
+  expect specks.size >= 2 and specks.all(length => length < 4)
+
+  tab.point_at(css("canvas"), 380.0, 300.0)
+  tab.pointer_down()
+  watch(tab, 2s)
+  expect dust_marks(tab).count(length => length > 6) >= 3
+
+  tab.press("b")
+  watch(tab, 1s)
+  expect dust_marks(tab).is_empty()
+}
+
+// The row of the window that a glowing line crosses, if one does.
+fn wire_y(tab: BrowserTab) -> Int? {
+  List.filled_by(590, y => y).first_where(y => {
+    [100.0, 150.0, 200.0, 250.0, 300.0].all(x => {
+      color = tab.color_at(css("canvas"), x, F64(y))
+      color.r > 225 and color.r > color.b + 30
+    })
+  })
+}
+
+test "a hot wire comes down through the bottle as it's sliced, and then is gone" {
+  set_time_limit(600s)
+  tab = open_enlarged()
+  watch(tab, 1500ms)
+  expect wire_y(tab) is none
+  tab.press("s")
+  watch(tab, 600ms)
+  first = wire_y(tab) else panic("the wire is cutting")
+  watch(tab, 300ms)
+  expect wire_y(tab) is some(y) and y > first + 50
+  watch(tab, 1s)
+  expect wire_y(tab) is none
+}
+
+// How far down the lowest wax is, in the air between the shoulder's icicles and the table.
+fn drop_y(tab: BrowserTab) -> Int? {
+  List.filled_by(16, k => 164 + 2 * k).last_where(y => row_of(tab, 38, 54, F64(y)).any(is_ivory))
+}
+
+// Drops are seconds apart, so this begins to look just before the first one.
+test "a drop falls through the air under the shoulder, and leaves nothing there" {
+  set_time_limit(900s)
+  tab = open_with_gpu()
+  tab.point_at(css("canvas"), 400.0, 100.0)
+  tab.pointer_down()
+  watch(tab, 8300ms)
+  var seen = List<Int>()
+  for _ in 0..200 {
+    match drop_y(tab) {
+      some(y) => seen.push(y)
+      none => if not seen.is_empty() { break }
+    }
+
+    wait(100ms)
+  }
+
+  expect seen is [first, .., last] and last > first + 10
+  expect drop_y(tab) is none
+}
+
 test "a new bottle is clean, and its label goes around when it's turned" {
   set_time_limit(300s)
   tab = open_with_gpu("/?evenings=1")
