@@ -3,7 +3,7 @@ import ./bottle { wall_radius }
 import ./crown { Crown }
 import ./crust { Crust, preserves }
 import ./drip { Drip, Motion }
-import ./icicles { IcicleId, Icicles }
+import ./icicles { IcicleId, Icicles, keeps_roots }
 import ./shapes { Portion, Spot }
 import ./sheet { Row }
 import ./tracks { Tracks }
@@ -16,6 +16,7 @@ const merging_distance: F32 = 2
 const puddling_amount = 3000
 
 pub type Flow { pub readonly tracks: Tracks, pub readonly icicles: Icicles }
+  claim every method { keeps_roots(@icicles, old @icicles) }
 
 pub fn Flow.new() -> Flow { Flow { tracks: Tracks(), icicles: Icicles() } }
 

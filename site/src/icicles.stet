@@ -20,6 +20,13 @@ const lowest_root_y = shoulder_y + 18
 
 // Each root is the place that an icicle hangs from. Roots are only ever added.
 pub type Icicles { pub readonly roots: List<Spot> = [] } where roots.size <= icicle_lanes
+  claim every method { keeps_roots(self, old self) }
+
+// An icicle's wax is wherever its root is, so it only stays put if that does.
+pub spec fn keeps_roots(icicles: Icicles, earlier: Icicles) -> Bool {
+  icicles.roots.size >= earlier.roots.size
+    and every id in 0..earlier.roots.size { identical(icicles.roots[id], earlier.roots[id]) }
+}
 
 pub fn Icicles.new() -> Icicles { Icicles {} }
 

@@ -6,6 +6,7 @@ import ./crust { preserves }
 import ./draft { Draft }
 import ./dye { Dye }
 import ./flow { Flow }
+import ./icicles { keeps_roots }
 import ./melting { Melting }
 import ./sheet
 import ./slice
@@ -47,6 +48,7 @@ pub type World {
   claim every method { (old @dyes).is_prefix_of(@dyes) }
   // Wax that has set below the candle stays put, and no finished evening gains any.
   claim every method { preserves(@wax.crust, old @wax.crust, old @wax.evening) }
+  claim every method { keeps_roots(@flow.icicles, old @flow.icicles) }
   // The burned weight never falls, and the unburned weight rises only with a new candle.
   claim every method { @wax.burned >= old @wax.burned }
   claim every method {
