@@ -183,6 +183,14 @@ test "the next candle has the color that was picked, and the account adds up" {
   expect is_blue(color_at(tab, 0, 40)) and tab.is_visible("Evening 2")
 }
 
+test "an address asks for up to twenty earlier evenings, and nonsense gets the usual three" {
+  set_time_limit(900s)
+  (asked, shown) = each(("-2", 1), ("many", 4), ("9999", 21))
+  tab = open_with_gpu("/?evenings={asked}")
+  wait(500ms)
+  expect tab.is_visible("Evening {shown}") and weights(tab)[4] == 240 * shown
+}
+
 test "the keys lean the flame, blow it out in a thread of smoke, and light it again" {
   set_time_limit(300s)
   tab = open_with_gpu()

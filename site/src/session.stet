@@ -85,10 +85,12 @@ task find_gpu {
 task play {
   run while @screen is some(canvas)
 
+  // Burning the earlier evenings takes a while, so the page finishes loading first.
+  _ = await Window.next_frame()
   var world = World.well_used(new_seed(), earlier_evenings())
   loop {
-    _ = await Window.next_frame()
     if @has_gpu == true { await play_until_gpu_is_lost(canvas, edit world) }
+    _ = await Window.next_frame()
   }
 }
 
