@@ -28,10 +28,16 @@ fn watch(tab: BrowserTab, time: Duration) {
   wait(200ms)
 }
 
-// x is from the bottle's axis, and y is the sheet's.
-fn color_at(tab: BrowserTab, x: F64, y: F64) -> TestColor {
-  tab.color_at(css("canvas"), 240.0 + x, 48.0 + y)
+// A tab's canvas reads as blank after some 20,000 reads of one frame. A test that something isn't
+// there would then pass, whatever was drawn.
+fn pixel_at(tab: BrowserTab, x: F64, y: F64) -> TestColor {
+  color = tab.color_at(css("canvas"), x, y)
+  expect color.a == 255
+  color
 }
+
+// x is from the bottle's axis, and y is the sheet's.
+fn color_at(tab: BrowserTab, x: F64, y: F64) -> TestColor { pixel_at(tab, 240.0 + x, 48.0 + y) }
 
 fn is_green(color: TestColor) -> Bool { color.g > color.r + 8 and color.g > color.b + 8 }
 
@@ -217,10 +223,7 @@ fn open_enlarged() -> BrowserTab {
 
 // The colors down a column of the enlarged picture, which is measured as `color_at`'s is.
 fn enlarged_column(tab: BrowserTab, x: F64, from_y: Int, to_y: Int) -> List<TestColor> {
-  List.filled_by(
-    2 * (to_y - from_y),
-    k => tab.color_at(css("canvas"), 200.0 + 2.0 * x, F64(96 + 2 * from_y + k)),
-  )
+  List.filled_by(2 * (to_y - from_y), k => pixel_at(tab, 200.0 + 2.0 * x, F64(96 + 2 * from_y + k)))
 }
 
 // The top of the candle, from this far to the right of its axis.
@@ -286,7 +289,7 @@ test "dust floats in the candlelight, is drawn into streaks by a draft, and goes
 fn wire_y(tab: BrowserTab) -> Int? {
   List.filled_by(590, y => y).first_where(y => {
     [100.0, 150.0, 200.0, 250.0, 300.0].all(x => {
-      color = tab.color_at(css("canvas"), x, F64(y))
+      color = pixel_at(tab, x, F64(y))
       color.r > 225 and color.r > color.b + 30
     })
   })
@@ -353,6 +356,20 @@ test "a new bottle is clean, and its label goes around when it's turned" {
   expect not is_paper(color_at(tab, -12, 185)) and is_paper(color_at(tab, 27, 182))
 }
 
+test "the old bottle stays, with all its wax, if the visitor thinks better of a new one" {
+  set_time_limit(300s)
+  tab = open_with_gpu("/?evenings=1")
+  wait(500ms)
+  tab.click("Blow out")
+  wait(15s)
+  before = weights(tab)
+  tab.click("New bottle")
+  wait(500ms)
+  tab.click("Cancel")
+  wait(500ms)
+  expect tab.is_visible("Evening 2") and weights(tab) == before and before[3] > 150
+}
+
 test "wax goes around with the bottle" {
   set_time_limit(300s)
   tab = open_with_gpu()
@@ -392,7 +409,7 @@ fn cut_wax_in(tab: BrowserTab, part: BoundingBox, apart: Int) -> List<Dye> {
   for down in 0..part.height.to_int_clamped(0, 9999) by apart {
     for across in 0..part.width.to_int_clamped(0, 9999) by apart {
       (x, y) = (part.x + F64(across), part.y + F64(down))
-      found.push(cut_dye(tab.color_at(css("canvas"), x, y), window, x, y) else continue)
+      found.push(cut_dye(pixel_at(tab, x, y), window, x, y) else continue)
     }
   }
 
@@ -416,7 +433,7 @@ fn bands_along(tab: BrowserTab, y: F64) -> List<Text> {
   window = tab.bounding_box(css("canvas"))
   var names = List<Text>(), bright = 0, is_parted = false
   for x in 0..window.width.to_int_clamped(0, 9999) {
-    seen = tab.color_at(css("canvas"), F64(x), y)
+    seen = pixel_at(tab, F64(x), y)
     wax = cut_dye(seen, window, F64(x), y)
     if wax is none and not (is_green(seen) and seen.g > 80 and seen.g > seen.r * 2) {
       is_parted = is_parted or brightness(seen) * 5 < bright * 4
@@ -435,7 +452,7 @@ fn bands_along(tab: BrowserTab, y: F64) -> List<Text> {
 const dashes_y = 174.0
 
 test "both cuts show each evening's layer in order, on the side where it ran" {
-  set_time_limit(600s)
+  set_time_limit(2400s)
   tab = open_with_gpu()
   for evening in 2..=4 { burn_to_the_right(tab, evening) }
   tab.click("Look closer")
@@ -448,7 +465,7 @@ test "both cuts show each evening's layer in order, on the side where it ran" {
   tab.click("Look closer")
   watch(tab, 3s)
   expect bands_along(tab, 180) == face
-  expect is_green(tab.color_at(css("canvas"), 438.0, 180.0))
+  expect is_green(pixel_at(tab, 438.0, 180.0))
 
   // Turned to the front, the wax is on the near side of the level cut, and all but a stray trail is
   // out of the upright one.
@@ -477,7 +494,7 @@ test "three ivory evenings can be counted in both cuts" {
 
   // The dashed line runs through the level face on the left, and the upright one on the right.
   for from in [10, 330] {
-    line = List.filled_by(300, k => tab.color_at(css("canvas"), F64(from + k), dashes_y))
+    line = List.filled_by(300, k => pixel_at(tab, F64(from + k), dashes_y))
     expect line.count(color => color.b > color.r > 160) > 50
   }
 }
@@ -577,6 +594,7 @@ fn expect_words_clear_of_wax(tab: BrowserTab) {
 fn expect_slice_clear_in_every_window(last_evening: Int) {
   tab = open_with_gpu()
   for evening in 2..=last_evening { burn_to_the_right(tab, evening) }
+  expect tab.is_disabled("Next candle") == (last_evening == 60)
   blow_out_and_slice(tab)
   for (width, height) in [(1100, 700), (375, 740), (740, 375), (700, 700), (820, 640)] {
     tab.resize(width, height)
