@@ -3,7 +3,7 @@
 A candle burns in a wine bottle on a restaurant table, and then another, one for each evening. Its drips follow the grooves of earlier ones, freeze into ridges, hang from the bottle's shoulder and drop onto the cloth. It's written in Stet, and needs a browser that has WebGPU.
 
     stet run      # serves it at http://127.0.0.1:8080
-    stet test     # takes about ten minutes, since the page's tests draw in software
+    stet test     # takes about twenty minutes, since the page's tests draw in software
     stet prove
 
 | To | Do this | Key |
@@ -37,23 +37,29 @@ These limits are left:
 
 ## The rules
 
-Wax is counted in whole micrograms, and a candle weighs 24 grams. These are proved:
+Wax is counted in whole micrograms, and a candle weighs 24 grams. These are proved. Most are claims on the types Wax and World, so they cover any method that's added later.
 
-- **All wax is unburned, burned, running or set, and the total never drifts.** It's always 24 grams for each candle so far, with the pool counted as running. Rounding the four figures for the page keeps their sum too. (wax.stet, status.stet)
-- **The pool spills at the lowest point of its rim.** Each time it's checked, it spills just when it stands higher over the rim than surface tension allows. It drains down to that lowest point, and the drip starts there. That it's checked as the candle burns is only tested. (candle.stet, wax.stet)
-- **Wax that has set below the candle stays put.** After any step of the world, all of it is at the same place and depth, in the same evening's layer, so later wax can only lie over it or beside it. Wax on the candle's own side melts again when the flame reaches it. (crust.stet, world.stet)
-- **Layers lie in order, and a band has just its evening's wax.** At every site, older wax is nearer the glass. The amounts that a slice is drawn from give an evening a band just where it left wax, beginning and ending with that wax. Choosing the sites of a cut, and turning amounts into millimeters and pixels, are only tested. (wax.stet, crust.stet)
-- **Slicing moves no wax.** All that Slice asks of the world is a turn of the bottle, and asking for a turn changes no wax or weight. That the page does nothing more is only tested. (world.stet)
+- **All wax is unburned, burned, running or set, and the total never drifts.** It's always 24 grams for each candle so far, with the pool counted as running. The burned weight never falls, and the unburned weight rises only with a new candle. (wax.stet, world.stet)
+- **The page's four figures are those weights, and add up.** Unburned and Burned are rounded down to a tenth of a gram, and Set is rounded up. Running takes up the difference, so it's never negative and is less than 0.2 grams off. Printing each beside its label is only tested. (status.stet)
+- **The pool spills at the lowest point of its rim.** It's checked at every step in which the candle burns, and spills just when it stands higher over the rim than surface tension allows. That varies from spill to spill, but the pool never stands more than 2.25 millimeters above any part of the rim. It drains down to the lowest point unless it runs dry first, and the drip starts there. Wax leaves the candle in no other way but by burning. (candle.stet, wax.stet, melting.stet, world.stet)
+- **Wax that has set below the candle stays put.** All of it stays at the same site and depth, in the same evening's layer, and no icicle's root moves. So later wax can only lie over it or beside it. New wax joins the present evening's layer, so a finished evening's band keeps its place and its thickness. Wax on the candle's own side may melt again, and all of it has by the step in which the candle goes. (crust.stet, icicles.stet, melting.stet, world.stet)
+- **Each evening has one color, which never changes.** It's the one that was next when its candle came. That the buttons pick it, and that the picture paints with it, are only tested. (world.stet)
+- **Layers lie in order, and a band has just its evening's wax.** At every site, older wax is nearer the glass. The rings that a slice is drawn from come from the world's own wax, and cover every place along each cut and every evening. An evening's two rings are at the two ends of its layer, and are the same where it left no wax. Choosing where to cut, and turning amounts into millimeters and pixels, are only tested. (crust.stet, slice.stet, picture/section.stet)
+- **Only time moves wax.** Slicing, turning, looking closer, puffing, picking a color, hurrying and blowing out change no wax, weight or evening's color. That covers every order from a button or a key but New bottle. That New bottle asks first, and that the page does nothing else to the world between its steps, are only tested. (world.stet, session.stet)
+- **The picture's copy of the set wax misses no change.** Each site whose amount has changed gets a patch for the GPU. What's in a patch, and sending it, are only tested. (picture/coat.stet)
+
+The proofs are about calls that return. Indexes and sums that aren't proved safe are checked as the program runs, so it may panic, and nothing proves that it can't. Nor do they say that a candle burns down, or that a drip gets anywhere.
 
 These are only tested:
 
 - The rim gives way on the side that the flame leans to, and the flame follows the pointer.
 - A drip follows a groove, goes around a cold ridge, and gets farther with more heat, more wax or a warm track.
+- Wax on the candle's side melts when the rim comes down to it, and none sets there after the candle has gone.
 - Wax hangs from the shoulder, and puddles on the table.
-- Evenings end, through a whole box and under random fiddling. Nothing proves that the program can't panic.
+- Evenings end, through a whole box and under random fiddling.
 - Every finished evening is at least two millimeters thick somewhere in the slice. That's tried on whole boxes that are steered in five ways, and on random steering.
 - The slice is clear of the words and controls in five sizes of window, and stays in view as the bottle turns. The words' contrast is worked out from the style sheet, and not from pixels.
-- The picture and the page's text. Tests look at pixels for the room, the bottle, the candle, its pool, the flame, smoke, running and set wax, an icicle, a puddle and the slice. The wick, falling drops, the dust and the hot wire have no such test, and the page has only been run on a software GPU.
+- The picture and the page's text. Tests look at pixels for the room, the bottle, the candle, its pool, the wick and its ember, the flame, smoke, dust, running and set wax, an icicle, a falling drop, a puddle, the hot wire and the slice. The page has only been run on a software GPU.
 
 ## The code
 
