@@ -45,6 +45,8 @@ pub fn Flow.step(edit self, edit wax: Wax, seconds: F32) {
 
 // A drip visits every row on its way, however fast it's going.
 fn Flow.run(edit self, edit wax: Wax, index: Size, crown: Crown, seconds: F32) {
+  claim preserves(wax.crust, old wax.crust, wax.evening) and wax.evening == old wax.evening
+
   var drip = copy wax.drips[index]
   drip.age(@tracks, seconds)
 
@@ -115,6 +117,8 @@ fn puddle_of(drip: Drip, crust: Crust) -> List<Portion> {
 }
 
 fn Flow.set(edit self, edit wax: Wax, index: Size, portions: [Portion]) {
+  claim preserves(wax.crust, old wax.crust, wax.evening) and wax.evening == old wax.evening
+
   for portion in portions {
     wax.set(index, portion.site, portion.amount)
     @tracks.wet(portion.site)

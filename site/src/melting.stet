@@ -51,9 +51,6 @@ pub fn Melting.step(edit self, edit wax: Wax, lean: Vec2, seconds: F32) {
 
   wax.melt_core(wax_in_height(sinking * seconds) * post_count)
   for post in 0..post_count {
-    invariant wax.candle.unburned() <= old wax.candle.unburned()
-      and identical(wax.drips, old wax.drips)
-
     wax.melt_rim(post, wax_in_height(rim_speed(wax.candle, post, lean) * seconds))
   }
 
@@ -63,7 +60,6 @@ pub fn Melting.step(edit self, edit wax: Wax, lean: Vec2, seconds: F32) {
 
   // With nothing left to stand on, the last of the candle's side falls in and runs off.
   if wax.candle.weight() == 0 {
-    prove every height in wax.candle.rim { height == 0 }
     melt_whole_side(edit wax)
     @spill(edit wax)
   }
@@ -137,8 +133,6 @@ fn Melting.melt_side(edit self, edit wax: Wax) {
 
     rim_row = sheet.row_at(crown.rim_y(sheet.middle_of_lane(lane)))
     for row in max(rim_row - rows_melted, 0)..rim_row {
-      invariant has_only_lost_side(wax, old wax)
-
       wax.melt_side(CandleSite(sheet.site_at(lane, row)))
     }
   }

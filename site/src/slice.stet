@@ -67,21 +67,10 @@ pub fn rings(crust: Crust, cut: Cut, evenings: Size) -> List<F32> {
   var radii = List<F32>()
   for place, (lane, row) in cut.places() {
     invariant radii.size == place * (evenings + 1)
-    invariant every done in 0..place {
-      has_rings(
-        radii,
-        done * (evenings + 1),
-        evenings + 1,
-        crust,
-        cut.places()[done].0,
-        cut.places()[done].1,
-      )
-    }
 
     pile = crust.piles[sheet.site_at(lane, row)]
     spec before = radii
     for evening in -1..evenings {
-      invariant radii.size == before.size + evening + 1
       invariant every k in 0..before.size { identical(radii[k], before[k]) }
       invariant has_rings(radii, before.size, evening + 1, crust, lane, row)
 
@@ -127,6 +116,7 @@ pub proof fn rings_are_layers(
   claim identical(radii[first + evening], radii[first + evening + 1])
     or any layer in pile.layers { layer.evening == evening }
 
+  // Each ring is the radius of an `amount_after`, and this says what those amounts are.
   bands_are_layers(pile, wax.evening, evening)
 }
 
