@@ -173,6 +173,19 @@ fn weights(tab: BrowserTab) -> List<Int> {
     .map(it => it.replace(".", "").replace(" g", "").to_int() else panic("it's a weight"))
 }
 
+test "the candle burns on after the GPU is lost in a long sleep" {
+  set_time_limit(300s)
+  tab = open_with_gpu("/?evenings=1")
+  wait(1s)
+  before = weights(tab)
+  tab.hide()
+  tab.lose_gpu(missing_for: 1s)
+  wait(10s)
+  tab.show()
+  wait(3s)
+  expect tab.is_visible("Evening 2") and weights(tab)[1] > before[1]
+}
+
 test "the next candle has the color that was picked, and the account adds up" {
   set_time_limit(300s)
   tab = open_with_gpu()
