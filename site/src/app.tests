@@ -173,17 +173,42 @@ fn weights(tab: BrowserTab) -> List<Int> {
     .map(it => it.replace(".", "").replace(" g", "").to_int() else panic("it's a weight"))
 }
 
-test "the candle burns on after the GPU is lost in a long sleep" {
-  set_time_limit(300s)
+type Mishap = hide | show | lose_gpu | regain_gpu
+
+fn suffer(tab: BrowserTab, mishap: Mishap) {
+  match mishap {
+    :hide => tab.hide()
+    :show => tab.show()
+    :lose_gpu => tab.lose_gpu(missing_for: 1s)
+    :regain_gpu => wait(3s)
+  }
+
+  wait(200ms)
+}
+
+// A hidden tab gets no frames, so it may see both ends of a loss, or one, or neither.
+test "the bottle and the view outlast a lost GPU, whenever the tab is hidden and shown" {
+  set_time_limit(600s)
+  mishaps: List<Mishap> = each(
+    [:lose_gpu, :regain_gpu],
+    [:hide, :lose_gpu, :regain_gpu, :show],
+    [:hide, :lose_gpu, :show, :regain_gpu],
+    [:lose_gpu, :hide, :regain_gpu, :show],
+    [:lose_gpu, :hide, :regain_gpu, :lose_gpu, :regain_gpu, :show],
+  )
   tab = open_with_gpu("/?evenings=1")
+  for key in ["s", "z"] { tab.press(key) }
   wait(1s)
-  before = weights(tab)
-  tab.hide()
-  tab.lose_gpu(missing_for: 1s)
-  wait(10s)
-  tab.show()
+  for mishap in mishaps { suffer(tab, mishap) }
+
+  burned = weights(tab)[1]
   wait(3s)
-  expect tab.is_visible("Evening 2") and weights(tab)[1] > before[1]
+  expect tab.is_visible("Evening 2") and weights(tab)[1] > burned
+  expect tab.count(css(".legend li")) == 2 and tab.is_visible("Sit back")
+
+  for key in ["s", "z"] { tab.press(key) }
+  watch(tab, 2s)
+  expect row_of(tab, -46, 46, 124).any(is_ivory)
 }
 
 test "the next candle has the color that was picked, and the account adds up" {
