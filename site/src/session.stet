@@ -48,6 +48,7 @@ pub type Order =
 
 pub var status: Status? = none
 pub var has_gpu: Bool? = none
+var gpus_lost = 0
 var screen: HTMLCanvasElement? = none
 var pointer: Pointer? = none
 var orders: List<Order> = []
@@ -75,31 +76,38 @@ task find_gpu {
     if @has_gpu == true {
       await gpu.lost()
       @has_gpu = none
+      @gpus_lost += 1
     }
 
     await sleep(2s)
   }
 }
 
-// The world is all on the CPU, so it outlasts a lost GPU. It waits while it can't be seen.
+// The world and the camera are on the CPU, so they outlast a lost GPU. They wait while they can't
+// be seen.
 task play {
   run while @screen is some(canvas)
 
   // Burning the earlier evenings takes a while, so the page finishes loading first.
   _ = await Window.next_frame()
-  var world = World.well_used(new_seed(), earlier_evenings())
+  var world = World.well_used(new_seed(), earlier_evenings()), camera = Camera()
   loop {
-    if @has_gpu == true { await play_until_gpu_is_lost(canvas, edit world) }
+    if @has_gpu == true {
+      await play_until_gpu_is_lost(canvas, edit world, edit camera)
+    }
+
     _ = await Window.next_frame()
   }
 }
 
-fn play_until_gpu_is_lost(canvas: HTMLCanvasElement, edit world: World) {
-  var coat = Coat(), camera = Camera()
+fn play_until_gpu_is_lost(canvas: HTMLCanvasElement, edit world: World, edit camera: Camera) {
+  // A hidden tab gets no frames, so a GPU may have gone and another come between two of them.
+  lost_before = @gpus_lost
+  var coat = Coat()
   var last_frame = await Window.next_frame(), unspent = step_seconds / 4
   loop {
     now = await Window.next_frame()
-    if @has_gpu != true { return }
+    if @gpus_lost != lost_before { return }
 
     // A hidden tab gets no frames, so the gap is limited.
     seconds = min(F32(now - last_frame) / 1000, 0.1)
