@@ -123,6 +123,27 @@ test "the flame leans toward a held pointer, and wax runs down that side" {
   expect side_of_neck(tab, side).count(is_ivory) > side_of_neck(tab, -side).count(is_ivory) + 3
 }
 
+// How far to either side of the wick the flame reaches, in millimeters.
+fn reach_of_flame(tab: BrowserTab) -> Int {
+  columns = List.filled_by(49, k => k - 24)
+  lit = columns.filter(
+    x => List.filled_by(20, k => color_at(tab, F64(x), F64(2 * k - 24))).any(is_fiery)
+  )
+  lit.map(x => x.abs()).max() else panic("the flame is burning")
+}
+
+// The room's own air carries the flame about 12 millimeters here, and a full gust carries it 19.
+test "a pointer that's at rest makes no gust as the slice closes" {
+  set_time_limit(300s)
+  tab = open_with_gpu()
+  tab.point_at(css("canvas"), 470.0, 60.0)
+  tab.press("s")
+  wait(5s)
+  tab.press("s")
+  watch(tab, 1s)
+  expect reach_of_flame(tab) < 16
+}
+
 // Set wax only ever grows, so an outline that swells and shrinks again is a drip going by.
 test "running drips stand out from the neck as they pass" {
   set_time_limit(600s)
