@@ -5,8 +5,7 @@ import gpu
 import graphics
 import page
 import router
-import shading { Camera2d, Vec2, vec2 }
-import ./draft { Hand }
+import shading { Vec2, vec2 }
 import ./dye { Dye }
 import ./picture/area { Area }
 import ./picture/camera { Camera }
@@ -14,6 +13,7 @@ import ./picture/clearing
 import ./picture/coat { Coat }
 import ./picture/layout { Layout }
 import ./picture/picture
+import ./pointers { Pointers }
 import ./status { Status }
 import ./world { World, step_seconds }
 
@@ -27,13 +27,6 @@ fn earlier_evenings() -> Size {
 }
 
 fn new_seed() -> u32 { u32(Random.below(1_000_000)) }
-
-// `at` runs from (0, 0) to (1, 1) across the canvas.
-data Pointer { at: Vec2, is_pressed: Bool }
-
-fn Pointer.hand_in(self, view: Camera2d) -> Hand {
-  Hand { at: view.top_left + @at * view.size, is_pressed: @is_pressed }
-}
 
 // Something that the visitor has asked for, which is done at the next frame.
 pub type Order =
@@ -50,24 +43,22 @@ pub var status: Status? = none
 pub var has_gpu: Bool? = none
 var gpus_lost = 0
 var screen: HTMLCanvasElement? = none
-var pointer: Pointer? = none
+var pointing = Pointers()
 var orders: List<Order> = []
 
 pub fn order(wanted: Order) { @orders.push(wanted) }
 
 pub fn draw_on(canvas: HTMLCanvasElement) { @screen = canvas }
 
-pub fn move_pointer(event: PointerEvent) {
-  at = vec2(F32(event.x / max(event.width, 1.0)), F32(event.y / max(event.height, 1.0)))
-  @pointer = Pointer { at, is_pressed: @pointer?.is_pressed == true }
-}
+fn place_of(event: PointerEvent) -> Vec2 { vec2(F32(event.x), F32(event.y)) }
+
+pub fn move_pointer(event: PointerEvent) { @pointing.move(place_of(event)) }
 
 pub fn press_pointer(event: PointerEvent, is_pressed: Bool) {
-  move_pointer(event)
-  if edit @pointer is some(seen) { seen.is_pressed = is_pressed and event.button == 0 }
+  @pointing.press(place_of(event), is_pressed and event.button == 0)
 }
 
-pub fn lose_pointer() { @pointer = none }
+pub fn lose_pointer() { @pointing.lose() }
 
 // A browser may take its GPU away, as after a long sleep, and then have none for a while.
 task find_gpu {
@@ -119,7 +110,7 @@ fn play_until_gpu_is_lost(canvas: HTMLCanvasElement, edit world: World, edit cam
     graphics.resize_to_display(canvas)
     window = area_of("canvas").size().max(vec2(1, 1))
     view = camera.shot(window, coat.thickest.max() else 0).view
-    world.draft.follow(@pointer.map(it => it.hand_in(view)))
+    @pointing.stir(edit world.draft, view, window)
 
     unspent += seconds
     while unspent >= step_seconds {
