@@ -4,14 +4,12 @@ import shading { Vec2, clamp, direction, noise, saturate, smoothstep, sqrt, vec2
 import ./bottle
 import ./sheet
 
-// The pointer, in millimeters to the right of the bottle's axis and down the sheet.
-pub data Hand { at: Vec2, is_pressed: Bool }
-
-// `lean` is where the flame points, and is never more than 1 long. `traveled` is how far the air
-// has moved to the right, in millimeters.
+// `lean` is where the flame points, and is never more than 1 long. `held_at` is where a hand is
+// held down, in millimeters to the right of the bottle's axis and down the sheet. `traveled` is how
+// far the air has moved to the right, in millimeters.
 pub type Draft {
   pub readonly lean: Vec2 = Vec2.zero(),
-  pub readonly hand: Hand? = none,
+  pub held_at: Vec2? = none,
   pub readonly traveled: F32 = 0,
   gust: Vec2 = Vec2.zero(),
   swing: Vec2 = Vec2.zero(),
@@ -20,22 +18,17 @@ pub type Draft {
 
 pub fn Draft.new(seed: u32) -> Draft { Draft { seed: F32(seed % 1000) } }
 
-// A moving hand drags the air along with it. One that has just appeared hasn't moved.
-pub fn Draft.follow(edit self, hand: Hand?) {
-  if hand is some(now) and @hand is some(before) {
-    moved = now.at - before.at
-    @gust = at_most(@gust + vec2(moved.y * 0.5, moved.x) / 60, 2)
-  }
-
-  @hand = hand
+// A hand that moves by this many millimeters drags the air along with it.
+pub fn Draft.wave(edit self, moved: Vec2) {
+  @gust = at_most(@gust + vec2(moved.y * 0.5, moved.x) / 60, 2)
 }
 
 pub fn Draft.puff(edit self, heading: Vec2) { @gust = at_most(@gust * 0.5 + heading * 2, 2) }
 
 // The flame is on a spring, so it overshoots a little before it settles.
 pub fn Draft.step(edit self, flame_y: F32, time: F32, seconds: F32) {
-  wind = if @hand is some(hand) and hand.is_pressed {
-    toward(hand.at, flame_y)
+  wind = if @held_at is some(at) {
+    toward(at, flame_y)
   } else {
     @gust + @room_air(time) * saturate(1 - @gust.length())
   }

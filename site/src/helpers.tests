@@ -1,5 +1,4 @@
 import shading { vec2 }
-import ./draft { Hand }
 import ./world { World }
 
 // The last two spread each evening thin, and give each drip a cold track.
@@ -8,7 +7,7 @@ pub type Steering = alone | to_the_right | stripes(notches: Int) | spinning | dr
 pub fn steered(steering: Steering, evenings: Int) -> World {
   var world = World(1, :ivory)
   at = if steering == :to_the_right { vec2(90, 30) } else { vec2(0, 140) }
-  world.draft.follow(Hand { at, is_pressed: steering != :alone })
+  if steering != :alone { world.draft.held_at = at }
   for evening in 0..evenings {
     while world.wax.evening == evening {
       for _ in 0..20 { world.advance() }

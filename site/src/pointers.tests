@@ -27,3 +27,19 @@ test "a pointer that's at rest leaves the air as if it weren't there, however th
     expect air.lean == still_air.lean
   }
 }
+
+test "a pointer that's waved makes one gust that way, by the millimeters that it crosses" {
+  side: F32 = each(-1.0, 1.0)
+  var pointers = Pointers(), air = Draft(1), expected = Draft(1)
+  pointers.move(vec2(200, 50))
+  pointers.move(vec2(200 + side * 64, 50))
+  expected.wave(vec2(side * 32, 0))
+  for _ in 0..2 {
+    pointers.stir(
+      edit air,
+      Camera2d { top_left: vec2(-9, 7), size: vec2(256, 128) },
+      vec2(512, 256),
+    )
+    expect air == expected
+  }
+}

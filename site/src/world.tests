@@ -1,5 +1,4 @@
 import shading { vec2 }
-import ./draft { Hand }
 import ./helpers { Steering, steered }
 import ./sheet
 
@@ -51,7 +50,7 @@ test "wax runs toward a hand that's held down, however the bottle is turned" {
     each((vec2(90, 30), 1.57), (vec2(-90, 140), -1.57), (vec2(0, 140), 0.0), (vec2(0, -40), 3.14))
   var world = World(1, :teal)
   world.turn_by(each(0, 4))
-  world.draft.follow(Hand { at, is_pressed: true })
+  world.draft.held_at = at
   run_for(edit world, 15)
   expect share_near(world, F32(facing) - world.turn) > 0.9
 }
@@ -59,8 +58,8 @@ test "wax runs toward a hand that's held down, however the bottle is turned" {
 test "a wave of the hand leans the flame the same way, and then dies down" {
   side: F32 = each(-1.0, 1.0)
   var world = World(1, :teal)
-  for k in 0..30 {
-    world.draft.follow(Hand { at: vec2(side * F32(k - 15) * 6, 0), is_pressed: false })
+  for _ in 0..30 {
+    world.draft.wave(vec2(side * 6, 0))
     world.step()
   }
 
@@ -102,7 +101,7 @@ test "after nine evenings, the knife finds a slice that shows them all" {
 test "a whole box burns to the end and stops, even if it all runs down one side" {
   set_time_limit(180s)
   var world = World(1, :ivory)
-  world.draft.follow(Hand { at: vec2(90, 30), is_pressed: each(false, true) })
+  if each(false, true) { world.draft.held_at = vec2(90, 30) }
   for _ in 1..candles_in_box { finish_evening(edit world) }
   run_for(edit world, 200)
 
@@ -111,13 +110,22 @@ test "a whole box burns to the end and stops, even if it all runs down one side"
   expect tally.unburned == 0 and tally.running == 0 and tally.burned + tally.set == 1_440_000_000
 }
 
-type Fiddle = point(i8, u8, Bool) | leave | puff(i8) | turn(i8) | blow | slice | hurry | wait(u8)
+type Fiddle =
+  | hold(i8, u8)
+  | let_go
+  | wave(i8, i8)
+  | puff(i8)
+  | turn(i8)
+  | blow
+  | slice
+  | hurry
+  | wait(u8)
 
 fn play(edit world: World, fiddle: Fiddle) {
   match fiddle {
-    :point(x, y, is_pressed) =>
-      world.draft.follow(Hand { at: vec2(F32(x) * 3, F32(y) - 48), is_pressed })
-    :leave => world.draft.follow(none)
+    :hold(x, y) => world.draft.held_at = vec2(F32(x) * 3, F32(y) - 48)
+    :let_go => world.draft.held_at = none
+    :wave(x, y) => world.draft.wave(vec2(F32(x) * 6, F32(y) * 2))
     :puff(angle) => world.draft.puff(direction(F32(angle)))
     :turn(notches) => world.turn_by(notches)
     :blow => world.blow_out_or_light()
@@ -188,7 +196,7 @@ test "a slice has a band for every evening, however each was steered" (evenings:
   var world = World(1, :ivory)
   for evening in evenings {
     play(edit world, :turn(evening.notches))
-    play(edit world, :point(evening.hand_x, 180, true))
+    play(edit world, :hold(evening.hand_x, 180))
     for fiddle in evening.fiddles { play(edit world, fiddle) }
     world.hurry()
     finish_evening(edit world)
