@@ -123,6 +123,18 @@ test "the flame leans toward a held pointer, and wax runs down that side" {
   expect side_of_neck(tab, side).count(is_ivory) > side_of_neck(tab, -side).count(is_ivory) + 3
 }
 
+test "a finger that's held goes on steering, though another brushes the picture" {
+  set_time_limit(300s)
+  side = each(-1, 1)
+  tab = open_with_gpu()
+  tab.finger_down(css("canvas"), F64(240 + side * 160), 100.0)
+  tab.finger_down(css("canvas"), 240.0, 100.0, finger: 2)
+  tab.finger_up(finger: 2)
+  watch(tab, 9s)
+  expect row_of(tab, side * 14 - 2, side * 14 + 2, -2).any(is_fiery)
+  expect side_of_neck(tab, side).count(is_ivory) > side_of_neck(tab, -side).count(is_ivory) + 3
+}
+
 // How far to either side of the wick the flame reaches, in millimeters.
 fn reach_of_flame(tab: BrowserTab) -> Int {
   columns = List.filled_by(49, k => k - 24)
