@@ -22,8 +22,8 @@ view Page() {
       on.pointerdown={session.press_pointer(event, true)}
       on.pointermove={session.move_pointer(event)}
       on.pointerup={session.press_pointer(event, false)}
-      on.pointercancel={session.lose_pointer()}
-      on.pointerleave={session.lose_pointer()}
+      on.pointercancel={session.lose_pointer(event)}
+      on.pointerleave={session.lose_pointer(event)}
     ></canvas>
     if session.has_gpu == false {
       <p class="trouble" role="alert">"This page needs WebGPU."</p>

@@ -11,17 +11,17 @@ pub type Pointers { latest: Pointer? = none, moved: Vec2 = Vec2.zero() }
 pub fn Pointers.new() -> Pointers { Pointers {} }
 
 // One that has just appeared hasn't moved.
-pub fn Pointers.move(edit self, at: Vec2) {
+pub fn Pointers.move(edit self, id: Int, at: Vec2) {
   if @latest is some(before) { @moved += at - before.at }
   @latest = Pointer { at, is_pressed: @latest?.is_pressed == true }
 }
 
-pub fn Pointers.press(edit self, at: Vec2, is_pressed: Bool) {
-  @move(at)
+pub fn Pointers.press(edit self, id: Int, at: Vec2, is_pressed: Bool) {
+  @move(id, at)
   @latest = Pointer { at, is_pressed }
 }
 
-pub fn Pointers.lose(edit self) { @latest = none }
+pub fn Pointers.lose(edit self, id: Int) { @latest = none }
 
 // Passes on what they've done since the last frame. A `window` of this size shows the `view`.
 pub fn Pointers.stir(edit self, edit air: Draft, view: Camera2d, window: Vec2) {

@@ -52,13 +52,13 @@ pub fn draw_on(canvas: HTMLCanvasElement) { @screen = canvas }
 
 fn place_of(event: PointerEvent) -> Vec2 { vec2(F32(event.x), F32(event.y)) }
 
-pub fn move_pointer(event: PointerEvent) { @pointing.move(place_of(event)) }
+pub fn move_pointer(event: PointerEvent) { @pointing.move(event.id, place_of(event)) }
 
 pub fn press_pointer(event: PointerEvent, is_pressed: Bool) {
-  @pointing.press(place_of(event), is_pressed and event.button == 0)
+  @pointing.press(event.id, place_of(event), is_pressed and event.button == 0)
 }
 
-pub fn lose_pointer() { @pointing.lose() }
+pub fn lose_pointer(event: PointerEvent) { @pointing.lose(event.id) }
 
 // A browser may take its GPU away, as after a long sleep, and then have none for a while.
 task find_gpu {
