@@ -285,6 +285,16 @@ test "the keys lean the flame, blow it out in a thread of smoke, and light it ag
   expect flame_y(tab) is not none
 }
 
+test "a key that's held down doesn't close the slice that it opened" {
+  set_time_limit(300s)
+  tab = open_with_gpu()
+  wait(1s)
+  tab.key_down("s")
+  tab.key_repeat("s")
+  wait(200ms)
+  expect tab.count(css(".legend li")) == 1
+}
+
 // The wick and the dust are about a millimeter wide, so this has two pixels to each.
 fn open_enlarged() -> BrowserTab {
   tab = open_with_gpu()
