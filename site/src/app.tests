@@ -5,6 +5,7 @@ import shading { exp, rgb, vec2 }
 import test_tabs {
   BoundingBox, BrowserTab, TestColor, becomes_true, css, open_blank_tab, open_tab, wait,
 }
+import ./commands
 import ./dye { Dye }
 
 with test_tabs
@@ -285,14 +286,39 @@ test "the keys lean the flame, blow it out in a thread of smoke, and light it ag
   expect flame_y(tab) is not none
 }
 
-test "a key that's held down doesn't close the slice that it opened" {
+fn buttons(tab: BrowserTab) -> Text {
+  tab.screen().lines().filter(line => line.starts_with("[")).join(" ")
+}
+
+test "a key that's held down never undoes its own press" {
   set_time_limit(300s)
   tab = open_with_gpu()
   wait(1s)
-  tab.key_down("s")
-  tab.key_repeat("s")
-  wait(200ms)
-  expect tab.count(css(".legend li")) == 1
+  first = buttons(tab)
+  for command in commands.all {
+    tab.key_down(command.keys)
+    wait(200ms)
+    pressed = buttons(tab)
+    tab.key_repeat(command.keys)
+    wait(200ms)
+    tab.key_up(command.keys)
+    expect buttons(tab) == pressed
+  }
+
+  expect buttons(tab) != first
+}
+
+test "an arrow that's held down keeps the flame leaning" {
+  set_time_limit(300s)
+  tab = open_with_gpu()
+  tab.key_down("left")
+  for _ in 0..30 {
+    wait(200ms)
+    tab.key_repeat("left")
+  }
+
+  watch(tab, 100ms)
+  expect row_of(tab, -16, -12, -4).any(is_fiery)
 }
 
 // The wick and the dust are about a millimeter wide, so this has two pixels to each.
