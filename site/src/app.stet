@@ -13,7 +13,11 @@ view Page() {
 
   <main
     class="dark"
-    on.keydown={if @keys.press(event, commands.all) is some(wanted) { session.order(wanted) }}
+    on.keydown={
+      if @keys.press(event, commands.all) is some(wanted) {
+        commands.run_by_key(wanted, event.repeat)
+      }
+    }
   >
     <canvas
       role="img"

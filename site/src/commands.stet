@@ -17,6 +17,12 @@ pub const all: List<Command<Order>> = [
   Command { id: :blow_out_or_light, label: "Blow out or light", keys: "b" },
 ]
 
+// A key that's held down repeats, and would flip a switch back and forth.
+pub fn run_by_key(wanted: Order, is_repeat: Bool) {
+  if is_repeat and wanted is :slice | :zoom | :blow_out_or_light { return }
+  session.order(wanted)
+}
+
 pub fn ask_for_new_bottle() {
   is_sure = await dialog.confirm(
     "Start on a clean bottle?",
