@@ -286,6 +286,13 @@ test "the keys lean the flame, blow it out in a thread of smoke, and light it ag
   expect flame_y(tab) is not none
 }
 
+test "the page says that the arrows steer" {
+  set_time_limit(300s)
+  tab = open_with_gpu()
+  wait(500ms)
+  expect tab.has_text(css(".hint"), "arrow keys")
+}
+
 fn buttons(tab: BrowserTab) -> Text {
   tab.screen().lines().filter(line => line.starts_with("[")).join(" ")
 }
