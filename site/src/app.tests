@@ -286,11 +286,17 @@ test "the keys lean the flame, blow it out in a thread of smoke, and light it ag
   expect flame_y(tab) is not none
 }
 
-test "the page says that the arrows steer" {
+test "every key is named by the hint, or by the tooltip of a button" {
   set_time_limit(300s)
   tab = open_with_gpu()
   wait(500ms)
-  expect tab.has_text(css(".hint"), "arrow keys")
+  for command in commands.all {
+    if ["left", "right", "up", "down"].has(command.keys) {
+      expect tab.has_text(css(".hint"), "arrow keys")
+    } else {
+      expect tab.count(css("button[data-tip-keys={command.keys.upper_ascii()}]")) == 1
+    }
+  }
 }
 
 fn buttons(tab: BrowserTab) -> Text {
