@@ -38,7 +38,7 @@ fn hint(now: Status) -> Text {
   }
 
   if not now.has_more_candles { return "That's the last candle in the box." }
-  "Hold or wave the pointer to lean the flame. {now.next_dye.label} is next."
+  "Lean the flame with the arrow keys, or hold or wave the pointer. {now.next_dye.label} is next."
 }
 
 view Weight(label: Str, tenths: Int) {
