@@ -741,6 +741,31 @@ test "the words and controls are clear of a whole box's slice, in every window a
   expect_slice_clear_in_every_window(60)
 }
 
+// The picture's colors under a part of the window.
+fn colors_under(tab: BrowserTab, part: BoundingBox) -> List<TestColor> {
+  var found = List<TestColor>()
+  for down in 0..part.height.to_int_clamped(0, 9999) by 4 {
+    for across in 0..part.width.to_int_clamped(0, 9999) by 4 {
+      found.push(pixel_at(tab, part.x + F64(across), part.y + F64(down)))
+    }
+  }
+
+  found
+}
+
+test "the words hide neither flame nor candle, in a square window or on a phone that's on its side" {
+  set_time_limit(600s)
+  (width, height) = each((500, 500), (844, 340))
+  tab = open_with_gpu("/")
+  tab.resize(width, height)
+  watch(tab, 1s)
+  hidden = colors_under(tab, tab.bounding_box(css("main > header")))
+  expect hidden.count(color => is_fiery(color) or is_teal(color)) == 0
+
+  middle = BoundingBox { x: F64(width / 2 - 20), y: 0, width: 40, height: F64(height) }
+  expect colors_under(tab, middle).any(is_fiery) and colors_under(tab, middle).any(is_teal)
+}
+
 const style_sheet: [u8] = embed "../style.css"
 
 // The red, green, blue and any alpha of the color that comes after some text in the style sheet.
