@@ -1,12 +1,16 @@
 import codec
 import colors
 import palette
-import shading { exp, rgb, vec2 }
+import shading { Camera2d, Vec2, exp, rgb, vec2 }
 import test_tabs {
   BoundingBox, BrowserTab, TestColor, becomes_true, css, open_blank_tab, open_tab, wait,
 }
 import ./commands
 import ./dye { Dye }
+import ./picture/area { Area }
+import ./picture/camera { Camera }
+import ./picture/clearing
+import ./picture/layout
 
 with test_tabs
 
@@ -764,6 +768,60 @@ test "the words hide neither flame nor candle, in a square window or on a phone 
 
   middle = BoundingBox { x: F64(width / 2 - 20), y: 0, width: 40, height: F64(height) }
   expect colors_under(tab, middle).any(is_fiery) and colors_under(tab, middle).any(is_teal)
+}
+
+fn area_of(tab: BrowserTab, selector: Str) -> Area {
+  BoundingBox { x, y, width, height } = tab.bounding_box(css(selector))
+  Area { low: vec2(F32(x), F32(y)), high: vec2(F32(x + width), F32(y + height)) }
+}
+
+fn are_apart(a: Area, b: Area) -> Bool {
+  a.high.x <= b.low.x or b.high.x <= a.low.x or a.high.y <= b.low.y or b.high.y <= a.low.y
+}
+
+fn is_within(part: Area, whole: Area) -> Bool { whole.joined(part) == whole }
+
+fn in_window(low: Vec2, high: Vec2, view: Camera2d, window: Area) -> Area {
+  scale = window.size().over(view.size)
+  Area { low: (low - view.top_left) * scale, high: (high - view.top_left) * scale }
+}
+
+// Drawing is slow, so this takes the real page's layout, and asks the camera where things would be.
+fn is_candle_in_sight(tab: BrowserTab) -> Bool {
+  window = area_of(tab, "canvas")
+  (words, tray) = (area_of(tab, "main > header"), area_of(tab, ".tray"))
+  if not is_within(words, window) or not are_apart(words, tray) { return false }
+  [(false, F32(0)), (true, F32(0)), (true, F32(60))].all(((is_close, pool_y)) => {
+    var camera = Camera()
+    camera.is_close = is_close
+    camera.glide(pool_y, layout.bare, clearing.left_by(words, tray, window.size()), 10)
+    view = camera.shot(window.size(), 0).view
+    candle = in_window(vec2(-20, pool_y - 36), vec2(20, 62.5), view, window)
+    bottle = in_window(vec2(-49, 62.5), vec2(49, 210), view, window)
+    is_within(candle, window)
+      and are_apart(candle, words)
+      and are_apart(candle, tray)
+      and (is_close or (is_within(bottle, window) and are_apart(bottle, words)))
+  })
+}
+
+test "the words are clear of the flame, the candle and the bottle, in any window from a phone's up" {
+  set_time_limit(600s)
+  tab = open_with_gpu()
+  wait(200ms)
+  tab.click("Tangerine")
+  lengths = [320, 375, 450, 500, 568, 608, 609, 667, 762, 844, 1024, 1366, 1920]
+  var spoiled = List<(Int, Int)>()
+  for width in lengths {
+    for height in lengths.filter(it => max(it, width) >= 568) {
+      tab.resize(width, height)
+      if tab.overflows_horizontally(css("main > header")) or not is_candle_in_sight(tab) {
+        spoiled.push((width, height))
+      }
+    }
+  }
+
+  expect spoiled == []
 }
 
 const style_sheet: [u8] = embed "../style.css"
