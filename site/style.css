@@ -11,7 +11,8 @@ main > header, main > footer { position: fixed; pointer-events: none; user-selec
 /* A large mound can grow in behind the words, so they have a backing of their own. */
 main > header { background: #140b08e6; }
 
-main > header { top: 50%; right: max(0.5rem, 50vw - 66vh - 1rem); box-sizing: border-box; width: 16rem; padding: 1rem; border-radius: 1rem; translate: 0 -62%; }
+/* The bottle is in the middle, and reaches a sixth of the window's height to either side. */
+main > header { top: 50%; right: max(0.5rem, min(50vw - 66vh - 1rem, 50vw - 18vh - 16.5rem)); box-sizing: border-box; width: min(16rem, 50vw - 18vh - 1rem); padding: 1rem; border-radius: 1rem; translate: 0 -62%; }
 main > header:where(.slicing) { top: calc(50% - 2rem); right: max(0.5rem, 50vw - 100vh); translate: 0 -50%; }
 h1 { margin: 0; font: italic 400 1.55rem/1.2 var(--font-heading); white-space: nowrap; }
 main > header p { margin: 0.2rem 0 0.9rem; color: #f0b765; }
@@ -59,10 +60,17 @@ main > footer { inset: auto 0 0; display: grid; justify-items: center; gap: 0.3r
 
 @media (max-height: 38rem) {
   main > header:where(.slicing) { top: 0.5rem; right: 0.5rem; width: 21rem; padding: 0.6rem 1rem; translate: none; display: flex; flex-wrap: wrap; align-items: baseline; justify-content: space-between; }
-  .slicing h1 { font-size: 1.2rem; }
+  h1 { font-size: 1.2rem; }
   main > .slicing [role=status] { margin: 0; }
   main > .slicing dl { display: flex; justify-content: space-between; width: 100%; font-size: 0.75rem; }
   main > .slicing dl div, main > .slicing dl div:last-child { display: block; margin: 0.2rem 0 0; padding: 0; border: 0; }
+}
+
+/* On a phone that's on its side, the column has to be small to fit above the controls. */
+@media (max-height: 30rem) and (min-aspect-ratio: 5 / 4) {
+  main > header:where(:not(.slicing)) { top: 0.5rem; padding: 0.5rem 0.75rem; translate: none; }
+  main > header:where(:not(.slicing)) p { margin: 0; font-size: 0.85rem; }
+  main > header:where(:not(.slicing)) dl { gap: 0; font-size: 0.75rem; line-height: 1.3; }
 }
 
 @media (max-aspect-ratio: 5 / 4) {

@@ -338,16 +338,17 @@ test "an arrow that's held down keeps the flame leaning" {
   expect row_of(tab, -16, -12, -4).any(is_fiery)
 }
 
-// The wick and the dust are about a millimeter wide, so this has two pixels to each.
+// The wick and the dust are about a millimeter wide, so this has two pixels to each. It's wide
+// enough for the words to stand beside the bottle.
 fn open_enlarged() -> BrowserTab {
   tab = open_with_gpu()
-  tab.resize(400, 590)
+  tab.resize(740, 590)
   tab
 }
 
 // The colors down a column of the enlarged picture, which is measured as `color_at`'s is.
 fn enlarged_column(tab: BrowserTab, x: F64, from_y: Int, to_y: Int) -> List<TestColor> {
-  List.filled_by(2 * (to_y - from_y), k => pixel_at(tab, 200.0 + 2.0 * x, F64(96 + 2 * from_y + k)))
+  List.filled_by(2 * (to_y - from_y), k => pixel_at(tab, 370.0 + 2.0 * x, F64(96 + 2 * from_y + k)))
 }
 
 // The top of the candle, from this far to the right of its axis.
@@ -399,7 +400,7 @@ test "dust floats in the candlelight, is drawn into streaks by a draft, and goes
   specks = dust_marks(tab)
   expect specks.size >= 2 and specks.all(length => length < 4)
 
-  tab.point_at(css("canvas"), 380.0, 300.0)
+  tab.point_at(css("canvas"), 550.0, 300.0)
   tab.pointer_down()
   watch(tab, 2s)
   expect dust_marks(tab).count(length => length > 6) >= 3
@@ -412,7 +413,7 @@ test "dust floats in the candlelight, is drawn into streaks by a draft, and goes
 // The row of the window that a glowing line crosses, if one does.
 fn wire_y(tab: BrowserTab) -> Int? {
   List.filled_by(590, y => y).first_where(y => {
-    [100.0, 150.0, 200.0, 250.0, 300.0].all(x => {
+    [320.0, 370.0, 420.0, 470.0, 520.0].all(x => {
       color = pixel_at(tab, x, F64(y))
       color.r > 225 and color.r > color.b + 30
     })

@@ -12,7 +12,8 @@ const slicing_seconds: F32 = 1.8
 const whole_span = vec2(-48, 295)
 
 // `cut` goes from 0 to 1 as the knife comes down. `opening` and `closeness` glide between 0 and 1,
-// after `is_slicing` and `is_close`. The slice is fitted into `clearing`, which is in pixels.
+// after `is_slicing` and `is_close`. The slice is fitted into `clearing`, and the uncut bottle into
+// `below_words` if those run along the top. Both are in pixels.
 pub type Camera {
   pub is_close: Bool = false,
   pub readonly is_slicing: Bool = false,
@@ -22,6 +23,7 @@ pub type Camera {
   closeness: F32 = 0,
   faces: Layout = layout.bare,
   clearing: Area = Area { low: vec2(0, 0), high: vec2(1, 1) },
+  below_words: Area? = none,
 }
 
 // What one frame shows, in millimeters. The bottle is cut open above `knife_y`. `upright` and
@@ -51,7 +53,12 @@ pub fn Camera.glide(edit self, pool_y: F32, faces: Layout, free: Area, seconds: 
   @opening = mix(@opening, if @is_slicing { 1 } else { 0 }, share)
   @closeness = mix(@closeness, if @is_close { 1 } else { 0 }, share)
   @faces = @faces.following(faces, share)
-  if @is_slicing { @clearing = free }
+  if @is_slicing {
+    @clearing = free
+  } else {
+    @below_words = if free.low.y > gap { (@below_words else free).mix(free, share) } else { none }
+  }
+
   @cut = saturate(@cut + seconds / slicing_seconds * (if @is_slicing { 1 } else { -3 }))
 }
 
@@ -65,8 +72,9 @@ pub fn Camera.shot(self, window: Vec2, thickest: F32) -> Shot {
     high: vec2(@faces.upright.high.x, mouth_y + 102),
   }
 
-  sliced = @fitting(upright.joined(level), window).mix(@fitting(shoulders, window), @closeness)
-  seen = @uncut_view(window.x / window.y, thickest).mix(sliced, @opening)
+  sliced = fitting(upright.joined(level), @clearing, window)
+    .mix(fitting(shoulders, @clearing, window), @closeness)
+  seen = @uncut_view(window, thickest).mix(sliced, @opening)
   pixel = seen.size().y / window.y
   Shot {
     view: Camera2d { top_left: seen.low, size: seen.size() },
@@ -79,16 +87,24 @@ pub fn Camera.shot(self, window: Vec2, thickest: F32) -> Shot {
   }
 }
 
+// The bottom of a span is only cloth, which is there for the controls to lie on.
+const share_for_controls: F32 = 0.09
+
 // A narrow window draws back until the whole mound fits.
-fn Camera.uncut_view(self, aspect: F32, thickest: F32) -> Area {
-  least_width = 2 * (bottle.shoulder_radius + max(thickest + 12, 38)) * sqrt(@span.y / whole_span.y)
-  size = vec2(aspect, 1) * max(@span.y, least_width / aspect)
-  Area { low: size / -2, high: size / 2 }.moved(vec2(0, @span.x + @span.y / 2))
+fn Camera.uncut_view(self, window: Vec2, thickest: F32) -> Area {
+  reach = (bottle.shoulder_radius + max(thickest + 12, 38)) * sqrt(@span.y / whole_span.y)
+  wanted = Area { low: vec2(-reach, @span.x), high: vec2(reach, @span.x + @span.y) }
+  free = @below_words else return fitting(wanted, Area { low: Vec2.zero(), high: window }, window)
+  fitting(
+    Area { ..wanted, high: wanted.high - vec2(0, @span.y * share_for_controls) },
+    free,
+    window,
+  )
 }
 
-// What the whole window shows when `wanted` just fits in the clearing.
-fn Camera.fitting(self, wanted: Area, window: Vec2) -> Area {
-  pixel = wanted.size().over(@clearing.size()).max_abs_component()
-  low = wanted.middle() - @clearing.middle() * pixel
+// What the whole window shows when `wanted` just fits in the part of it that's `free`.
+fn fitting(wanted: Area, free: Area, window: Vec2) -> Area {
+  pixel = wanted.size().over(free.size()).max_abs_component()
+  low = wanted.middle() - free.middle() * pixel
   Area { low, high: low + window * pixel }
 }

@@ -1,4 +1,4 @@
-// The part of the window that the page's words and controls leave for the slice, in CSS pixels.
+// The part of the window that the page's words and controls leave for the bottle, in CSS pixels.
 import shading { Vec2, vec2 }
 import ./area { Area }
 
