@@ -110,6 +110,14 @@ test "a whole box burns to the end and stops, even if it all runs down one side"
   expect tally.unburned == 0 and tally.running == 0 and tally.burned + tally.set == 1_440_000_000
 }
 
+test "new icicles still form in the last evenings of a box" {
+  set_time_limit(180s)
+  var world = steered(:to_the_right, 56)
+  before = world.flow.icicles.roots.size
+  for _ in 0..3 { finish_evening(edit world) }
+  expect world.flow.icicles.roots.size > before
+}
+
 type Fiddle =
   | hold(i8, u8)
   | let_go
