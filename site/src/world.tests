@@ -178,7 +178,7 @@ fn bands_in_slice(edit world: World) -> List<F32> {
   thickest
 }
 
-test "a slice has a band for every evening, up to a whole box" {
+test "a slice has a band for every evening, and the sheet a lane for every icicle, up to a whole box" {
   set_time_limit(600s)
   (steering, evenings): (Steering, Int) = each(
     (:stripes(2), 20),
@@ -190,6 +190,9 @@ test "a slice has a band for every evening, up to a whole box" {
   )
   var world = steered(steering, evenings)
   expect bands_in_slice(edit world).count(thickness => thickness >= 2) == evenings
+
+  // Once the lanes run out no more wax hangs, so there must be plenty left for other steering.
+  expect world.flow.icicles.roots.size < sheet.icicle_lanes - 30
 
   // The level cut leaves out the icicles' lanes, so they must have nothing that high.
   for lane in sheet.wall_lanes..sheet.lane_count {
