@@ -7,7 +7,9 @@ import math { tau }
 import shading { floor, modulo }
 
 pub const wall_lanes = 384
-pub const icicle_lanes = 192
+
+// A whole box makes from 200 to about 270 icicles.
+pub const icicle_lanes = 320
 pub const lane_count = wall_lanes + icicle_lanes
 pub const candle_rows = 125
 pub const row_count = 420
