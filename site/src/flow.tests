@@ -112,6 +112,23 @@ test "wax that runs over the shoulder hangs clear of the glass, and drops fall t
   expect has_wax(wax, lane, sheet.table_y)
 }
 
+test "a drop that falls on another icicle's puddle sets over it, and not inside it" {
+  var wax = Wax(), flow = Flow()
+  pour(edit wax, 300_000, Motion { angle: 1, y: bottle.shoulder_y })
+  run_until_set(edit flow, edit wax)
+  pour(edit wax, 4_000_000, Motion { angle: 1, y: sheet.table_y, course: :icicle(0) })
+  run_until_set(edit flow, edit wax)
+
+  before = bottle.site_radius(wax.crust, icicles.lane_of(0), sheet.row_count - 1)
+  pour(edit wax, 300_000, Motion { angle: 1.25, y: bottle.shoulder_y })
+  run_until_set(edit flow, edit wax)
+
+  [first, second] = flow.icicles.roots else panic("there are two icicles")
+  expect (second.angle - first.angle) * first.radius < before - 2
+  expect not has_wax(wax, icicles.lane_of(1), sheet.table_y)
+  expect bottle.site_radius(wax.crust, icicles.lane_of(0), sheet.row_count - 1) > before
+}
+
 test "wax that runs all the way down spreads into a puddle that's wider than it's deep" {
   var wax = Wax(), flow = Flow()
   pour(edit wax, 300_000, Motion { angle: 1, y: sheet.table_y })
