@@ -1,5 +1,7 @@
 import shading { vec2 }
+import ./bottle
 import ./helpers { Steering, steered }
+import ./icicles { IcicleId }
 import ./sheet
 
 fn run_for(edit world: World, seconds: Int) {
@@ -116,6 +118,36 @@ test "new icicles still form in the last evenings of a box" {
   before = world.flow.icicles.roots.size
   for _ in 0..3 { finish_evening(edit world) }
   expect world.flow.icicles.roots.size > before
+}
+
+// How far an icicle's line is inside the wall or any other icicle, at this height, in millimeters.
+fn depth_in_other_wax(world: World, id: IcicleId, y: F32) -> F32 {
+  (crust, roots) = (world.wax.crust, world.flow.icicles.roots)
+  line = direction(roots[id].angle) * roots[id].radius
+  var depth = bottle.wall_radius(crust, roots[id].angle, y) - roots[id].radius
+  for other, root in roots {
+    if other == id { continue }
+    radius = bottle.site_radius(crust, icicles.lane_of(other), sheet.row_at(y))
+    depth = max(depth, radius - (direction(root.angle) * root.radius - line).length())
+  }
+
+  depth
+}
+
+test "no drop ever falls through set wax, however the mound was built" {
+  set_time_limit(600s)
+  var world = steered(each(Steering.alone, :to_the_right, :spinning, :drip_by_drip), each(8, 30))
+  var seen = 0
+  for _ in 0..240 * 60 {
+    world.step()
+    for drip in world.wax.drips {
+      :air(id) = drip.motion.course else continue
+      expect depth_in_other_wax(world, id, drip.motion.y) < 1.5
+      seen += 1
+    }
+  }
+
+  expect seen > 100
 }
 
 type Fiddle =
