@@ -80,8 +80,13 @@ fn Flow.cross_wall(edit self, edit wax: Wax, index: Size, row: Row) {
   @set(edit wax, index, portions)
 }
 
-fn Flow.cross_icicle(edit self, edit wax: Wax, index: Size, id: IcicleId, row: Row) {
+fn Flow.cross_icicle(edit self, edit wax: Wax, index: Size, own: IcicleId, row: Row) {
   var drip = copy wax.drips[index]
+  id = @icicles.outermost(own, row, wax.crust)
+  if id != own {
+    (drip.motion.course, drip.motion.angle) = (:icicle(id), @icicles.roots[id].angle)
+  }
+
   lane = icicles.lane_of(id)
   ahead = sheet.site_at(lane, min(row + 1, sheet.row_count - 1))
 

@@ -1,9 +1,10 @@
 // Where wax hangs from the bottle's shoulder. Each icicle is a plumb line with its own lane of the
 // sheet, which also holds whatever falls from it and piles up on the table.
-import ./bottle { shoulder_y, wall_radius }
+import shading { Vec2, direction }
+import ./bottle { shoulder_y, site_radius, wall_radius }
 import ./crust { Crust }
 import ./shapes { Spot }
-import ./sheet { Lane, icicle_lanes, table_y }
+import ./sheet { Lane, Row, icicle_lanes, table_y }
 
 pub type IcicleId = Int where 0 <= it < icicle_lanes
 
@@ -70,4 +71,21 @@ fn overhangs(spot: Spot, crust: Crust) -> Bool {
 pub fn Icicles.meets_wall(self, id: IcicleId, y: F32, crust: Crust) -> Bool {
   root = @roots[id]
   y > root.y + 8 and wall_radius(crust, root.angle, y) > root.radius + 1
+}
+
+fn from_above(root: Spot) -> Vec2 { direction(root.angle) * root.radius }
+
+// The icicle whose wax a drip on this one's line would touch, in this row. It's another one if that
+// has grown all around this one, as a puddle may.
+pub fn Icicles.outermost(self, id: IcicleId, row: Row, crust: Crust) -> IcicleId {
+  (line, inner) = (from_above(@roots[id]), site_radius(crust, lane_of(id), row))
+  var found = id, widest = inner
+  for other, root in @roots {
+    radius = site_radius(crust, lane_of(other), row)
+    if radius > widest and (from_above(root) - line).length() + inner < radius {
+      (found, widest) = (other, radius)
+    }
+  }
+
+  found
 }
