@@ -1,0 +1,57 @@
+import shading { Camera2d, transparent }
+import ../helpers { Steering, steered }
+import ./coat { Coat }
+import ./hanging
+
+// The upright cut as it's drawn, without the flame's light, at points two millimeters apart. Its
+// pixels are so small that each is one color.
+fn upright_cut(shown: World, turn: F32) -> List<Rgba> {
+  var set_wax = Coat()
+  set_wax.catch_up(shown)
+  all = Area.around(Vec2.zero(), 300)
+  view = Camera2d { top_left: all.low, size: all.size() }
+  shot = Shot {
+    view,
+    knife_y: 300,
+    upright: all,
+    level: all,
+    level_axis: all.low,
+    clearing: all,
+    fringe: 1,
+  }
+
+  stage = Stage { ..Stage.of(shown, view, 1, shot.knife_y), turn, glow: 0, pixel: 0.0001 }
+  strands = hanging.strands(shown.flow.icicles.roots, set_wax.widest, turn)
+
+  var faces = List<Face>(), radii = List<F32>()
+  for (cut, face) in faces_of(strands, shot, stage).filter(it => not it.1.is_level) {
+    faces.push(Face { ..face, first_ring: u32(radii.size) })
+    radii += slice.rings(shown.wax.crust, cut, shown.dyes.size)
+  }
+
+  colors = shown.dyes.map(it => it.color())
+  List.filled_by(160 * 73, k => {
+    at = vec2(F32(k % 160) * 2 - 159, mouth_y + F32(k / 160) * 2 + 1.1)
+    var seen = transparent
+    for index, face in faces {
+      if (index == 0 and at.x > 0) or (index == 1 and at.x < 0) { continue }
+      if face.color_at(at, radii, colors, stage) is some(color) and color.a > 0.5 { seen = color }
+    }
+
+    seen
+  })
+}
+
+fn count_repainted(before: [Rgba], after: [Rgba]) -> Int {
+  List.filled_by(before.size, k => k).count(k => {
+    off = (before[k].rgb() - after[k].rgb()).map(part => part.abs())
+    before[k].a > 0.99 and off.r + off.g + off.b > 0.01
+  })
+}
+
+test "ten more evenings paint over none of the wax in the upright cut" {
+  set_time_limit(300s)
+  before = upright_cut(steered(:to_the_right, 10), 0)
+  expect before.count(color => color.a > 0.99) > 300
+  expect count_repainted(before, upright_cut(steered(:to_the_right, 20), 0)) == 0
+}
