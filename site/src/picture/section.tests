@@ -45,13 +45,22 @@ fn upright_cut(shown: World, turn: F32) -> List<Rgba> {
 fn count_repainted(before: [Rgba], after: [Rgba]) -> Int {
   List.filled_by(before.size, k => k).count(k => {
     off = (before[k].rgb() - after[k].rgb()).map(part => part.abs())
-    before[k].a > 0.99 and off.r + off.g + off.b > 0.01
+    before[k].a > 0.99 and (after[k].a < 0.99 or off.r + off.g + off.b > 0.01)
   })
 }
 
-test "ten more evenings paint over none of the wax in the upright cut" {
-  set_time_limit(300s)
-  before = upright_cut(steered(:to_the_right, 10), 0)
-  expect before.count(color => color.a > 0.99) > 300
-  expect count_repainted(before, upright_cut(steered(:to_the_right, 20), 0)) == 0
+test "wax that's in the upright cut stays just as it is, wherever the cut and whatever comes later" {
+  set_time_limit(600s)
+  steering: Steering = each(:alone, :to_the_right, :spinning)
+  (early, middle, late) = (steered(steering, 3), steered(steering, 12), steered(steering, 30))
+  var points = 0, repainted = 0
+  for notch in 0..6 {
+    turn = F32(notch) * 0.52
+    (first, second) = (upright_cut(early, turn), upright_cut(middle, turn))
+    points += second.count(color => color.a > 0.99)
+    repainted += count_repainted(first, second) + count_repainted(second, upright_cut(late, turn))
+  }
+
+  expect points > 500
+  expect repainted == 0
 }
