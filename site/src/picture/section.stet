@@ -19,7 +19,7 @@ const cut_rows = row_count - candle_rows
 // Where one cut is drawn. Its rings are around an axis, which is `nearness` in front of an upright
 // cut. A level one is seen from above, with the viewer's side at the bottom.
 data Face {
-  bounds: Quad,
+  bounds: Area,
   axis: Vec2 = Vec2.zero(),
   nearness: F32 = 0,
   is_level: Bool = false,
@@ -33,27 +33,40 @@ pub fn draw(edit pass: RenderPass, shown: World, strands: [Strand], shot: Shot, 
   }
 
   if stage.knife_y < mouth_y { return }
+  (laid_out, radii) = lay_out(shown, strands, shot, stage)
+  guides.draw_behind_wax(edit pass, shot, stage)
+  (faces, rings) = (gpu.Buffer.of(laid_out), gpu.Buffer.of(radii))
+  colors = gpu.Buffer.of(shown.dyes.map(it => it.color()))
+  pass.draw_quads(
+    faces,
+    :alpha,
+    face => face.bounds.quad(),
+    (pixel, face) => face.color_at(
+      pixel.position_2d(),
+      faces.items(),
+      rings.items(),
+      colors.items(),
+      stage,
+    ),
+  )
+  draw_glass(edit pass, shot.level_axis, stage)
+  guides.draw_inside_glass(edit pass, shot, stage)
+}
+
+// The faces, and the rings of one after another.
+fn lay_out(shown: World, strands: [Strand], shot: Shot, stage: Stage) -> (List<Face>, List<F32>) {
   var faces = List<Face>(), radii = List<F32>()
   for (cut, face) in faces_of(strands, shot, stage) {
     faces.push(Face { ..face, first_ring: u32(radii.size) })
     radii += slice.rings(shown.wax.crust, cut, shown.dyes.size)
   }
 
-  guides.draw_behind_wax(edit pass, shot, stage)
-  (rings, colors) = (gpu.Buffer.of(radii), gpu.Buffer.of(shown.dyes.map(it => it.color())))
-  pass.draw_quads(
-    gpu.Buffer.of(faces),
-    :alpha,
-    face => face.bounds,
-    (pixel, face) => face.color_at(pixel.position_2d(), rings.items(), colors.items(), stage),
-  )
-  draw_glass(edit pass, shot.level_axis, stage)
-  guides.draw_inside_glass(edit pass, shot, stage)
+  (faces, radii)
 }
 
 fn draw_glass(edit pass: RenderPass, level_axis: Vec2, stage: Stage) {
   pass.draw_quads(
-    gpu.Buffer.of([between(-bottle.shoulder_radius - 1, bottle.shoulder_radius + 1, stage)]),
+    gpu.Buffer.of([between(-bottle.shoulder_radius - 1, bottle.shoulder_radius + 1, stage).quad()]),
     :alpha,
     it => it,
     (pixel, _) => glass.cut_open(pixel.position_2d(), stage),
@@ -66,8 +79,8 @@ fn draw_glass(edit pass: RenderPass, level_axis: Vec2, stage: Stage) {
   )
 }
 
-fn between(left: F32, right: F32, stage: Stage) -> Quad {
-  Area { low: vec2(left, mouth_y), high: vec2(right, min(stage.knife_y, table_y)) }.quad()
+fn between(left: F32, right: F32, stage: Stage) -> Area {
+  Area { low: vec2(left, mouth_y), high: vec2(right, min(stage.knife_y, table_y)) }
 }
 
 fn faces_of(strands: [Strand], shot: Shot, stage: Stage) -> List<(Cut, Face)> {
@@ -75,7 +88,7 @@ fn faces_of(strands: [Strand], shot: Shot, stage: Stage) -> List<(Cut, Face)> {
   var faces: List<(Cut, Face)> = [
     (left, Face { bounds: between(shot.upright.low.x, 0, stage) }),
     (right, Face { bounds: between(0, shot.upright.high.x, stage) }),
-    (across, Face { bounds: shot.level.quad(), axis: shot.level_axis, is_level: true }),
+    (across, Face { bounds: shot.level, axis: shot.level_axis, is_level: true }),
   ]
   for strand in strands {
     if strand.nearness.abs() > strand.half_width { continue }
@@ -129,7 +142,35 @@ fn Face.ring_at(self, rings: [F32], count: Size, ring: Int, point: Point) -> Rin
   Ring { radius: mix(before, after, point.share), slope: (after - before) / max(point.apart, 0.01) }
 }
 
-fn Face.color_at(self, at: Vec2, rings: [F32], colors: [Rgb], stage: Stage) -> Rgba? {
+// How much of a pixel the other faces' wax had covered before an evening began.
+fn Face.taken_by_others(
+  self,
+  evening: Int,
+  at: Vec2,
+  faces: [Face],
+  rings: [F32],
+  count: Size,
+  stage: Stage,
+) -> F32 {
+  var taken: F32 = 0
+  for other in faces {
+    if other.first_ring == @first_ring or other.bounds.distance_to(at) > 0 { continue }
+    point = other.point_at(at, stage.turn)
+    radius = other.ring_at(rings, count, evening, point).radius
+    if radius > 0 { taken = max(taken, stage.coverage(radius - point.out)) }
+  }
+
+  taken
+}
+
+fn Face.color_at(
+  self,
+  at: Vec2,
+  faces: [Face],
+  rings: [F32],
+  colors: [Rgb],
+  stage: Stage,
+) -> Rgba? {
   (point, count) = (@point_at(at, stage.turn), colors.size + 1)
   (bare, outermost) = (@ring_at(rings, count, 0, point), @ring_at(rings, count, colors.size, point))
   out = point.out
@@ -140,8 +181,15 @@ fn Face.color_at(self, at: Vec2, rings: [F32], colors: [Rgb], stage: Stage) -> R
   for evening, color in colors {
     outer = @ring_at(rings, count, evening + 1, point)
     if outer.radius <= inner.radius { continue }
-    share = stage.coverage(outer.radius - out)
+    var share = stage.coverage(outer.radius - out)
       - (if inner.radius == 0 { 0 } else { stage.coverage(inner.radius - out) })
+
+    // An icicle or a puddle may have grown into other wax, and then the older is the one that
+    // shows.
+    if share > 0 {
+      share *= 1 - @taken_by_others(evening, at, faces, rings, count, stage)
+    }
+
     sum += (color * edge_shade(out, inner, color == under, stage)).opaque() * share
 
     // A trace that's too thin to see doesn't part the bands on either side of it.

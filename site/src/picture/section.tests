@@ -14,7 +14,7 @@ fn upright_cut(shown: World, turn: F32) -> List<Rgba> {
     view,
     knife_y: 300,
     upright: all,
-    level: all,
+    level: Area.around(all.low, 100),
     level_axis: all.low,
     clearing: all,
     fringe: 1,
@@ -22,20 +22,16 @@ fn upright_cut(shown: World, turn: F32) -> List<Rgba> {
 
   stage = Stage { ..Stage.of(shown, view, 1, shot.knife_y), turn, glow: 0, pixel: 0.0001 }
   strands = hanging.strands(shown.flow.icicles.roots, set_wax.widest, turn)
-
-  var faces = List<Face>(), radii = List<F32>()
-  for (cut, face) in faces_of(strands, shot, stage).filter(it => not it.1.is_level) {
-    faces.push(Face { ..face, first_ring: u32(radii.size) })
-    radii += slice.rings(shown.wax.crust, cut, shown.dyes.size)
-  }
-
+  (faces, radii) = lay_out(shown, strands, shot, stage)
   colors = shown.dyes.map(it => it.color())
   List.filled_by(160 * 73, k => {
     at = vec2(F32(k % 160) * 2 - 159, mouth_y + F32(k / 160) * 2 + 1.1)
     var seen = transparent
-    for index, face in faces {
-      if (index == 0 and at.x > 0) or (index == 1 and at.x < 0) { continue }
-      if face.color_at(at, radii, colors, stage) is some(color) and color.a > 0.5 { seen = color }
+    for face in faces {
+      if face.bounds.distance_to(at) > 0 { continue }
+      if face.color_at(at, faces, radii, colors, stage) is some(color) and color.a > 0.5 {
+        seen = color
+      }
     }
 
     seen
