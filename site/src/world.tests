@@ -57,6 +57,14 @@ test "wax runs toward a hand that's held down, however the bottle is turned" {
   expect share_near(world, F32(facing) - world.turn) > 0.9
 }
 
+test "a hand that's held halfway across a large mound leans the flame there, and not to the edge" {
+  set_time_limit(120s)
+  var world = steered(:alone, 20)
+  world.draft.held_at = vec2(bottle.wall_radius(world.wax.crust, 0.52, 95) / 2, 95)
+  run_for(edit world, 2)
+  expect 0.35 < world.draft.lean.y < 0.55
+}
+
 test "a wave of the hand leans the flame the same way, and then dies down" {
   side: F32 = each(-1.0, 1.0)
   var world = World(1, :teal)
