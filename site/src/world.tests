@@ -57,12 +57,28 @@ test "wax runs toward a hand that's held down, however the bottle is turned" {
   expect share_near(world, F32(facing) - world.turn) > 0.9
 }
 
-test "a hand that's held halfway across a large mound leans the flame there, and not to the edge" {
-  set_time_limit(120s)
-  var world = steered(:alone, 20)
-  world.draft.held_at = vec2(bottle.wall_radius(world.wax.crust, 0.52, 95) / 2, 95)
+test "a held hand leans the flame toward the wax that's under it, whatever the mound's shape" {
+  set_time_limit(300s)
+  var world = steered(each(Steering.alone, :to_the_right), each(0, 5, 20))
   run_for(edit world, 2)
-  expect 0.35 < world.draft.lean.y < 0.55
+  world.blow_out_or_light()
+  run_for(edit world, 30)
+  for notches in [0, -2, 5] {
+    world.turn_by(notches)
+    for y in [F32(75), 95, 135] {
+      for facing in [F32(-1), -0.5, 0, 0.3, 0.8] {
+        run_for(edit world, 2)
+        x = bottle.wall_radius(world.wax.crust, facing - world.turn, y) * facing.sin()
+        world.draft.held_at = vec2(x, y)
+        run_for(edit world, 2)
+
+        // A ridge may hide that wax, so this asks where the wax that it leans toward is seen.
+        aim = world.draft.lean.y.atan2(world.draft.lean.x)
+        seen_at = bottle.wall_radius(world.wax.crust, aim - world.turn, y) * aim.sin()
+        expect (seen_at - x).abs() < 6
+      }
+    }
+  }
 }
 
 test "a wave of the hand leans the flame the same way, and then dies down" {
