@@ -1,7 +1,8 @@
 // The air around the flame. Its vectors are seen from above: x is toward the viewer, and y is to
 // the viewer's right.
-import shading { Vec2, clamp, direction, noise, saturate, smoothstep, sqrt, vec2 }
+import shading { Vec2, direction, noise, saturate, sign, sin, smoothstep, sqrt, vec2 }
 import ./bottle
+import ./crust { Crust }
 import ./sheet
 
 // `lean` is where the flame points, and is never more than 1 long. `held_at` is where a hand is
@@ -25,14 +26,10 @@ pub fn Draft.wave(edit self, moved: Vec2) {
 
 pub fn Draft.puff(edit self, heading: Vec2) { @gust = at_most(@gust * 0.5 + heading * 2, 2) }
 
-// The flame is on a spring, so it overshoots a little before it settles.
-pub fn Draft.step(edit self, flame_y: F32, time: F32, seconds: F32) {
-  wind = if @held_at is some(at) {
-    toward(at, flame_y)
-  } else {
-    @gust + @room_air(time) * saturate(1 - @gust.length())
-  }
-
+// The flame is on a spring, so it overshoots a little before it settles. `pull` is where a hand
+// that's held down draws it.
+pub fn Draft.step(edit self, pull: Vec2?, time: F32, seconds: F32) {
+  wind = pull else (@gust + @room_air(time) * saturate(1 - @gust.length()))
   @swing += ((at_most(wind, 1) - @lean) * 70 - @swing * 9) * seconds
   @lean = at_most(@lean + @swing * seconds, 1)
   @gust *= 1 - seconds * 0.9
@@ -43,11 +40,24 @@ fn at_most(vector: Vec2, length: F32) -> Vec2 { vector / max(vector.length() / l
 
 // A hand that's held on the bottle draws the flame toward that part of its face, so the wax runs
 // where the hand is. One that's held above the flame draws it toward the back.
-fn toward(at: Vec2, flame_y: F32) -> Vec2 {
-  reach = bottle.glass_radius(clamp(at.y, sheet.mouth_y, sheet.table_y)) + 6
-  right = clamp(at.x / reach, -1, 1)
+pub fn toward(at: Vec2, crust: Crust, turn: F32, flame_y: F32) -> Vec2 {
+  right = sign(at.x) * share_across(at, crust, turn)
   forward = smoothstep(-20, 0, at.y - flame_y) * 2 - 1
   vec2(forward * sqrt(1 - right * right), right)
+}
+
+// A hand has to be this many millimeters past the bottle's edge to draw the flame fully sideways.
+const margin: F32 = 6
+
+// Goes around the wax from the front until it's under the hand. The answer is 1 if it never is.
+fn share_across(at: Vec2, crust: Crust, turn: F32) -> F32 {
+  for lanes in 0..sheet.wall_lanes / 4 {
+    facing = F32(lanes) * sheet.lane_angle
+    radius = bottle.wall_radius(crust, sign(at.x) * facing - turn, max(at.y, sheet.mouth_y))
+    if (radius + margin) * sin(facing) >= at.x.abs() { return sin(facing) }
+  }
+
+  1
 }
 
 const seconds_between_shifts: F32 = 14

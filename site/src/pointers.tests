@@ -11,7 +11,7 @@ fn show(frame: Frame, edit pointers: Pointers, edit air: Draft) {
     Camera2d { top_left: vec2(F32(frame.left), F32(frame.top)), size },
     window,
   )
-  air.step(0, 0, 1.0 / 60.0)
+  air.step(none, 0, 1.0 / 60.0)
 }
 
 test "a pointer that's at rest leaves the air as if it weren't there, however the view moves" (
@@ -24,7 +24,7 @@ test "a pointer that's at rest leaves the air as if it weren't there, however th
   for frame in frames {
     show(frame, edit resting, edit air)
     show(frame, edit absent, edit still_air)
-    expect air.lean == still_air.lean
+    expect air == still_air
   }
 }
 

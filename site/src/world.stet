@@ -3,7 +3,7 @@ import math { tau }
 import shading { direction, saturate }
 import ./candle { holds_pool, post_per_mm }
 import ./crust { preserves }
-import ./draft { Draft }
+import ./draft { Draft, toward }
 import ./dye { Dye }
 import ./flow { Flow }
 import ./icicles { keeps_roots }
@@ -155,7 +155,8 @@ fn World.step(edit self) {
   @seconds_in_phase += step_seconds
   @flame = saturate(@flame + step_seconds * (if @phase == :burning { 1.5 } else { -3 }))
   @turn += (@wanted_turn - @turn) * step_seconds * 7
-  @draft.step(@pool_y(), @time(), step_seconds)
+  pull = @draft.held_at.map(at => toward(at, @wax.crust, @turn, @pool_y()))
+  @draft.step(pull, @time(), step_seconds)
   @flow.step(edit @wax, step_seconds)
   match @phase {
     :arriving => if @seconds_in_phase > arriving_seconds { @enter(:burning) }
