@@ -15,7 +15,18 @@ A candle burns in a wine bottle on a restaurant table, and then another, one for
 | Look around | Turn the bottle, or look closer | A, D, Z |
 | Stop for a while | Blow the candle out, and light it again | B |
 
-The page opens on the fourth evening. `?evenings=12` opens it after twelve, and any number up to 20 works. A bottle takes a box of 60 candles, and New bottle starts again. Nothing is kept after a reload.
+The page opens on the fourth evening. `?evenings=12` opens it after twelve, and any number up to 20 works. A bottle takes a box of 60 candles, and New bottle starts again. Nothing is kept after a reload, but the bottle and the view outlast a sleep or a lost GPU.
+
+A pointer that's at rest makes no draft, however the view moves. Of several fingers, the last to come down holds the flame. An arrow, A, D or N repeats while it's held, and S, Z and B don't.
+
+## Questions for the owner
+
+1. **May two pieces of wax share a place?** The spec says that later drips go over or around set wax. A falling drop does. But the wall and each icicle keep their wax apart, so a growing puddle or icicle can spread into its neighbor, the wall or the glass, and the wall can spread over an icicle. That's about 1% of the set wax after three evenings, 3 to 6% after twenty, and 7 to 11% after a box. The cut shows the older wax there, so the later looks smaller than it weighs. To end it, they'd all have to share one model of space, which means a new sheet and new shaders.
+2. **Should a reload keep the bottle?** A reload or a closed tab loses up to 75 minutes' work, with no warning. The page could ask before it's left, or save the wax.
+3. **Should a blown-out candle's pool harden?** It stays liquid, so about half a gram is Running for as long as the flame is out. It could count as Unburned again, but then the rule that the unburned weight rises only with a new candle would have to go.
+4. **What should Blow out do between candles?** For the four seconds or more that there's no flame, it only stops any hurry, and the next candle lights. It could leave that candle unlit.
+5. **Is a wait at the start acceptable?** The page is blank and doesn't respond while it burns its earlier evenings. In a test's browser that's about a second for three, and nine for twenty. They could be burned in view instead.
+6. **Should the camera draw back from a lopsided mound?** When it isn't sliced, wax that's all steered toward a column of words grows in behind them, after about twenty evenings in a laptop's window and sooner in a smaller one. On a phone that's on its side, the controls cover the bottle's foot. Fitting everything around them would make the bottle smaller.
 
 ## The slice
 
@@ -32,8 +43,9 @@ These limits are left:
 
 - Only the level cut has every evening. Look closer enlarges the top of the upright one, and leaves the level one out.
 - The larger the mound, the smaller it's drawn. With a whole box on a phone, a millimeter is about a pixel, so a band may be only a few pixels wide at its thickest. A window that's smaller than a phone's leaves the slice little room.
-- An icicle keeps its wax apart from the wall's. So where a mound grows out around an old icicle, or two puddles meet, their shapes overlap in the picture and in the upright cut, though no wax is counted twice. The level cut is above them all.
-- When it isn't sliced, a very lopsided mound can grow in behind the words' backing. A button's tooltip can lie over the picture while it shows.
+- Where an icicle or a puddle overlaps other wax, the upright cut shows the older (question 1). The level cut is above them all.
+- The wall's wax behind the upright cut isn't drawn, though its icicles are.
+- A button's tooltip can lie over the picture while it shows.
 
 ## The rules
 
@@ -41,28 +53,31 @@ Wax is counted in whole micrograms, and a candle weighs 24 grams. These are prov
 
 - **All wax is unburned, burned, running or set, and the total never drifts.** It's always 24 grams for each candle so far, with the pool counted as running. The burned weight never falls, and the unburned weight rises only with a new candle. (wax.stet, world.stet)
 - **The page's four figures are those weights, and add up.** Unburned and Burned are rounded down to a tenth of a gram, and Set is rounded up. Running takes up the difference, so it's never negative and is less than 0.2 grams off. Printing each beside its label is only tested. (status.stet)
-- **The pool spills at the lowest point of its rim.** It's checked at every step in which the candle burns, and spills just when it stands higher over the rim than surface tension allows. That varies from spill to spill, but the pool never stands more than 2.25 millimeters above any part of the rim. It drains down to the lowest point unless it runs dry first, and the drip starts there. Wax leaves the candle in no other way but by burning. (candle.stet, wax.stet, melting.stet, world.stet)
-- **Wax that has set below the candle stays put.** All of it stays at the same site and depth, in the same evening's layer, and no icicle's root moves. So later wax can only lie over it or beside it. New wax joins the present evening's layer, so a finished evening's band keeps its place and its thickness. Wax on the candle's own side may melt again, and all of it has by the step in which the candle goes. (crust.stet, icicles.stet, melting.stet, world.stet)
+- **The pool spills at the lowest point of its rim.** It's checked at every step in which the candle burns, and spills just when it stands higher over the rim than surface tension allows. That varies from spill to spill, but the pool never stands more than 2.25 millimeters above any part of the rim. It drains down to the lowest point unless it runs dry first, and the drip starts at that post of the rim. Wax leaves the candle in no other way but by burning. That the picture has the drip and the notch in the same place is only tested. (candle.stet, wax.stet, melting.stet, world.stet)
+- **Wax that has set below the candle stays put.** All of it stays at the same site and depth, in the same evening's layer, and no icicle's root moves. So at each site, later wax lies over it. Nothing proves that two sites don't overlap, and some do (question 1). New wax joins the present evening's layer, so a finished evening's band keeps its place and its thickness. Wax on the candle's own side may melt again, and all of it has by the step in which the candle goes. (crust.stet, icicles.stet, melting.stet, world.stet)
 - **Each evening has one color, which never changes.** It's the one that was next when its candle came. That the buttons pick it, and that the picture paints with it, are only tested. (world.stet)
 - **Layers lie in order, and a band has just its evening's wax.** At every site, older wax is nearer the glass. The rings that a slice is drawn from come from the world's own wax, and cover every place along each cut and every evening. An evening's two rings are at the two ends of its layer, and are the same where it left no wax. Choosing where to cut, and turning amounts into millimeters and pixels, are only tested. (crust.stet, slice.stet, picture/section.stet)
-- **Only time moves wax.** Slicing, turning, looking closer, puffing, picking a color, hurrying and blowing out change no wax, weight or evening's color. That covers every order from a button or a key but New bottle. That New bottle asks first, and that the page does nothing else to the world between its steps, are only tested. (world.stet, session.stet)
+- **Only time moves wax.** Slicing, turning, looking closer, puffing, picking a color, hurrying and blowing out change no wax, weight or evening's color at the time, though they may steer the drips that follow. That covers every order from a button or a key but New bottle. That New bottle asks first, and that the page does nothing else to the world between its steps, are only tested. (world.stet, session.stet)
 - **The picture's copy of the set wax misses no change.** Each site whose amount has changed gets a patch for the GPU. What's in a patch, and sending it, are only tested. (picture/coat.stet)
 
-The proofs are about calls that return. Indexes and sums that aren't proved safe are checked as the program runs, so it may panic, and nothing proves that it can't. Nor do they say that a candle burns down, or that a drip gets anywhere.
+The proofs are about calls that return. Indexes and sums that aren't proved safe are checked as the program runs, so it may panic, and nothing proves that it can't. Nor do they say that a candle burns down, that a drip runs downhill, or that its wax sets where the drip is.
 
 These are only tested:
 
-- The rim gives way on the side that the flame leans to, and the flame follows the pointer.
+- The rim gives way on the side that the flame leans to, and the flame leans toward the wax that's under the pointer.
+- All that's said above of a resting pointer, fingers, held keys and a lost GPU.
 - A drip follows a groove, goes around a cold ridge, and gets farther with more heat, more wax or a warm track.
 - Wax on the candle's side melts when the rim comes down to it, and none sets there after the candle has gone.
-- Wax hangs from the shoulder, and puddles on the table.
+- Wax hangs from the shoulder, to the end of a box, and puddles on the table. No drop falls through set wax. There's room for 320 icicles, and no box has been seen to make more than 271.
+- Later evenings never paint over wax that's in the upright cut.
 - Evenings end, through a whole box and under random fiddling.
 - Every finished evening is at least two millimeters thick somewhere in the slice. That's tried on whole boxes that are steered in five ways, and on random steering.
+- The words are clear of the flame, the candle and the bare bottle in 153 sizes of window, from a phone's up.
 - The slice is clear of the words and controls in five sizes of window, and stays in view as the bottle turns. The words' contrast is worked out from the style sheet, and not from pixels.
 - The picture and the page's text. Tests look at pixels for the room, the bottle, the candle, its pool, the wick and its ember, the flame, smoke, dust, running and set wax, an icicle, a falling drop, a puddle, the hot wire and the slice. The page has only been run on a software GPU.
 
 ## The code
 
-It's all in site/src. The world is a flat sheet of sites (sheet.stet) that's wrapped around the bottle like a label, and drawn from the side. wax.stet keeps the account, and its methods are the only way to move wax. melting.stet and flow.stet decide what moves where, in floats, so they can be tuned by eye without putting the rules at risk. world.stet ties those together, slice.stet says what the knife finds, session.stet runs the world in the page, and picture/ has the shaders, beginning at picture.stet.
+It's all in site/src. The world is a flat sheet of sites (sheet.stet) that's wrapped around the bottle like a label, and drawn from the side. wax.stet keeps the account, and its methods are the only way to move wax. melting.stet and flow.stet decide what moves where, in floats, so they can be tuned by eye without putting the rules at risk. world.stet ties those together, slice.stet says what the knife finds, pointers.stet turns the mouse and fingers into a draft, session.stet runs the world in the page, and picture/ has the shaders, beginning at picture.stet.
 
 The controls use Stet's look, icons, tooltips, shortcuts and dialog. extra/zoomable was left out, because a drag here makes the draft, and the camera has to redraw the scene to come closer.
