@@ -60,3 +60,20 @@ test "wax that's in the upright cut stays just as it is, wherever the cut and wh
   expect points > 500
   expect repainted == 0
 }
+
+test "two evenings of one color have a dark pixel between them, at any scale and wherever the pixels fall" (
+  scale: u8,
+  phase: u8,
+) {
+  pixel = 0.05 + F32(scale) / 100
+  view = Camera2d { top_left: Vec2.zero(), size: vec2(pixel, pixel) }
+  stage = Stage.of(World(1, :ivory), view, 1, table_y)
+  face = Face { bounds: Area.around(Vec2.zero(), 300) }
+  (rings, colors) = ([F32(15), 60, 105, 15, 60, 105], [shading.white, shading.white])
+  greens = List.filled_by(12, k => {
+    at = vec2(60 + (F32(k - 6) + F32(phase) / 256) * pixel, mouth_y)
+    (face.color_at(at, [face], rings, colors, stage) else panic("it's in the wax")).g
+  })
+
+  expect greens.any(green => green < greens[0] / 2)
+}
