@@ -203,11 +203,11 @@ fn Face.color_at(
 }
 
 // A band darkens toward its inner edge. Where it lies on its own color, that's all that parts the
-// two, so it's a stronger line, and is wider than a pixel at any scale and any slope.
+// two, so it's a stronger line, whose darkest part is a pixel wide at any scale and any slope.
 fn edge_shade(out: F32, inner: Ring, is_on_own_color: Bool, stage: Stage) -> F32 {
   if not is_on_own_color { return mix(0.62, 1, smoothstep(0, 0.5, out - inner.radius)) }
-  width = max(0.5, 1.5 * stage.pixel)
-  mix(0.3, 1, smoothstep(width / 3, width, (out - inner.radius) / vec2(1, inner.slope).length()))
+  width = max(0.5, 2 * stage.pixel)
+  mix(0.3, 1, smoothstep(width / 2, width, (out - inner.radius) / vec2(1, inner.slope).length()))
 }
 
 // The knife is a hot wire, which is seen only while it's cutting.
