@@ -71,6 +71,17 @@ fn row_of(tab: BrowserTab, from: Int, to: Int, y: F64) -> List<TestColor> {
   List.filled_by((to - from) / 2 + 1, k => color_at(tab, F64(from + 2 * k), y))
 }
 
+// Tests start in about the order that they're written, so the two that take longest come first.
+test "the words and controls are clear of a small slice, in every window and view" {
+  set_time_limit(3000s)
+  expect_slice_clear_in_every_window(4)
+}
+
+test "the words and controls are clear of a whole box's slice, in every window and view" {
+  set_time_limit(6000s)
+  expect_slice_clear_in_every_window(60)
+}
+
 test "a teal candle stands on the drips of three earlier evenings, even after the GPU is lost" {
   set_time_limit(300s)
   tab = open_with_gpu("/")
@@ -734,16 +745,6 @@ fn expect_slice_clear_in_every_window(last_evening: Int) {
     expect_words_clear_of_wax(tab)
     tab.press("z")
   }
-}
-
-test "the words and controls are clear of a small slice, in every window and view" {
-  set_time_limit(3000s)
-  expect_slice_clear_in_every_window(4)
-}
-
-test "the words and controls are clear of a whole box's slice, in every window and view" {
-  set_time_limit(6000s)
-  expect_slice_clear_in_every_window(60)
 }
 
 // The picture's colors under a part of the window.
