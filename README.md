@@ -72,7 +72,7 @@ These are only tested:
 - Later evenings never paint over wax that's in the upright cut.
 - Evenings end, through a whole box and under random fiddling.
 - Every finished evening is at least two millimeters thick somewhere in the slice. That's tried on whole boxes that are steered in five ways, and on random steering.
-- The words are clear of the flame, the candle and the bare bottle in 153 sizes of window, from a phone's up.
+- Until it's sliced, the words are clear of the flame and the candle in 153 sizes of window, from a phone's up. They're clear of the glass too, unless the visitor looks closer.
 - The slice is clear of the words and controls in five sizes of window, and stays in view as the bottle turns. The words' contrast is worked out from the style sheet, and not from pixels.
 - The picture and the page's text. Tests look at pixels for the room, the bottle, the candle, its pool, the wick and its ember, the flame, smoke, dust, running and set wax, an icicle, a falling drop, a puddle, the hot wire and the slice. The page has only been run on a software GPU.
 
