@@ -3,7 +3,7 @@ import colors
 import palette
 import shading { Camera2d, Vec2, exp, rgb, vec2 }
 import test_tabs {
-  BoundingBox, BrowserTab, TestColor, becomes_true, css, open_blank_tab, open_tab, wait,
+  BoundingBox, BrowserTab, TestColor, becomes_true, css, open_blank_tab, open_tab, role, wait,
 }
 import ./commands
 import ./dye { Dye }
@@ -299,6 +299,22 @@ test "the keys lean the flame, blow it out in a thread of smoke, and light it ag
   tab.click("Light")
   watch(tab, 2s)
   expect flame_y(tab) is not none
+}
+
+test "Blow out, pressed as a new evening begins, leaves its candle whole until it's lit" {
+  set_time_limit(900s)
+  tab = open_with_gpu()
+  tab.press("n")
+  expect becomes_true(6s, () => tab.is_visible("Evening 2"))
+  tab.press("b")
+  watch(tab, 150s)
+  expect tab.texts(role(:status)) == ["Evening 2"] and weights(tab) is [240, _, 0, _, 480]
+  expect flame_y(tab) is none and is_red(color_at(tab, 0, 10)) and tab.is_visible("Light")
+
+  burned = weights(tab)[1]
+  tab.press("b")
+  watch(tab, 2s)
+  expect flame_y(tab) is not none and weights(tab)[1] > burned
 }
 
 test "every key is named by the hint, or by the tooltip of a button" {
