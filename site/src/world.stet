@@ -54,6 +54,10 @@ pub type World {
   claim every method {
     @wax.evening > old @wax.evening or @wax.candle.unburned() <= old @wax.candle.unburned()
   }
+  // After Blow out, no more wax burns until the visitor lights the candle or asks for the next.
+  claim every pub method except [blow_out_or_light, hurry] {
+    if old @phase == :blown_out { @phase == :blown_out and @wax.burned == old @wax.burned }
+  }
   // Only time moves wax. Hurrying, blowing out, turning and slicing leave it as it is.
   claim every pub method except [advance] { identical(@wax, old @wax) and @dyes == old @dyes }
 
@@ -101,6 +105,11 @@ pub fn World.smoke(self) -> F32 {
 
 pub fn World.has_more_candles(self) -> Bool { @dyes.size < candles_in_box }
 
+pub fn World.is_out(self) -> Bool { @phase == :blown_out }
+
+// Whether the box's last candle has gone.
+pub fn World.is_finished(self) -> Bool { @phase == :spent and not @has_more_candles() }
+
 // Makes the rest of the evening pass in a few seconds.
 pub fn World.hurry(edit self) {
   if not @has_more_candles() { return }
@@ -109,6 +118,9 @@ pub fn World.hurry(edit self) {
 }
 
 pub fn World.blow_out_or_light(edit self) {
+  // It works whenever it's pressed, until the box is finished.
+  claim if old @is_finished() { identical(self, old self) } else { @is_out() != old @is_out() }
+
   @is_hurrying = false
   match @phase {
     :burning => @enter(:blown_out)

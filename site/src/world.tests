@@ -106,6 +106,36 @@ test "a candle that's blown out keeps its wax, while its last drips set" {
   expect world.wax.candle.weight() < before.weight()
 }
 
+type Button = blow_out_or_light | next_candle
+data Press { button: Button, steps_after: u8 }
+
+test "whenever it's blown out, no wax burns until it's lit or hurried, and then some does" (
+  is_after_first_candle: Bool,
+  presses: [Press; 4],
+) {
+  set_time_limit(300s)
+
+  // The presses begin as a candle arrives or goes, and reach into the pause or the flame after it.
+  var world = World(1, :ivory), is_out = false
+  while is_after_first_candle and world.phase != :spent { world.step() }
+  for Press { button, steps_after } in presses {
+    match button {
+      :blow_out_or_light => world.blow_out_or_light()
+      :next_candle => world.hurry()
+    }
+
+    is_out = button == :blow_out_or_light and not is_out
+    before = world.wax.burned
+    for _ in 0..steps_after { world.advance() }
+    expect world.is_out() == is_out
+    if is_out { expect world.wax.burned == before }
+  }
+
+  burned = world.wax.burned
+  run_for(edit world, 30)
+  expect (world.wax.burned == burned) == is_out
+}
+
 test "after nine evenings, the knife finds a slice that shows them all" {
   var world = World.well_used(each(1, 2, 3), 9)
   world.blow_out_or_light()
