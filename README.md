@@ -17,6 +17,8 @@ A candle burns in a wine bottle on a restaurant table, and then another, one for
 
 The page opens on the fourth evening. `?evenings=12` opens it after twelve, and any number up to 20 works. A bottle takes a box of 60 candles, and New bottle starts again. Nothing is kept after a reload, but the bottle and the view outlast a sleep or a lost GPU.
 
+Blow out works at any moment. Between two flames it stops any hurry, the last drips set, and the next candle comes in the picked color and stands unlit. Light or Next candle ends that wait, or cancels it if it's pressed sooner, and the hint says how to light a candle that's out. The box's last candle takes only Light, since there's no next one. Once it has gone, the button is disabled.
+
 A pointer that's at rest makes no draft, however the view moves. Of several fingers, the last to come down holds the flame. An arrow, A, D or N repeats while it's held, and S, Z and B don't.
 
 ## Questions for the owner
@@ -24,9 +26,8 @@ A pointer that's at rest makes no draft, however the view moves. Of several fing
 1. **May two pieces of wax share a place?** The spec says that later drips go over or around set wax. A falling drop does. But the wall and each icicle keep their wax apart, so a growing puddle or icicle can spread into its neighbor, the wall or the glass, and the wall can spread over an icicle. That's about 1% of the set wax after three evenings, 3 to 6% after twenty, and 7 to 11% after a box. The cut shows the older wax there, so the later looks smaller than it weighs. To end it, they'd all have to share one model of space, which means a new sheet and new shaders.
 2. **Should a reload keep the bottle?** A reload or a closed tab loses up to 75 minutes' work, with no warning. The page could ask before it's left, or save the wax.
 3. **Should a blown-out candle's pool harden?** It stays liquid, so about half a gram is Running for as long as the flame is out. It could count as Unburned again, but then the rule that the unburned weight rises only with a new candle would have to go.
-4. **What should Blow out do between candles?** For the four seconds or more that there's no flame, it only stops any hurry, and the next candle lights. It could leave that candle unlit.
-5. **Is a wait at the start acceptable?** The page is blank and doesn't respond while it burns its earlier evenings. In a test's browser that's about a second for three, and nine for twenty. They could be burned in view instead.
-6. **Should the camera draw back from a lopsided mound?** When it isn't sliced, wax that's all steered toward a column of words grows in behind them, after about twenty evenings in a laptop's window and sooner in a smaller one. On a phone that's on its side, the controls cover the bottle's foot. Fitting everything around them would make the bottle smaller.
+4. **Is a wait at the start acceptable?** The page is blank and doesn't respond while it burns its earlier evenings. In a test's browser that's about a second for three, and nine for twenty. They could be burned in view instead.
+5. **Should the camera draw back from a lopsided mound?** When it isn't sliced, wax that's all steered toward a column of words grows in behind them, after about twenty evenings in a laptop's window and sooner in a smaller one. On a phone that's on its side, the controls cover the bottle's foot. Fitting everything around them would make the bottle smaller.
 
 ## The slice
 
@@ -58,6 +59,7 @@ Wax is counted in whole micrograms, and a candle weighs 24 grams. These are prov
 - **Each evening has one color, which never changes.** It's the one that was next when its candle came. That the buttons pick it, and that the picture paints with it, are only tested. (world.stet)
 - **Layers lie in order, and a band has just its evening's wax.** At every site, older wax is nearer the glass. The rings that a slice is drawn from come from the world's own wax, and cover every place along each cut and every evening. An evening's two rings are at the two ends of its layer, and are the same where it left no wax. Choosing where to cut, and turning amounts into millimeters and pixels, are only tested. (crust.stet, slice.stet, picture/section.stet)
 - **Only time moves wax.** Slicing, turning, looking closer, puffing, picking a color, hurrying and blowing out change no wax, weight or evening's color at the time, though they may steer the drips that follow. That covers every order from a button or a key but New bottle. That New bottle asks first, and that the page does nothing else to the world between its steps, are only tested. (world.stet, session.stet)
+- **After Blow out, no more wax burns** until the visitor lights the candle, asks for the next or starts a new bottle. Until the box's last candle has gone, Blow out always leaves the candle out, and Light always undoes that. That the flame then comes back, that a hurry stops, and that the button and B give those orders, are only tested. (world.stet, session.stet)
 - **The picture's copy of the set wax misses no change.** Each site whose amount has changed gets a patch for the GPU. What's in a patch, and sending it, are only tested. (picture/coat.stet)
 
 The proofs are about calls that return. Indexes and sums that aren't proved safe are checked as the program runs, so it may panic, and nothing proves that it can't. Nor do they say that a candle burns down, that a drip runs downhill, or that its wax sets where the drip is.

@@ -64,6 +64,8 @@ fn is_pink(color: TestColor) -> Bool {
   color.r > color.g + 45 and color.b > color.g - 8 and color.g > 80
 }
 
+fn is_purple(color: TestColor) -> Bool { color.r > color.g + 15 and color.b > color.g + 15 }
+
 fn is_teal(color: TestColor) -> Bool { color.g > color.r + 40 and color.b > color.r + 30 }
 
 // The colors at every other pixel along a row.
@@ -80,6 +82,30 @@ test "the words and controls are clear of a small slice, in every window and vie
 test "the words and controls are clear of a whole box's slice, in every window and view" {
   set_time_limit(6000s)
   expect_slice_clear_in_every_window(60)
+}
+
+test "the last candle can wait like any other, and once it has gone there's nothing to blow out" {
+  set_time_limit(6000s)
+  tab = open_with_gpu("/?evenings=20")
+  for evening in 22..=60 {
+    tab.press("n")
+    expect becomes_true(6s, () => tab.is_visible("Evening {evening}"))
+  }
+
+  tab.click("Blow out")
+  wait(5s)
+  expect weights(tab)[0] == 240 and tab.has_text(css(".hint"), how_to_light)
+  tab.click("Light")
+  wait(30s)
+  expect tab.is_enabled("Blow out")
+  expect becomes_true(90s, () => weights(tab) is [0, _, 0, _, _])
+  wait(3s)
+
+  before = tab.screen()
+  expect tab.is_disabled("Blow out")
+  tab.press("b")
+  wait(1s)
+  expect tab.screen() == before
 }
 
 test "a teal candle stands on the drips of three earlier evenings, even after the GPU is lost" {
@@ -296,10 +322,13 @@ test "the keys lean the flame, blow it out in a thread of smoke, and light it ag
   watch(tab, 700ms)
   expect flame_y(tab) is none
   expect row_of(tab, -6, 6, -12).any(color => color.b > 70)
+  expect tab.has_text(css(".hint"), how_to_light)
   tab.click("Light")
   watch(tab, 2s)
   expect flame_y(tab) is not none
 }
+
+const how_to_light = "Press Light (the flame button) or B to light the candle."
 
 test "Blow out, pressed as a new evening begins, leaves its candle whole until it's lit" {
   set_time_limit(900s)
@@ -310,11 +339,58 @@ test "Blow out, pressed as a new evening begins, leaves its candle whole until i
   watch(tab, 150s)
   expect tab.texts(role(:status)) == ["Evening 2"] and weights(tab) is [240, _, 0, _, 480]
   expect flame_y(tab) is none and is_red(color_at(tab, 0, 10)) and tab.is_visible("Light")
+  expect tab.has_text(css(".hint"), how_to_light)
 
   burned = weights(tab)[1]
   tab.press("b")
   watch(tab, 2s)
   expect flame_y(tab) is not none and weights(tab)[1] > burned
+  expect not tab.has_text(css(".hint"), how_to_light)
+}
+
+// Lets the first candle burn away in its own time, until its smoke is rising.
+fn open_between_candles() -> BrowserTab {
+  tab = open_with_gpu()
+  tab.click("Plum")
+  expect becomes_true(90s, () => weights(tab)[0] == 0)
+
+  // The flame lives on its pool for a moment longer.
+  watch(tab, 100ms)
+  while flame_y(tab) is not none { watch(tab, 100ms) }
+  tab.set_gpu_drawing(false)
+  expect tab.is_visible("Evening 1") and tab.is_visible("Blow out")
+  tab
+}
+
+test "Blow out, pressed while the smoke rises, leaves the picked candle waiting for Next candle" {
+  set_time_limit(900s)
+  tab = open_between_candles()
+  tab.press("b")
+  wait(100ms)
+  expect tab.is_visible("Light") and tab.has_text(css(".hint"), how_to_light)
+  watch(tab, 60s)
+  expect tab.is_visible("Evening 2") and weights(tab)[0] == 240
+  expect flame_y(tab) is none and is_purple(color_at(tab, 0, 10))
+
+  tab.set_gpu_drawing(false)
+  tab.press("n")
+  expect becomes_true(6s, () => tab.is_visible("Evening 3"))
+  watch(tab, 3s)
+  expect flame_y(tab) is not none and tab.is_visible("Blow out")
+}
+
+test "Blow out, pressed twice between candles, lets the next one light by itself" {
+  set_time_limit(900s)
+  tab = open_between_candles()
+  for label in ["Light", "Blow out"] {
+    tab.press("b")
+    wait(100ms)
+    expect tab.is_visible(label) and tab.is_visible("Evening 1")
+  }
+
+  expect becomes_true(30s, () => tab.is_visible("Evening 2"))
+  watch(tab, 3s)
+  expect flame_y(tab) is not none and weights(tab)[0] < 240
 }
 
 test "every key is named by the hint, or by the tooltip of a button" {

@@ -36,8 +36,6 @@ pub view Controls(now: Status) {
 }
 
 view Tools(now: Status) {
-  is_out = now.phase == :blown_out
-
   <div class="tools">
     <Tool
       label={if now.is_close { "Sit back" } else { "Look closer" }}
@@ -53,11 +51,12 @@ view Tools(now: Status) {
       <Icon name={icons.rotate_ccw}/>
     </Tool>
     <Tool
-      label={if is_out { "Light" } else { "Blow out" }}
+      label={if now.is_out { "Light" } else { "Blow out" }}
+      disabled={now.is_finished}
       data-tip-keys="B"
       on.click={session.order(:blow_out_or_light)}
     >
-      <Icon name={if is_out { icons.flame } else { icons.wind }}/>
+      <Icon name={if now.is_out { icons.flame } else { icons.wind }}/>
     </Tool>
     <Tool label="New bottle" on.click={await commands.ask_for_new_bottle()}>
       <Icon name={icons.bottle_wine}/>

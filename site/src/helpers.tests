@@ -12,7 +12,7 @@ pub fn steered(steering: Steering, evenings: Int) -> World {
     while world.wax.evening == evening {
       for _ in 0..20 { world.advance() }
       if steering == :spinning { world.turn_by(1) }
-      if steering == :drip_by_drip and world.wax.drips.is_empty() == (world.phase == :blown_out) {
+      if steering == :drip_by_drip and world.wax.drips.is_empty() == world.is_out() {
         world.blow_out_or_light()
       }
     }

@@ -37,6 +37,11 @@ fn hint(now: Status) -> Text {
       + "the dashes. Turn the bottle to move the upright one."
   }
 
+  if now.is_out {
+    next = if now.has_more_candles { "{now.next_dye.label} is next." } else { "It's the last one." }
+    return "Press Light (the flame button) or B to light the candle. {next}"
+  }
+
   if not now.has_more_candles { return "That's the last candle in the box." }
   "Lean the flame with the arrow keys, or hold or wave the pointer. {now.next_dye.label} is next."
 }

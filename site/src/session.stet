@@ -139,6 +139,11 @@ fn carry_out(wanted: Order, edit world: World, edit coat: Coat, edit camera: Cam
     identical(world.wax, old world.wax) and world.dyes == old world.dyes
   }
 
+  // Only these three can light a candle that's out.
+  claim if old world.is_out() and wanted is not :blow_out_or_light | :next_candle | :new_bottle {
+    world.is_out()
+  }
+
   match wanted {
     :choose(choice) => world.next_dye = choice
     :next_candle => world.hurry()

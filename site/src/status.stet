@@ -2,7 +2,7 @@
 import ./dye { Dye }
 import ./picture/camera { Camera }
 import ./wax { Tally }
-import ./world { Phase, World }
+import ./world { World }
 
 const micrograms_per_tenth = 100_000
 
@@ -10,7 +10,8 @@ const micrograms_per_tenth = 100_000
 pub data Status {
   dyes: List<Dye>,
   next_dye: Dye,
-  phase: Phase,
+  is_out: Bool,
+  is_finished: Bool,
   has_more_candles: Bool,
   tally: Tally,
   is_slicing: Bool,
@@ -37,7 +38,8 @@ pub fn Status.of(shown: World, camera: Camera) -> Status {
   Status {
     dyes: shown.dyes,
     next_dye: shown.next_dye,
-    phase: shown.phase,
+    is_out: shown.is_out(),
+    is_finished: shown.is_finished(),
     has_more_candles: shown.has_more_candles(),
     tally: in_tenths(shown.wax.tally()),
     is_slicing: camera.is_slicing,

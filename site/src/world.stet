@@ -27,6 +27,7 @@ pub type Phase = arriving | burning | blown_out | spent
 
 // `dyes` has the color of each evening so far. `flame` is the flame's size, from 0 to 1. The bottle
 // has been turned by `turn`, so an angle on the sheet faces the viewer when the two add up to 0.
+// While it `is_waiting`, the candle that comes next isn't lit.
 pub type World {
   pub readonly wax: Wax,
   pub readonly flow: Flow,
@@ -40,6 +41,7 @@ pub type World {
   wanted_turn: F32 = 0,
   melting: Melting,
   is_hurrying: Bool = false,
+  is_waiting: Bool = false,
 }
   // The pool never stands more than 2.25 millimeters above any part of its rim.
   claim holds_pool(@wax.candle, post_per_mm * 9 / 4)
@@ -55,8 +57,11 @@ pub type World {
     @wax.evening > old @wax.evening or @wax.candle.unburned() <= old @wax.candle.unburned()
   }
   // After Blow out, no more wax burns until the visitor lights the candle or asks for the next.
+  claim if @is_waiting { @phase is :arriving | :spent }
   claim every pub method except [blow_out_or_light, hurry] {
-    if old @phase == :blown_out { @phase == :blown_out and @wax.burned == old @wax.burned }
+    if old @phase == :blown_out or old @is_waiting {
+      (@phase == :blown_out or @is_waiting) and @wax.burned == old @wax.burned
+    }
   }
   // Only time moves wax. Hurrying, blowing out, turning and slicing leave it as it is.
   claim every pub method except [advance] { identical(@wax, old @wax) and @dyes == old @dyes }
@@ -105,14 +110,18 @@ pub fn World.smoke(self) -> F32 {
 
 pub fn World.has_more_candles(self) -> Bool { @dyes.size < candles_in_box }
 
-pub fn World.is_out(self) -> Bool { @phase == :blown_out }
+// Whether there will be no flame until the visitor asks for one.
+pub fn World.is_out(self) -> Bool { @phase == :blown_out or @is_waiting }
 
 // Whether the box's last candle has gone.
 pub fn World.is_finished(self) -> Bool { @phase == :spent and not @has_more_candles() }
 
 // Makes the rest of the evening pass in a few seconds.
 pub fn World.hurry(edit self) {
+  claim if @has_more_candles() { not @is_out() } else { identical(self, old self) }
+
   if not @has_more_candles() { return }
+  @is_waiting = false
   if @phase == :blown_out { @enter(:burning) }
   @is_hurrying = true
 }
@@ -121,11 +130,12 @@ pub fn World.blow_out_or_light(edit self) {
   // It works whenever it's pressed, until the box is finished.
   claim if old @is_finished() { identical(self, old self) } else { @is_out() != old @is_out() }
 
+  if @is_finished() { return }
   @is_hurrying = false
   match @phase {
     :burning => @enter(:blown_out)
     :blown_out => @enter(:burning)
-    :arriving | :spent => {}
+    :arriving | :spent => @is_waiting = not @is_waiting
   }
 }
 
@@ -171,14 +181,18 @@ fn World.step(edit self) {
   @draft.step(pull, @time(), step_seconds)
   @flow.step(edit @wax, step_seconds)
   match @phase {
-    :arriving => if @seconds_in_phase > arriving_seconds { @enter(:burning) }
+    :arriving => if @seconds_in_phase > arriving_seconds and not @is_waiting { @enter(:burning) }
     :burning => @burn()
     :blown_out => {}
     :spent => if @seconds_in_phase > smoking_seconds { @bring_candle() }
   }
 }
 
-fn World.enter(edit self, phase: Phase) { (@phase, @seconds_in_phase) = (phase, 0) }
+fn World.enter(edit self, phase: Phase) {
+  proved require if @is_waiting { phase is :arriving | :spent }
+
+  (@phase, @seconds_in_phase) = (phase, 0)
+}
 
 fn World.burn(edit self) {
   @melting.step(edit @wax, @draft.lean.rotate(direction(-@turn)), step_seconds)

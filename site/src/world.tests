@@ -136,6 +136,38 @@ test "whenever it's blown out, no wax burns until it's lit or hurried, and then 
   expect (world.wax.burned == burned) == is_out
 }
 
+test "Blow out between candles stops a hurry, and the next one stands whole, with no smoke" {
+  var world = World(1, :ivory)
+  world.hurry()
+  while world.phase != :spent { world.advance() }
+  world.next_dye = :plum
+  world.blow_out_or_light()
+  time = world.time()
+  for _ in 0..60 { world.advance() }
+  expect (world.time() - time - 1).abs() < 0.01
+
+  run_for(edit world, 60)
+  expect world.dyes == [Dye.ivory, :plum] and world.wax.drips.is_empty()
+  expect world.wax.candle == candle.Candle() and world.arrival() == 1
+  expect world.flame == 0 and world.smoke() == 0
+}
+
+test "Next candle cancels the wait, and then hurries just as if there had been none" {
+  var world = World(1, :ivory)
+  is_after_first_candle = each(false, true)
+  while is_after_first_candle and world.phase != :spent { world.step() }
+  var waited = copy world
+  waited.blow_out_or_light()
+  waited.hurry()
+  world.hurry()
+  for _ in 0..300 {
+    waited.advance()
+    world.advance()
+  }
+
+  expect waited.wax == world.wax and waited.dyes.size == 2 and waited.phase == :burning
+}
+
 test "after nine evenings, the knife finds a slice that shows them all" {
   var world = World.well_used(each(1, 2, 3), 9)
   world.blow_out_or_light()
