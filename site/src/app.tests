@@ -73,7 +73,7 @@ fn row_of(tab: BrowserTab, from: Int, to: Int, y: F64) -> List<TestColor> {
   List.filled_by((to - from) / 2 + 1, k => color_at(tab, F64(from + 2 * k), y))
 }
 
-// Tests start in about the order that they're written, so the two that take longest come first.
+// Tests start in about the order that they're written, so those that take longest come first.
 test "the words and controls are clear of a small slice, in every window and view" {
   set_time_limit(3000s)
   expect_slice_clear_in_every_window(4)
@@ -82,6 +82,22 @@ test "the words and controls are clear of a small slice, in every window and vie
 test "the words and controls are clear of a whole box's slice, in every window and view" {
   set_time_limit(6000s)
   expect_slice_clear_in_every_window(60)
+}
+
+test "a mound that's all steered to the right stays in sight, to the end of the box" {
+  set_time_limit(6000s)
+  tab = open_with_gpu()
+  for evening in 2..=60 {
+    tab.click("Fern")
+    burn_to_the_right(tab, evening)
+    if evening == 30 { expect_fern_in_sight_at_every_turn(tab) }
+  }
+
+  tab.point_at(css("canvas"), 400.0, 100.0)
+  tab.pointer_down()
+  expect becomes_true(120s, () => tab.is_disabled("Blow out"))
+  tab.pointer_up()
+  expect_fern_in_sight_at_every_turn(tab)
 }
 
 test "the last candle can wait like any other, and once it has gone there's nothing to blow out" {
@@ -862,6 +878,49 @@ test "the words hide neither flame nor candle, in a square window or on a phone 
 
   middle = BoundingBox { x: F64(width / 2 - 20), y: 0, width: 40, height: F64(height) }
   expect colors_under(tab, middle).any(is_fiery) and colors_under(tab, middle).any(is_teal)
+}
+
+// Nothing in the room is green, so fern wax and the glass can be told from it in any light.
+fn expect_fern_in_sight_at_every_turn(tab: BrowserTab) {
+  tab.press("b")
+  for (width, height) in [(1100, 700), (740, 375), (375, 740)] {
+    tab.resize(width, height)
+    window = tab.bounding_box(css("canvas"))
+    edges = [
+      window,
+      tab.bounding_box(css("main > header")),
+      tab.bounding_box(css(".tray")),
+    ].flat_map(box => sides_of(box))
+    middle = BoundingBox { ..window, y: window.height * 0.6, height: 1 }
+    for _ in 0..12 {
+      tab.press("d")
+      wait(600ms)
+      tab.set_gpu_drawing(true)
+      wait(100ms)
+      expect edges.sum(edge => colors_under(tab, edge).count(is_green)) == 0
+      expect colors_under(tab, middle).count(is_green) > 10
+      tab.set_gpu_drawing(false)
+    }
+  }
+
+  tab.resize(480, 295)
+}
+
+// The cloth is the same whichever way the bottle is turned, and its puddles aren't.
+test "on a phone that's on its side, the opening bottle and its puddles are above the controls" {
+  set_time_limit(600s)
+  tab = open_with_gpu("/")
+  tab.resize(740, 375)
+  tab.press("b")
+  watch(tab, 30s)
+  tray = tab.bounding_box(css(".tray"))
+  above = BoundingBox { ..tray, y: tray.y - 24, height: 24 }
+  (hidden, seen) = (colors_under(tab, tray), colors_under(tab, above))
+  for key in ["d", "d", "d"] { tab.press(key) }
+  watch(tab, 2s)
+  hidden_now = colors_under(tab, tray)
+  expect List.filled_by(hidden.size, k => hidden_now[k] != hidden[k]).count(it => it) == 0
+  expect colors_under(tab, above) != seen
 }
 
 fn area_of(tab: BrowserTab, selector: Str) -> Area {
