@@ -1,16 +1,20 @@
 import codec
 import colors
 import palette
-import shading { Camera2d, Vec2, exp, rgb, vec2 }
+import shading { Vec2, exp, rgb, vec2 }
 import test_tabs {
   BoundingBox, BrowserTab, TestColor, becomes_true, css, open_blank_tab, open_tab, role, wait,
 }
 import ./commands
 import ./dye { Dye }
+import ./helpers { Steering, steered }
 import ./picture/area { Area }
 import ./picture/camera { Camera }
 import ./picture/clearing
+import ./picture/coat { Coat }
+import ./picture/helpers as sight { Screen, all_there_is_to_see, are_apart, is_within, look }
 import ./picture/layout
+import ./world { World }
 
 with test_tabs
 
@@ -928,53 +932,91 @@ fn area_of(tab: BrowserTab, selector: Str) -> Area {
   Area { low: vec2(F32(x), F32(y)), high: vec2(F32(x + width), F32(y + height)) }
 }
 
-fn are_apart(a: Area, b: Area) -> Bool {
-  a.high.x <= b.low.x or b.high.x <= a.low.x or a.high.y <= b.low.y or b.high.y <= a.low.y
+// Drawing is slow, so these tests take the real page's layout, and ask the camera where things are.
+fn screen_of(tab: BrowserTab) -> Screen {
+  Screen {
+    window: area_of(tab, "canvas").size(),
+    words: area_of(tab, "main > header"),
+    tray: area_of(tab, ".tray"),
+  }
 }
 
-fn is_within(part: Area, whole: Area) -> Bool { whole.joined(part) == whole }
+// The page's layout in 153 sizes of window, with the longest of the usual hints.
+fn screens_from_a_phone_up() -> List<Screen> {
+  tab = open_with_gpu()
+  wait(200ms)
+  tab.click("Tangerine")
+  lengths = [320, 375, 450, 500, 568, 608, 609, 667, 762, 844, 1024, 1366, 1920]
+  var screens = List<Screen>()
+  for width in lengths {
+    for height in lengths.filter(it => max(it, width) >= 568) {
+      tab.resize(width, height)
+      expect not tab.overflows_horizontally(css("main > header"))
+      screens.push(screen_of(tab))
+    }
+  }
 
-fn in_window(low: Vec2, high: Vec2, view: Camera2d, window: Area) -> Area {
-  scale = window.size().over(view.size)
-  Area { low: (low - view.top_left) * scale, high: (high - view.top_left) * scale }
+  screens
 }
 
-// Drawing is slow, so this takes the real page's layout, and asks the camera where things would be.
-fn is_candle_in_sight(tab: BrowserTab) -> Bool {
-  window = area_of(tab, "canvas")
-  (words, tray) = (area_of(tab, "main > header"), area_of(tab, ".tray"))
-  if not is_within(words, window) or not are_apart(words, tray) { return false }
+fn is_candle_in_sight(screen: Screen) -> Bool {
+  Screen { window, words, tray } = screen
+  if not is_within(words, Area { low: Vec2.zero(), high: window }) or not are_apart(words, tray) {
+    return false
+  }
+
   [(false, F32(0)), (true, F32(0)), (true, F32(60))].all(((is_close, pool_y)) => {
     var camera = Camera()
     camera.is_close = is_close
-    camera.glide(pool_y, layout.bare, clearing.left_by(words, tray, window.size()), 10)
-    view = camera.shot(window.size(), 0).view
-    candle = in_window(vec2(-20, pool_y - 36), vec2(20, 62.5), view, window)
-    bottle = in_window(vec2(-49, 62.5), vec2(49, 210), view, window)
-    is_within(candle, window)
-      and are_apart(candle, words)
-      and are_apart(candle, tray)
-      and (is_close or (is_within(bottle, window) and are_apart(bottle, words)))
+    camera.glide(pool_y, layout.bare, clearing.left_by(words, tray, window), 10)
+    view = camera.shot(window, 0).view
+    screen.shows(Area { low: vec2(-20, pool_y - 36), high: vec2(20, 62.5) }, view)
+      and (is_close or screen.shows(Area { low: vec2(-49, 62.5), high: vec2(49, 210) }, view))
   })
 }
 
 test "the words are clear of the flame, the candle and the bottle, in any window from a phone's up" {
   set_time_limit(600s)
-  tab = open_with_gpu()
-  wait(200ms)
-  tab.click("Tangerine")
-  lengths = [320, 375, 450, 500, 568, 608, 609, 667, 762, 844, 1024, 1366, 1920]
-  var spoiled = List<(Int, Int)>()
-  for width in lengths {
-    for height in lengths.filter(it => max(it, width) >= 568) {
-      tab.resize(width, height)
-      if tab.overflows_horizontally(css("main > header")) or not is_candle_in_sight(tab) {
-        spoiled.push((width, height))
+  expect screens_from_a_phone_up().filter(it => not is_candle_in_sight(it)).map(it => it.window)
+    == []
+}
+
+test "sitting back, all the wax is in sight, in any window and however it was steered or turned" {
+  set_time_limit(900s)
+  screens = screens_from_a_phone_up()
+  mounds: List<(Steering, Int)> = [
+    (:alone, 3), (:to_the_right, 29), (:to_the_right, 59), (:alone, 59), (:drip_by_drip, 20),
+  ]
+  for (steering, evenings) in mounds {
+    var shown = steered(steering, evenings), set_wax = Coat(), cameras = screens.map(_ => Camera())
+    shown.blow_out_or_light()
+    set_wax.catch_up(shown)
+    for _ in 0..12 {
+      shown.turn_by(1)
+      for _ in 0..60 { shown.advance() }
+      all = all_there_is_to_see(shown)
+      var spoiled = List<Vec2>()
+      for k, screen in screens {
+        view = look(edit cameras[k], shown, set_wax, screen, 1)
+        if not screen.shows(all, view) { spoiled.push(screen.window) }
       }
+
+      expect spoiled.size == 0
     }
   }
+}
 
-  expect spoiled == []
+test "the opening bottle fills a laptop's window, and an upright phone's" {
+  set_time_limit(300s)
+  (width, height, pixels_per_mm) = each((1100, 700, F32(2.373)), (375, 740, F32(1.764)))
+  tab = open_with_gpu()
+  tab.resize(width, height)
+  wait(200ms)
+  var camera = Camera(), set_wax = Coat()
+  shown = World.well_used(each(1, 2, 3), 3)
+  set_wax.catch_up(shown)
+  view = look(edit camera, shown, set_wax, screen_of(tab), 10)
+  expect (F32(height) / view.size.y - pixels_per_mm).abs() < 0.002
 }
 
 const style_sheet: [u8] = embed "../style.css"

@@ -4,6 +4,7 @@ import ../icicles
 import ../slice
 import ../world { World }
 import ./coat { Coat }
+import ./helpers as sight { Screen, all_there_is_to_see, look }
 
 // Points all along the outer edge of the cut wax: the wall's, the icicles' and the level face's.
 fn edge_of_cut_wax(shown: World, shot: Shot) -> List<Vec2> {
@@ -63,4 +64,67 @@ test "all the cut wax is in the clearing, and large enough to see, even as the b
       expect pixels_per_mm.x > 0.8 and (pixels_per_mm.x - pixels_per_mm.y).abs() < 0.001
     }
   }
+}
+
+// The page's layout when it isn't sliced.
+const uncut_screens: List<Screen> = [
+  Screen {
+    window: vec2(1100, 700),
+    words: Area { low: vec2(772, 172), high: vec2(1028, 459) },
+    tray: Area { low: vec2(223, 640), high: vec2(877, 692) },
+  },
+  Screen {
+    window: vec2(375, 740),
+    words: Area { low: vec2(0, 0), high: vec2(375, 119) },
+    tray: Area { low: vec2(8, 608), high: vec2(367, 732) },
+  },
+  Screen {
+    window: vec2(740, 375),
+    words: Area { low: vec2(445, 8), high: vec2(702, 198) },
+    tray: Area { low: vec2(43, 315), high: vec2(697, 367) },
+  },
+]
+
+// How far any corner of the picture has moved between two views, in pixels.
+fn pixels_moved(from: Camera2d, to: Camera2d, window: Vec2) -> F32 {
+  shift = to.top_left - from.top_left
+  max(shift.length(), (shift + to.size - from.size).length()) * window.y / to.size.y
+}
+
+// Hurries through some evenings at ten frames a second, which is the fastest that wax can grow.
+fn expect_in_sight_at_every_frame(hands: [(Vec2, Int)]) {
+  var shown = World(1, :ivory), set_wax = Coat(), cameras = uncut_screens.map(_ => Camera())
+  var views = List<Camera2d>()
+  for k, screen in uncut_screens {
+    views.push(look(edit cameras[k], shown, set_wax, screen, 10))
+  }
+
+  for evening, (hand, notches) in hands {
+    shown.draft.held_at = hand
+    shown.turn_by(notches)
+    shown.hurry()
+    while shown.wax.evening == evening {
+      for _ in 0..6 { shown.advance() }
+      set_wax.catch_up(shown)
+      all = all_there_is_to_see(shown)
+      for k, screen in uncut_screens {
+        view = look(edit cameras[k], shown, set_wax, screen, 0.1)
+        expect screen.shows(all, view)
+        expect pixels_moved(views[k], view, screen.window) < 10
+        views[k] = view
+      }
+    }
+  }
+}
+
+test "the view glides, and keeps up with a whole box that's hurried down one side" {
+  set_time_limit(900s)
+  expect_in_sight_at_every_frame(List.filled(59, (each(vec2(200, 30), vec2(0, 140)), 0)))
+}
+
+test "the view glides, and keeps up with the wax, however it's steered and turned" (
+  hands: [(i8, i8); 2],
+) {
+  set_time_limit(900s)
+  expect_in_sight_at_every_frame(hands.map(((x, notches)) => (vec2(F32(x), 140), Int(notches))))
 }
