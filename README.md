@@ -19,6 +19,8 @@ The page opens on the fourth evening. `?evenings=12` opens it after twelve, and 
 
 Blow out works at any moment. Between two flames it stops any hurry, the last drips set, and the next candle comes in the picked color and stands unlit. Light or Next candle ends that wait, or cancels it if it's pressed sooner, and the hint says how to light a candle that's out. The box's last candle takes only Light, since there's no next one. Once it has gone, the button is disabled.
 
+While the visitor is sitting back and not slicing, the flame, the candle, the glass and all set wax are in the window, and clear of the words and controls. The view shifts or draws back as far as that takes, and glides as it does, except that it keeps up at once with a window that's resized. It leaves room for the mound at every turn, so turning the bottle never moves it.
+
 A pointer that's at rest makes no draft, however the view moves. Of several fingers, the last to come down holds the flame. An arrow, A, D or N repeats while it's held, and S, Z and B don't.
 
 ## Questions for the owner
@@ -27,7 +29,6 @@ A pointer that's at rest makes no draft, however the view moves. Of several fing
 2. **Should a reload keep the bottle?** A reload or a closed tab loses up to 75 minutes' work, with no warning. The page could ask before it's left, or save the wax.
 3. **Should a blown-out candle's pool harden?** It stays liquid, so about half a gram is Running for as long as the flame is out. It could count as Unburned again, but then the rule that the unburned weight rises only with a new candle would have to go.
 4. **Is a wait at the start acceptable?** The page is blank and doesn't respond while it burns its earlier evenings. In a test's browser that's about a second for three, and nine for twenty. They could be burned in view instead.
-5. **Should the camera draw back from a lopsided mound?** When it isn't sliced, wax that's all steered toward a column of words grows in behind them, after about twenty evenings in a laptop's window and sooner in a smaller one. On a phone that's on its side, the controls cover the bottle's foot. Fitting everything around them would make the bottle smaller.
 
 ## The slice
 
@@ -74,7 +75,7 @@ These are only tested:
 - Later evenings never paint over wax that's in the upright cut.
 - Evenings end, through a whole box and under random fiddling.
 - Every finished evening is at least two millimeters thick somewhere in the slice. That's tried on whole boxes that are steered in five ways, and on random steering.
-- Until it's sliced, the words are clear of the flame and the candle in 153 sizes of window, from a phone's up. They're clear of the glass too, unless the visitor looks closer.
+- Sitting back, the whole bottle and its wax are in sight. That's worked out for five mounds, up to a whole box, at all twelve turns in 156 sizes of window, from a phone's up. In three sizes it's followed at every frame of a hurried box, with the glide, and read from pixels on four sides. Looking closer, the flame and the candle are in sight.
 - The slice is clear of the words and controls in five sizes of window, and stays in view as the bottle turns. The words' contrast is worked out from the style sheet, and not from pixels.
 - The picture and the page's text. Tests look at pixels for the room, the bottle, the candle, its pool, the wick and its ember, the flame, smoke, dust, running and set wax, an icicle, a falling drop, a puddle, the hot wire and the slice. The page has only been run on a software GPU.
 

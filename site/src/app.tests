@@ -22,7 +22,7 @@ with test_tabs
 fn open_with_gpu(address: Str = "/?evenings=0") -> BrowserTab {
   tab = open_blank_tab()
   tab.add_gpu()
-  tab.resize(480, 295)
+  tab.resize(480, 483)
   tab.set_frame_rate(10)
   tab.set_gpu_drawing(false)
   tab.visit(address)
@@ -45,8 +45,18 @@ fn pixel_at(tab: BrowserTab, x: F64, y: F64) -> TestColor {
   color
 }
 
+// Where the top of a new candle is in that window, until a large mound makes the view draw back.
+const origin_x = 240.0
+const origin_y = 159.0
+
 // x is from the bottle's axis, and y is the sheet's.
-fn color_at(tab: BrowserTab, x: F64, y: F64) -> TestColor { pixel_at(tab, 240.0 + x, 48.0 + y) }
+fn color_at(tab: BrowserTab, x: F64, y: F64) -> TestColor {
+  pixel_at(tab, origin_x + x, origin_y + y)
+}
+
+fn point_at(tab: BrowserTab, x: F64, y: F64) {
+  tab.point_at(css("canvas"), origin_x + x, origin_y + y)
+}
 
 fn is_green(color: TestColor) -> Bool { color.g > color.r + 8 and color.g > color.b + 8 }
 
@@ -94,14 +104,14 @@ test "a mound that's all steered to the right stays in sight, to the end of the 
   for evening in 2..=60 {
     tab.click("Fern")
     burn_to_the_right(tab, evening)
-    if evening == 30 { expect_fern_in_sight_at_every_turn(tab) }
+    if evening == 30 { expect_fern_in_sight(tab) }
   }
 
-  tab.point_at(css("canvas"), 400.0, 100.0)
+  point_at(tab, 160, 52)
   tab.pointer_down()
   expect becomes_true(120s, () => tab.is_disabled("Blow out"))
   tab.pointer_up()
-  expect_fern_in_sight_at_every_turn(tab)
+  expect_fern_in_sight(tab)
 }
 
 test "the last candle can wait like any other, and once it has gone there's nothing to blow out" {
@@ -177,7 +187,7 @@ test "the flame leans toward a held pointer, and wax runs down that side" {
   set_time_limit(300s)
   side = each(-1, 1)
   tab = open_with_gpu()
-  tab.point_at(css("canvas"), F64(240 + side * 44), 190.0)
+  point_at(tab, F64(side * 44), 142)
   tab.pointer_down()
   watch(tab, 9s)
   expect row_of(tab, side * 12 - 4, side * 12 + 4, -2).any(is_fiery)
@@ -189,8 +199,8 @@ test "a finger that's held goes on steering, though another brushes the picture"
   set_time_limit(300s)
   side = each(-1, 1)
   tab = open_with_gpu()
-  tab.finger_down(css("canvas"), F64(240 + side * 160), 100.0)
-  tab.finger_down(css("canvas"), 240.0, 100.0, finger: 2)
+  tab.finger_down(css("canvas"), origin_x + F64(side * 160), origin_y + 52)
+  tab.finger_down(css("canvas"), origin_x, origin_y + 52, finger: 2)
   tab.finger_up(finger: 2)
   watch(tab, 9s)
   expect row_of(tab, side * 14 - 2, side * 14 + 2, -2).any(is_fiery)
@@ -210,7 +220,7 @@ fn reach_of_flame(tab: BrowserTab) -> Int {
 test "a pointer that's at rest makes no gust as the slice closes" {
   set_time_limit(300s)
   tab = open_with_gpu()
-  tab.point_at(css("canvas"), 470.0, 60.0)
+  point_at(tab, 230, 12)
   tab.press("s")
   wait(5s)
   tab.press("s")
@@ -222,7 +232,7 @@ test "a pointer that's at rest makes no gust as the slice closes" {
 test "running drips stand out from the neck as they pass" {
   set_time_limit(600s)
   tab = open_with_gpu()
-  tab.point_at(css("canvas"), 340.0, 100.0)
+  point_at(tab, 100, 52)
   tab.pointer_down()
   watch(tab, 4s)
   var widest = 0, most_shrinking = 0
@@ -461,17 +471,20 @@ test "an arrow that's held down keeps the flame leaning" {
   expect row_of(tab, -16, -12, -4).any(is_fiery)
 }
 
-// The wick and the dust are about a millimeter wide, so this has two pixels to each. It's wide
-// enough for the words to stand beside the bottle.
+// The wick and the dust are about a millimeter wide, so this has two pixels to each. The words are
+// along the top, which leaves the bottle in the middle.
 fn open_enlarged() -> BrowserTab {
   tab = open_with_gpu()
-  tab.resize(740, 590)
+  tab.resize(480, 752)
   tab
 }
 
 // The colors down a column of the enlarged picture, which is measured as `color_at`'s is.
 fn enlarged_column(tab: BrowserTab, x: F64, from_y: Int, to_y: Int) -> List<TestColor> {
-  List.filled_by(2 * (to_y - from_y), k => pixel_at(tab, 370.0 + 2.0 * x, F64(96 + 2 * from_y + k)))
+  List.filled_by(
+    2 * (to_y - from_y),
+    k => pixel_at(tab, origin_x + 2.0 * x, F64(207 + 2 * from_y + k)),
+  )
 }
 
 // The top of the candle, from this far to the right of its axis.
@@ -523,7 +536,7 @@ test "dust floats in the candlelight, is drawn into streaks by a draft, and goes
   specks = dust_marks(tab)
   expect specks.size >= 2 and specks.all(length => length < 4)
 
-  tab.point_at(css("canvas"), 550.0, 300.0)
+  tab.point_at(css("canvas"), 420.0, 411.0)
   tab.pointer_down()
   watch(tab, 2s)
   expect dust_marks(tab).count(length => length > 6) >= 3
@@ -545,7 +558,8 @@ fn wire_y(tab: BrowserTab) -> Int? {
 
 test "a hot wire comes down through the bottle as it's sliced, and then is gone" {
   set_time_limit(600s)
-  tab = open_enlarged()
+  tab = open_with_gpu()
+  tab.resize(740, 590)
   watch(tab, 1500ms)
   expect wire_y(tab) is none
   tab.press("s")
@@ -566,7 +580,7 @@ fn drop_y(tab: BrowserTab) -> Int? {
 test "a drop falls through the air under the shoulder, and leaves nothing there" {
   set_time_limit(900s)
   tab = open_with_gpu()
-  tab.point_at(css("canvas"), 400.0, 100.0)
+  point_at(tab, 160, 52)
   tab.pointer_down()
   watch(tab, 8300ms)
   var seen = List<Int>()
@@ -621,7 +635,7 @@ test "the old bottle stays, with all its wax, if the visitor thinks better of a 
 test "wax goes around with the bottle" {
   set_time_limit(300s)
   tab = open_with_gpu()
-  tab.point_at(css("canvas"), 240.0, 150.0)
+  point_at(tab, 0, 102)
   tab.pointer_down()
   wait(7s)
   for key in ["b", "d", "d"] { tab.press(key) }
@@ -631,7 +645,7 @@ test "wax goes around with the bottle" {
 
 // Steers one candle's wax to the right, and hurries it to its end.
 fn burn_to_the_right(tab: BrowserTab, next_evening: Int) {
-  tab.point_at(css("canvas"), 400.0, 100.0)
+  point_at(tab, 160, 52)
   tab.pointer_down()
   tab.press("n")
   expect becomes_true(6s, () => tab.is_visible("Evening {next_evening}"))
@@ -771,7 +785,7 @@ test "a new bottle's slice is bare glass, until the burning candle's wax sets in
 test "a slice shows all six evenings of a striped bottle" {
   set_time_limit(600s)
   tab = open_with_gpu()
-  tab.point_at(css("canvas"), 240.0, 180.0)
+  point_at(tab, 0, 132)
   tab.pointer_down()
   for evening in 2..=7 {
     tab.press("n")
@@ -884,8 +898,10 @@ test "the words hide neither flame nor candle, in a square window or on a phone 
   expect colors_under(tab, middle).any(is_fiery) and colors_under(tab, middle).any(is_teal)
 }
 
-// Nothing in the room is green, so fern wax and the glass can be told from it in any light.
-fn expect_fern_in_sight_at_every_turn(tab: BrowserTab) {
+// Nothing in the room is green, so fern wax and the glass can be told from it in any light. Drawing
+// is slow, so this looks from four sides, and leaves the other turns to the camera's own test
+// below.
+fn expect_fern_in_sight(tab: BrowserTab) {
   tab.press("b")
   for (width, height) in [(1100, 700), (740, 375), (375, 740)] {
     tab.resize(width, height)
@@ -896,8 +912,8 @@ fn expect_fern_in_sight_at_every_turn(tab: BrowserTab) {
       tab.bounding_box(css(".tray")),
     ].flat_map(box => sides_of(box))
     middle = BoundingBox { ..window, y: window.height * 0.6, height: 1 }
-    for _ in 0..12 {
-      tab.press("d")
+    for _ in 0..4 {
+      for key in ["d", "d", "d"] { tab.press(key) }
       wait(600ms)
       tab.set_gpu_drawing(true)
       wait(100ms)
@@ -907,7 +923,7 @@ fn expect_fern_in_sight_at_every_turn(tab: BrowserTab) {
     }
   }
 
-  tab.resize(480, 295)
+  tab.resize(480, 483)
 }
 
 // The cloth is the same whichever way the bottle is turned, and its puddles aren't.
@@ -941,19 +957,23 @@ fn screen_of(tab: BrowserTab) -> Screen {
   }
 }
 
-// The page's layout in 153 sizes of window, with the longest of the usual hints.
+// The page's layout in 156 sizes of window, with the longest of the usual hints.
 fn screens_from_a_phone_up() -> List<Screen> {
   tab = open_with_gpu()
   wait(200ms)
   tab.click("Tangerine")
+  wait(200ms)
   lengths = [320, 375, 450, 500, 568, 608, 609, 667, 762, 844, 1024, 1366, 1920]
-  var screens = List<Screen>()
+  var sizes: List<(Int, Int)> = [(1100, 700), (740, 375), (375, 740)]
   for width in lengths {
-    for height in lengths.filter(it => max(it, width) >= 568) {
-      tab.resize(width, height)
-      expect not tab.overflows_horizontally(css("main > header"))
-      screens.push(screen_of(tab))
-    }
+    sizes += lengths.filter(height => max(width, height) >= 568).map(height => (width, height))
+  }
+
+  var screens = List<Screen>()
+  for (width, height) in sizes {
+    tab.resize(width, height)
+    expect not tab.overflows_horizontally(css("main > header"))
+    screens.push(screen_of(tab))
   }
 
   screens
@@ -968,7 +988,7 @@ fn is_candle_in_sight(screen: Screen) -> Bool {
   [(false, F32(0)), (true, F32(0)), (true, F32(60))].all(((is_close, pool_y)) => {
     var camera = Camera()
     camera.is_close = is_close
-    camera.glide(pool_y, layout.bare, clearing.left_by(words, tray, window), 10)
+    camera.glide(pool_y, layout.bare, 49, clearing.left_by(words, tray, window), window, 10)
     view = camera.shot(window, 0).view
     screen.shows(Area { low: vec2(-20, pool_y - 36), high: vec2(20, 62.5) }, view)
       and (is_close or screen.shows(Area { low: vec2(-49, 62.5), high: vec2(49, 210) }, view))
@@ -985,7 +1005,7 @@ test "sitting back, all the wax is in sight, in any window and however it was st
   set_time_limit(900s)
   screens = screens_from_a_phone_up()
   mounds: List<(Steering, Int)> = [
-    (:alone, 3), (:to_the_right, 29), (:to_the_right, 59), (:alone, 59), (:drip_by_drip, 20),
+    (:alone, 3), (:to_the_right, 29), (:to_the_right, 60), (:alone, 60), (:drip_by_drip, 20),
   ]
   for (steering, evenings) in mounds {
     var shown = steered(steering, evenings), set_wax = Coat(), cameras = screens.map(_ => Camera())

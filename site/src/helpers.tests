@@ -9,7 +9,7 @@ pub fn steered(steering: Steering, evenings: Int) -> World {
   at = if steering == :to_the_right { vec2(90, 30) } else { vec2(0, 140) }
   if steering != :alone { world.draft.held_at = at }
   for evening in 0..evenings {
-    while world.wax.evening == evening {
+    while world.wax.evening == evening and not (world.is_finished() and world.wax.is_spent()) {
       for _ in 0..20 { world.advance() }
       if steering == :spinning { world.turn_by(1) }
       if steering == :drip_by_drip and world.wax.drips.is_empty() == world.is_out() {

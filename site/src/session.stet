@@ -108,7 +108,7 @@ fn play_until_gpu_is_lost(canvas: HTMLCanvasElement, edit world: World, edit cam
     }
 
     graphics.resize_to_display(canvas)
-    window = area_of("canvas").size().max(vec2(1, 1))
+    window = (area_of("canvas")?.size() else Vec2.zero()).max(vec2(1, 1))
     view = camera.shot(window, coat.thickest.max() else 0).view
     @pointing.stir(edit world.draft, view, window)
 
@@ -120,15 +120,18 @@ fn play_until_gpu_is_lost(canvas: HTMLCanvasElement, edit world: World, edit cam
 
     @status = Status.of(world, camera)
     coat.catch_up(world)
-    free = clearing.left_by(area_of("main > header"), area_of(".tray"), window)
-    camera.glide(world.pool_y(), Layout.of(world, coat.widest), free, seconds)
+
+    // The words and the controls aren't there until the first frame has given them a status.
+    (some(words), some(tray)) = (area_of("main > header"), area_of(".tray")) else continue
+    free = clearing.left_by(words, tray, window)
+    reach = coat.reach(world.flow.icicles.roots)
+    camera.glide(world.pool_y(), Layout.of(world, coat.widest), reach, free, window, seconds)
     picture.draw(canvas, world, coat, camera.shot(window, coat.thickest.max() else 0))
   }
 }
 
-// The words and the controls take no room until the first frame has given them a status.
-fn area_of(selector: Str) -> Area {
-  box = page.rect(selector) else return Area.around(Vec2.zero(), 0)
+fn area_of(selector: Str) -> Area? {
+  box = try page.rect(selector)
   low = vec2(F32(box.x), F32(box.y))
   Area { low, high: low + vec2(F32(box.width), F32(box.height)) }
 }
@@ -150,7 +153,10 @@ fn carry_out(wanted: Order, edit world: World, edit coat: Coat, edit camera: Cam
     :puff(toward) => world.draft.puff(toward)
     :turn(notches) => world.turn_by(notches)
     :blow_out_or_light => world.blow_out_or_light()
-    :new_bottle => (world, coat, camera) = (World(new_seed(), world.next_dye), Coat(), Camera())
+    :new_bottle => {
+      (world, coat) = (World(new_seed(), world.next_dye), Coat())
+      camera.start_over()
+    }
     :zoom => camera.is_close = not camera.is_close
     :slice => {
       camera.start_or_stop_slicing()

@@ -54,7 +54,14 @@ test "all the cut wax is in the clearing, and large enough to see, even as the b
     for tenths in 0..60 {
       if tenths >= 24 and tenths % 3 == 0 { shown.turn_by(1) }
       for _ in 0..6 { shown.advance() }
-      camera.glide(shown.pool_y(), Layout.of(shown, set_wax.widest), free, 0.1)
+      camera.glide(
+        shown.pool_y(),
+        Layout.of(shown, set_wax.widest),
+        set_wax.reach(shown.flow.icicles.roots),
+        free,
+        window,
+        0.1,
+      )
       if tenths < 20 { continue }
 
       shot = camera.shot(window, 0)
@@ -127,4 +134,27 @@ test "the view glides, and keeps up with the wax, however it's steered and turne
 ) {
   set_time_limit(900s)
   expect_in_sight_at_every_frame(hands.map(((x, notches)) => (vec2(F32(x), 140), Int(notches))))
+}
+
+test "the view glides back in for a new bottle, which is seen just as the first one was" {
+  set_time_limit(300s)
+  var shown = steered(:to_the_right, 40), set_wax = Coat()
+  set_wax.catch_up(shown)
+  (clean, no_wax) = (World(1, :ivory), Coat())
+  for screen in uncut_screens {
+    var camera = Camera(), first_camera = Camera()
+    first = look(edit first_camera, clean, no_wax, screen, 10)
+    var view = look(edit camera, shown, set_wax, screen, 10)
+    distance = pixels_moved(view, first, screen.window)
+    expect distance > 20
+
+    camera.start_over()
+    for _ in 0..180 {
+      next = look(edit camera, clean, no_wax, screen, 1.0 / 60.0)
+      expect pixels_moved(view, next, screen.window) < distance / 10
+      view = next
+    }
+
+    expect pixels_moved(view, first, screen.window) < 0.1
+  }
 }

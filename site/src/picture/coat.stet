@@ -5,6 +5,7 @@ import graphics { Grid }
 import shading { Rgb, Rgba, exp, transparent }
 import ../bottle
 import ../crust { Pile }
+import ../shapes { Spot }
 import ../sheet { Lane, Row, lane_count, row_count, wall_lanes }
 import ../world { World }
 
@@ -42,6 +43,14 @@ pub fn Coat.catch_up(edit self, shown: World) {
       cell = patch.cell
     }
   })
+}
+
+// How far from the bottle's axis its glass and wax extend, on whichever side that's farthest.
+pub fn Coat.reach(self, roots: [Spot]) -> F32 {
+  var reach: F32 = 0
+  for row in 0..row_count { reach = max(reach, bottle.bare_radius(row) + @thickest[row]) }
+  for id, root in roots { reach = max(reach, root.radius + @widest[id]) }
+  reach
 }
 
 // The patches are in the order of their sites.

@@ -22,7 +22,15 @@ pub fn look(
   seconds: F32,
 ) -> Camera2d {
   free = clearing.left_by(screen.words, screen.tray, screen.window)
-  camera.glide(shown.pool_y(), Layout.of(shown, set_wax.widest), free, seconds)
+  reach = set_wax.reach(shown.flow.icicles.roots)
+  camera.glide(
+    shown.pool_y(),
+    Layout.of(shown, set_wax.widest),
+    reach,
+    free,
+    screen.window,
+    seconds,
+  )
   camera.shot(screen.window, set_wax.thickest.max() else 0).view
 }
 

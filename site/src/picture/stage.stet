@@ -65,10 +65,13 @@ pub fn Stage.rim_y(self, facing: F32) -> F32 {
   @crown.rim_y(facing - @turn) + tilt * candle.radius * facing.cos()
 }
 
-// Things that stand nearer to the viewer meet the cloth lower in the picture. This takes that out
-// of a pixel's y, to give the sheet's.
+// Things that stand nearer to the viewer meet the cloth lower in the picture, by this much for each
+// millimeter.
+pub const sag: F32 = 0.15
+
+// Takes that out of a pixel's y, to give the sheet's.
 pub fn without_sag(y: F32, nearness: F32) -> F32 {
-  y - nearness * 0.15 * smoothstep(bottle.shoulder_y + 18, sheet.table_y - 5, y)
+  y - nearness * sag * smoothstep(bottle.shoulder_y + 18, sheet.table_y - 5, y)
 }
 
 // The level face fades in as the knife passes it.
