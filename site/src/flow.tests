@@ -1,4 +1,5 @@
 import ./candle
+import ./shapes { Bead }
 import ./sheet { mouth_y }
 
 // Spills a drip, and carries it to where a test wants it. What's spilled beyond the amount that's
@@ -80,6 +81,79 @@ test "a drip gets farther on a track that's still warm" {
   }
 
   expect lowest_wax_y(wax) - mouth_y > reach_of(60_000, 1) + 4
+}
+
+// The lane and the height of each site below the candle that has wax.
+fn set_sites(wax: Wax) -> List<(sheet.Lane, F32)> {
+  var sites = List<(sheet.Lane, F32)>()
+  for site in sheet.candle_sites..sheet.site_count {
+    if wax.crust.piles[site].amount == 0 { continue }
+    sites.push((sheet.Lane(site % sheet.lane_count), sheet.middle_of_row(site / sheet.lane_count)))
+  }
+
+  sites
+}
+
+// How far it is around the glass from an angle to a lane, in millimeters.
+fn distance_around(angle: F32, lane: sheet.Lane, y: F32) -> F32 {
+  sheet.turn_between(angle, sheet.middle_of_lane(lane)) * bottle.glass_radius(y)
+}
+
+type Milligrams = Int where 10 <= it <= 400
+type DownTheNeck = Int where 14 <= it <= 36
+
+test "a cool drip that stops on the bare neck leaves all its wax in one bead, just where it was" (
+  hundredths: i16,
+  depth: DownTheNeck,
+  milligrams: Milligrams,
+) {
+  set_time_limit(120s)
+  (angle, y, amount) = (F32(hundredths) / 100, mouth_y + F32(depth), milligrams * 1000)
+  var wax = Wax(), flow = Flow()
+  pour(edit wax, amount, Motion { angle, y, heat: 0 })
+  flow.step(edit wax, 1.0 / 60.0)
+  expect wax.drips.is_empty()
+  expect wax.crust.piles[sheet.candle_sites..].sum(pile => pile.amount) == amount
+  expect has_wax(wax, sheet.lane_at(angle), y)
+
+  // Its middle is a row under the drip, and its edges are rounded to whole rows.
+  bead = Bead.of(amount)
+  for (lane, site_y) in set_sites(wax) {
+    expect lane < sheet.wall_lanes and distance_around(angle, lane, y).abs() <= bead.radius
+    expect y - bead.tail <= site_y <= y + bead.nose() + 1
+    expect has_wax(wax, sheet.lane_at(angle), site_y)
+  }
+}
+
+// A bead is at most 2.5 millimeters to each side and 12 long, and a puddle spreads 6 to each side.
+fn is_beside(motion: Motion, lane: sheet.Lane, y: F32) -> Bool {
+  if (y - motion.y).abs() > 12 { return false }
+  if lane >= sheet.wall_lanes { return motion.icicle().map(icicles.lane_of) == lane }
+  distance_around(motion.angle, lane, y).abs() <= (if motion.y == sheet.table_y { 6 } else { 3 })
+}
+
+test "a drip's wax sets where the drip is, in a trail, a bead, an icicle or a puddle" (
+  hundredths: i16,
+  depth: u8,
+  warmth: u8,
+  milligrams: Milligrams,
+) {
+  set_time_limit(300s)
+  y = mouth_y + 12 + F32(depth) * 0.53
+  var wax = Wax(), flow = Flow(), path = List<Motion>()
+  pour(edit wax, milligrams * 1000, Motion {
+    angle: F32(hundredths) / 100,
+    y,
+    heat: F32(warmth) / 255,
+  })
+
+  while wax.drips.first() is some(drip) {
+    path.push(drip.motion)
+    flow.step(edit wax, 1.0 / 60.0)
+  }
+
+  expect wax.crust.piles[sheet.candle_sites..].sum(pile => pile.amount) == milligrams * 1000
+  for (lane, site_y) in set_sites(wax) { expect path.any(it => is_beside(it, lane, site_y)) }
 }
 
 test "a hot drip that catches up with a cool one carries it on" {
