@@ -165,6 +165,14 @@ test "a hot drip that catches up with a cool one carries it on" {
   expect wax.drips[0].amount > 190_000 and 0.45 < wax.drips[0].motion.heat < 0.55
 }
 
+test "two drips run together at the lower one, whichever of them spilled first" {
+  (first_y, second_y): (F32, F32) = each((20, 21.5), (21.5, 20))
+  var wax = Wax(), flow = Flow()
+  for y in [first_y, second_y] { pour(edit wax, 100_000, Motion { angle: 1, y }) }
+  flow.step(edit wax, 1.0 / 60.0)
+  expect wax.drips is [joined] and joined.motion.y >= 21.5
+}
+
 fn has_wax(wax: Wax, lane: sheet.Lane, y: F32) -> Bool {
   wax.crust.piles[sheet.site_at(lane, sheet.row_at(y))].amount > 0
 }
