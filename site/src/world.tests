@@ -1,5 +1,6 @@
 import shading { vec2 }
 import ./bottle
+import ./drip { Drip }
 import ./helpers { Steering, steered }
 import ./icicles { IcicleId }
 import ./sheet
@@ -332,6 +333,47 @@ test "a slice has a band for every evening, however each was steered" (evenings:
   }
 
   expect bands_in_slice(edit world).count(thickness => thickness >= 2) == world.wax.evening
+}
+
+fn running_wax_down_to(y: F32, drips: [Drip]) -> Int {
+  drips.sum(drip => if drip.motion.y <= y { drip.amount } else { 0 })
+}
+
+fn expect_no_drip_to_rise_this_evening(edit world: World) {
+  evening = world.wax.evening
+  while world.wax.evening == evening {
+    before = copy world.wax.drips
+    world.step()
+
+    // One that has just spilled hasn't moved yet. The others keep their order.
+    after = world.wax.drips.filter(drip => drip.motion.speed != 0)
+    for k, drip in after {
+      y = drip.motion.y
+      if after.size == before.size { expect y >= before[k].motion.y }
+
+      // This follows their wax, so it holds even as drips set or run together.
+      expect running_wax_down_to(y, after) <= running_wax_down_to(y, before)
+    }
+  }
+}
+
+test "no drip is ever higher than it was a step before, in a room's own air" {
+  set_time_limit(120s)
+  var world = World(1, :ivory)
+  for _ in 0..3 { expect_no_drip_to_rise_this_evening(edit world) }
+}
+
+test "no drip is ever higher than it was a step before, however it's steered" (
+  seed: u8,
+  hands: [(i8, i8); 2],
+) {
+  set_time_limit(600s)
+  var world = World(seed, :ivory)
+  for (x, notches) in hands {
+    play(edit world, :turn(notches))
+    play(edit world, :hold(x, 180))
+    expect_no_drip_to_rise_this_evening(edit world)
+  }
 }
 
 test "slicing a cold bottle and turning it all the way around leaves its wax as it was" {
