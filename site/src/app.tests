@@ -695,7 +695,8 @@ fn bands_along(tab: BrowserTab, y: F64) -> List<Text> {
   window = tab.bounding_box(css("canvas"))
   var names = List<Text>(), bright = 0, is_parted = false
   for x in 0..window.width.to_int_clamped(0, 9999) {
-    seen = pixel_at(tab, F64(x), y)
+    // A read at a pixel's edge may give its neighbor, and so miss a line that's one pixel wide.
+    seen = pixel_at(tab, F64(x) + 0.5, y)
     wax = cut_dye(seen, window, F64(x), y)
     if wax is none and not (is_green(seen) and seen.g > 80 and seen.g > seen.r * 2) {
       is_parted = is_parted or brightness(seen) * 5 < bright * 4
