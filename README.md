@@ -69,6 +69,7 @@ These are only tested:
 
 - The rim gives way on the side that the flame leans to, and the flame leans toward the wax that's under the pointer.
 - All that's said above of a resting pointer, fingers, held keys and a lost GPU.
+- No drip is ever higher than it was a step before, and two that run together do so at the lower one.
 - A drip's wax sets where the drip is, whether in a trail, a bead, an icicle or a puddle. That's tried on single drips on a bare bottle.
 - A drip follows a groove, goes around a cold ridge, and gets farther with more heat, more wax or a warm track.
 - Wax on the candle's side melts when the rim comes down to it, and none sets there after the candle has gone.

@@ -140,7 +140,10 @@ fn merge_with_neighbor(edit wax: Wax, index: Size) {
   other = wax.drips[into]
   heat = (drip.motion.heat * F32(drip.amount) + other.motion.heat * F32(other.amount))
     / F32(drip.amount + other.amount)
-  wax.move_drip(into, Motion { ..other.motion, heat })
+
+  // They meet at the lower one, so that no wax goes uphill.
+  lower = if drip.motion.y > other.motion.y { drip.motion } else { other.motion }
+  wax.move_drip(into, Motion { ..lower, heat })
   wax.merge_drips(index, into)
 }
 
