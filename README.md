@@ -23,12 +23,12 @@ While the visitor is sitting back and not slicing, the flame, the candle, the gl
 
 A pointer that's at rest makes no draft, however the view moves. Of several fingers, the last to come down holds the flame. An arrow, A, D or N repeats while it's held, and S, Z and B don't.
 
-## Questions for the owner
+## Limits
 
-1. **May two pieces of wax share a place?** The spec says that later drips go over or around set wax. A falling drop does. But the wall and each icicle keep their wax apart, so a growing puddle or icicle can spread into its neighbor, the wall or the glass, and the wall can spread over an icicle. That's about 1% of the set wax after three evenings, 3 to 6% after twenty, and 7 to 11% after a box. The cut shows the older wax there, so the later looks smaller than it weighs. To end it, they'd all have to share one model of space, which means a new sheet and new shaders.
-2. **Should a reload keep the bottle?** A reload or a closed tab loses up to 75 minutes' work, with no warning. The page could ask before it's left, or save the wax.
-3. **Should a blown-out candle's pool harden?** It stays liquid, so about half a gram is Running for as long as the flame is out. It could count as Unburned again, but then the rule that the unburned weight rises only with a new candle would have to go.
-4. **Is a wait at the start acceptable?** The page is blank and doesn't respond while it burns its earlier evenings. In a test's browser that's about a second for three, and nine for twenty. They could be burned in view instead.
+- **Two pieces of wax may share a place.** The wall and each icicle keep their wax apart, so a growing puddle or icicle can spread into its neighbor, the wall or the glass, and the wall can spread over an icicle. That's about 1% of the set wax after three evenings, 3 to 6% after twenty, and 7 to 11% after a box. No drop falls through set wax. The cut shows the older wax where they overlap, so the later looks smaller than it weighs.
+- **A reload starts afresh,** with no warning.
+- **A blown-out candle's pool stays liquid,** so about half a gram counts as Running for as long as the flame is out.
+- **There's a wait at the start.** The page is blank and doesn't respond while it burns its earlier evenings. In a test's browser that's about a second for three, and nine for twenty.
 
 ## The slice
 
@@ -45,7 +45,7 @@ These limits are left:
 
 - Only the level cut has every evening. Look closer enlarges the top of the upright one, and leaves the level one out.
 - The larger the mound, the smaller it's drawn. With a whole box on a phone, a millimeter is about a pixel, so a band may be only a few pixels wide at its thickest. A window that's smaller than a phone's leaves the slice little room.
-- Where an icicle or a puddle overlaps other wax, the upright cut shows the older (question 1). The level cut is above them all.
+- Where an icicle or a puddle overlaps other wax, the upright cut shows the older. The level cut is above them all.
 - The wall's wax behind the upright cut isn't drawn, though its icicles are.
 - A button's tooltip can lie over the picture while it shows.
 
@@ -56,7 +56,7 @@ Wax is counted in whole micrograms, and a candle weighs 24 grams. These are prov
 - **All wax is unburned, burned, running or set, and the total never drifts.** It's always 24 grams for each candle so far, with the pool counted as running. The burned weight never falls, and the unburned weight rises only with a new candle. (wax.stet, world.stet)
 - **The page's four figures are those weights, and add up.** Unburned and Burned are rounded down to a tenth of a gram, and Set is rounded up. Running takes up the difference, so it's never negative and is less than 0.2 grams off. Printing each beside its label is only tested. (status.stet)
 - **The pool spills at the lowest point of its rim.** It's checked at every step in which the candle burns, and spills just when it stands higher over the rim than surface tension allows. That varies from spill to spill, but the pool never stands more than 2.25 millimeters above any part of the rim. It drains down to the lowest point unless it runs dry first, and the drip starts at that post of the rim. Wax leaves the candle in no other way but by burning. That the picture has the drip and the notch in the same place is only tested. (candle.stet, wax.stet, melting.stet, world.stet)
-- **Wax that has set below the candle stays put.** All of it stays at the same site and depth, in the same evening's layer, and no icicle's root moves. So at each site, later wax lies over it. Nothing proves that two sites don't overlap, and some do (question 1). New wax joins the present evening's layer, so a finished evening's band keeps its place and its thickness. Wax on the candle's own side may melt again, and all of it has by the step in which the candle goes. (crust.stet, icicles.stet, melting.stet, world.stet)
+- **Wax that has set below the candle stays put.** All of it stays at the same site and depth, in the same evening's layer, and no icicle's root moves. So at each site, later wax lies over it. Nothing proves that two sites don't overlap, and some do (see Limits). New wax joins the present evening's layer, so a finished evening's band keeps its place and its thickness. Wax on the candle's own side may melt again, and all of it has by the step in which the candle goes. (crust.stet, icicles.stet, melting.stet, world.stet)
 - **Each evening has one color, which never changes.** It's the one that was next when its candle came. That the buttons pick it, and that the picture paints with it, are only tested. (world.stet)
 - **Layers lie in order, and a band has just its evening's wax.** At every site, older wax is nearer the glass. The rings that a slice is drawn from come from the world's own wax, and cover every place along each cut and every evening. An evening's two rings are at the two ends of its layer, and are the same where it left no wax. Choosing where to cut, and turning amounts into millimeters and pixels, are only tested. (crust.stet, slice.stet, picture/section.stet)
 - **Only time moves wax.** Slicing, turning, looking closer, puffing, picking a color, hurrying and blowing out change no wax, weight or evening's color at the time, though they may steer the drips that follow. That covers every order from a button or a key but New bottle. That New bottle asks first, and that the page does nothing else to the world between its steps, are only tested. (world.stet, session.stet)
