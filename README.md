@@ -73,7 +73,7 @@ These are only tested:
 - A drip's wax sets where the drip is, whether in a trail, a bead, an icicle or a puddle. That's tried on single drips on a bare bottle.
 - A drip follows a groove, goes around a cold ridge, and gets farther with more heat, more wax or a warm track.
 - Wax on the candle's side melts when the rim comes down to it, and none sets there after the candle has gone.
-- Wax hangs from the shoulder, to the end of a box, and puddles on the table. No drop falls through set wax. There's room for 320 icicles, and no box has been seen to make more than 271.
+- Wax hangs from the shoulder, to the end of a box, and puddles on the table. No drop falls through set wax. There's room for 320 icicles, and no box has been seen to make more than 272.
 - Later evenings never paint over wax that's in the upright cut.
 - Evenings end, through a whole box and under random fiddling.
 - Every finished evening is at least two millimeters thick somewhere in the slice. That's tried on whole boxes that are steered in five ways, and on random steering.
