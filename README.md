@@ -14,8 +14,9 @@ A candle burns in a wine bottle on a restaurant table, and then another, one for
 | See the layers | Slice. It's only a view, so the candle burns on | S |
 | Look around | Turn the bottle, or look closer | A, D, Z |
 | Stop for a while | Blow the candle out, and light it again | B |
+| Start another, or go back to one | New bottle, or Shelf | |
 
-The page opens on the fourth evening. `?evenings=12` opens it after twelve, and any number up to 20 works. A bottle takes a box of 60 candles, and New bottle starts again. Nothing is kept after a reload, but the bottle and the view outlast a sleep or a lost GPU.
+A first visit opens on the fourth evening. `?evenings=12` starts another bottle after twelve, and any number up to 20 works. A bottle takes a box of 60 candles. The bottle and the view outlast a sleep or a lost GPU.
 
 Blow out works at any moment. Between two flames it stops any hurry, the last drips set, and the next candle comes in the picked color and stands unlit. Light or Next candle ends that wait, or cancels it if it's pressed sooner, and the hint says how to light a candle that's out. The box's last candle takes only Light, since there's no next one. Once it has gone, the button is disabled.
 
@@ -23,10 +24,21 @@ While the visitor is sitting back and not slicing, the flame, the candle, the gl
 
 A pointer that's at rest makes no draft, however the view moves. Of several fingers, the last to come down holds the flame. An arrow, A, D or N repeats while it's held, and S, Z and B don't.
 
+## The shelf
+
+The bottles are kept in this browser and nowhere else, so **clearing the browser's data empties the shelf.**
+
+- **Keeping.** The bottle on the table is kept as it comes to the table, as it leaves, and every five seconds in between if it has changed. After a reload it's as it stood at the last of those moments.
+- **Coming back.** No time passes for a bottle that's away. It returns uncut and unhurried, with the visitor sitting back. Its candle is out, or the next one waits, and its drips run on and set. A finished box stays finished.
+- **The shelf** lists up to twelve bottles, newest first. Any but the one on the table can be put on the table, or thrown away after a question. A bottle gets its name when it's first kept, and no name is used twice.
+- **Starting another.** New bottle leaves the old one on the shelf. With twelve there it starts nothing, and opens the shelf to say so. `?evenings=` always starts one, and then leaves the address.
+- **No room.** If the browser won't store a bottle, or the page has to start one with the shelf full, the words say "This bottle isn't being kept". The page tries again every five seconds, and any last good copy stays. Leaving such a bottle asks first.
+- **Two tabs.** The tab that opened last has the bottles. Any other blows out its candle, keeps nothing more, and offers only Use them here, which takes them back as they were last kept.
+- **Damage.** A kept bottle that's unreadable or cut short, or whose wax doesn't add up or lie in order, is marked "Can't be opened", and can only be thrown away. If it was on the table, the page says so and starts one as on a first visit.
+
 ## Limits
 
 - **Two pieces of wax may share a place.** The wall and each icicle keep their wax apart, so a growing puddle or icicle can spread into its neighbor, the wall or the glass, and the wall can spread over an icicle. That's about 1% of the set wax after three evenings, 3 to 6% after twenty, and 7 to 11% after a box. No drop falls through set wax. The cut shows the older wax where they overlap, so the later looks smaller than it weighs.
-- **A reload starts afresh,** with no warning.
 - **A blown-out candle's pool stays liquid,** so about half a gram counts as Running for as long as the flame is out.
 - **There's a wait at the start.** The page is blank and doesn't respond while it burns its earlier evenings. In a test's browser that's about a second for three, and nine for twenty.
 
