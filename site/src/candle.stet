@@ -2,6 +2,7 @@
 // the rim, around a core that covers as much ground as all of them together. The pool lies on the
 // core. So a post's wax is also its height, and the core's and the pool's are shared out among
 // `post_count` to give theirs.
+import bytes { Bytes }
 import math { tau }
 import ./sheet
 
@@ -23,6 +24,8 @@ pub data Spill { post: Post, amount: Size }
 
 pub type Candle { pub readonly rim: List<Size>, pub readonly core: Size, pub readonly pool: Size }
   where rim.size == post_count
+
+pub Candle is Bytes
 
 pub fn angle_of(post: Post) -> F32 { F32(post) * tau / F32(post_count) }
 
@@ -98,6 +101,12 @@ pub fn Candle.add_to_pool(edit self, amount: Size) {
   @pool += amount
 }
 
+pub fn Candle.would_spill(self, bulge: Bulge) -> Bool {
+  claim result == not holds_pool(self, bulge)
+
+  @pool > 0 and @level() - @rim[@lowest_post()] > bulge
+}
+
 // Surface tension lets the pool stand as much as `bulge` above the rim. Past that, it breaks.
 pub fn Candle.spill(edit self, bulge: Bulge) -> Spill? {
   // It spills just when it stands too high above some part of the rim.
@@ -117,8 +126,8 @@ pub fn Candle.spill(edit self, bulge: Bulge) -> Spill? {
   claim holds_pool(self, bulge)
   claim @rim == old @rim and @core == old @core
 
+  if not @would_spill(bulge) { return none }
   post = @lowest_post()
-  if @pool == 0 or @level() - @rim[post] <= bulge { return none }
   amount = min(@pool, @core + @pool - @rim[post] * post_count)
   @pool -= amount
   Spill { post, amount }

@@ -1,5 +1,6 @@
 // The air around the flame. Its vectors are seen from above: x is toward the viewer, and y is to
 // the viewer's right.
+import bytes { Bytes }
 import shading { Vec2, direction, noise, saturate, sign, sin, smoothstep, sqrt, vec2 }
 import ./bottle
 import ./crust { Crust }
@@ -16,6 +17,8 @@ pub type Draft {
   swing: Vec2 = Vec2.zero(),
   seed: F32,
 }
+
+pub Draft is Bytes
 
 pub fn Draft.new(seed: u32) -> Draft { Draft { seed: F32(seed % 1000) } }
 

@@ -1,5 +1,6 @@
 // Where wax hangs from the bottle's shoulder. Each icicle is a plumb line with its own lane of the
 // sheet, which also holds whatever falls from it and piles up on the table.
+import bytes { Bytes }
 import shading { Vec2, direction }
 import ./bottle { shoulder_y, site_radius, wall_radius }
 import ./crust { Crust }
@@ -22,6 +23,8 @@ const lowest_root_y = shoulder_y + 18
 // Each root is the place that an icicle hangs from. Roots are only ever added.
 pub type Icicles { pub readonly roots: List<Spot> = [] } where roots.size <= icicle_lanes
   claim every method { keeps_roots(self, old self) }
+
+pub Icicles is Bytes
 
 // An icicle's wax is wherever its root is, so it only stays put if that does.
 pub spec fn keeps_roots(icicles: Icicles, earlier: Icicles) -> Bool {

@@ -1,5 +1,6 @@
 // What the flame does to the candle: it sinks the pool, wears down the rim that it leans toward,
 // and burns a share of the wax.
+import bytes { Bytes }
 import random { Rng }
 import shading { Vec2, direction, exp }
 import ./candle { Bulge, Candle, Post, holds_pool, post_count, post_per_mm }
@@ -21,7 +22,10 @@ const scouring = post_per_mm / 8
 
 // `bulge` is how far the pool can rise over the rim before its next spill. The candle's side is
 // melted a few lanes at each step, beginning with `next_lane`.
-pub type Melting { bulge: Bulge = post_per_mm / 2, next_lane: Size = 0, rng: Rng }
+pub type Melting { bulge: Bulge = post_per_mm / 2, next_lane: FirstLane = 0, rng: Rng }
+pub Melting is Bytes
+
+type FirstLane = Int where 0 <= it <= sheet.wall_lanes - lanes_melted_a_step
 
 pub fn Melting.new(seed: u32) -> Melting { Melting { rng: random.stream(seed, 0) } }
 

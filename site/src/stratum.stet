@@ -2,7 +2,7 @@
 // evening's in turn on bare glass gives the crust back.
 import bytes { Bytes }
 import ./crust { Crust }
-import ./sheet { site_count }
+import ./sheet { candle_sites, site_count }
 
 // `amount` micrograms, at the site that comes after `skipped` others which got none.
 pub data Dab { skipped: u32, amount: u32 }
@@ -20,6 +20,10 @@ pub fn Stratum.of(crust: Crust, evening: Size) -> Stratum {
   }
 
   Stratum { dabs }
+}
+
+pub fn Stratum.is_below_candle(self) -> Bool {
+  @dabs.is_empty() or @dabs[0].skipped >= candle_sites
 }
 
 // Returns false if it runs off the end of the sheet.

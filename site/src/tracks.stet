@@ -11,6 +11,24 @@ pub fn Tracks.new() -> Tracks {
   Tracks { wetted_at: List.filled(sheet.site_count, -drying_seconds) }
 }
 
+// Only the sites that are still wet need be kept.
+pub data WetSite { site: Site, wetted_at: F32 }
+
+pub fn Tracks.wet_sites(self) -> List<WetSite> {
+  var found = List<WetSite>()
+  for site, wetted_at in @wetted_at {
+    if wetness_after(F32(@time) - wetted_at) > 0 { found.push(WetSite { site, wetted_at }) }
+  }
+
+  found
+}
+
+pub fn Tracks.restored(time: F64, wet_sites: [WetSite]) -> Tracks {
+  var tracks = Tracks { ..Tracks(), time }
+  for wet in wet_sites { tracks.wetted_at[wet.site] = wet.wetted_at }
+  tracks
+}
+
 pub fn Tracks.dry(edit self, seconds: F32) { @time += seconds }
 
 pub fn Tracks.wet(edit self, site: Site) { @wetted_at[site] = F32(@time) }

@@ -39,6 +39,22 @@ pub fn Tally.total(self) -> Int { @unburned + @burned + @running + @set }
 
 pub fn Wax.new() -> Wax { Wax { candle: Candle(), crust: Crust() } }
 
+// Puts a kept account together again, unless it doesn't add up.
+pub fn Wax.restored(
+  evening: Size,
+  take candle: Candle,
+  burned: Size,
+  take drips: List<Drip>,
+  take crust: Crust,
+) -> Wax? {
+  proved require every pile in crust.piles { is_layered(pile, evening) }
+
+  // A damaged amount may be enormous.
+  running = drips.sum(it => i128(it.amount))
+  if running + candle.weight() + burned + crust.weight != (evening + 1) * full_weight { return none }
+  Wax { evening, candle, burned, drips, crust }
+}
+
 pub fn Wax.tally(self) -> Tally {
   claim result.unburned + result.burned + result.running + result.set
     == (@evening + 1) * full_weight

@@ -1,15 +1,17 @@
 // One bottle, and the candles that are burned in it, evening after evening. Nothing here draws.
 import math { tau }
 import shading { direction, saturate }
-import ./candle { holds_pool, post_per_mm }
-import ./crust { preserves }
+import ./candle { Candle, holds_pool, post_per_mm }
+import ./crust { Crust, is_layered, preserves }
 import ./draft { Draft, toward }
+import ./drip { Drip }
 import ./dye { Dye }
 import ./flow { Flow }
-import ./icicles { keeps_roots }
+import ./icicles { Icicles, keeps_roots }
 import ./melting { Melting }
 import ./sheet
 import ./slice
+import ./tracks { Tracks, WetSite }
 import ./wax { Wax }
 
 pub const step_seconds: F32 = 1.0 / 60.0
@@ -85,6 +87,72 @@ pub fn World.well_used(seed: u32, evenings: Size) -> World {
 
   var world = World(seed, :ivory)
   while world.wax.evening < evenings or world.wax.drips.size < 3 { world.step() }
+  world
+}
+
+// How a bottle stood when it was kept: all of it but its set wax, its flame and any hurry.
+pub data Standing {
+  candle: Candle,
+  burned: Size,
+  drips: List<Drip>,
+  icicles: Icicles,
+  time: F64,
+  wet_sites: List<WetSite>,
+  dyes: List<Dye>,
+  next_dye: Dye,
+  phase: Phase,
+  seconds_in_phase: F32,
+  draft: Draft,
+  turn: F32,
+  wanted_turn: F32,
+  melting: Melting,
+}
+
+pub fn World.standing(self) -> Standing {
+  Standing {
+    candle: @wax.candle,
+    burned: @wax.burned,
+    drips: @wax.drips,
+    icicles: @flow.icicles,
+    time: @flow.tracks.time,
+    wet_sites: @flow.tracks.wet_sites(),
+    dyes: @dyes,
+    next_dye: @next_dye,
+    phase: @phase,
+    seconds_in_phase: @seconds_in_phase,
+    draft: @draft,
+    turn: @turn,
+    wanted_turn: @wanted_turn,
+    melting: @melting,
+  }
+}
+
+// The bottle as it comes back, with its candle out. It's none if it would break a rule of the wax.
+pub fn World.restored(kept: Standing, take crust: Crust) -> World? {
+  proved require every pile in crust.piles { is_layered(pile, kept.dyes.size - 1) }
+
+  if not 1 <= kept.dyes.size <= candles_in_box { return none }
+  if kept.drips.any(it => it.motion.icicle() is some(id) and id >= kept.icicles.roots.size) {
+    return none
+  }
+
+  wax = try Wax.restored(kept.dyes.size - 1, kept.candle, kept.burned, kept.drips, crust)
+  if wax.candle.would_spill(post_per_mm * 9 / 4) { return none }
+
+  var world = World {
+    wax,
+    flow: Flow.restored(Tracks.restored(kept.time, kept.wet_sites), kept.icicles),
+    dyes: kept.dyes,
+    phase: kept.phase,
+    seconds_in_phase: kept.seconds_in_phase,
+    next_dye: kept.next_dye,
+    draft: kept.draft,
+    turn: kept.turn,
+    wanted_turn: kept.wanted_turn,
+    melting: kept.melting,
+  }
+  world.draft.held_at = none
+  if not world.is_out() { world.blow_out_or_light() }
   world
 }
 
