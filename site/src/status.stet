@@ -49,7 +49,7 @@ pub fn Status.of(shown: World, camera: Camera) -> Status {
 
 // The figures have to add up on the screen too, so they can't each be rounded alone. Running takes
 // up the difference, since it rises and falls anyway.
-fn in_tenths(exact: Tally) -> Tally {
+pub fn in_tenths(exact: Tally) -> Tally {
   claim result.total() == exact.total() / micrograms_per_tenth
 
   unburned = exact.unburned / micrograms_per_tenth
