@@ -22,6 +22,7 @@ main > header dl div:last-child { margin-top: 0.2rem; padding-top: 0.3rem; borde
 main > header dt { color: #cdb79c; }
 main > header dd { margin: 0; }
 main > header .hint { width: 100%; margin: 0.9rem 0 0; color: inherit; font-size: 0.85rem; }
+main > header .notice { width: 100%; margin: 0.5rem 0 0; color: #ffb4a0; font-size: 0.85rem; font-weight: 600; }
 .trouble { position: fixed; inset: 45% 1rem auto; text-align: center; }
 
 .legend { display: flex; flex-wrap: wrap; gap: 0.2rem 0; width: 100%; margin: 0.7rem 0 0; padding: 0; font-size: 0.65rem; }

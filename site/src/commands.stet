@@ -23,12 +23,14 @@ pub fn run_by_key(wanted: Order, is_repeat: Bool) {
   session.order(wanted)
 }
 
-pub fn ask_for_new_bottle() {
+pub action ask_to_leave() {
+  skip if running
+
   is_sure = await dialog.confirm(
-    "Start on a clean bottle?",
-    detail: "This one will be cleared away, with all its wax.",
-    accept: "Clear it away",
+    "Leave this bottle?",
+    detail: "It isn't being kept, so whatever hasn't been kept of it will be lost.",
+    accept: "Leave it",
     is_destructive: true,
   )
-  if is_sure { session.order(:new_bottle) }
+  if is_sure { session.order(:new_bottle(true)) }
 }

@@ -1,6 +1,5 @@
 // The row of candles to choose from, and the buttons beside it.
 import icons { Icon }
-import ./commands
 import ./dye { Dye }
 import ./session
 import ./status { Status }
@@ -58,7 +57,7 @@ view Tools(now: Status) {
     >
       <Icon name={if now.is_out { icons.flame } else { icons.wind }}/>
     </Tool>
-    <Tool label="New bottle" on.click={await commands.ask_for_new_bottle()}>
+    <Tool label="New bottle" on.click={session.order(:new_bottle(false))}>
       <Icon name={icons.bottle_wine}/>
     </Tool>
   </div>

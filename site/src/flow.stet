@@ -20,7 +20,9 @@ pub type Flow { pub readonly tracks: Tracks, pub readonly icicles: Icicles }
 
 pub fn Flow.new() -> Flow { Flow { tracks: Tracks(), icicles: Icicles() } }
 
-pub fn Flow.restored(take tracks: Tracks, take icicles: Icicles) -> Flow { Flow { tracks, icicles } }
+pub fn Flow.restored(take tracks: Tracks, take icicles: Icicles) -> Flow {
+  Flow { tracks, icicles }
+}
 
 pub fn Flow.step(edit self, edit wax: Wax, seconds: F32) {
   claim preserves(wax.crust, old wax.crust, wax.evening)

@@ -2,6 +2,7 @@
 import bytes { Bytes }
 import crc
 import ./crust { Crust }
+import ./draft { Draft }
 import ./stratum { Stratum }
 import ./world { Standing, World }
 
@@ -31,6 +32,12 @@ pub fn Packer.pack(self, world: World) -> List<u8> {
   }
 
   sealed(bytes.encode(Parcel { standing: world.standing(), strata }))
+}
+
+// These few bytes change whenever a bottle does, but for its clocks and the air around it. No wax
+// sets or melts without a change to the drips or the candle.
+pub fn gist(world: World) -> List<u8> {
+  bytes.encode(Standing { ..world.standing(), time: 0, seconds_in_phase: 0, draft: Draft(0) })
 }
 
 // Gives the bottle and a packer for it, or none if it's damaged.

@@ -1,5 +1,6 @@
 // The heading, the account of the wax, and a hint at what to do.
 import ./controls { Chip }
+import ./keeper
 import ./status { Status }
 
 pub view Readout(now: Status) {
@@ -21,6 +22,9 @@ pub view Readout(now: Status) {
           </li>
         }
       </ol>
+    }
+    if keeper.is_unkept {
+      <p class="notice" role="alert">"This bottle isn't being kept"</p>
     }
     <p class="hint">{hint(now)}</p>
   </header>

@@ -4,9 +4,12 @@ import browser
 import gpu
 import graphics
 import page
-import router
+import runs
 import shading { Vec2, vec2 }
+import ./commands
 import ./dye { Dye }
+import ./keeper
+import ./parcel { Packer }
 import ./picture/area { Area }
 import ./picture/camera { Camera }
 import ./picture/clearing
@@ -22,8 +25,8 @@ import ./world { World, step_seconds }
 const usual_history = 3
 const longest_history = 20
 
-fn earlier_evenings() -> Size {
-  (router.query("evenings")?.to_int() else usual_history).clamp(0, longest_history)
+fn earlier_evenings(asked: Str?) -> Size {
+  (asked?.to_int() else usual_history).clamp(0, longest_history)
 }
 
 fn new_seed() -> u32 { u32(Random.below(1_000_000)) }
@@ -35,7 +38,7 @@ pub type Order =
   | puff(Vec2)
   | turn(Int)
   | blow_out_or_light
-  | new_bottle
+  | new_bottle(is_sure: Bool)
   | slice
   | zoom
 
@@ -79,32 +82,78 @@ task find_gpu {
 task play {
   run while @screen is some(canvas)
 
+  // A page that can't show a bottle starts none.
+  await until @has_gpu == true
+
   // Burning the earlier evenings takes a while, so the page finishes loading first.
   _ = await Window.next_frame()
-  var world = World.well_used(new_seed(), earlier_evenings()), camera = Camera()
+  var (world, packer) = await opening_bottle(), camera = Camera()
   loop {
     if @has_gpu == true {
-      await play_until_gpu_is_lost(canvas, edit world, edit camera)
+      await play_until_gpu_is_lost(canvas, edit world, edit packer, edit camera)
     }
 
-    _ = await Window.next_frame()
+    _ = await next_frame(world, edit packer)
   }
 }
 
-fn play_until_gpu_is_lost(canvas: HTMLCanvasElement, edit world: World, edit camera: Camera) {
+// The bottle that was on the table, unless there's none or the address asks for another.
+fn opening_bottle() -> (World, Packer) {
+  address = URL(window.location.href) catch _ { panic("the page has an address") }
+  asked = address.search_params.get("evenings")
+  last = await keeper.open()
+  if asked is none and last is some(number) and await keeper.fetch(number) is some(bottle) {
+    return bottle
+  }
+
+  keeper.set_table(none)
+  world = World.well_used(new_seed(), earlier_evenings(asked))
+  var packer = Packer()
+  packer.catch_up(world)
+  _ = await keeper.keep_now(world, packer)
+  if asked is not none {
+    address.search_params.delete("evenings")
+    window.history.replace_state(window.history.state, "", address)
+  }
+
+  (world, packer)
+}
+
+// A hidden tab gets no frames, and its bottle has to be kept all the same.
+fn next_frame(world: World, edit packer: Packer) -> F64 {
+  loop {
+    keeper.keep_when_due(world, edit packer)
+    frame = await runs.race(
+      () => some(await Window.next_frame()),
+      () => {
+        await sleep(1s)
+        none
+      },
+    )
+
+    if frame is some(now) { return now }
+  }
+}
+
+fn play_until_gpu_is_lost(
+  canvas: HTMLCanvasElement,
+  edit world: World,
+  edit packer: Packer,
+  edit camera: Camera,
+) {
   // A hidden tab gets no frames, so a GPU may have gone and another come between two of them.
   lost_before = @gpus_lost
   var coat = Coat()
-  var last_frame = await Window.next_frame(), unspent = step_seconds / 4
+  var last_frame = await next_frame(world, edit packer), unspent = step_seconds / 4
   loop {
-    now = await Window.next_frame()
+    now = await next_frame(world, edit packer)
     if @gpus_lost != lost_before { return }
 
     // A hidden tab gets no frames, so the gap is limited.
     seconds = min(F32(now - last_frame) / 1000, 0.1)
     last_frame = now
     for wanted in replace(edit @orders, []) {
-      carry_out(wanted, edit world, edit coat, edit camera)
+      await carry_out(wanted, edit world, edit packer, edit coat, edit camera)
     }
 
     graphics.resize_to_display(canvas)
@@ -136,14 +185,20 @@ fn area_of(selector: Str) -> Area? {
   Area { low, high: low + vec2(F32(box.width), F32(box.height)) }
 }
 
-fn carry_out(wanted: Order, edit world: World, edit coat: Coat, edit camera: Camera) {
+fn carry_out(
+  wanted: Order,
+  edit world: World,
+  edit packer: Packer,
+  edit coat: Coat,
+  edit camera: Camera,
+) {
   // Nothing that the visitor asks for moves or recolors any wax, short of starting a new bottle.
-  claim if wanted is not :new_bottle {
+  claim if wanted is not :new_bottle(_) {
     identical(world.wax, old world.wax) and world.dyes == old world.dyes
   }
 
   // Only these three can light a candle that's out.
-  claim if old world.is_out() and wanted is not :blow_out_or_light | :next_candle | :new_bottle {
+  claim if old world.is_out() and wanted is not :blow_out_or_light | :next_candle | :new_bottle(_) {
     world.is_out()
   }
 
@@ -153,8 +208,12 @@ fn carry_out(wanted: Order, edit world: World, edit coat: Coat, edit camera: Cam
     :puff(toward) => world.draft.puff(toward)
     :turn(notches) => world.turn_by(notches)
     :blow_out_or_light => world.blow_out_or_light()
-    :new_bottle => {
-      (world, coat) = (World(new_seed(), world.next_dye), Coat())
+    :new_bottle(is_sure) => {
+      is_kept = await keeper.keep_now(world, packer)
+      if keeper.kept.is_full() { return }
+      if not is_kept and not is_sure { return commands.ask_to_leave() }
+      keeper.set_table(none)
+      (world, packer, coat) = (World(new_seed(), world.next_dye), Packer(), Coat())
       camera.start_over()
     }
     :zoom => camera.is_close = not camera.is_close

@@ -51,7 +51,10 @@ pub fn Wax.restored(
 
   // A damaged amount may be enormous.
   running = drips.sum(it => i128(it.amount))
-  if running + candle.weight() + burned + crust.weight != (evening + 1) * full_weight { return none }
+  if running + candle.weight() + burned + crust.weight != (evening + 1) * full_weight {
+    return none
+  }
+
   Wax { evening, candle, burned, drips, crust }
 }
 

@@ -1,4 +1,5 @@
 // One bottle, and the candles that are burned in it, evening after evening. Nothing here draws.
+import bytes { Bytes }
 import math { tau }
 import shading { direction, saturate }
 import ./candle { Candle, holds_pool, post_per_mm }
@@ -91,7 +92,7 @@ pub fn World.well_used(seed: u32, evenings: Size) -> World {
 }
 
 // How a bottle stood when it was kept: all of it but its set wax, its flame and any hurry.
-pub data Standing {
+pub data Standing is Bytes {
   candle: Candle,
   burned: Size,
   drips: List<Drip>,
@@ -151,6 +152,7 @@ pub fn World.restored(kept: Standing, take crust: Crust) -> World? {
     wanted_turn: kept.wanted_turn,
     melting: kept.melting,
   }
+
   world.draft.held_at = none
   if not world.is_out() { world.blow_out_or_light() }
   world

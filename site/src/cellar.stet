@@ -1,0 +1,56 @@
+// The browser's storage, which has a file for each bottle and one for the ledger. A file is
+// replaced whole or not at all, so a write that's refused leaves the last good copy.
+import browser
+import bytes { Bytes }
+import ./parcel
+
+const bottle_prefix = "bottle/"
+const ledger_key = "ledger"
+
+// `named` is the highest number that any bottle has had.
+pub data Ledger is Bytes { named: Size = 0, on_table: Size? = none }
+
+// Does some work after all that was asked for earlier. Gives false if the work does, or if the
+// browser refuses.
+pub fn in_turn(work: fn() -> Bool) -> Bool {
+  _ = await navigator.locks.request("turn", _ => {
+    if not await work() { fail BrowserError { name: "NotDone", message: "" } }
+  }) catch _ {
+    return false
+  }
+
+  true
+}
+
+// The numbers of the bottles, and the ledger. It's none if the browser won't say.
+pub fn contents() -> (List<Size>, Ledger)? {
+  files = try await Storage.files(bottle_prefix)
+  numbers = files.filter_map(((key, _)) => Size.of(try key[bottle_prefix.size..].to_int()))
+  match await Storage.get_file(ledger_key) {
+    :found(file) => (numbers, await ledger_in(file) else Ledger {})
+    :missing => (numbers, Ledger {})
+    :failed(_) => none
+  }
+}
+
+fn ledger_in(file: File) -> Ledger? {
+  sealed = try await Files.read_bytes(file)
+  bytes.try_decode<Ledger>(try parcel.unsealed(sealed))
+}
+
+pub fn write_ledger(ledger: Ledger) -> Bool {
+  await Storage.set_file(ledger_key, file_of(parcel.sealed(bytes.encode(ledger))))
+}
+
+pub fn file_of(contents: [u8]) -> File {
+  Files.from_bytes("", "application/octet-stream", contents)
+}
+
+pub fn read_bottle(number: Size) -> List<u8>? {
+  :found(file) = await Storage.get_file("{bottle_prefix}{number}") else return none
+  await Files.read_bytes(file)
+}
+
+pub fn write_bottle(number: Size, file: File) -> Bool {
+  await Storage.set_file("{bottle_prefix}{number}", file)
+}

@@ -1,0 +1,116 @@
+// Keeps the bottle that's on the table, and fetches others from the shelf.
+import ./cellar { Ledger }
+import ./parcel { Packer }
+import ./shelf { Label, Shelf }
+import ./world { World }
+
+// A reload may lose ten seconds, and the rest of those are for a slow disk.
+const time_between_copies = 5s
+
+pub var kept = Shelf([], 0)
+var is_shelf_read = false
+
+// The number of the bottle on the table, which it gets when it's first kept.
+pub var on_table: Size? = none
+pub var is_unkept = false
+
+// The bottle that a reload would return to, which stays the same until another has been kept.
+var last_on_table: Size? = none
+var last_copy: List<u8>? = none
+var last_look: MonotonicTime? = none
+
+fn read_shelf() -> Bool {
+  (numbers, ledger) = await cellar.contents() else return false
+  (@kept, @is_shelf_read) = (Shelf(numbers, ledger.named), true)
+  @last_on_table = if numbers.any(it => it == ledger.on_table) {
+    ledger.on_table
+  } else {
+    numbers.max()
+  }
+
+  true
+}
+
+// Reads the shelf, and gives the number of the bottle that was on the table.
+pub fn open() -> Size? {
+  (@kept, @is_shelf_read, @last_on_table) = (Shelf([], 0), false, none)
+  _ = await cellar.in_turn(() => await read_shelf())
+  @last_on_table
+}
+
+// From now on the table has this bottle, or else a new one.
+pub fn set_table(number: Size?) {
+  (@on_table, @is_unkept, @last_copy, @last_look) = (number, false, none, none)
+}
+
+// Puts a bottle on the table, unless it's damaged.
+pub fn fetch(number: Size) -> (World, Packer)? {
+  packed = try await cellar.read_bottle(number)
+  bottle = try parcel.unpack(packed)
+  set_table(number)
+  bottle
+}
+
+// This is called at every frame, and doesn't wait for the disk.
+pub fn keep_when_due(world: World, edit packer: Packer) {
+  packer.catch_up(world)
+  now = Clock.monotonic()
+  if store_soon.running or (@last_look is some(then) and now - then < time_between_copies) {
+    return
+  }
+
+  @last_look = now
+  if copy_if_changed(world, packer) is some(fresh) { store_soon(fresh) }
+}
+
+// Gives true once the bottle is kept as it stands.
+pub fn keep_now(world: World, packer: Packer) -> Bool {
+  fresh = copy_if_changed(world, packer) else return true
+  await store(fresh)
+}
+
+data BottleCopy { file: File, label: Label, gist: List<u8> }
+
+// A cold bottle may stand there for days, and needn't be written again and again.
+fn copy_if_changed(world: World, packer: Packer) -> BottleCopy? {
+  gist = parcel.gist(world)
+  if @last_copy == gist { return none }
+  @last_copy = none
+  BottleCopy { file: cellar.file_of(packer.pack(world)), label: Label.of(world), gist }
+}
+
+action store_soon(fresh: BottleCopy) {
+  skip if running
+
+  _ = await store(fresh)
+}
+
+fn store(fresh: BottleCopy) -> Bool {
+  is_stored = await cellar.in_turn(() => await write(fresh))
+  @is_unkept = not is_stored
+  @last_copy = if is_stored { fresh.gist } else { none }
+  is_stored
+}
+
+// The page may close between any two of these writes.
+fn write(fresh: BottleCopy) -> Bool {
+  // A shelf that can't be read may have bottles on it, which mustn't be written over.
+  if not @is_shelf_read and not await read_shelf() { return false }
+  number = @on_table else await name_bottle() else return false
+  if not @kept.has_room_for(number) or not await cellar.write_bottle(number, fresh.file) {
+    return false
+  }
+
+  @kept.put(number, :sound(fresh.label))
+  if not await cellar.write_ledger(Ledger { named: @kept.named, on_table: number }) { return false }
+  @last_on_table = number
+  true
+}
+
+// A name is written down before it's used, so that it can't be given out again.
+fn name_bottle() -> Size? {
+  ledger = Ledger { named: @kept.named + 1, on_table: @last_on_table }
+  if @kept.is_full() or not await cellar.write_ledger(ledger) { return none }
+  @on_table = @kept.new_name()
+  @on_table
+}
