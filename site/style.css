@@ -51,6 +51,16 @@ main > footer { inset: auto 0 0; display: grid; justify-items: center; gap: 0.3r
 .swatch:hover .wax, .swatch[aria-pressed=true] .wax { height: 1.6rem; }
 .swatch[aria-pressed=true] .wax::before { width: 6px; height: 11px; border-radius: 50% / 70% 70% 30% 30%; background: #ffe9a8; box-shadow: 0 0 8px 2px #ff9d2e; }
 
+/* The shelf is a list of bottles, each with a strip of its evenings' colors. */
+.shelf > header { display: flex; align-items: center; justify-content: space-between; }
+.shelf h2, .shelf h3, .shelf li p { margin: 0; }
+.shelf h2 { font: italic 400 1.55rem/1.2 var(--font-heading); }
+.shelf .list > li { display: flex; flex-wrap: wrap; align-items: baseline; gap: 0.5rem; }
+.shelf ol { display: flex; flex-wrap: wrap; gap: 2px; width: 100%; margin: 0; padding: 0; list-style: none; }
+.shelf ol li { display: flex; margin: 0; }
+.shelf .wax { width: 0.5rem; height: 1rem; border-radius: 2px; }
+.shelf .row { width: 100%; }
+
 /* A narrow window has no room beside the bottle, so the account goes along the top. A short one has
    no room for a column with the legend in it. Both lay the words out in rows. */
 @media (max-aspect-ratio: 5 / 4), (max-height: 38rem) {

@@ -7,6 +7,7 @@ import ./commands
 import ./controls { Controls }
 import ./readout { Readout }
 import ./session
+import ./shelf_sheet { ShelfSheet }
 
 view Page() {
   var keys = shortcuts.Listener()
@@ -34,6 +35,7 @@ view Page() {
     } else if session.status is some(now) {
       <Readout now={now}/>
       <Controls now={now}/>
+      if shelf_sheet.is_open { <ShelfSheet now={now}/> }
     }
     <tooltips.Tooltips/>
     <dialog.ConfirmDialog/>

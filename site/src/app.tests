@@ -1146,6 +1146,7 @@ test "a reload loses under ten seconds of a burning bottle, which an address had
   expect tab.address() == "/?from=menu#top"
 
   reload(tab)
+  expect names_on_shelf(tab) == ["Bottle 1"]
   back = weights(tab)
   expect tab.is_visible("Evening 13") and back[4] == 3120 and earlier <= back[1] <= latest
   wait(30s)
@@ -1197,4 +1198,172 @@ test "a cold bottle that's kept isn't written again, until something about it ch
   expect not tab.is_visible(not_kept)
   tab.click(each("Plum", "Turn left", "Light"))
   expect becomes_true(10s, () => tab.is_visible(not_kept))
+}
+
+// ## The shelf
+
+fn names_on_shelf(tab: BrowserTab) -> List<Text> {
+  tab.click("Shelf")
+  names = tab.texts(css(".shelf h3"))
+  tab.click("Close")
+  names
+}
+
+// A part of a bottle's entry on the open shelf.
+fn in_entry(number: Int, part: Str, text: Str? = none) -> Text {
+  css(".shelf li:has([aria-label='Bottle {number}']) {part}", text: text)
+}
+
+fn colors_of(tab: BrowserTab, number: Int) -> List<Text> {
+  List.filled_by(tab.count(in_entry(number, "ol li")), k => {
+    tab.attribute(in_entry(number, "ol li:nth-child({k + 1})"), "aria-label") else ""
+  })
+}
+
+fn start_another(tab: BrowserTab) {
+  tab.click("New bottle")
+  wait(600ms)
+}
+
+fn put_on_table(tab: BrowserTab, number: Int) {
+  tab.click("Shelf")
+  tab.click(in_entry(number, "button", "Put on the table"))
+  wait(600ms)
+}
+
+fn throw_away(tab: BrowserTab, number: Int, answer: Str = "Throw it away") {
+  tab.click("Shelf")
+  tab.click(in_entry(number, "button", "Throw away"))
+  tab.click(answer)
+  tab.click("Close")
+}
+
+test "New bottle leaves the old one on the shelf, to be put back or thrown away" {
+  set_time_limit(600s)
+  tab = first_visit()
+  wait(3s)
+  left = weights(tab)
+  start_another(tab)
+  expect tab.count(css("dialog")) == 0 and tab.is_visible("Evening 1")
+
+  tab.click("Shelf")
+  expect tab.texts(css(".shelf h3")) == ["Bottle 2", "Bottle 1"]
+  expect tab.texts(in_entry(2, ".row > *")) == ["On the table"] and colors_of(tab, 2) == ["Rose"]
+  expect tab.texts(in_entry(1, ".row > *")) == ["Put on the table", "Throw away"]
+  expect tab.texts(in_entry(1, "p")) == ["Evening 4 · Set {left[3] / 10}.{left[3] % 10} g"]
+  expect colors_of(tab, 1) == ["Ivory", "Crimson", "Saffron", "Teal"]
+  wait(120s)
+  expect tab.is_visible("Evening 2") and colors_of(tab, 2) == ["Rose", "Cobalt"]
+  tab.click("Close")
+
+  for key in ["s", "z", "n"] { tab.press(key) }
+  put_on_table(tab, 1)
+  expect tab.count(css("dialog")) == 0 and tab.is_visible("Evening 4") and tab.is_visible("Light")
+  expect weights(tab)[..2] == left[..2]
+  expect tab.count(css(".legend")) == 0 and tab.is_visible("Look closer")
+
+  throw_away(tab, 2, answer: "Cancel")
+  reload(tab)
+  expect names_on_shelf(tab) == ["Bottle 2", "Bottle 1"] and weights(tab)[..2] == left[..2]
+  throw_away(tab, 2)
+  expect names_on_shelf(tab) == ["Bottle 1"]
+  reload(tab)
+  expect names_on_shelf(tab) == ["Bottle 1"]
+  start_another(tab)
+  expect names_on_shelf(tab) == ["Bottle 3", "Bottle 1"]
+}
+
+fn names(numbers: [Int]) -> List<Text> { numbers.map(number => "Bottle {number}") }
+
+const one_must_go = "The shelf is full. One must go first, before another bottle can be kept."
+
+test "a thirteenth bottle isn't started by the button, and isn't kept until one has gone" {
+  set_time_limit(600s)
+  tab = first_visit()
+  for _ in 0..11 {
+    expect tab.count(css("dialog")) == 0
+    start_another(tab)
+  }
+
+  wait(3s)
+  burned = weights(tab)[1]
+  start_another(tab)
+  expect tab.is_visible(one_must_go) and tab.texts(in_entry(12, ".badge")) == ["On the table"]
+  wait(10s)
+  expect burned > 0 and weights(tab)[1] >= burned + 10
+
+  tab.visit("/?evenings=0")
+  wait(12s)
+  expect tab.is_visible("Evening 1") and tab.is_visible("Blow out") and tab.is_visible(not_kept)
+  expect names_on_shelf(tab) == names([12, 11, 10, 9, 8, 7, 6, 5, 4, 3, 2, 1])
+  put_on_table(tab, 1)
+  tab.click("Cancel")
+
+  throw_away(tab, 5)
+  expect becomes_true(10s, () => not tab.is_visible(not_kept))
+  burned_when_kept = weights(tab)[1]
+  reload(tab)
+  expect tab.is_visible("Evening 1") and 0 <= burned_when_kept - weights(tab)[1] <= 1
+  expect names_on_shelf(tab) == names([13, 12, 11, 10, 9, 8, 7, 6, 4, 3, 2, 1])
+  tab.click("Shelf")
+  expect tab.texts(in_entry(13, ".badge")) == ["On the table"]
+}
+
+test "leaving asks as soon as the browser refuses, and the last good copy is there to come back to" {
+  set_time_limit(300s)
+  tab = first_visit()
+  start_another(tab)
+  wait(3s)
+  tab.set_storage_full(true)
+  expect not tab.is_visible(not_kept) and weights(tab)[1] > 0
+  put_on_table(tab, 1)
+  expect tab.is_visible("Evening 1")
+  tab.click("Leave it")
+  wait(600ms)
+  expect tab.is_visible("Evening 4")
+
+  tab.set_storage_full(false)
+  put_on_table(tab, 2)
+  expect weights(tab) == [240, 0, 0, 0, 240]
+}
+
+test "a bottle that was never stored has no name, and takes none from the next" {
+  set_time_limit(300s)
+  tab = open_blank_tab()
+  tab.add_gpu()
+  tab.set_frame_rate(10)
+  tab.set_gpu_drawing(false)
+  tab.set_storage_full(true)
+  tab.visit("/?evenings=1")
+  wait(500ms)
+  expect tab.is_visible(not_kept) and names_on_shelf(tab) == [] and tab.address() == "/"
+  start_another(tab)
+  tab.click("Leave it")
+  wait(600ms)
+  tab.set_storage_full(false)
+  expect becomes_true(10s, () => not tab.is_visible(not_kept))
+  expect tab.is_visible("Evening 1") and names_on_shelf(tab) == ["Bottle 1"]
+}
+
+test "the shelf works by keyboard, and fits a phone" {
+  set_time_limit(300s)
+  tab = first_visit()
+  tab.resize(320, 568)
+  for _ in 0..2 { start_another(tab) }
+  tab.press_in("Shelf", "enter")
+  expect tab.is_focused("Close") and not tab.overflows_horizontally(css(".shelf"))
+  for box in tab.bounding_boxes(css(".shelf button")) {
+    expect box.x >= 0 and box.x + box.width <= 320 and box.height >= 32
+  }
+
+  for key in ["tab", "tab", "enter"] { tab.press(key) }
+  expect tab.is_visible("Throw away Bottle 2?")
+  tab.press_in("Throw it away", "enter")
+  expect tab.texts(css(".shelf h3")) == ["Bottle 3", "Bottle 1"]
+  for key in ["tab", "enter"] { tab.press(key) }
+  wait(600ms)
+  expect tab.is_visible("Evening 4") and tab.is_focused("Shelf")
+
+  for key in ["enter", "escape"] { tab.press(key) }
+  expect tab.count(css("dialog")) == 0
 }

@@ -54,3 +54,7 @@ pub fn read_bottle(number: Size) -> List<u8>? {
 pub fn write_bottle(number: Size, file: File) -> Bool {
   await Storage.set_file("{bottle_prefix}{number}", file)
 }
+
+pub fn erase_bottle(number: Size) -> Bool {
+  await Storage.set_file("{bottle_prefix}{number}", none)
+}

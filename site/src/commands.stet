@@ -2,7 +2,8 @@
 import shading { vec2 }
 import widgets/dialog
 import widgets/shortcuts { Command }
-import ./session { Order }
+import ./keeper
+import ./session { NextBottle, Order }
 
 pub const all: List<Command<Order>> = [
   Command { id: :puff(vec2(0, -1)), label: "Puff to the left", keys: "left" },
@@ -23,7 +24,7 @@ pub fn run_by_key(wanted: Order, is_repeat: Bool) {
   session.order(wanted)
 }
 
-pub action ask_to_leave() {
+pub action ask_to_leave(next: NextBottle) {
   skip if running
 
   is_sure = await dialog.confirm(
@@ -32,5 +33,17 @@ pub action ask_to_leave() {
     accept: "Leave it",
     is_destructive: true,
   )
-  if is_sure { session.order(:new_bottle(true)) }
+  if is_sure { session.order(:leave(next, true)) }
+}
+
+pub action ask_to_throw_away(number: Size) {
+  overlap if running
+
+  is_sure = await dialog.confirm(
+    "Throw away Bottle {number}?",
+    detail: "It will be gone for good, with all its wax.",
+    accept: "Throw it away",
+    is_destructive: true,
+  )
+  if is_sure { await keeper.throw_away(number) }
 }

@@ -2,6 +2,7 @@
 import icons { Icon }
 import ./dye { Dye }
 import ./session
+import ./shelf_sheet
 import ./status { Status }
 
 pub view Controls(now: Status) {
@@ -57,9 +58,10 @@ view Tools(now: Status) {
     >
       <Icon name={if now.is_out { icons.flame } else { icons.wind }}/>
     </Tool>
-    <Tool label="New bottle" on.click={session.order(:new_bottle(false))}>
+    <Tool label="New bottle" on.click={session.order(:leave(:new_bottle, false))}>
       <Icon name={icons.bottle_wine}/>
     </Tool>
+    <Tool label="Shelf" on.click={shelf_sheet.open()}><Icon name={icons.library}/></Tool>
   </div>
 }
 

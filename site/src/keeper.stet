@@ -1,7 +1,8 @@
 // Keeps the bottle that's on the table, and fetches others from the shelf.
+import worker
 import ./cellar { Ledger }
 import ./parcel { Packer }
-import ./shelf { Label, Shelf }
+import ./shelf { Label, Look, Shelf }
 import ./world { World }
 
 // A reload may lose ten seconds, and the rest of those are for a slow disk.
@@ -22,6 +23,7 @@ var last_look: MonotonicTime? = none
 fn read_shelf() -> Bool {
   (numbers, ledger) = await cellar.contents() else return false
   (@kept, @is_shelf_read) = (Shelf(numbers, ledger.named), true)
+  look_over_shelf()
   @last_on_table = if numbers.any(it => it == ledger.on_table) {
     ledger.on_table
   } else {
@@ -29,6 +31,17 @@ fn read_shelf() -> Bool {
   }
 
   true
+}
+
+// Each bottle is unpacked in full, so that any damage shows. That would hold up the picture here.
+action look_over_shelf() {
+  restart if running
+
+  for number in @kept.newest_first() {
+    packed = await cellar.read_bottle(number) else []
+    look = await worker.run(() => Look.of(packed)) else Look.of(packed)
+    if @kept.bottles.get(number) == :unchecked { @kept.put(number, look) }
+  }
 }
 
 // Reads the shelf, and gives the number of the bottle that was on the table.
@@ -49,6 +62,12 @@ pub fn fetch(number: Size) -> (World, Packer)? {
   bottle = try parcel.unpack(packed)
   set_table(number)
   bottle
+}
+
+pub fn throw_away(number: Size) {
+  if await cellar.in_turn(() => number != @on_table and await cellar.erase_bottle(number)) {
+    @kept.throw_away(number)
+  }
 }
 
 // This is called at every frame, and doesn't wait for the disk.

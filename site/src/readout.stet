@@ -51,5 +51,7 @@ fn hint(now: Status) -> Text {
 }
 
 view Weight(label: Str, tenths: Int) {
-  <div><dt>{label}</dt><dd>"{tenths / 10}.{tenths % 10} g"</dd></div>
+  <div><dt>{label}</dt><dd>{grams(tenths)}</dd></div>
 }
+
+pub fn grams(tenths: Int) -> Text { "{tenths / 10}.{tenths % 10} g" }

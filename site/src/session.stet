@@ -17,6 +17,7 @@ import ./picture/coat { Coat }
 import ./picture/layout { Layout }
 import ./picture/picture
 import ./pointers { Pointers }
+import ./shelf_sheet
 import ./status { Status }
 import ./world { World, step_seconds }
 
@@ -31,14 +32,17 @@ fn earlier_evenings(asked: Str?) -> Size {
 
 fn new_seed() -> u32 { u32(Random.below(1_000_000)) }
 
-// Something that the visitor has asked for, which is done at the next frame.
+pub type NextBottle = new_bottle | from_shelf(Size)
+
+// Something that the visitor has asked for, which is done at the next frame. They're `is_sure` if
+// they've agreed to leave a bottle that isn't being kept.
 pub type Order =
   | choose(Dye)
   | next_candle
   | puff(Vec2)
   | turn(Int)
   | blow_out_or_light
-  | new_bottle(is_sure: Bool)
+  | leave(NextBottle, is_sure: Bool)
   | slice
   | zoom
 
@@ -192,13 +196,14 @@ fn carry_out(
   edit coat: Coat,
   edit camera: Camera,
 ) {
-  // Nothing that the visitor asks for moves or recolors any wax, short of starting a new bottle.
-  claim if wanted is not :new_bottle(_) {
+  // Nothing that the visitor asks for moves or recolors any wax, short of leaving it for another
+  // bottle.
+  claim if wanted is not :leave(_, _) {
     identical(world.wax, old world.wax) and world.dyes == old world.dyes
   }
 
   // Only these three can light a candle that's out.
-  claim if old world.is_out() and wanted is not :blow_out_or_light | :next_candle | :new_bottle(_) {
+  claim if old world.is_out() and wanted is not :blow_out_or_light | :next_candle | :leave(_, _) {
     world.is_out()
   }
 
@@ -208,18 +213,38 @@ fn carry_out(
     :puff(toward) => world.draft.puff(toward)
     :turn(notches) => world.turn_by(notches)
     :blow_out_or_light => world.blow_out_or_light()
-    :new_bottle(is_sure) => {
-      is_kept = await keeper.keep_now(world, packer)
-      if keeper.kept.is_full() { return }
-      if not is_kept and not is_sure { return commands.ask_to_leave() }
-      keeper.set_table(none)
-      (world, packer, coat) = (World(new_seed(), world.next_dye), Packer(), Coat())
+    :leave(next, is_sure) => {
+      (world, packer) = await leave(world, packer, next, is_sure) else return
+      coat = Coat()
       camera.start_over()
     }
     :zoom => camera.is_close = not camera.is_close
     :slice => {
       camera.start_or_stop_slicing()
       if camera.is_slicing { world.turn_for_slicing() }
+    }
+  }
+}
+
+// Puts the bottle on the shelf, and gives the one that takes its place. It's none if it has to
+// stay.
+fn leave(world: World, packer: Packer, next: NextBottle, is_sure: Bool) -> (World, Packer)? {
+  is_kept = await keeper.keep_now(world, packer)
+  if next == :new_bottle and keeper.kept.is_full() {
+    shelf_sheet.open()
+    return none
+  }
+
+  if not is_kept and not is_sure {
+    commands.ask_to_leave(next)
+    return none
+  }
+
+  match next {
+    :from_shelf(number) => await keeper.fetch(number)
+    :new_bottle => {
+      keeper.set_table(none)
+      (World(new_seed(), world.next_dye), Packer())
     }
   }
 }
