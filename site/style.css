@@ -84,6 +84,12 @@ main > footer { inset: auto 0 0; display: grid; justify-items: center; gap: 0.3r
   main > header:where(:not(.slicing)) dl { gap: 0; font-size: 0.75rem; line-height: 1.3; }
 }
 
+/* In a short window, a notice takes the title's room. */
+@media (max-height: 30rem) {
+  main > header:has(.notice) h1 { display: none; }
+  main > header .notice { margin: 0; font-size: 0.75rem; line-height: 1.2; }
+}
+
 @media (max-aspect-ratio: 5 / 4) {
   main > header { inset: 0 0 auto; padding: 0.6rem 1rem; border-radius: 0; display: flex; flex-wrap: wrap; align-items: baseline; justify-content: space-between; width: auto; translate: none; }
   h1 { font-size: 1.2rem; }

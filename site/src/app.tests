@@ -1,3 +1,4 @@
+import bytes
 import codec
 import colors
 import palette
@@ -8,6 +9,7 @@ import test_tabs {
 import ./commands
 import ./dye { Dye }
 import ./helpers { Steering, steered }
+import ./parcel { Packer, Parcel }
 import ./picture/area { Area }
 import ./picture/camera { Camera }
 import ./picture/clearing
@@ -958,8 +960,7 @@ fn screen_of(tab: BrowserTab) -> Screen {
 }
 
 // The page's layout in 156 sizes of window, with the longest of the usual hints.
-fn screens_from_a_phone_up() -> List<Screen> {
-  tab = open_with_gpu()
+fn screens_from_a_phone_up(tab: BrowserTab) -> List<Screen> {
   wait(200ms)
   tab.click("Tangerine")
   wait(200ms)
@@ -997,13 +998,15 @@ fn is_candle_in_sight(screen: Screen) -> Bool {
 
 test "the words are clear of the flame, the candle and the bottle, in any window from a phone's up" {
   set_time_limit(600s)
-  expect screens_from_a_phone_up().filter(it => not is_candle_in_sight(it)).map(it => it.window)
+  expect screens_from_a_phone_up(open_with_gpu())
+      .filter(it => not is_candle_in_sight(it))
+      .map(it => it.window)
     == []
 }
 
 test "sitting back, all the wax is in sight, in any window and however it was steered or turned" {
   set_time_limit(900s)
-  screens = screens_from_a_phone_up()
+  screens = screens_from_a_phone_up(open_with_gpu())
   mounds: List<(Steering, Int)> = [
     (:alone, 3), (:to_the_right, 29), (:to_the_right, 60), (:alone, 60), (:drip_by_drip, 20),
   ]
@@ -1052,8 +1055,9 @@ fn color_after(text: Str) -> List<Int> {
 test "the words can be read on their backing, even with white wax behind it" {
   backing = color_after("main > header \{ background: ")
   behind = backing[..3].map(part => u8(255 - (255 - part) * backing[3] / 255))
-  ink = color_after(each("overflow: hidden; color: ", "0.9rem; color: ", "dt \{ color: "))
-    .map(it => u8(it))
+  ink = color_after(
+    each("overflow: hidden; color: ", "0.9rem; color: ", "0.5rem 0 0; color: ", "dt \{ color: ")
+  ).map(it => u8(it))
   expect palette.contrast(
     colors.rgb(ink[0], ink[1], ink[2]),
     colors.rgb(behind[0], behind[1], behind[2]),
@@ -1366,4 +1370,90 @@ test "the shelf works by keyboard, and fits a phone" {
 
   for key in ["enter", "escape"] { tab.press(key) }
   expect tab.count(css("dialog")) == 0
+}
+
+// ## Damage
+
+type Damage = cut_short | one_microgram_too_many
+
+fn kept_bytes(tab: BrowserTab, number: Int) -> List<u8> {
+  (tab.stored_file("bottle/{number}") else panic("it's kept")).body
+}
+
+fn damage(tab: BrowserTab, number: Int, kind: Damage) -> List<u8> {
+  whole = kept_bytes(tab, number)
+  var contents = bytes.try_decode<Parcel>(whole[..whole.size - 4]) else panic("it's sound")
+  contents.standing.burned += 1
+  damaged: List<u8> = match kind {
+    :cut_short => whole[..whole.size / 2]
+    :one_microgram_too_many => parcel.sealed(bytes.encode(contents))
+  }
+
+  tab.store_file("bottle/{number}", damaged)
+  damaged
+}
+
+// Gives the weights of Bottle 1, which is cold. Bottle 2 is on the table.
+fn keep_two_bottles(tab: BrowserTab) -> List<Int> {
+  tab.press("b")
+  wait(20s)
+  first = weights(tab)
+  start_another(tab)
+  first
+}
+
+test "a damaged bottle on the table gives way to a new one, and can only be thrown away" {
+  set_time_limit(600s)
+  tab = first_visit()
+  first = keep_two_bottles(tab)
+  damaged = damage(tab, 2, each(Damage.cut_short, :one_microgram_too_many))
+  reload(tab)
+  expect tab.texts(role(:alert)) == ["Bottle 2 can't be opened"]
+  expect tab.is_visible("Evening 4") and tab.is_visible("Blow out")
+
+  tab.click("Shelf")
+  expect tab.texts(css(".shelf h3")) == names([3, 2, 1])
+  expect tab.texts(in_entry(3, ".badge")) == ["On the table"]
+  expect tab.texts(in_entry(2, ":is(p, ol, button)")) == ["Can't be opened", "Throw away"]
+  tab.click("Close")
+  put_on_table(tab, 1)
+  expect weights(tab) == first and tab.count(role(:alert)) == 0 and kept_bytes(tab, 2) == damaged
+  throw_away(tab, 2)
+  expect names_on_shelf(tab) == names([3, 1]) and tab.stored_file("bottle/2") is none
+}
+
+test "a damaged bottle on the shelf is marked, at the next visit or when it's asked for" {
+  set_time_limit(600s)
+  tab = first_visit()
+  start_another(tab)
+  _ = damage(tab, 1, :one_microgram_too_many)
+  is_asked_for = each(false, true)
+  if is_asked_for { put_on_table(tab, 1) } else { reload(tab) }
+  expect tab.is_visible("Evening 1") and tab.is_visible("Bottle 1 can't be opened") == is_asked_for
+  tab.click("Shelf")
+  expect tab.texts(in_entry(1, ":is(p, ol, button)")) == ["Can't be opened", "Throw away"]
+  expect tab.texts(in_entry(2, ".badge")) == ["On the table"]
+}
+
+test "a damaged ledger harms no bottle, and the newest comes to the table" {
+  set_time_limit(300s)
+  tab = first_visit()
+  start_another(tab)
+  put_on_table(tab, 1)
+  tab.store_file("ledger", [1, 2, 3, 4, 5])
+  reload(tab)
+  expect tab.is_visible("Evening 1")
+  start_another(tab)
+  expect names_on_shelf(tab) == names([3, 2, 1])
+}
+
+test "with two notices, the words are still clear of the controls and the candle in any window" {
+  set_time_limit(600s)
+  tab = first_visit()
+  _ = damage(tab, 1, :cut_short)
+  tab.set_storage_full(true)
+  reload(tab)
+  expect tab.texts(role(:alert)) == ["Bottle 1 can't be opened", not_kept]
+  expect screens_from_a_phone_up(tab).filter(it => not is_candle_in_sight(it)).map(it => it.window)
+    == []
 }

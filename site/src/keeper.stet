@@ -15,6 +15,9 @@ var is_shelf_read = false
 pub var on_table: Size? = none
 pub var is_unkept = false
 
+// A damaged bottle that should have come to the table.
+pub var unopened: Size? = none
+
 // The bottle that a reload would return to, which stays the same until another has been kept.
 var last_on_table: Size? = none
 var last_copy: List<u8>? = none
@@ -44,8 +47,9 @@ action look_over_shelf() {
   }
 }
 
-// Reads the shelf, and gives the number of the bottle that was on the table.
+// Clears the table and reads the shelf, and gives the number of the bottle that was on the table.
 pub fn open() -> Size? {
+  set_table(none)
   (@kept, @is_shelf_read, @last_on_table) = (Shelf([], 0), false, none)
   _ = await cellar.in_turn(() => await read_shelf())
   @last_on_table
@@ -53,13 +57,19 @@ pub fn open() -> Size? {
 
 // From now on the table has this bottle, or else a new one.
 pub fn set_table(number: Size?) {
-  (@on_table, @is_unkept, @last_copy, @last_look) = (number, false, none, none)
+  (@on_table, @is_unkept, @unopened) = (number, false, none)
+  (@last_copy, @last_look) = (none, none)
 }
 
 // Puts a bottle on the table, unless it's damaged.
 pub fn fetch(number: Size) -> (World, Packer)? {
-  packed = try await cellar.read_bottle(number)
-  bottle = try parcel.unpack(packed)
+  packed = await cellar.read_bottle(number) else []
+  bottle = parcel.unpack(packed) else {
+    if @kept.bottles.has(number) { @kept.put(number, :damaged) }
+    @unopened = number
+    return none
+  }
+
   set_table(number)
   bottle
 }
@@ -67,6 +77,7 @@ pub fn fetch(number: Size) -> (World, Packer)? {
 pub fn throw_away(number: Size) {
   if await cellar.in_turn(() => number != @on_table and await cellar.erase_bottle(number)) {
     @kept.throw_away(number)
+    if @unopened == number { @unopened = none }
   }
 }
 

@@ -23,6 +23,9 @@ pub view Readout(now: Status) {
         }
       </ol>
     }
+    if keeper.unopened is some(number) {
+      <p class="notice" role="alert">"Bottle {number} can't be opened"</p>
+    }
     if keeper.is_unkept {
       <p class="notice" role="alert">"This bottle isn't being kept"</p>
     }

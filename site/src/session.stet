@@ -110,7 +110,6 @@ fn opening_bottle() -> (World, Packer) {
     return bottle
   }
 
-  keeper.set_table(none)
   world = World.well_used(new_seed(), earlier_evenings(asked))
   var packer = Packer()
   packer.catch_up(world)
