@@ -4,10 +4,11 @@ import widgets/dialog
 import widgets/shortcuts
 import widgets/tooltips
 import ./commands
-import ./controls { Controls }
+import ./controls { Controls, TakeBack }
 import ./readout { Readout }
 import ./session
 import ./shelf_sheet { ShelfSheet }
+import ./tabs
 
 view Page() {
   var keys = shortcuts.Listener()
@@ -34,7 +35,7 @@ view Page() {
       <p class="trouble" role="alert">"This page needs WebGPU."</p>
     } else if session.status is some(now) {
       <Readout now={now}/>
-      <Controls now={now}/>
+      if tabs.is_elsewhere { <TakeBack/> } else { <Controls now={now}/> }
       if shelf_sheet.is_open { <ShelfSheet now={now}/> }
     }
     <tooltips.Tooltips/>

@@ -1,6 +1,5 @@
 // The browser's storage, which has a file for each bottle and one for the ledger. A file is
 // replaced whole or not at all, so a write that's refused leaves the last good copy.
-import browser
 import bytes { Bytes }
 import ./parcel
 
@@ -9,18 +8,6 @@ const ledger_key = "ledger"
 
 // `named` is the highest number that any bottle has had.
 pub data Ledger is Bytes { named: Size = 0, on_table: Size? = none }
-
-// Does some work after all that was asked for earlier. Gives false if the work does, or if the
-// browser refuses.
-pub fn in_turn(work: fn() -> Bool) -> Bool {
-  _ = await navigator.locks.request("turn", _ => {
-    if not await work() { fail BrowserError { name: "NotDone", message: "" } }
-  }) catch _ {
-    return false
-  }
-
-  true
-}
 
 // The numbers of the bottles, and the ledger. It's none if the browser won't say.
 pub fn contents() -> (List<Size>, Ledger)? {

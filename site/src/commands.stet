@@ -4,6 +4,8 @@ import widgets/dialog
 import widgets/shortcuts { Command }
 import ./keeper
 import ./session { NextBottle, Order }
+import ./shelf_sheet
+import ./tabs
 
 pub const all: List<Command<Order>> = [
   Command { id: :puff(vec2(0, -1)), label: "Puff to the left", keys: "left" },
@@ -45,5 +47,13 @@ pub action ask_to_throw_away(number: Size) {
     accept: "Throw it away",
     is_destructive: true,
   )
-  if is_sure { await keeper.throw_away(number) }
+  if is_sure { keeper.throw_away(number) }
+}
+
+task withdraw_questions {
+  run while tabs.is_elsewhere
+
+  ask_to_leave.stop()
+  ask_to_throw_away.stop()
+  shelf_sheet.close()
 }

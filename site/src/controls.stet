@@ -35,6 +35,17 @@ pub view Controls(now: Status) {
   </footer>
 }
 
+// The only control while another tab has the bottles.
+pub view TakeBack() {
+  <footer>
+    <div class="tray">
+      <button class="primary" on.click={session.order(:leave(:from_other_tab, false))}>
+        "Use them here"
+      </button>
+    </div>
+  </footer>
+}
+
 view Tools(now: Status) {
   <div class="tools">
     <Tool

@@ -3,6 +3,7 @@ import worker
 import ./cellar { Ledger }
 import ./parcel { Packer }
 import ./shelf { Label, Look, Shelf }
+import ./tabs
 import ./world { World }
 
 // A reload may lose ten seconds, and the rest of those are for a slow disk.
@@ -47,11 +48,17 @@ action look_over_shelf() {
   }
 }
 
+// Takes the bottles from any other tab, once nothing is left to write from an earlier time here.
+pub fn take_over() {
+  await until not store_soon.running
+  await tabs.take_bottles()
+}
+
 // Clears the table and reads the shelf, and gives the number of the bottle that was on the table.
 pub fn open() -> Size? {
   set_table(none)
   (@kept, @is_shelf_read, @last_on_table) = (Shelf([], 0), false, none)
-  _ = await cellar.in_turn(() => await read_shelf())
+  _ = await tabs.in_turn(() => await read_shelf())
   @last_on_table
 }
 
@@ -74,8 +81,13 @@ pub fn fetch(number: Size) -> (World, Packer)? {
   bottle
 }
 
-pub fn throw_away(number: Size) {
-  if await cellar.in_turn(() => number != @on_table and await cellar.erase_bottle(number)) {
+pub action throw_away(number: Size) {
+  queue if running
+
+  is_gone = await tabs.in_turn(
+    () => await tabs.has_bottles() and number != @on_table and await cellar.erase_bottle(number)
+  )
+  if is_gone {
     @kept.throw_away(number)
     if @unopened == number { @unopened = none }
   }
@@ -83,6 +95,7 @@ pub fn throw_away(number: Size) {
 
 // This is called at every frame, and doesn't wait for the disk.
 pub fn keep_when_due(world: World, edit packer: Packer) {
+  if tabs.is_elsewhere { return }
   packer.catch_up(world)
   now = Clock.monotonic()
   if store_soon.running or (@last_look is some(then) and now - then < time_between_copies) {
@@ -116,8 +129,8 @@ action store_soon(fresh: BottleCopy) {
 }
 
 fn store(fresh: BottleCopy) -> Bool {
-  is_stored = await cellar.in_turn(() => await write(fresh))
-  @is_unkept = not is_stored
+  is_stored = await tabs.in_turn(() => await tabs.has_bottles() and await write(fresh))
+  if is_stored or not tabs.is_elsewhere { @is_unkept = not is_stored }
   @last_copy = if is_stored { fresh.gist } else { none }
   is_stored
 }

@@ -2,6 +2,7 @@
 import ./controls { Chip }
 import ./keeper
 import ./status { Status }
+import ./tabs
 
 pub view Readout(now: Status) {
   <header class.slicing={now.is_slicing}>
@@ -29,7 +30,11 @@ pub view Readout(now: Status) {
     if keeper.is_unkept {
       <p class="notice" role="alert">"This bottle isn't being kept"</p>
     }
-    <p class="hint">{hint(now)}</p>
+    if tabs.is_elsewhere {
+      <p class="notice" role="alert">"Your bottles are open in another tab"</p>
+    } else {
+      <p class="hint">{hint(now)}</p>
+    }
   </header>
 }
 

@@ -19,6 +19,7 @@ import ./picture/picture
 import ./pointers { Pointers }
 import ./shelf_sheet
 import ./status { Status }
+import ./tabs
 import ./world { World, step_seconds }
 
 // The first thing that a visitor sees is a bottle with some history. An address such as
@@ -32,7 +33,7 @@ fn earlier_evenings(asked: Str?) -> Size {
 
 fn new_seed() -> u32 { u32(Random.below(1_000_000)) }
 
-pub type NextBottle = new_bottle | from_shelf(Size)
+pub type NextBottle = new_bottle | from_shelf(Size) | from_other_tab
 
 // Something that the visitor has asked for, which is done at the next frame. They're `is_sure` if
 // they've agreed to leave a bottle that isn't being kept.
@@ -86,8 +87,9 @@ task find_gpu {
 task play {
   run while @screen is some(canvas)
 
-  // A page that can't show a bottle starts none.
+  // A page that can't show the bottles leaves them alone.
   await until @has_gpu == true
+  await keeper.take_over()
 
   // Burning the earlier evenings takes a while, so the page finishes loading first.
   _ = await Window.next_frame()
@@ -156,7 +158,13 @@ fn play_until_gpu_is_lost(
     seconds = min(F32(now - last_frame) / 1000, 0.1)
     last_frame = now
     for wanted in replace(edit @orders, []) {
+      if tabs.is_elsewhere != (wanted is :leave(:from_other_tab, _)) { continue }
       await carry_out(wanted, edit world, edit packer, edit coat, edit camera)
+    }
+
+    if tabs.is_elsewhere {
+      if not world.is_out() { world.blow_out_or_light() }
+      @pointing = Pointers()
     }
 
     graphics.resize_to_display(canvas)
@@ -228,7 +236,13 @@ fn carry_out(
 // Puts the bottle on the shelf, and gives the one that takes its place. It's none if it has to
 // stay.
 fn leave(world: World, packer: Packer, next: NextBottle, is_sure: Bool) -> (World, Packer)? {
-  is_kept = await keeper.keep_now(world, packer)
+  is_kept = if next == :from_other_tab {
+    not keeper.is_unkept
+  } else {
+    await keeper.keep_now(world, packer)
+  }
+
+  if tabs.is_elsewhere and next != :from_other_tab { return none }
   if next == :new_bottle and keeper.kept.is_full() {
     shelf_sheet.open()
     return none
@@ -241,6 +255,10 @@ fn leave(world: World, packer: Packer, next: NextBottle, is_sure: Bool) -> (Worl
 
   match next {
     :from_shelf(number) => await keeper.fetch(number)
+    :from_other_tab => {
+      await keeper.take_over()
+      await opening_bottle()
+    }
     :new_bottle => {
       keeper.set_table(none)
       (World(new_seed(), world.next_dye), Packer())
