@@ -100,7 +100,7 @@ test "the words and controls are clear of a whole box's slice, in every window a
   expect_slice_clear_in_every_window(60)
 }
 
-test "a mound that's all steered to the right stays in sight, to the end of the box" {
+test "a mound that's all steered to the right stays in sight, to the end of the box and after a reload" {
   set_time_limit(6000s)
   tab = open_with_gpu()
   for evening in 2..=60 {
@@ -114,6 +114,26 @@ test "a mound that's all steered to the right stays in sight, to the end of the 
   expect becomes_true(120s, () => tab.is_disabled("Blow out"))
   tab.pointer_up()
   expect_fern_in_sight(tab)
+
+  bands = bands_in_new_slice(tab)
+  wait(10s)
+  reload(tab)
+  expect tab.is_visible("Evening 60") and weights(tab) is [0, _, 0, _, 14400]
+  expect tab.is_disabled("Blow out")
+  expect bands_in_new_slice(tab) == bands and bands.size > 30
+  expect_fern_in_sight(tab)
+}
+
+// Slices, reads the bands across the middle of the window, and closes the slice again.
+fn bands_in_new_slice(tab: BrowserTab) -> List<Text> {
+  tab.resize(1100, 700)
+  tab.press("s")
+  watch(tab, 6s)
+  bands = bands_along(tab, 260) + bands_along(tab, 340)
+  tab.set_gpu_drawing(false)
+  tab.press("s")
+  wait(3s)
+  bands
 }
 
 test "the last candle can wait like any other, and once it has gone there's nothing to blow out" {
@@ -1155,6 +1175,17 @@ test "a reload loses under ten seconds of a burning bottle, which an address had
   expect tab.is_visible("Evening 13") and back[4] == 3120 and earlier <= back[1] <= latest
   wait(30s)
   expect weights(tab)[1] == back[1] and weights(tab)[3] > back[3]
+}
+
+test "a bottle that's kept between two candles stands the next one unlit, in the picked color" {
+  set_time_limit(900s)
+  tab = open_between_candles()
+  start_another(tab)
+  put_on_table(tab, 1)
+  expect tab.is_visible("Evening 1") and tab.is_visible("Light")
+  watch(tab, 30s)
+  expect tab.is_visible("Evening 2") and weights(tab)[0] == 240
+  expect flame_y(tab) is none and is_purple(color_at(tab, 0, 10))
 }
 
 test "a bottle is kept as it last stood, though its tab is hidden or has lost its GPU" {
