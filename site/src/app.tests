@@ -16,7 +16,8 @@ import ./picture/clearing
 import ./picture/coat { Coat }
 import ./picture/helpers as sight { Screen, all_there_is_to_see, are_apart, is_within, look }
 import ./picture/layout
-import ./world { World }
+import ./sealed { seal, unseal }
+import ./world { Standing, World }
 
 with test_tabs
 
@@ -1413,11 +1414,13 @@ fn kept_bytes(tab: BrowserTab, number: Int) -> List<u8> {
 
 fn damage(tab: BrowserTab, number: Int, kind: Damage) -> List<u8> {
   whole = kept_bytes(tab, number)
-  var contents = bytes.try_decode<Parcel>(whole[..whole.size - 4]) else panic("it's sound")
-  contents.standing.burned += 1
+  var contents = bytes.try_decode<Parcel>(whole) else panic("it's sound")
+  var standing = unseal<Standing>(contents.standing) else panic("it's sound")
+  standing.burned += 1
+  contents.standing = seal(standing)
   damaged: List<u8> = match kind {
     :cut_short => whole[..whole.size / 2]
-    :one_microgram_too_many => parcel.sealed(bytes.encode(contents))
+    :one_microgram_too_many => bytes.encode(contents)
   }
 
   tab.store_file("bottle/{number}", damaged)

@@ -1,7 +1,7 @@
 // The browser's storage, which has a file for each bottle and one for the ledger. A file is
 // replaced whole or not at all, so a write that's refused leaves the last good copy.
 import bytes { Bytes }
-import ./parcel
+import ./sealed { Sealed, seal, unseal }
 
 const bottle_prefix = "bottle/"
 const ledger_key = "ledger"
@@ -21,12 +21,12 @@ pub fn contents() -> (List<Size>, Ledger)? {
 }
 
 fn ledger_in(file: File) -> Ledger? {
-  sealed = try await Files.read_bytes(file)
-  bytes.try_decode<Ledger>(try parcel.unsealed(sealed))
+  stored = try await Files.read_bytes(file)
+  unseal<Ledger>(try bytes.try_decode<Sealed>(stored))
 }
 
 pub fn write_ledger(ledger: Ledger) -> Bool {
-  await Storage.set_file(ledger_key, file_of(parcel.sealed(bytes.encode(ledger))))
+  await Storage.set_file(ledger_key, file_of(bytes.encode(seal(ledger))))
 }
 
 pub fn file_of(contents: [u8]) -> File {

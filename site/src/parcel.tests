@@ -108,6 +108,7 @@ type Forgery =
   | enormous_drips
   | lost_stratum
   | extra_stratum
+  | out_of_order
   | unreadable_stratum
   | off_the_sheet
   | no_evenings
@@ -116,8 +117,9 @@ type Forgery =
   | towering_pool
 
 fn forge(edit parcel: Parcel, forgery: Forgery) {
-  edit standing = parcel.standing
-  var first = bytes.try_decode<Stratum>(parcel.strata[0]) else panic("it's sound")
+  var standing = unseal<Standing>(parcel.standing) else panic("it's sound")
+  var first = unseal<Stratum>(parcel.strata[0]) else panic("it's sound")
+  second = unseal<Stratum>(parcel.strata[1]) else panic("it's sound")
   motion = Motion { angle: 0, y: 150 }
   match forgery {
     :nothing => {}
@@ -125,20 +127,22 @@ fn forge(edit parcel: Parcel, forgery: Forgery) {
     :set(more) => first.dabs[0].amount = u32(Int(first.dabs[0].amount) + more)
     :enormous_drips => standing.drips += List.filled(256, Drip { amount: 1 << 56, motion })
     :lost_stratum => _ = parcel.strata.pop()
-    :extra_stratum => parcel.strata.insert(1, bytes.encode(Stratum { dabs: [] }))
-    :unreadable_stratum => parcel.strata[1].truncate(9)
+    :extra_stratum => parcel.strata.push(seal(Stratum { evening: 2, dabs: [] }))
+    :out_of_order => (parcel.strata[1], first) = (parcel.strata[0], second)
+    :unreadable_stratum => parcel.strata[1] = seal(standing)
     :off_the_sheet => first.dabs[0].skipped += u32(sheet.site_count)
     :no_evenings => (standing.dyes, parcel.strata) = ([], [])
     :more_than_a_box => {
       standing.dyes += List.filled(59, Dye.plum)
       standing.burned += 59 * candle.full_weight
-      parcel.strata += List.filled(59, bytes.encode(Stratum { dabs: [] }))
+      parcel.strata += List.filled_by(59, k => seal(Stratum { evening: k + 2, dabs: [] }))
     }
     :unknown_icicle => standing.drips[0].motion.course = :air(sheet.icicle_lanes - 1)
     :towering_pool => standing.candle.melt_rim(0, 20 * post_per_mm)
   }
 
-  if not parcel.strata.is_empty() { parcel.strata[0] = bytes.encode(first) }
+  parcel.standing = seal(standing)
+  if not parcel.strata.is_empty() { parcel.strata[0] = seal(first) }
 }
 
 test "a bottle that's whole, but breaks a rule of the wax, can't be opened" {
@@ -146,13 +150,13 @@ test "a bottle that's whole, but breaks a rule of the wax, can't be opened" {
   packed = small_parcel()
   forgeries: List<Forgery> = [
     :nothing, :burned(1), :burned(-1), :set(1), :set(-1), :enormous_drips, :lost_stratum,
-    :extra_stratum, :unreadable_stratum, :off_the_sheet, :no_evenings, :more_than_a_box,
-    :unknown_icicle, :towering_pool,
+    :extra_stratum, :out_of_order, :unreadable_stratum, :off_the_sheet, :no_evenings,
+    :more_than_a_box, :unknown_icicle, :towering_pool,
   ]
   opens = forgeries.filter(forgery => {
-    var parcel = bytes.try_decode<Parcel>(packed[..packed.size - 4]) else panic("it's sound")
+    var parcel = bytes.try_decode<Parcel>(packed) else panic("it's sound")
     forge(edit parcel, forgery)
-    unpack(sealed(bytes.encode(parcel))) is not none
+    unpack(bytes.encode(parcel)) is not none
   })
 
   expect opens == [Forgery.nothing]

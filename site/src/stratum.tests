@@ -21,9 +21,7 @@ test "laying each evening's stratum in turn gives the crust back" (evenings: [Li
   }
 
   var again = Crust()
-  for evening in 0..3 {
-    expect Stratum.of(crust, evening).lay_on(edit again, evening)
-  }
+  for evening in 0..3 { expect Stratum.of(crust, evening).lay_on(edit again) }
 
   expect again == crust
 }
@@ -31,5 +29,5 @@ test "laying each evening's stratum in turn gives the crust back" (evenings: [Li
 test "a stratum that runs off the sheet is refused" {
   var crust = Crust()
   last = Dab { skipped: site_count - 1, amount: 1 }
-  expect not Stratum { dabs: [last, Dab { skipped: 0, amount: 1 }] }.lay_on(edit crust, 0)
+  expect not Stratum { evening: 0, dabs: [last, Dab { skipped: 0, amount: 1 }] }.lay_on(edit crust)
 }
