@@ -3,12 +3,20 @@ import browser
 import widgets/dialog
 import widgets/shortcuts
 import widgets/tooltips
+import ./cellar
 import ./commands
 import ./controls { Controls, TakeBack }
+import ./keeper
 import ./readout { Readout }
 import ./session
 import ./shelf_sheet { ShelfSheet }
 import ./tabs
+
+// A kept bottle is erased only by Throw away, and written only by the keeper.
+claim never uses cellar.erase_bottle except [commands.ask_to_throw_away]
+claim never uses cellar.write_bottle except [keeper.store]
+claim before cellar.erase_bottle(_) { dialog.confirm returned true }
+claim before cellar.write_bottle(_, _) { tabs.has_bottles returned true }
 
 view Page() {
   var keys = shortcuts.Listener()
@@ -16,7 +24,7 @@ view Page() {
   <main
     class="dark"
     on.keydown={
-      if @keys.press(event, commands.all) is some(wanted) {
+      if commands.for_key(edit @keys, event) is some(wanted) {
         commands.run_by_key(wanted, event.repeat)
       }
     }

@@ -20,6 +20,8 @@ pub const all: List<Command<Order>> = [
   Command { id: :blow_out_or_light, label: "Blow out or light", keys: "b" },
 ]
 
+pub fn for_key(edit keys: shortcuts.Listener, event: KeyEvent) -> Order? { keys.press(event, all) }
+
 // A key that's held down repeats, and would flip a switch back and forth.
 pub fn run_by_key(wanted: Order, is_repeat: Bool) {
   if is_repeat and wanted is :slice | :zoom | :blow_out_or_light { return }

@@ -1,6 +1,5 @@
 // What the flame does to the candle: it sinks the pool, wears down the rim that it leans toward,
 // and burns a share of the wax.
-import bytes { Bytes }
 import random { Rng }
 import shading { Vec2, direction, exp }
 import ./candle { Bulge, Candle, Post, holds_pool, post_count, post_per_mm }
@@ -23,11 +22,22 @@ const scouring = post_per_mm / 8
 // `bulge` is how far the pool can rise over the rim before its next spill. The candle's side is
 // melted a few lanes at each step, beginning with `next_lane`.
 pub type Melting { bulge: Bulge = post_per_mm / 2, next_lane: FirstLane = 0, rng: Rng }
-pub Melting is Bytes
 
-type FirstLane = Int where 0 <= it <= sheet.wall_lanes - lanes_melted_a_step
+pub type FirstLane = Int where 0 <= it <= sheet.wall_lanes - lanes_melted_a_step
 
 pub fn Melting.new(seed: u32) -> Melting { Melting { rng: random.stream(seed, 0) } }
+
+// A Melting as it's kept. Spills that are yet to come are left to chance, from a new seed.
+pub data KeptMelting { bulge: Bulge, next_lane: FirstLane, seed: u64 }
+
+pub fn Melting.kept(self) -> KeptMelting {
+  var rng = copy @rng
+  KeptMelting { bulge: @bulge, next_lane: @next_lane, seed: rng.next() }
+}
+
+pub fn Melting.restored(kept: KeptMelting) -> Melting {
+  Melting { bulge: kept.bulge, next_lane: kept.next_lane, rng: random.new(kept.seed) }
+}
 
 spec fn is_at_lowest_post(drip: Drip, burning: Candle) -> Bool {
   any post in 0..post_count {

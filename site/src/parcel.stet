@@ -1,23 +1,49 @@
 // Packs a bottle into bytes, and unpacks it again.
 import bytes { Bytes }
-import ./crust { Crust }
+import ./crust { Crust, is_layered }
 import ./draft { Draft }
-import ./sealed { Sealed, seal, unseal }
-import ./stratum { Stratum }
-import ./world { Standing, World }
+import ./sealed { Sealed, is_sealed, seal, unseal }
+import ./stratum { Stratum, is_stratum_of, laying_adds_an_evening, was_once }
+import ./world { Standing, World, are_supported, is_same_bottle, is_standing_of }
 
 // It has a Standing, and a Stratum for each evening. Each is sealed by itself, so that a checksum
 // needn't be worked out twice.
 pub data Parcel is Bytes { standing: Sealed, strata: List<Sealed> }
 
+// Whether these are the crust's first strata.
+spec fn are_strata_of(strata: [Sealed], crust: Crust) -> Bool {
+  every evening, kept in strata {
+    any stratum: Stratum {
+      is_sealed(kept, stratum) and is_stratum_of(stratum, crust, evening)
+    }
+  }
+}
+
+spec fn is_parcel_of(parcel: Parcel, world: World) -> Bool {
+  (any standing: Standing {
+    is_sealed(parcel.standing, standing) and is_standing_of(standing, world)
+  })
+    and parcel.strata.size == world.dyes.size
+    and are_strata_of(parcel.strata, world.wax.crust)
+}
+
 // A whole box has a million layers, which are too many to go through between two frames. But a
 // finished evening's wax stays as it is, so a packer remembers those strata. It serves one bottle.
 pub type Packer { finished: List<Sealed> = [] }
 
+spec fn is_true_to(packer: Packer, world: World) -> Bool {
+  packer.finished.size <= world.wax.evening and are_strata_of(packer.finished, world.wax.crust)
+}
+
 pub fn Packer.new() -> Packer { Packer {} }
 
 pub fn Packer.catch_up(edit self, world: World) {
+  claim if is_true_to(old self, world) { is_true_to(self, world) }
+
   for evening in @finished.size..world.wax.evening {
+    invariant @finished.size == evening
+    invariant if is_true_to(old self, world) { are_strata_of(@finished, world.wax.crust) }
+
     stratum = Stratum.of(world.wax.crust, evening)
 
     // Wax on the candle's side could still melt.
@@ -27,8 +53,15 @@ pub fn Packer.catch_up(edit self, world: World) {
 }
 
 pub fn Packer.pack(self, world: World) -> List<u8> {
+  claim if is_true_to(self, world) {
+    any parcel: Parcel { bytes.spells(result, parcel) and is_parcel_of(parcel, world) }
+  }
+
   var strata = copy @finished
   for evening in @finished.size..=world.wax.evening {
+    invariant strata.size == evening
+    invariant if is_true_to(self, world) { are_strata_of(strata, world.wax.crust) }
+
     strata.push(seal(Stratum.of(world.wax.crust, evening)))
   }
 
@@ -43,17 +76,65 @@ pub fn gist(world: World) -> List<u8> {
 
 // Gives the bottle and a packer for it, or none if it's damaged.
 pub fn unpack(packed: [u8]) -> (World, Packer)? {
+  // A bottle comes back exactly as it was packed, and its candle is out.
+  claim every parcel: Parcel, left: World {
+    if bytes.spells(packed, parcel)
+        and is_parcel_of(parcel, left)
+        and are_supported(left.wax.drips, left.flow.icicles) {
+      result is some((back, packer)) and is_same_bottle(back, left) and is_true_to(packer, back)
+    }
+  }
+
+  claim if result is some((back, _)) { back.is_out() or back.is_finished() }
+
   parcel = try bytes.try_decode<Parcel>(packed)
-  (standing, strata) = (try unseal<Standing>(parcel.standing), parcel.strata)
-  if strata.size != standing.dyes.size { return none }
+  standing = try unseal<Standing>(parcel.standing)
+  if parcel.strata.size != standing.dyes.size { return none }
+  (crust, packer) = try rebuilt(parcel.strata)
+  (try World.restored(standing, crust), packer)
+}
+
+spec fn are_all_strata_of(strata: [Sealed], crust: Crust) -> Bool {
+  strata.size > 0
+    and are_strata_of(strata, crust)
+    and every pile in crust.piles { is_layered(pile, strata.size - 1) }
+}
+
+fn rebuilt(strata: [Sealed]) -> (Crust, Packer)? {
+  claim if result is some((crust, packer)) {
+    (every pile in crust.piles { is_layered(pile, strata.size - 1) })
+      and packer.finished.is_prefix_of(strata)
+      and packer.finished.size <= max(strata.size - 1, 0)
+  }
+
+  claim every whole: Crust {
+    if are_all_strata_of(strata, whole) { result is some((crust, _)) and crust == whole }
+  }
+
   var crust = Crust(), packer = Packer()
   for evening, kept in strata {
+    invariant packer.finished.is_prefix_of(strata)
+      and packer.finished.size <= max(strata.size - 1, 0)
+    invariant every pile in crust.piles { is_layered(pile, evening - 1) }
+    invariant every whole: Crust {
+      if are_all_strata_of(strata, whole) { was_once(whole, crust, evening - 1) }
+    }
+
     stratum = try unseal<Stratum>(kept)
+    spec earlier = crust
     if stratum.evening != evening or not stratum.lay_on(edit crust) { return none }
+    prove every whole: Crust {
+      if are_all_strata_of(strata, whole) { was_once(whole, crust, evening) }
+    } by {
+      if are_all_strata_of(strata, whole) {
+        laying_adds_an_evening(stratum, earlier, crust, whole, strata.size - 1)
+      }
+    }
+
     if packer.finished.size == evening < strata.size - 1 and stratum.is_below_candle() {
       packer.finished.push(kept)
     }
   }
 
-  (try World.restored(standing, crust), packer)
+  (crust, packer)
 }

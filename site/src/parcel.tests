@@ -53,14 +53,21 @@ test "a bottle that has come back goes on just as if it had been blown out" {
   burned = stayed.wax.burned
   stayed.draft.held_at = none
   stayed.blow_out_or_light()
-  for is_out in [true, false] {
-    run_for(edit stayed, 30)
-    run_for(edit back, 30)
-    expect_same_bottle(back, stayed)
-    expect (back.wax.burned == burned and back.wax.drips.is_empty()) == is_out
-    stayed.blow_out_or_light()
-    back.blow_out_or_light()
+  run_for(edit stayed, 30)
+  run_for(edit back, 30)
+  expect_same_bottle(back, stayed)
+  expect back.wax.burned == burned and back.wax.drips.is_empty()
+
+  // Once they're lit, they're alike up to their first spill. Later ones are left to chance.
+  stayed.blow_out_or_light()
+  back.blow_out_or_light()
+  while stayed.wax.drips.is_empty() {
+    stayed.advance()
+    back.advance()
   }
+
+  expect_same_bottle(back, stayed)
+  expect back.wax.burned > burned
 }
 
 test "a bottle that's kept between two candles stands the next one unlit, in the picked color" {

@@ -48,6 +48,15 @@ pub fn Wax.restored(
   take crust: Crust,
 ) -> Wax? {
   proved require every pile in crust.piles { is_layered(pile, evening) }
+  claim (result is not none)
+    == (candle.weight() + burned + drips.sum(it => it.amount) + crust.weight
+      == (evening + 1) * full_weight)
+  claim if result is some(wax) {
+    identical(
+      (wax.evening, wax.candle, wax.burned, wax.drips, wax.crust),
+      (evening, candle, burned, drips, crust),
+    )
+  }
 
   // A damaged amount may be enormous.
   running = drips.sum(it => i128(it.amount))

@@ -9,7 +9,7 @@ import ./drip { Drip }
 import ./dye { Dye }
 import ./flow { Flow }
 import ./icicles { Icicles, keeps_roots }
-import ./melting { Melting }
+import ./melting { KeptMelting, Melting }
 import ./sheet
 import ./slice
 import ./tracks { Tracks, WetSite }
@@ -106,10 +106,39 @@ pub data Standing is Bytes {
   draft: Draft,
   turn: F32,
   wanted_turn: F32,
-  melting: Melting,
+  melting: KeptMelting,
+}
+
+pub spec fn is_standing_of(kept: Standing, world: World) -> Bool {
+  kept.candle == world.wax.candle
+    and kept.burned == world.wax.burned
+    and identical(kept.drips, world.wax.drips)
+    and identical(kept.icicles, world.flow.icicles)
+    and identical(kept.time, world.flow.tracks.time)
+    and (kept.dyes, kept.next_dye, kept.phase) == (world.dyes, world.next_dye, world.phase)
+    and identical((kept.turn, kept.wanted_turn), (world.turn, world.wanted_turn))
+}
+
+// Whether every microgram is in the same state, place and color, at the same time and turn.
+pub spec fn is_same_bottle(back: World, left: World) -> Bool {
+  identical(back.wax, left.wax)
+    and identical(back.flow.icicles, left.flow.icicles)
+    and back.dyes == left.dyes
+    and back.next_dye == left.next_dye
+    and identical(back.turn, left.turn)
+    and identical(back.wanted_turn, left.wanted_turn)
+    and identical(back.flow.tracks.time, left.flow.tracks.time)
+    and back.is_finished() == left.is_finished()
+}
+
+// Whether no drip is on an icicle that isn't there.
+pub fn are_supported(drips: [Drip], icicles: Icicles) -> Bool {
+  not drips.any(it => it.motion.icicle() is some(id) and id >= icicles.roots.size)
 }
 
 pub fn World.standing(self) -> Standing {
+  claim is_standing_of(result, self)
+
   Standing {
     candle: @wax.candle,
     burned: @wax.burned,
@@ -124,19 +153,27 @@ pub fn World.standing(self) -> Standing {
     draft: @draft,
     turn: @turn,
     wanted_turn: @wanted_turn,
-    melting: @melting,
+    melting: @melting.kept(),
   }
 }
 
 // The bottle as it comes back, with its candle out. It's none if it would break a rule of the wax.
 pub fn World.restored(kept: Standing, take crust: Crust) -> World? {
   proved require every pile in crust.piles { is_layered(pile, kept.dyes.size - 1) }
-
-  if not 1 <= kept.dyes.size <= candles_in_box { return none }
-  if kept.drips.any(it => it.motion.icicle() is some(id) and id >= kept.icicles.roots.size) {
-    return none
+  claim if result is some(back) {
+    (back.is_out() or back.is_finished()) and not back.is_hurrying and back.flame == 0
   }
 
+  claim every left: World {
+    if is_standing_of(kept, left)
+        and crust == left.wax.crust
+        and are_supported(kept.drips, kept.icicles) {
+      result is some(back) and is_same_bottle(back, left)
+    }
+  }
+
+  if not 1 <= kept.dyes.size <= candles_in_box { return none }
+  if not are_supported(kept.drips, kept.icicles) { return none }
   wax = try Wax.restored(kept.dyes.size - 1, kept.candle, kept.burned, kept.drips, crust)
   if wax.candle.would_spill(post_per_mm * 9 / 4) { return none }
 
@@ -150,7 +187,7 @@ pub fn World.restored(kept: Standing, take crust: Crust) -> World? {
     draft: kept.draft,
     turn: kept.turn,
     wanted_turn: kept.wanted_turn,
-    melting: kept.melting,
+    melting: Melting.restored(kept.melting),
   }
 
   world.draft.held_at = none
