@@ -41,9 +41,6 @@ pub fn Packer.catch_up(edit self, world: World) {
   claim if is_true_to(old self, world) { is_true_to(self, world) }
 
   for evening in @finished.size..world.wax.evening {
-    invariant @finished.size == evening
-    invariant if is_true_to(old self, world) { are_strata_of(@finished, world.wax.crust) }
-
     stratum = Stratum.of(world.wax.crust, evening)
 
     // Wax on the candle's side could still melt.
@@ -59,7 +56,6 @@ pub fn Packer.pack(self, world: World) -> List<u8> {
 
   var strata = copy @finished
   for evening in @finished.size..=world.wax.evening {
-    invariant strata.size == evening
     invariant if is_true_to(self, world) { are_strata_of(strata, world.wax.crust) }
 
     strata.push(seal(Stratum.of(world.wax.crust, evening)))

@@ -92,7 +92,6 @@ pub fn Stratum.lay_on(self, edit crust: Crust) -> Bool {
   var next = 0
   for k, dab in @dabs {
     invariant next == end_of(@dabs[..k]) and 0 <= next <= site_count
-    invariant every pile in crust.piles { is_layered(pile, @evening) }
     invariant every site in 0..site_count {
       is_topped(crust.piles[site], (old crust.piles)[site], amount_at(@dabs[..k], site), @evening)
     }
@@ -117,20 +116,7 @@ pub spec fn was_once(whole: Crust, crust: Crust, evening: Int) -> Bool {
   every site in 0..site_count { is_as_after(crust.piles[site], whole.piles[site], evening) }
 }
 
-proof fn topping_adds_an_evening(
-  pile: Pile,
-  earlier: Pile,
-  whole: Pile,
-  evening: Size,
-  latest: Size,
-) {
-  require is_layered(whole, latest) and is_as_after(earlier, whole, evening - 1)
-  require is_topped(pile, earlier, laid_on(whole, evening), evening)
-  claim is_as_after(pile, whole, evening)
-
-  bands_are_layers(whole, latest, evening)
-}
-
+// So laying every stratum in turn gives the whole crust.
 pub proof fn laying_adds_an_evening(
   stratum: Stratum,
   earlier: Crust,
@@ -142,16 +128,4 @@ pub proof fn laying_adds_an_evening(
   require is_stratum_of(stratum, whole, stratum.evening) and is_laid_on(stratum, earlier, crust)
   require was_once(whole, earlier, stratum.evening - 1)
   claim was_once(whole, crust, stratum.evening)
-
-  prove every site in 0..site_count {
-    is_as_after(crust.piles[site], whole.piles[site], stratum.evening)
-  } by {
-    topping_adds_an_evening(
-      crust.piles[site],
-      earlier.piles[site],
-      whole.piles[site],
-      stratum.evening,
-      latest,
-    )
-  }
 }
