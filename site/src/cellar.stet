@@ -1,6 +1,7 @@
 // The browser's storage, which has a file for each bottle and one for the ledger. A file is
 // replaced whole or not at all, so a write that's refused leaves the last good copy.
 import bytes { Bytes }
+import ./parcel { Parcel }
 import ./sealed { Sealed, seal, unseal }
 
 const bottle_prefix = "bottle/"
@@ -29,17 +30,15 @@ pub fn write_ledger(ledger: Ledger) -> Bool {
   await Storage.set_file(ledger_key, file_of(bytes.encode(seal(ledger))))
 }
 
-pub fn file_of(contents: [u8]) -> File {
-  Files.from_bytes("", "application/octet-stream", contents)
-}
+fn file_of(contents: [u8]) -> File { Files.from_bytes("", "application/octet-stream", contents) }
 
 pub fn read_bottle(number: Size) -> List<u8>? {
   :found(file) = await Storage.get_file("{bottle_prefix}{number}") else return none
   await Files.read_bytes(file)
 }
 
-pub fn write_bottle(number: Size, file: File) -> Bool {
-  await Storage.set_file("{bottle_prefix}{number}", file)
+pub fn write_bottle(number: Size, packed: Parcel) -> Bool {
+  await Storage.set_file("{bottle_prefix}{number}", file_of(packed.to_bytes()))
 }
 
 pub fn erase_bottle(number: Size) -> Bool {

@@ -1,7 +1,7 @@
 // Keeps the bottle that's on the table, and fetches others from the shelf.
 import worker
 import ./cellar { Ledger }
-import ./parcel { Packer }
+import ./parcel { Packer, Parcel }
 import ./shelf { Label, Look, Shelf }
 import ./tabs
 import ./world { World }
@@ -112,17 +112,19 @@ pub fn keep_now(world: World, packer: Packer) -> Bool {
   await store(fresh)
 }
 
-data BottleCopy { file: File, label: Label, gist: List<u8> }
+// This much has to be taken in one frame. Making a file of it is left for later.
+data BottleCopy { packed: Parcel, label: Label, gist: List<u8> }
 
 // A cold bottle may stand there for days, and needn't be written again and again.
 fn copy_if_changed(world: World, packer: Packer) -> BottleCopy? {
-  gist = parcel.gist(world)
+  standing = world.standing()
+  gist = parcel.gist(standing)
   if @last_copy == gist { return none }
   @last_copy = none
-  BottleCopy { file: cellar.file_of(packer.pack(world)), label: Label.of(world), gist }
+  BottleCopy { packed: packer.pack(world, standing), label: Label.of(world), gist }
 }
 
-action store_soon(fresh: BottleCopy) {
+action store_soon(take fresh: BottleCopy) {
   skip if running
 
   _ = await store(fresh)
@@ -140,7 +142,7 @@ fn write(fresh: BottleCopy) -> Bool {
   // A shelf that can't be read may have bottles on it, which mustn't be written over.
   if not @is_shelf_read and not await read_shelf() { return false }
   number = @on_table else await name_bottle() else return false
-  if not @kept.has_room_for(number) or not await cellar.write_bottle(number, fresh.file) {
+  if not @kept.has_room_for(number) or not await cellar.write_bottle(number, fresh.packed) {
     return false
   }
 

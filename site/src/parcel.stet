@@ -49,10 +49,9 @@ pub fn Packer.catch_up(edit self, world: World) {
   }
 }
 
-pub fn Packer.pack(self, world: World) -> List<u8> {
-  claim if is_true_to(self, world) {
-    any parcel: Parcel { bytes.spells(result, parcel) and is_parcel_of(parcel, world) }
-  }
+pub fn Packer.pack(self, world: World, standing: Standing) -> Parcel {
+  proved require is_standing_of(standing, world)
+  claim if is_true_to(self, world) { is_parcel_of(result, world) }
 
   var strata = copy @finished
   for evening in @finished.size..=world.wax.evening {
@@ -61,13 +60,19 @@ pub fn Packer.pack(self, world: World) -> List<u8> {
     strata.push(seal(Stratum.of(world.wax.crust, evening)))
   }
 
-  bytes.encode(Parcel { standing: seal(world.standing()), strata })
+  Parcel { standing: seal(standing), strata }
+}
+
+pub fn Parcel.to_bytes(self) -> List<u8> {
+  claim bytes.spells(result, self)
+
+  bytes.encode(self)
 }
 
 // These few bytes change whenever a bottle does, but for its clocks and the air around it. No wax
 // sets or melts without a change to the drips or the candle.
-pub fn gist(world: World) -> List<u8> {
-  bytes.encode(Standing { ..world.standing(), time: 0, seconds_in_phase: 0, draft: Draft(0) })
+pub fn gist(standing: Standing) -> List<u8> {
+  bytes.encode(Standing { ..standing, time: 0, seconds_in_phase: 0, draft: Draft(0) })
 }
 
 // Gives the bottle and a packer for it, or none if it's damaged.

@@ -10,6 +10,8 @@ fn run_for(edit world: World, seconds: Int) {
   for _ in 0..seconds * 60 { world.advance() }
 }
 
+fn bytes_of(world: World) -> List<u8> { Packer().pack(world, world.standing()).to_bytes() }
+
 fn opened(packed: [u8]) -> (World, Packer) { unpack(packed) else panic("it's sound") }
 
 fn expect_same_bottle(back: World, kept: World) {
@@ -33,7 +35,7 @@ test "a bottle comes back as it stood, whenever it's kept and however often" (vi
       packer.catch_up(world)
     }
 
-    (back, its_packer) = opened(packer.pack(world))
+    (back, its_packer) = opened(packer.pack(world, world.standing()).to_bytes())
     expect_same_bottle(back, world)
     expect back.is_out() and back.flame == 0
     if visit.comes_back { (world, packer) = (back, its_packer) }
@@ -47,7 +49,7 @@ test "a bottle that has come back goes on just as if it had been blown out" {
   stayed.draft.held_at = vec2(90, 30)
   stayed.hurry()
   for _ in 0..each(1, 90) { stayed.advance() }
-  var back = opened(Packer().pack(stayed)).0
+  var back = opened(bytes_of(stayed)).0
   expect not back.wax.drips.is_empty()
 
   burned = stayed.wax.burned
@@ -79,7 +81,7 @@ test "a bottle that's kept between two candles stands the next one unlit, in the
     while world.phase != :arriving { world.advance() }
   }
 
-  var back = opened(Packer().pack(world)).0
+  var back = opened(bytes_of(world)).0
   run_for(edit back, 60)
   expect back.dyes == [Dye.ivory, :plum] and back.wax.candle == Candle() and back.is_out()
 }
@@ -87,7 +89,7 @@ test "a bottle that's kept between two candles stands the next one unlit, in the
 test "a whole box takes under 10 MB however it was steered, and comes back finished" {
   set_time_limit(900s)
   world = steered(each(Steering.alone, :to_the_right, :spinning, :drip_by_drip), 60)
-  packed = Packer().pack(world)
+  packed = bytes_of(world)
   expect packed.size < 10_000_000
 
   back = opened(packed).0
@@ -95,7 +97,7 @@ test "a whole box takes under 10 MB however it was steered, and comes back finis
   expect back.is_finished() and not back.is_out()
 }
 
-fn small_parcel() -> List<u8> { Packer().pack(World.well_used(1, 1)) }
+fn small_parcel() -> List<u8> { bytes_of(World.well_used(1, 1)) }
 
 test "a bottle that's cut short, or has a changed or an extra byte, can't be opened" {
   set_time_limit(120s)

@@ -14,7 +14,7 @@ test "twelve fill the shelf, which then has room only for those" {
 
 test "a bottle's label has its evenings' colors, and its set wax rounded up" {
   world = World.well_used(1, 2)
-  packed = parcel.Packer().pack(world)
+  packed = parcel.Packer().pack(world, world.standing()).to_bytes()
   set = (world.wax.crust.weight + 99_999) / 100_000
   expect Look.of(packed) == :sound(Label { dyes: [:ivory, :crimson, :saffron], set })
   expect Look.of(packed[..packed.size / 2]) == :damaged

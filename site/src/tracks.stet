@@ -16,8 +16,9 @@ pub data WetSite { site: Site, wetted_at: F32 }
 
 pub fn Tracks.wet_sites(self) -> List<WetSite> {
   var found = List<WetSite>()
+  now = F32(@time)
   for site, wetted_at in @wetted_at {
-    if wetness_after(F32(@time) - wetted_at) > 0 { found.push(WetSite { site, wetted_at }) }
+    if now - wetted_at < drying_seconds { found.push(WetSite { site, wetted_at }) }
   }
 
   found
