@@ -1,0 +1,144 @@
+#!/usr/bin/env python3
+"""Burns a whole box in the built page, in real time, and measures what keeping it costs.
+
+    stet build && slow/whole_box.py [site/tmp/site]
+
+It takes about six minutes. The GPU is drawn in software, so each pass is cut down to one pixel.
+"""
+import functools, http.server, json, os, statistics, subprocess, sys, tempfile, threading, time
+
+# Keeping takes two goes. One ends a frame, and is timed from when that last measures the page until
+# the tab asks for its turn. The other lasts from finding that it has the bottles until the file is
+# made.
+WATCH = """
+window.seen = { bytes: 0, keeping: [], drawn_at: null, last_drawn: 0, longest_still: 0 };
+let packing, measured_at, answered_at;
+const measure = Element.prototype.getBoundingClientRect;
+Element.prototype.getBoundingClientRect = function () {
+  const box = measure.call(this);
+  measured_at = performance.now();
+  return box;
+};
+const { request, query } = LockManager.prototype;
+LockManager.prototype.request = function (...args) {
+  packing = performance.now() - measured_at;
+  return request.apply(this, args);
+};
+LockManager.prototype.query = function () {
+  return query.call(this).finally(() => answered_at = performance.now());
+};
+window.File = new Proxy(File, { construct(type, args) {
+  const file = new type(...args);
+  if (file.size < 100) return file;  // That's the ledger.
+  seen.bytes = file.size;
+  if (seen.drawn_at) seen.keeping.push([packing, performance.now() - answered_at]);
+  return file;
+} });
+const begin = GPUCommandEncoder.prototype.beginRenderPass;
+GPUCommandEncoder.prototype.beginRenderPass = function (options) {
+  const now = performance.now();
+  seen.drawn_at ??= now;
+  seen.longest_still = Math.max(seen.longest_still, now - seen.last_drawn);
+  seen.last_drawn = now;
+  const pass = begin.call(this, options);
+  pass.setScissorRect(0, 0, 1, 1);
+  return pass;
+};
+window.says = words => document.body?.innerText.includes(words) ?? false;
+window.press = label => [...document.querySelectorAll("button")]
+  .find(it => (it.ariaLabel ?? it.innerText.trim()) == label).click();
+"""
+
+
+class QuietHandler(http.server.SimpleHTTPRequestHandler):
+    def log_message(self, *_):
+        pass
+
+
+class Tab:
+    """A tab of Chromium, driven over its debugging pipe."""
+
+    def __init__(self, profile):
+        (its_input, self.input), (self.output, its_output) = os.pipe(), os.pipe()
+        self.browser = subprocess.Popen(
+            ["bash", "-c", f'exec "$@" 3<&{its_input} 4>&{its_output}', "-",
+             os.environ.get("CHROME_PATH", "chromium"), "--headless", "--no-sandbox",
+             "--remote-debugging-pipe", f"--user-data-dir={profile}", "--window-size=480,480",
+             "--enable-unsafe-webgpu", "--use-webgpu-adapter=swiftshader",
+             "--enable-features=Vulkan", "--use-vulkan=swiftshader", "--use-angle=swiftshader"],
+            pass_fds=(its_input, its_output), stderr=subprocess.DEVNULL)
+        os.close(its_input), os.close(its_output)
+        self.unread, self.calls, self.session = b"", 0, {}
+        target = self.call("Target.createTarget", url="about:blank")
+        self.session = self.call("Target.attachToTarget", **target, flatten=True)
+        self.call("Page.enable")
+        self.call("Page.addScriptToEvaluateOnNewDocument", source=WATCH)
+
+    def call(self, method, **params):
+        self.calls += 1
+        request = {"id": self.calls, "method": method, "params": params, **self.session}
+        os.write(self.input, json.dumps(request).encode() + b"\0")
+        while True:
+            while b"\0" not in self.unread:
+                self.unread += os.read(self.output, 1 << 16) or sys.exit("Chromium has gone")
+            text, self.unread = self.unread.split(b"\0", 1)
+            if (reply := json.loads(text)).get("id") == self.calls:
+                return reply.get("result", {})
+
+    def ask(self, code):
+        reply = self.call("Runtime.evaluate", expression=code, returnByValue=True)
+        return reply.get("result", {}).get("value")
+
+    def wait_for(self, code):
+        deadline = time.monotonic() + 180
+        while not self.ask(code):
+            assert time.monotonic() < deadline, (code, self.ask("document.body.innerText"))
+            time.sleep(0.02)
+
+
+def measure(tab, address):
+    tab.call("Page.navigate", url=address + "?evenings=0")
+    for evening in range(1, 60):
+        tab.wait_for(f"says('Evening {evening}')")
+        tab.ask("press('Next candle')")
+    tab.wait_for("document.querySelector('[aria-label=\"Blow out\"]').disabled")
+    time.sleep(15)
+    seen, figures = tab.ask("seen"), tab.ask("document.querySelector('dl').innerText")
+    is_back = f"seen.drawn_at && document.querySelector('dl').innerText == {json.dumps(figures)}"
+
+    tab.ask("seen.drawn_at = null; location.reload()")
+    time.sleep(0.3)
+    tab.wait_for(is_back)
+    reloading = tab.ask("seen.drawn_at")
+
+    time.sleep(3)
+    tab.ask("seen.longest_still = 0; press('Turn left'); press('New bottle')")
+    tab.wait_for("says('Evening 1')")
+    leaving = tab.ask("seen.longest_still")
+    tab.ask("press('Shelf')")
+    tab.wait_for("says('Evening 60')")
+    start = time.monotonic()
+    tab.ask("press('Put on the table')")
+    tab.wait_for(is_back)
+    fetching = (time.monotonic() - start) * 1000
+
+    print(f"A whole box takes {seen['bytes'] / 1e6:.1f} MB.")
+    print(f"It comes back in {reloading:.0f} ms after a reload, and {fetching:.0f} ms from the shelf.")
+    for go, times in zip(["Packing it", "Making its file"], zip(*seen["keeping"])):
+        print(f"{go} took {statistics.median(times[-15:]):.0f} ms near the end of the box,",
+              f"and {max(times):.0f} ms at most.")
+    print(f"Keeping it and starting another held the picture for {leaving:.0f} ms.")
+    assert seen["bytes"] <= 10e6 and max(reloading, fetching) < 3000
+    assert max(map(max, seen["keeping"])) < 100
+
+
+site = sys.argv[1] if len(sys.argv) > 1 else "site/tmp/site"
+server = http.server.ThreadingHTTPServer(("127.0.0.1", 0), functools.partial(QuietHandler, directory=site))
+threading.Thread(target=server.serve_forever, daemon=True).start()
+with tempfile.TemporaryDirectory(ignore_cleanup_errors=True) as profile:
+    tab = Tab(profile)
+    try:
+        measure(tab, f"http://127.0.0.1:{server.server_port}/")
+    finally:
+        tab.browser.terminate()
+        tab.browser.wait()
