@@ -3,8 +3,9 @@
 A candle burns in a wine bottle on a restaurant table, and then another, one for each evening. Its drips follow the grooves of earlier ones, freeze into ridges, hang from the bottle's shoulder and drop onto the cloth. It's written in Stet, and needs a browser that has WebGPU.
 
     stet run      # serves it at http://127.0.0.1:8080
-    stet test     # takes about twenty minutes, since the page's tests draw in software
+    stet test     # takes about half an hour, since the page's tests draw in software
     stet prove
+    stet build && slow/whole_box.py   # measures a whole box, in five minutes
 
 | To | Do this | Key |
 |-|-|-|
@@ -32,15 +33,30 @@ The bottles are kept in this browser and nowhere else, so **clearing the browser
 - **Coming back.** No time passes for a bottle that's away. It returns uncut and unhurried, with the visitor sitting back. Its candle is out, or the next one waits, and its drips run on and set. A finished box stays finished.
 - **The shelf** lists up to twelve bottles, newest first. Any but the one on the table can be put on the table, or thrown away after a question. A bottle gets its name when it's first kept, and no name is used twice.
 - **Starting another.** New bottle leaves the old one on the shelf. With twelve there it starts nothing, and opens the shelf to say so. `?evenings=` always starts one, and then leaves the address.
-- **No room.** If the browser won't store a bottle, or the page has to start one with the shelf full, the words say "This bottle isn't being kept". The page tries again every five seconds, and any last good copy stays. Leaving such a bottle asks first.
+- **No room.** If the browser won't store a bottle, or the page has to start one with the shelf full, the words say "This bottle isn't being kept". The page tries again every five seconds, and any last good copy stays. Leaving such a bottle asks first, even by Use them here.
 - **Two tabs.** The tab that opened last has the bottles. Any other blows out its candle, keeps nothing more, and offers only Use them here, which takes them back as they were last kept.
-- **Damage.** A kept bottle that's unreadable or cut short, or whose wax doesn't add up or lie in order, is marked "Can't be opened", and can only be thrown away. If it was on the table, the page says so and starts one as on a first visit.
+- **Damage.** A kept bottle that's unreadable or cut short, or whose wax doesn't add up or lie in order, is marked "Can't be opened", and can only be thrown away. If it was on the table, the page says so and starts one as on a first visit. That notice stays until it's thrown away or another bottle comes to the table.
+
+These were measured in Chromium on four cores, with a software GPU, over a box that was hurried from end to end:
+
+| A whole box | Measured | Limit |
+|-|-|-|
+| Its size | 4.2 MB | 10 MB |
+| Coming back after a reload, up to the first frame | 0.6 to 1.2 seconds | 3 seconds |
+| Coming back from the shelf | 0.3 to 0.6 seconds | 3 seconds |
+| Packing it, in one frame | 23 ms, and 59 at most | 100 ms |
+| Making its file, between later frames | 13 ms, and 30 at most | 100 ms |
+
+The picture doesn't wait for the disk, except as a bottle leaves the table, since the page has to know whether to ask. From a whole box's last frame to a new bottle's first, that took 80 to 140 ms.
 
 ## Limits
 
 - **Two pieces of wax may share a place.** The wall and each icicle keep their wax apart, so a growing puddle or icicle can spread into its neighbor, the wall or the glass, and the wall can spread over an icicle. That's about 1% of the set wax after three evenings, 3 to 6% after twenty, and 7 to 11% after a box. No drop falls through set wax. The cut shows the older wax where they overlap, so the later looks smaller than it weighs.
 - **A blown-out candle's pool stays liquid,** so about half a gram counts as Running for as long as the flame is out.
-- **There's a wait at the start.** The page is blank and doesn't respond while it burns its earlier evenings. In a test's browser that's about a second for three, and nine for twenty.
+- **The shelf looks its bottles over at each visit,** which takes about half a second for each whole box. Until then an entry has only its name and its buttons.
+- **A new tab waits for a write that an older one has begun,** so it stays blank if the browser has frozen that tab in the middle of one.
+- **If the record of the names is damaged,** the newest bottle comes to the table, and names go on from that one's. So the name of a later one that was thrown away could come again.
+- **There's a wait at the start** of a first visit, or with `?evenings=`. The page is blank and doesn't respond while it burns its earlier evenings. In a test's browser that's about a second for three, and nine for twenty.
 
 ## The slice
 
@@ -71,14 +87,19 @@ Wax is counted in whole micrograms, and a candle weighs 24 grams. These are prov
 - **Wax that has set below the candle stays put.** All of it stays at the same site and depth, in the same evening's layer, and no icicle's root moves. So at each site, later wax lies over it. Nothing proves that two sites don't overlap, and some do (see Limits). New wax joins the present evening's layer, so a finished evening's band keeps its place and its thickness. Wax on the candle's own side may melt again, and all of it has by the step in which the candle goes. (crust.stet, icicles.stet, melting.stet, world.stet)
 - **Each evening has one color, which never changes.** It's the one that was next when its candle came. That the buttons pick it, and that the picture paints with it, are only tested. (world.stet)
 - **Layers lie in order, and a band has just its evening's wax.** At every site, older wax is nearer the glass. The rings that a slice is drawn from come from the world's own wax, and cover every place along each cut and every evening. An evening's two rings are at the two ends of its layer, and are the same where it left no wax. Choosing where to cut, and turning amounts into millimeters and pixels, are only tested. (crust.stet, slice.stet, picture/section.stet)
-- **Only time moves wax.** Slicing, turning, looking closer, puffing, picking a color, hurrying and blowing out change no wax, weight or evening's color at the time, though they may steer the drips that follow. That covers every order from a button or a key but New bottle. That New bottle asks first, and that the page does nothing else to the world between its steps, are only tested. (world.stet, session.stet)
-- **After Blow out, no more wax burns** until the visitor lights the candle, asks for the next or starts a new bottle. Until the box's last candle has gone, Blow out always leaves the candle out, and Light always undoes that. That the flame then comes back, that a hurry stops, and that the button and B give those orders, are only tested. (world.stet, session.stet)
+- **Only time moves wax.** Slicing, turning, looking closer, puffing, picking a color, hurrying and blowing out change no wax, weight or evening's color at the time, though they may steer the drips that follow. That covers every order from a button or a key but those that bring another bottle to the table. That the page does nothing else to the world between its steps, except to blow it out for another tab, is only tested. (world.stet, session.stet)
+- **After Blow out, no more wax burns** until the visitor lights the candle, asks for the next or leaves it for another bottle. Until the box's last candle has gone, Blow out always leaves the candle out, and Light always undoes that. That the flame then comes back, that a hurry stops, and that the button and B give those orders, are only tested. (world.stet, session.stet)
+- **A packed bottle unpacks exactly as it was,** with every microgram in the same state, place and evening's layer, and with the same colors, next color, icicles, time and turn. That takes two things for granted, which are only tested: that the finished evenings which a packer remembers are still the bottle's, and that no drip is on an icicle that isn't there. Storing the bytes, and when that's done, are only tested. (parcel.stet, stratum.stet, world.stet)
+- **Whatever is unpacked keeps every rule of the wax, and its candle is out or its box is finished.** Any bytes either give such a bottle or are refused, unless the page panics. So one that's out burns nothing until it's lit or the next candle is asked for. That a changed or missing byte is refused is only tested. (parcel.stet, world.stet, wax.stet)
+- **The shelf's list loses a bottle only when it's thrown away, never grows past twelve, and gives out each name once.** In the browser's storage, a bottle is erased only by way of Throw away and after a question has been answered with yes, and is written only after the tab has found that it has the bottles. That it's the right bottle each time, and that the names outlast a reload, are only tested. (shelf.stet, app.stet)
 - **The picture's copy of the set wax misses no change.** Each site whose amount has changed gets a patch for the GPU. What's in a patch, and sending it, are only tested. (picture/coat.stet)
 
 The proofs are about calls that return. Indexes and sums that aren't proved safe are checked as the program runs, so it may panic, and nothing proves that it can't. Nor do they say that a candle burns down, that a drip runs downhill, or that its wax sets where the drip is.
 
 These are only tested:
 
+- All that's said above of reloads, a full shelf, a browser that won't store, two tabs and the shelf's buttons. A bottle that's away doesn't change, and a reload loses under ten seconds.
+- A whole box takes under 10 MB, when it's steered in four ways.
 - The rim gives way on the side that the flame leans to, and the flame leans toward the wax that's under the pointer.
 - All that's said above of a resting pointer, fingers, held keys and a lost GPU.
 - No drip is ever higher than it was a step before, and two that run together do so at the lower one.
@@ -97,4 +118,6 @@ These are only tested:
 
 It's all in site/src. The world is a flat sheet of sites (sheet.stet) that's wrapped around the bottle like a label, and drawn from the side. wax.stet keeps the account, and its methods are the only way to move wax. melting.stet and flow.stet decide what moves where, in floats, so they can be tuned by eye without putting the rules at risk. world.stet ties those together, slice.stet says what the knife finds, pointers.stet turns the mouse and fingers into a draft, session.stet runs the world in the page, and picture/ has the shaders, beginning at picture.stet.
 
-The controls use Stet's look, icons, tooltips, shortcuts and dialog. extra/zoomable was left out, because a drag here makes the draft, and the camera has to redraw the scene to come closer.
+parcel.stet turns a bottle into bytes, with one stratum (stratum.stet) for each evening. keeper.stet decides when to keep it, cellar.stet has the browser's storage, tabs.stet decides which tab may write there, and shelf.stet and shelf_sheet.stet are the list and its view. A change to a type that's kept needs `stet accept`.
+
+The controls use Stet's look, icons, tooltips, shortcuts and dialog, whose Sheet is the shelf. extra/data_table was left out, because the shelf is a short list in one order, with nothing to sort or filter. extra/zoomable was left out, because a drag here makes the draft, and the camera has to redraw the scene to come closer.
