@@ -87,13 +87,16 @@ task find_gpu {
 task play {
   run while @screen is some(canvas)
 
+  // The browser's storage draws random numbers too, which would change a test's bottle.
+  seed = new_seed()
+
   // A page that can't show the bottles leaves them alone.
   await until @has_gpu == true
   await keeper.take_over()
 
   // Burning the earlier evenings takes a while, so the page finishes loading first.
   _ = await Window.next_frame()
-  var (world, packer) = await opening_bottle(), camera = Camera()
+  var (world, packer) = await opening_bottle(seed), camera = Camera()
   loop {
     if @has_gpu == true {
       await play_until_gpu_is_lost(canvas, edit world, edit packer, edit camera)
@@ -104,7 +107,7 @@ task play {
 }
 
 // The bottle that was on the table, unless there's none or the address asks for another.
-fn opening_bottle() -> (World, Packer) {
+fn opening_bottle(seed: u32) -> (World, Packer) {
   address = URL(window.location.href) catch _ { panic("the page has an address") }
   asked = address.search_params.get("evenings")
   last = await keeper.open()
@@ -112,7 +115,7 @@ fn opening_bottle() -> (World, Packer) {
     return bottle
   }
 
-  world = World.well_used(new_seed(), earlier_evenings(asked))
+  world = World.well_used(seed, earlier_evenings(asked))
   var packer = Packer()
   packer.catch_up(world)
   _ = await keeper.keep_now(world, packer)
@@ -257,7 +260,7 @@ fn leave(world: World, packer: Packer, next: NextBottle, is_sure: Bool) -> (Worl
     :from_shelf(number) => await keeper.fetch(number)
     :from_other_tab => {
       await keeper.take_over()
-      await opening_bottle()
+      await opening_bottle(new_seed())
     }
     :new_bottle => {
       keeper.set_table(none)
