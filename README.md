@@ -3,7 +3,7 @@
 A candle burns in a wine bottle on a restaurant table, and then another, one for each evening. Its drips follow the grooves of earlier ones, freeze into ridges, hang from the bottle's shoulder and drop onto the cloth. It's written in Stet, and needs a browser that has WebGPU.
 
     stet run      # serves it at http://127.0.0.1:8080
-    stet test     # takes about half an hour, since the page's tests draw in software
+    stet test     # takes about forty minutes, since the page's tests draw in software
     stet prove
     stet build && slow/whole_box.py   # measures a whole box, in five minutes
 
