@@ -10,6 +10,7 @@ A candle burns in a wine bottle on a restaurant table, and then another, one for
 | To | Do this | Key |
 |-|-|-|
 | Steer the drips | Hold the pointer where you want the wax, and the flame leans that way until the rim gives. Hold it above the flame for the back, or wave it for a gust | Arrows |
+| Start a drip | Nick the rim, which lets the pool out on the side that faces you | K |
 | Pick a color | Choose one of the little candles, which is burned next | |
 | Hurry the evening | Next candle. Otherwise a candle lasts a little over a minute | N |
 | See the layers | Slice. It's only a view, so the candle burns on | S |
@@ -21,9 +22,11 @@ A first visit opens on the fourth evening. `?evenings=12` starts another bottle 
 
 Blow out works at any moment. Between two flames it stops any hurry, the last drips set, and the next candle comes in the picked color and stands unlit. Light or Next candle ends that wait, or cancels it if it's pressed sooner, and the hint says how to light a candle that's out. The box's last candle takes only Light, since there's no next one. Once it has gone, the button is disabled.
 
+Nick the rim presses down the twenty-fourth of the rim that faces the visitor at that moment, even in the middle of a turn. It goes down at once by five millimeters, or to the pool's floor if that's nearer, and another press deepens it. That wax joins the pool, as does any that had set on the candle's side there. The pool pours out as soon as it stands high enough, which may be at the press itself. It still spills at the rim's lowest point, so a tall side can take a second press. The flame evens the nick out in time. It works whenever the candle is burning, and ends no slice, closer look or hurry. Otherwise the button is disabled, and K does nothing, then or later.
+
 While the visitor is sitting back and not slicing, the flame, the candle, the glass and all set wax are in the window, and clear of the words and controls. The view shifts or draws back as far as that takes, and glides as it does, except that it keeps up at once with a window that's resized. It leaves room for the mound at every turn, so turning the bottle never moves it.
 
-A pointer that's at rest makes no draft, however the view moves. Of several fingers, the last to come down holds the flame. An arrow, A, D or N repeats while it's held, and S, Z and B don't.
+A pointer that's at rest makes no draft, however the view moves. Of several fingers, the last to come down holds the flame. An arrow, A, D or N repeats while it's held, and S, Z, B and K don't.
 
 ## The shelf
 
