@@ -5,6 +5,7 @@ import ./dye { Dye }
 import ./helpers { Steering, steered }
 import ./sheet
 import ./stratum { Dab }
+import ./wax { Tally }
 
 fn run_for(edit world: World, seconds: Int) {
   for _ in 0..seconds * 60 { world.advance() }
@@ -95,6 +96,17 @@ test "a whole box takes under 10 MB however it was steered, and comes back finis
   back = opened(packed).0
   expect_same_bottle(back, world)
   expect back.is_finished() and not back.is_out()
+}
+
+const before_nicks: [u8] = embed "golden/before_nicks.bottle"
+
+test "a bottle that was kept before the rim could be nicked opens just as it was" {
+  back = opened(before_nicks).0
+  expect back.wax.tally()
+    == Tally { unburned: 22_332_216, burned: 598_094, running: 1_014_070, set: 55_620 }
+  expect back.wax.candle.rim[5..8] == [473_322, 469_848, 474_257] and back.wax.drips.size == 4
+  expect back.dyes == [Dye.ivory] and back.next_dye == :plum
+  expect back.turn == 1.0465845 and back.is_out()
 }
 
 fn small_parcel() -> List<u8> { bytes_of(World.well_used(1, 1)) }

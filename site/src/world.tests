@@ -389,3 +389,26 @@ test "slicing a cold bottle and turning it all the way around leaves its wax as 
 
   expect world.wax == before
 }
+
+// ## Nicking the rim
+
+// This changes if a microgram sets somewhere else.
+fn fingerprint(crust: Crust) -> Int {
+  var sum = 0
+  for site, pile in crust.piles { sum += site * pile.amount }
+  sum
+}
+
+// These figures were taken before the rim could be nicked.
+test "candles that are never nicked burn just as they always have" {
+  set_time_limit(120s)
+  ends = [Steering.alone, :to_the_right, :spinning, :drip_by_drip].map(steering => {
+    world = steered(steering, 3)
+    (world.wax.burned, fingerprint(world.wax.crust))
+  })
+
+  expect ends == [
+    (20_144_308, 8_323_919_052_632), (20_886_422, 8_030_614_910_021),
+    (19_696_389, 8_024_112_567_724), (20_854_888, 7_465_989_987_504),
+  ]
+}
