@@ -4,6 +4,7 @@
 // `post_count` to give theirs.
 import bytes { Bytes }
 import math { tau }
+import shading { modulo }
 import ./sheet
 
 pub const post_count = 24
@@ -29,6 +30,14 @@ pub Candle is Bytes
 
 pub fn angle_of(post: Post) -> F32 { F32(post) * tau / F32(post_count) }
 
+// Halfway between two posts, this is either of them.
+pub fn post_nearest(angle: F32) -> Post {
+  (modulo(angle, tau) / tau * F32(post_count)).round().to_int_clamped(0, post_count) % post_count
+}
+
+expect post_nearest(0.13) == 0 and post_nearest(0.14) == 1 and post_nearest(2.5 * tau) == 12
+expect post_nearest(-0.13) == 0 and post_nearest(-0.14) == 23
+
 // Where on the sheet the top of a post is, if it holds this much wax.
 pub fn y_of(height: Int) -> F32 { sheet.mouth_y - F32(height) / F32(post_per_mm) }
 
@@ -47,6 +56,8 @@ pub fn Candle.floor(self) -> Int { @core / post_count }
 
 // The height of the pool's surface, to compare with a post's.
 pub fn Candle.level(self) -> Int { (@core + @pool) / post_count }
+
+pub fn Candle.height_above_floor(self, post: Post) -> Size { max(@rim[post] - @floor(), 0) }
 
 // Whether no liquid stands more than `bulge` above any part of the rim.
 pub spec fn holds_pool(candle: Candle, bulge: Int) -> Bool {

@@ -2,15 +2,26 @@ import shading { vec2 }
 import ./world { World }
 
 // The last two spread each evening thin, and give each drip a cold track.
-pub type Steering = alone | to_the_right | stripes(notches: Int) | spinning | drip_by_drip
+pub type Steering =
+  | alone
+  | to_the_right
+  | stripes(notches: Int)
+  | nicking(notches: Int)
+  | spinning
+  | drip_by_drip
 
 pub fn steered(steering: Steering, evenings: Int) -> World {
   var world = World(1, :ivory)
   at = if steering == :to_the_right { vec2(90, 30) } else { vec2(0, 140) }
-  if steering != :alone { world.draft.held_at = at }
+  if steering is not :alone | :nicking(_) { world.draft.held_at = at }
   for evening in 0..evenings {
     while world.wax.evening == evening and not (world.is_finished() and world.wax.is_spent()) {
       for _ in 0..20 { world.advance() }
+      if steering is :nicking(notches) {
+        world.nick()
+        world.turn_by(notches)
+      }
+
       if steering == :spinning { world.turn_by(1) }
       if steering == :drip_by_drip and world.wax.drips.is_empty() == world.is_out() {
         world.blow_out_or_light()

@@ -19,6 +19,8 @@ const micrograms_burned_a_second: F32 = 100_000
 // Hot wax deepens the notch that it runs through, so the next spill tends to follow it.
 const scouring = post_per_mm / 8
 
+const nick_depth = 5 * post_per_mm
+
 // `bulge` is how far the pool can rise over the rim before its next spill. The candle's side is
 // melted a few lanes at each step, beginning with `next_lane`.
 pub type Melting { bulge: Bulge = post_per_mm / 2, next_lane: FirstLane = 0, rng: Rng }
@@ -79,6 +81,20 @@ pub fn Melting.step(edit self, edit wax: Wax, lean: Vec2, seconds: F32) {
   }
 }
 
+// Presses one post down into the pool.
+pub fn Melting.nick(edit self, edit wax: Wax, post: Post) {
+  pressed = min(nick_depth, wax.candle.height_above_floor(post))
+  if pressed == 0 { return }
+  wax.melt_rim(post, pressed)
+
+  // A few quick presses take the rim down by more rows than a step looks at.
+  melt_above_rim(edit wax, 0, sheet.wall_lanes, sheet.candle_rows)
+
+  // The candle may be blown out before its next step, so the spill can't wait for that. It doesn't
+  // scour the rim, which has gone as far down as one press may take it.
+  if wax.spill(@bulge) is not none { @vary_bulge() }
+}
+
 // Whether all that has changed is the wax on the candle's side, and the pool.
 spec fn has_only_lost_side(wax: Wax, earlier: Wax) -> Bool {
   wax.evening == earlier.evening
@@ -124,32 +140,41 @@ fn Melting.spill(edit self, edit wax: Wax) {
   claim every k in 0..old wax.drips.size { identical(wax.drips[k], (old wax.drips)[k]) }
 
   spilled = wax.spill(@bulge) else return
-  above_floor = max(wax.candle.rim[spilled.post] - wax.candle.floor(), 0)
-  wax.melt_rim(spilled.post, min(scouring, above_floor))
+  wax.melt_rim(spilled.post, min(scouring, wax.candle.height_above_floor(spilled.post)))
 
   // What's scoured from the notch is too little to spill again.
   prove every height in wax.candle.rim { wax.candle.rim[spilled.post] <= height }
   prove wax.candle.pool == 0 or wax.candle.level() <= wax.candle.rim[spilled.post] + 2 * scouring
+  @vary_bulge()
+}
+
+fn Melting.vary_bulge(edit self) {
   @bulge = post_per_mm / 4 + @rng.below(1 + @rng.below(2 * post_per_mm))
 }
 
 const lanes_melted_a_step = 32
 
-// The rim can't sink by this many rows before a lane's turn comes again.
+// The flame can't sink the rim by this many rows before a lane's turn comes again.
 const rows_melted = 12
 
 fn Melting.melt_side(edit self, edit wax: Wax) {
   claim has_only_lost_side(wax, old wax)
 
+  melt_above_rim(edit wax, @next_lane, lanes_melted_a_step, rows_melted)
+  @next_lane = (@next_lane + lanes_melted_a_step) % sheet.wall_lanes
+}
+
+// Melts what has set on the candle's side, in some lanes and up to some rows above the rim.
+fn melt_above_rim(edit wax: Wax, first_lane: FirstLane, lanes: Size, rows: Size) {
+  claim has_only_lost_side(wax, old wax)
+
   crown = Crown.of(wax.candle)
-  for lane in @next_lane..@next_lane + lanes_melted_a_step {
+  for lane in first_lane..first_lane + lanes {
     invariant has_only_lost_side(wax, old wax)
 
     rim_row = sheet.row_at(crown.rim_y(sheet.middle_of_lane(lane)))
-    for row in max(rim_row - rows_melted, 0)..rim_row {
+    for row in max(rim_row - rows, 0)..rim_row {
       wax.melt_side(CandleSite(sheet.site_at(lane, row)))
     }
   }
-
-  @next_lane = (@next_lane + lanes_melted_a_step) % sheet.wall_lanes
 }

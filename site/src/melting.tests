@@ -44,3 +44,12 @@ test "the last of the candle's side spills as it falls in, and never stands as a
   while wax.crust.weight > 0 { melting.step(edit wax, Vec2.zero(), 1.0 / 60.0) }
   expect wax.candle.unburned() == 0 and wax.candle.pool == 0
 }
+
+test "wax on the candle's side goes into the pool with a nick, however deep that is" {
+  var wax = burned_for(20, direction(candle.angle_of(12))), melting = Melting(1)
+  row = sheet.row_at(Crown.of(wax.candle).rim_y(0)) + 2
+  sites = [sheet.site_at(0, row), sheet.site_at(383, row), sheet.site_at(0, 100)]
+  for site in sites { wax.set(0, site, 100) }
+  for _ in 0..each(1, 3) { melting.nick(edit wax, 0) }
+  expect sites.map(site => wax.crust.piles[site].amount) == [0, 0, 100]
+}

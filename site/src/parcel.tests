@@ -89,7 +89,7 @@ test "a bottle that's kept between two candles stands the next one unlit, in the
 
 test "a whole box takes under 10 MB however it was steered, and comes back finished" {
   set_time_limit(900s)
-  world = steered(each(Steering.alone, :to_the_right, :spinning, :drip_by_drip), 60)
+  world = steered(each(Steering.alone, :to_the_right, :nicking(1), :spinning, :drip_by_drip), 60)
   packed = bytes_of(world)
   expect packed.size < 10_000_000
 
@@ -107,6 +107,14 @@ test "a bottle that was kept before the rim could be nicked opens just as it was
   expect back.wax.candle.rim[5..8] == [473_322, 469_848, 474_257] and back.wax.drips.size == 4
   expect back.dyes == [Dye.ivory] and back.next_dye == :plum
   expect back.turn == 1.0465845 and back.is_out()
+}
+
+test "a bottle that's kept straight after a nick comes back with it" {
+  var world = World.well_used(each(1, 2, 3), 0)
+  world.turn_by(each(0, 6))
+  run_for(edit world, 4)
+  world.nick()
+  expect_same_bottle(opened(bytes_of(world)).0, world)
 }
 
 fn small_parcel() -> List<u8> { bytes_of(World.well_used(1, 1)) }

@@ -2,7 +2,7 @@
 import bytes { Bytes }
 import math { tau }
 import shading { direction, saturate }
-import ./candle { Candle, holds_pool, post_per_mm }
+import ./candle { Candle, Post, holds_pool, post_per_mm }
 import ./crust { Crust, is_layered, preserves }
 import ./draft { Draft, toward }
 import ./drip { Drip }
@@ -66,8 +66,9 @@ pub type World {
       (@phase == :blown_out or @is_waiting) and @wax.burned == old @wax.burned
     }
   }
-  // Only time moves wax. Hurrying, blowing out, turning and slicing leave it as it is.
-  claim every pub method except [advance] { identical(@wax, old @wax) and @dyes == old @dyes }
+  // Only time and a nick move wax. Hurrying, blowing out, turning and slicing leave it as it is.
+  claim every pub method except [advance, nick] { identical(@wax, old @wax) }
+  claim every pub method except [advance] { @dyes == old @dyes }
 
 pub fn World.new(seed: u32, dye: Dye) -> World {
   claim result.dyes == [dye]
@@ -217,6 +218,8 @@ pub fn World.smoke(self) -> F32 {
 
 pub fn World.has_more_candles(self) -> Bool { @dyes.size < candles_in_box }
 
+pub fn World.is_burning(self) -> Bool { @phase == :burning }
+
 // Whether there will be no flame until the visitor asks for one.
 pub fn World.is_out(self) -> Bool { @phase == :blown_out or @is_waiting }
 
@@ -244,6 +247,13 @@ pub fn World.blow_out_or_light(edit self) {
     :blown_out => @enter(:burning)
     :arriving | :spent => @is_waiting = not @is_waiting
   }
+}
+
+// This goes by how the bottle is seen, which lags behind a turn that's been asked for.
+pub fn World.facing_post(self) -> Post { candle.post_nearest(-@turn) }
+
+pub fn World.nick(edit self) {
+  if @is_burning() { @melting.nick(edit @wax, @facing_post()) }
 }
 
 // A positive number carries the bottle's face to the right.

@@ -244,6 +244,7 @@ type Fiddle =
   | puff(i8)
   | turn(i8)
   | blow
+  | nick
   | slice
   | hurry
   | wait(u8)
@@ -256,6 +257,7 @@ fn play(edit world: World, fiddle: Fiddle) {
     :puff(angle) => world.draft.puff(direction(F32(angle)))
     :turn(notches) => world.turn_by(notches)
     :blow => world.blow_out_or_light()
+    :nick => world.nick()
     :slice => world.turn_for_slicing()
     :hurry => world.hurry()
     :wait(steps) => for _ in 0..steps { world.advance() }
@@ -306,6 +308,8 @@ test "a slice has a band for every evening, and the sheet a lane for every icicl
     (:stripes(1), 59),
     (:spinning, 59),
     (:drip_by_drip, 59),
+    (:nicking(0), 59),
+    (:nicking(1), 59),
   )
   var world = steered(steering, evenings)
   expect bands_in_slice(edit world).count(thickness => thickness >= 2) == evenings
@@ -411,4 +415,142 @@ test "candles that are never nicked burn just as they always have" {
     (20_144_308, 8_323_919_052_632), (20_886_422, 8_030_614_910_021),
     (19_696_389, 8_024_112_567_724), (20_854_888, 7_465_989_987_504),
   ]
+}
+
+const pool_per_mm = post_per_mm * candle.post_count
+
+// Both are in millimeters above the pool's floor.
+fn with_level_rim(rim: Size, pool: Size) -> World {
+  var wax = Wax()
+  wax.melt_core(rim * pool_per_mm)
+  wax.burn((rim - pool) * pool_per_mm)
+  World { ..World(1, :ivory), wax, phase: :burning }
+}
+
+// Each post that's lower than a new candle's, and by how many millimeters.
+fn dips(world: World) -> List<(Int, F32)> {
+  List.filled_by(24, post => (post, candle.y_of(world.wax.candle.rim[post]))).filter(it => it.1 > 0)
+}
+
+test "a nick is five millimeters deep, and a deep pool drains down to it" {
+  var world = with_level_rim(7, 6)
+  before = world.wax.tally()
+  world.nick()
+  after = world.wax.tally()
+  expect dips(world) == [(0, 5)] and world.wax.candle.pool == 2 * pool_per_mm
+  expect before.unburned - after.unburned == 40_000 and after.running - before.running == 40_000
+  expect world.wax.drips is [drip] and drip.motion.angle == 0 and drip.motion.y == 5
+}
+
+test "each press deepens a nick, until it's at the pool's floor" {
+  var world = with_level_rim(12, 1)
+  world.nick()
+  expect dips(world) == [(0, 5)] and world.wax.drips.is_empty()
+  world.nick()
+  expect dips(world) == [(0, 10)] and world.wax.drips.is_empty()
+  world.nick()
+  expect dips(world) == [(0, 12)] and world.wax.drips.size == 1
+
+  before = copy world.wax
+  world.nick()
+  expect world.wax == before
+}
+
+test "a nick that leaves another part of the rim lower doesn't take the spill from it" {
+  var world = with_level_rim(12, 5)
+  world.wax.melt_rim(12, 7 * post_per_mm + post_per_mm / 8)
+  world.nick()
+  expect dips(world) == [(0, 5), (12, 7.125)]
+  expect world.wax.drips.map(it => it.motion.angle) == [candle.angle_of(12)]
+  world.nick()
+  expect world.wax.drips.map(it => it.motion.angle) == [candle.angle_of(12), 0]
+}
+
+// How far around from the viewer an angle on the sheet is seen, in posts.
+fn posts_from_front(world: World, angle: F32) -> F32 {
+  sheet.turn_between(0, angle + world.turn).abs() / tau * 24
+}
+
+test "a nick is in the bit that faces the visitor, even while the bottle is turning" (
+  notches: i8,
+  steps: u8,
+) {
+  var turning = World(1, :ivory)
+  turning.turn_by(notches)
+  for _ in 0..steps % 60 { turning.step() }
+
+  var world = World { ..with_level_rim(7, 1), turn: turning.turn, wanted_turn: turning.wanted_turn }
+  world.nick()
+  expect dips(world) is [(post, _)] and posts_from_front(world, candle.angle_of(post)) < 0.501
+}
+
+// A drip that has just spilled hasn't moved yet.
+fn fresh_drip(world: World) -> Drip? { world.wax.drips.last_where(it => it.motion.speed == 0) }
+
+test "a nick in a new candle goes to the floor, and soon a drip runs down the front" {
+  set_time_limit(120s)
+  var world = World(u32(each(0..20)), :ivory)
+  world.turn_by(each(0, 3))
+  while not world.is_burning() { world.step() }
+  run_for(edit world, 4)
+  world.nick()
+  expect world.wax.candle.rim[world.facing_post()] == world.wax.candle.floor()
+
+  for _ in 0..2 * 60 {
+    if fresh_drip(world) is none { world.step() }
+  }
+
+  expect fresh_drip(world) is some(drip) and posts_from_front(world, drip.motion.angle) < 0.01
+  run_for(edit world, 3)
+  expect List.filled_by(sheet.wall_lanes, lane => lane).any(lane => {
+    posts_from_front(world, sheet.middle_of_lane(lane)) < 2
+      and world.wax.crust.piles[sheet.site_at(lane, sheet.row_at(50))].amount > 0
+  })
+}
+
+// In millimeters, below the posts on either side.
+fn depth_at_front(world: World) -> F32 {
+  rim = world.wax.candle.rim
+  F32((rim[23] + rim[1]) / 2 - rim[0]) / F32(post_per_mm)
+}
+
+// For as long as spills run through it, they keep it about a millimeter deep, like any notch.
+test "a nick evens out, well before the candle has gone" {
+  var world = World(u32(each(0..8)), :ivory)
+  run_for(edit world, 15)
+  world.nick()
+  expect depth_at_front(world) > 2
+  while depth_at_front(world) > 0.5 { world.step() }
+  expect world.wax.candle.floor() > 5 * post_per_mm
+}
+
+test "a nick does nothing, then or later, to a candle that's arriving, blown out or gone" {
+  var world = World(1, :ivory)
+  phase = each(Phase.arriving, :blown_out, :spent)
+  if phase == :blown_out {
+    run_for(edit world, 10)
+    world.blow_out_or_light()
+  }
+
+  while world.phase != phase { world.step() }
+  var pressed = copy world
+  pressed.nick()
+  expect pressed.wax == world.wax
+
+  pressed.hurry()
+  world.hurry()
+  run_for(edit pressed, 20)
+  run_for(edit world, 20)
+  expect pressed.wax == world.wax and pressed.is_burning()
+}
+
+test "a hurry goes on through nicks, to the end of its evening" {
+  var world = World(1, :ivory)
+  world.hurry()
+  for _ in 0..5 * 60 {
+    world.nick()
+    world.advance()
+  }
+
+  expect world.dyes.size == 2
 }
