@@ -6,6 +6,7 @@ import shading { Vec2, exp, rgb, vec2 }
 import test_tabs {
   BoundingBox, BrowserTab, TestColor, becomes_true, css, open_blank_tab, open_tab, role, wait,
 }
+import ./candle { post_per_mm }
 import ./commands
 import ./dye { Dye }
 import ./helpers { Steering, steered }
@@ -150,13 +151,13 @@ test "the last candle can wait like any other, and once it has gone there's noth
   expect weights(tab)[0] == 240 and tab.has_text(css(".hint"), how_to_light)
   tab.click("Light")
   wait(30s)
-  expect tab.is_enabled("Blow out")
+  expect tab.is_enabled("Blow out") and tab.is_enabled("Nick the rim")
   expect becomes_true(90s, () => weights(tab) is [0, _, 0, _, _])
   wait(3s)
 
   before = tab.screen()
-  expect tab.is_disabled("Blow out")
-  tab.press("b")
+  expect tab.is_disabled("Blow out") and tab.is_disabled("Nick the rim")
+  for key in ["b", "k"] { tab.press(key) }
   wait(1s)
   expect tab.screen() == before
 }
@@ -438,7 +439,7 @@ test "Blow out, pressed twice between candles, lets the next one light by itself
   for label in ["Light", "Blow out"] {
     tab.press("b")
     wait(100ms)
-    expect tab.is_visible(label) and tab.is_visible("Evening 1")
+    expect tab.is_visible(label) and tab.is_visible("Evening 1") and tab.is_disabled("Nick the rim")
   }
 
   expect becomes_true(30s, () => tab.is_visible("Evening 2"))
@@ -1093,6 +1094,7 @@ test "the controls fit on a phone" {
   tray = tab.bounding_box(css(".tray"))
   expect tray.x >= 0 and tray.x + tray.width <= 360
   expect tray.y > 590 and tray.y + tray.height <= 740
+  expect not tab.overflows_horizontally(css(".tray"))
 }
 
 test "a browser with no GPU is told what's missing" {
@@ -1581,4 +1583,114 @@ test "of three tabs that act at once, one gets the bottles, and none is lost" {
   put_on_table(owner, 1)
   expect owner.is_visible("Evening 4")
     and names_on_shelf(owner) == names([listed.size + 1]) + listed
+}
+
+// ## Nicking the rim
+
+// The page shows no figures for the rim, so this reads the bottle once it's cold and kept.
+fn cold_bottle(tab: BrowserTab) -> World {
+  expect tab.is_visible("Light")
+  wait(30s)
+  (parcel.unpack(kept_bytes(tab, 1)) else panic("it's sound")).0
+}
+
+// In millimeters, below the posts on either side.
+fn depth_at(shown: World, post: Int) -> F64 {
+  rim = shown.wax.candle.rim
+  F64((rim[(post + 23) % 24] + rim[(post + 1) % 24]) / 2 - rim[post]) / F64(post_per_mm)
+}
+
+fn nicks(shown: World) -> List<Int> {
+  List.filled_by(24, post => post).filter(post => depth_at(shown, post) > 1.5)
+}
+
+test "the button nicks the side that has been turned to the front, and the keys go on working" {
+  set_time_limit(600s)
+  tab = open_with_gpu()
+  for key in ["d", "d", "d"] { tab.press(key) }
+  wait(4s)
+  tab.click("Nick the rim")
+  wait(500ms)
+  tab.press("b")
+  wait(200ms)
+  for key in ["a", "a", "a"] { tab.press(key) }
+  kept = cold_bottle(tab)
+  expect nicks(kept) == [18] and kept.turn.abs() < 0.01
+}
+
+test "K deepens a nick when it's pressed again, but not while it's held" {
+  set_time_limit(600s)
+  tab = open_with_gpu()
+
+  // A flame that leans to the back leaves the front tall.
+  point_at(tab, 0, -40)
+  tab.pointer_down()
+  wait(25s)
+  is_held = each(false, true)
+  tab.key_down("k")
+  for _ in 0..3 { tab.key_repeat("k") }
+  tab.key_up("k")
+  if not is_held { tab.press("k") }
+  tab.press("b")
+  depth = depth_at(cold_bottle(tab), 0)
+  expect if is_held { 4.5 < depth <= 5 } else { depth > 8 }
+}
+
+test "K does nothing to a candle that's out, then or when it's lit again" {
+  set_time_limit(600s)
+  tab = first_visit()
+  tab.press("b")
+  (before, figures) = (cold_bottle(tab), weights(tab))
+  expect tab.is_disabled("Nick the rim")
+  tab.press("k")
+  expect cold_bottle(tab).wax.candle == before.wax.candle and weights(tab) == figures
+
+  tab.press("b")
+  wait(500ms)
+  expect tab.is_enabled("Nick the rim")
+  tab.press("b")
+  expect nicks(cold_bottle(tab)) == []
+}
+
+test "K isn't saved up for a flame that's waiting for the GPU to come back" {
+  set_time_limit(600s)
+  tab = first_visit()
+  wait(10s)
+  tab.press("b")
+  wait(200ms)
+  suffer(tab, :lose_gpu)
+  for key in ["b", "k"] { tab.press(key) }
+  expect tab.is_disabled("Nick the rim")
+  expect becomes_true(5s, () => tab.is_enabled("Nick the rim"))
+  tab.press("b")
+  expect nicks(cold_bottle(tab)) == []
+}
+
+test "a nick ends no slice, closer look or hurry" {
+  set_time_limit(600s)
+  tab = open_with_gpu()
+  for key in ["s", "z"] { tab.press(key) }
+  wait(8s)
+  for key in ["k", "b"] { tab.press(key) }
+  expect nicks(cold_bottle(tab)).size == 1
+
+  tab.press("n")
+  wait(300ms)
+  tab.click("Nick the rim")
+  expect becomes_true(6s, () => tab.is_visible("Evening 2"))
+  expect tab.count(css(".legend")) == 1 and tab.is_visible("Sit back")
+}
+
+test "a nick is the same after a reload, and so are the figures" {
+  set_time_limit(600s)
+  tab = open_with_gpu()
+  wait(4s)
+  tab.press("k")
+  wait(each(500ms, 0s))
+  tab.press("b")
+  (before, figures) = (cold_bottle(tab), weights(tab))
+  expect nicks(before) == [0] and figures[4] == 240
+
+  reload(tab)
+  expect cold_bottle(tab).wax.candle == before.wax.candle and weights(tab) == figures
 }

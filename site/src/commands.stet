@@ -17,14 +17,18 @@ pub const all: List<Command<Order>> = [
   Command { id: :zoom, label: "Look closer", keys: "z" },
   Command { id: :turn(-1), label: "Turn left", keys: "a" },
   Command { id: :turn(1), label: "Turn right", keys: "d" },
+  Command { id: :nick, label: "Nick the rim", keys: "k" },
   Command { id: :blow_out_or_light, label: "Blow out or light", keys: "b" },
 ]
 
 pub fn for_key(edit keys: shortcuts.Listener, event: KeyEvent) -> Order? { keys.press(event, all) }
 
-// A key that's held down repeats, and would flip a switch back and forth.
+// A key that's held down repeats, and would flip a switch back and forth, or deepen a nick.
 pub fn run_by_key(wanted: Order, is_repeat: Bool) {
-  if is_repeat and wanted is :slice | :zoom | :blow_out_or_light { return }
+  if is_repeat and wanted is :slice | :zoom | :nick | :blow_out_or_light { return }
+
+  // An order waits while the page loads or has no GPU, and there may be a flame by then.
+  if wanted is :nick and session.status?.is_burning != true { return }
   session.order(wanted)
 }
 

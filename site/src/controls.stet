@@ -62,6 +62,14 @@ view Tools(now: Status) {
       <Icon name={icons.rotate_ccw}/>
     </Tool>
     <Tool
+      label="Nick the rim"
+      disabled={not now.is_burning}
+      data-tip-keys="K"
+      on.click={session.order(:nick)}
+    >
+      <Icon name={icons.pointer}/>
+    </Tool>
+    <Tool
       label={if now.is_out { "Light" } else { "Blow out" }}
       disabled={now.is_finished}
       data-tip-keys="B"

@@ -42,6 +42,7 @@ pub type Order =
   | next_candle
   | puff(Vec2)
   | turn(Int)
+  | nick
   | blow_out_or_light
   | leave(NextBottle, is_sure: Bool)
   | slice
@@ -206,10 +207,11 @@ fn carry_out(
   edit coat: Coat,
   edit camera: Camera,
 ) {
-  // Nothing that the visitor asks for moves or recolors any wax, short of leaving it for another
-  // bottle.
+  // Short of leaving for another bottle, nothing that the visitor asks for recolors any wax, and
+  // only a nick in a burning candle moves any.
   claim if wanted is not :leave(_, _) {
-    identical(world.wax, old world.wax) and world.dyes == old world.dyes
+    (identical(world.wax, old world.wax) or (wanted is :nick and old world.phase == :burning))
+      and world.dyes == old world.dyes
   }
 
   // Only these three can light a candle that's out.
@@ -222,6 +224,7 @@ fn carry_out(
     :next_candle => world.hurry()
     :puff(toward) => world.draft.puff(toward)
     :turn(notches) => world.turn_by(notches)
+    :nick => world.nick()
     :blow_out_or_light => world.blow_out_or_light()
     :leave(next, is_sure) => {
       (world, packer) = await leave(world, packer, next, is_sure) else return

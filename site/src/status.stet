@@ -10,6 +10,7 @@ const micrograms_per_tenth = 100_000
 pub data Status {
   dyes: List<Dye>,
   next_dye: Dye,
+  is_burning: Bool,
   is_out: Bool,
   is_finished: Bool,
   has_more_candles: Bool,
@@ -38,6 +39,7 @@ pub fn Status.of(shown: World, camera: Camera) -> Status {
   Status {
     dyes: shown.dyes,
     next_dye: shown.next_dye,
+    is_burning: shown.is_burning(),
     is_out: shown.is_out(),
     is_finished: shown.is_finished(),
     has_more_candles: shown.has_more_candles(),
