@@ -1590,6 +1590,7 @@ test "of three tabs that act at once, one gets the bottles, and none is lost" {
 // The page shows no figures for the rim, so this reads the bottle once it's cold and kept.
 fn cold_bottle(tab: BrowserTab) -> World {
   expect tab.is_visible("Light")
+  tab.set_gpu_drawing(false)
   wait(30s)
   (parcel.unpack(kept_bytes(tab, 1)) else panic("it's sound")).0
 }
@@ -1604,18 +1605,43 @@ fn nicks(shown: World) -> List<Int> {
   List.filled_by(24, post => post).filter(post => depth_at(shown, post) > 1.5)
 }
 
-test "the button nicks the side that has been turned to the front, and the keys go on working" {
+// Whether a column of the enlarged candle has a pixel that's far darker than its last.
+fn has_shadow(tab: BrowserTab, x: F64, from_y: Int, to_y: Int) -> Bool {
+  column = enlarged_column(tab, x, from_y, to_y).map(brightness)
+  column.any(it => it + 80 < column[column.size - 1])
+}
+
+// Which of the left, the front and the right show a nick, four seconds or so into a visit.
+fn dips_in_sight(tab: BrowserTab) -> List<F64> {
+  [-10.0, -1.0, 10.0].filter(x => has_shadow(tab, x, 7, 14))
+}
+
+test "K makes a dip at the front that can be seen at once, and a drip runs down from it" {
   set_time_limit(600s)
-  tab = open_with_gpu()
+  tab = open_enlarged()
+  watch(tab, 3800ms)
+  expect dips_in_sight(tab) == [] and not has_shadow(tab, -1, 16, 48)
+  tab.press("k")
+  wait(100ms)
+  expect dips_in_sight(tab) == [-1]
+  watch(tab, 700ms)
+  expect has_shadow(tab, -1, 16, 48) and weights(tab)[4] == 240
+}
+
+test "the button nicks the side that has been turned to the front, and the dip turns with it" {
+  set_time_limit(600s)
+  tab = open_enlarged()
   for key in ["d", "d", "d"] { tab.press(key) }
   wait(4s)
   tab.click("Nick the rim")
   wait(500ms)
   tab.press("b")
-  wait(200ms)
+  watch(tab, 1s)
+  expect dips_in_sight(tab) == [-1]
+
   for key in ["a", "a", "a"] { tab.press(key) }
-  kept = cold_bottle(tab)
-  expect nicks(kept) == [18] and kept.turn.abs() < 0.01
+  watch(tab, 2s)
+  expect dips_in_sight(tab) == [-10] and nicks(cold_bottle(tab)) == [18]
 }
 
 test "K deepens a nick when it's pressed again, but not while it's held" {
@@ -1683,7 +1709,7 @@ test "a nick ends no slice, closer look or hurry" {
 
 test "a nick is the same after a reload, and so are the figures" {
   set_time_limit(600s)
-  tab = open_with_gpu()
+  tab = open_enlarged()
   wait(4s)
   tab.press("k")
   wait(each(500ms, 0s))
@@ -1692,5 +1718,7 @@ test "a nick is the same after a reload, and so are the figures" {
   expect nicks(before) == [0] and figures[4] == 240
 
   reload(tab)
+  watch(tab, 1s)
+  expect dips_in_sight(tab) == [-1]
   expect cold_bottle(tab).wax.candle == before.wax.candle and weights(tab) == figures
 }

@@ -16,7 +16,9 @@ pub fn color_at(seen_at: Vec2, stage: Stage) -> Rgba {
   below_far_rim = at.y - stage.rim_y(pi - facing)
   inside = min(radius - at.x.abs(), min(below_far_rim, stage.rim_y(facing) + 8 - at.y))
   from_wick = at - vec2(0, stage.crown.pool_y)
-  hollow = hollow_color(from_wick, below_far_rim, stage).opaque() * stage.coverage(inside)
+  hollow = shaded_by_nick(hollow_color(from_wick, below_far_rim, stage), at.y, facing, stage)
+      .opaque()
+    * stage.coverage(inside)
   wick = wick_color(from_wick, stage)
   hollow.mix(wick.rgb().opaque(), wick.a) * stage.presence
 }
@@ -33,6 +35,13 @@ fn hollow_color(from_wick: Vec2, below_rim: F32, stage: Stage) -> Rgb {
 
   // On the near side, all that shows through a notch is wax on its way out.
   rim.mix(pool, max(smoothstep(0.95, 0.87, out), smoothstep(0, 2, from_wick.y)))
+}
+
+// What shows through a nick in the near rim lies in its shadow.
+fn shaded_by_nick(color: Rgb, y: F32, facing: F32, stage: Stage) -> Rgb {
+  depth = stage.nick_depth(facing)
+  into_nick = min(y - (stage.rim_y(facing) - depth), depth)
+  color.mix(color * candlelight * 0.09, smoothstep(0, 1, into_nick))
 }
 
 // The wick curls over, and its tip glows.

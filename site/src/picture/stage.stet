@@ -9,6 +9,7 @@ import ../crown { Crown }
 import ../sheet
 import ../slice
 import ../world { World }
+import ./dents
 
 pub const candlelight = rgb(1, 0.66, 0.34)
 pub const lamplight = rgb(1, 0.86, 0.7)
@@ -19,7 +20,8 @@ pub const tilt: F32 = 0.3
 
 // `pixel` is a pixel's width in millimeters. `glow` is the flame's brightness, which flickers
 // around 1 while it burns. As a new candle is lowered, its `lift` falls to 0 millimeters and its
-// `presence` rises to 1. The bottle is cut open above `knife_y`.
+// `presence` rises to 1. The bottle is cut open above `knife_y`. `unnicked` is the `crown` with
+// its nicks filled in.
 pub data Stage {
   view: Camera2d,
   pixel: F32,
@@ -30,6 +32,7 @@ pub data Stage {
   lean: Vec2,
   smoke: F32,
   crown: Crown,
+  unnicked: Crown,
   dye: Rgb,
   lift: F32,
   presence: F32,
@@ -39,6 +42,7 @@ pub data Stage {
 pub fn Stage.of(shown: World, view: Camera2d, rows: Int, knife_y: F32) -> Stage {
   lean = shown.draft.lean
   flicker = (noise(vec2(shown.time() * 7, 0)) - 0.5) * (0.08 + 0.25 * lean.length_squared())
+  top = Crown.of(shown.wax.candle)
   Stage {
     view,
     knife_y,
@@ -49,7 +53,8 @@ pub fn Stage.of(shown: World, view: Camera2d, rows: Int, knife_y: F32) -> Stage 
     glow: shown.flame * (1 + flicker),
     lean,
     smoke: shown.smoke(),
-    crown: Crown.of(shown.wax.candle),
+    crown: dents.widened(top, shown.turn),
+    unnicked: dents.filled(top),
     dye: shown.dye().color(),
     lift: 30 * (1 - shown.arrival()).powi(3),
     presence: smoothstep(
@@ -63,6 +68,11 @@ pub fn Stage.of(shown: World, view: Camera2d, rows: Int, knife_y: F32) -> Stage 
 // Where the rim is in the picture, at this angle from the viewer.
 pub fn Stage.rim_y(self, facing: F32) -> F32 {
   @crown.rim_y(facing - @turn) + tilt * candle.radius * facing.cos()
+}
+
+// How far a nick has lowered the rim, at this angle from the viewer.
+pub fn Stage.nick_depth(self, facing: F32) -> F32 {
+  @crown.rim_y(facing - @turn) - @unnicked.rim_y(facing - @turn)
 }
 
 // Things that stand nearer to the viewer meet the cloth lower in the picture, by this much for each
