@@ -41,7 +41,7 @@ pub fn Melting.restored(kept: KeptMelting) -> Melting {
   Melting { bulge: kept.bulge, next_lane: kept.next_lane, rng: random.new(kept.seed) }
 }
 
-spec fn is_at_lowest_post(drip: Drip, burning: Candle) -> Bool {
+pub spec fn is_at_lowest_post(drip: Drip, burning: Candle) -> Bool {
   any post in 0..post_count {
     identical(drip.motion.angle, candle.angle_of(post))
       and every height in burning.rim { burning.rim[post] <= height }
@@ -81,8 +81,26 @@ pub fn Melting.step(edit self, edit wax: Wax, lean: Vec2, seconds: F32) {
   }
 }
 
+// Whether just this post has gone down, by five millimeters or to the floor if that was nearer.
+pub spec fn is_nicked(now: Candle, earlier: Candle, post: Post) -> Bool {
+  height = earlier.rim[post]
+  now.core == earlier.core
+    and now.rim[post] == max(height - 5 * post_per_mm, min(height, earlier.core / post_count))
+    and every other in 0..post_count { other == post or now.rim[other] == earlier.rim[other] }
+}
+
 // Presses one post down into the pool.
 pub fn Melting.nick(edit self, edit wax: Wax, post: Post) {
+  claim is_nicked(wax.candle, old wax.candle, post)
+  claim preserves(wax.crust, old wax.crust, wax.evening)
+  claim wax.evening == old wax.evening and wax.burned == old wax.burned
+
+  // The pool stays within what its rim can hold, and any new drip is at the lowest post.
+  claim holds_pool(wax.candle, @bulge) or identical(wax, old wax)
+  claim every k in old wax.drips.size..wax.drips.size {
+    is_at_lowest_post(wax.drips[k], wax.candle)
+  }
+
   pressed = min(nick_depth, wax.candle.height_above_floor(post))
   if pressed == 0 { return }
   wax.melt_rim(post, pressed)
@@ -92,7 +110,11 @@ pub fn Melting.nick(edit self, edit wax: Wax, post: Post) {
 
   // The candle may be blown out before its next step, so the spill can't wait for that. It doesn't
   // scour the rim, which has gone as far down as one press may take it.
-  if wax.spill(@bulge) is not none { @vary_bulge() }
+  if wax.spill(@bulge) is none { return }
+
+  // The pool has drained, so it's within whatever bulge comes next.
+  prove holds_pool(wax.candle, 0)
+  @vary_bulge()
 }
 
 // Whether all that has changed is the wax on the candle's side, and the pool.

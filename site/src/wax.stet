@@ -125,6 +125,7 @@ pub fn Wax.spill(edit self, bulge: Bulge) -> Spill? {
   // It spills just when it stands too high, and no liquid is left towering over a gap.
   claim (result is none) == holds_pool(old @candle, bulge)
   claim holds_pool(@candle, bulge)
+  claim if result is not none { holds_pool(@candle, 0) }
 
   spilled = try @candle.spill(bulge)
   motion = Motion.over_rim(spilled.post, @candle.rim[spilled.post])

@@ -9,7 +9,7 @@ import ./drip { Drip }
 import ./dye { Dye }
 import ./flow { Flow }
 import ./icicles { Icicles, keeps_roots }
-import ./melting { KeptMelting, Melting }
+import ./melting { KeptMelting, Melting, is_at_lowest_post, is_nicked }
 import ./sheet
 import ./slice
 import ./tracks { Tracks, WetSite }
@@ -253,6 +253,24 @@ pub fn World.blow_out_or_light(edit self) {
 pub fn World.facing_post(self) -> Post { candle.post_nearest(-@turn) }
 
 pub fn World.nick(edit self) {
+  claim if old @phase == :burning {
+    is_nicked(@wax.candle, old @wax.candle, old @facing_post())
+  } else {
+    identical(self, old self)
+  }
+
+  // It never leaves a hole under the pool, or starts a drip anywhere but at the lowest point.
+  claim every post, height in @wax.candle.rim {
+    height == (old @wax.candle.rim)[post] or height >= @wax.candle.floor()
+  }
+
+  claim every k in old @wax.drips.size..@wax.drips.size {
+    is_at_lowest_post(@wax.drips[k], @wax.candle)
+  }
+
+  // It burns nothing, and ends neither the flame nor a hurry.
+  claim @wax.burned == old @wax.burned and @phase == old @phase and @is_hurrying == old @is_hurrying
+
   if @is_burning() { @melting.nick(edit @wax, @facing_post()) }
 }
 
