@@ -56,6 +56,7 @@ The picture doesn't wait for the disk, except as a bottle leaves the table, sinc
 
 - **Two pieces of wax may share a place.** The wall and each icicle keep their wax apart, so a growing puddle or icicle can spread into its neighbor, the wall or the glass, and the wall can spread over an icicle. That's about 1% of the set wax after three evenings, 3 to 6% after twenty, and 7 to 11% after a box. No drop falls through set wax. The cut shows the older wax where they overlap, so the later looks smaller than it weighs.
 - **A blown-out candle's pool stays liquid,** so about half a gram counts as Running for as long as the flame is out.
+- **A nick isn't drawn to scale.** The rim is rounded off, so a nick looks three quarters as deep as it is. It's given a shadow, and is widened when it's turned to the side, so that it shows. The picture goes by the rim's shape, so that begins at a depth of about a millimeter and a half, which a notch that spills have worn may just reach.
 - **The shelf looks its bottles over at each visit,** which takes about half a second for each whole box. Until then an entry has only its name and its buttons.
 - **A new tab waits for a write that an older one has begun,** so it stays blank if the browser has frozen that tab in the middle of one.
 - **If the record of the names is damaged,** the newest bottle comes to the table, and names go on from that one's. So the name of a later one that was thrown away could come again.
@@ -86,11 +87,12 @@ Wax is counted in whole micrograms, and a candle weighs 24 grams. These are prov
 
 - **All wax is unburned, burned, running or set, and the total never drifts.** It's always 24 grams for each candle so far, with the pool counted as running. The burned weight never falls, and the unburned weight rises only with a new candle. (wax.stet, world.stet)
 - **The page's four figures are those weights, and add up.** Unburned and Burned are rounded down to a tenth of a gram, and Set is rounded up. Running takes up the difference, so it's never negative and is less than 0.2 grams off. Printing each beside its label is only tested. (status.stet)
-- **The pool spills at the lowest point of its rim.** It's checked at every step in which the candle burns, and spills just when it stands higher over the rim than surface tension allows. That varies from spill to spill, but the pool never stands more than 2.25 millimeters above any part of the rim. It drains down to the lowest point unless it runs dry first, and the drip starts at that post of the rim. Wax leaves the candle in no other way but by burning. That the picture has the drip and the notch in the same place is only tested. (candle.stet, wax.stet, melting.stet, world.stet)
+- **The pool spills at the lowest point of its rim.** It's checked at every step in which the candle burns and at every nick, and spills just when it stands higher over the rim than surface tension allows. That varies from spill to spill, but the pool never stands more than 2.25 millimeters above any part of the rim. It drains down to the lowest point unless it runs dry first, and the drip starts at that post of the rim. Wax leaves the candle in no other way but by burning. That the picture has the drip and the notch in the same place is only tested. (candle.stet, wax.stet, melting.stet, world.stet)
 - **Wax that has set below the candle stays put.** All of it stays at the same site and depth, in the same evening's layer, and no icicle's root moves. So at each site, later wax lies over it. Nothing proves that two sites don't overlap, and some do (see Limits). New wax joins the present evening's layer, so a finished evening's band keeps its place and its thickness. Wax on the candle's own side may melt again, and all of it has by the step in which the candle goes. (crust.stet, icicles.stet, melting.stet, world.stet)
 - **Each evening has one color, which never changes.** It's the one that was next when its candle came. That the buttons pick it, and that the picture paints with it, are only tested. (world.stet)
 - **Layers lie in order, and a band has just its evening's wax.** At every site, older wax is nearer the glass. The rings that a slice is drawn from come from the world's own wax, and cover every place along each cut and every evening. An evening's two rings are at the two ends of its layer, and are the same where it left no wax. Choosing where to cut, and turning amounts into millimeters and pixels, are only tested. (crust.stet, slice.stet, picture/section.stet)
-- **Only time moves wax.** Slicing, turning, looking closer, puffing, picking a color, hurrying and blowing out change no wax, weight or evening's color at the time, though they may steer the drips that follow. That covers every order from a button or a key but those that bring another bottle to the table. That the page does nothing else to the world between its steps, except to blow it out for another tab, is only tested. (world.stet, session.stet)
+- **A nick lowers just one of the rim's 24 posts,** by five millimeters, or to the pool's floor if that's nearer. It never goes below the floor, burns nothing, and ends neither the flame nor a hurry. When no candle is burning, it changes nothing at all. That the post is the one that faces the visitor, and that the button and K give that order, are only tested. (melting.stet, world.stet)
+- **Only time and a nick move wax.** Slicing, turning, looking closer, puffing, picking a color, hurrying and blowing out change no wax, weight or evening's color at the time, though they may steer the drips that follow. That covers every order from a button or a key but a nick in a burning candle, and those that bring another bottle to the table. That the page does nothing else to the world between its steps, except to blow it out for another tab, is only tested. (world.stet, session.stet)
 - **After Blow out, no more wax burns** until the visitor lights the candle, asks for the next or leaves it for another bottle. Until the box's last candle has gone, Blow out always leaves the candle out, and Light always undoes that. That the flame then comes back, that a hurry stops, and that the button and B give those orders, are only tested. (world.stet, session.stet)
 - **A packed bottle unpacks exactly as it was,** with every microgram in the same state, place and evening's layer, and with the same colors, next color, icicles, time and turn. That takes two things for granted, which are only tested: that the finished evenings which a packer remembers are still the bottle's, and that no drip is on an icicle that isn't there. Storing the bytes, and when that's done, are only tested. (parcel.stet, stratum.stet, world.stet)
 - **Whatever is unpacked keeps every rule of the wax, and its candle is out or its box is finished.** Any bytes either give such a bottle or are refused, unless the page panics. So one that's out burns nothing until it's lit or the next candle is asked for. That a changed or missing byte is refused is only tested. (parcel.stet, world.stet, wax.stet)
@@ -102,8 +104,10 @@ The proofs are about calls that return. Indexes and sums that aren't proved safe
 These are only tested:
 
 - All that's said above of reloads, a full shelf, a browser that won't store, two tabs and the shelf's buttons. A bottle that's away doesn't change, and a reload loses under ten seconds.
-- A whole box takes under 10 MB, when it's steered in four ways.
+- A whole box takes under 10 MB, when it's steered in five ways.
 - The rim gives way on the side that the flame leans to, and the flame leans toward the wax that's under the pointer.
+- A nick can be seen at the front and at the side, lets a drip down the front, melts the wax on the candle's side above it, evens out, and outlasts a reload. It ends no slice or closer look, and its button is disabled when there's no flame.
+- Candles that are never nicked burn to the microgram as they did before there were nicks, over three evenings that are steered in four ways. A bottle that was kept then still opens as it was.
 - All that's said above of a resting pointer, fingers, held keys and a lost GPU.
 - No drip is ever higher than it was a step before, and two that run together do so at the lower one.
 - A drip's wax sets where the drip is, whether in a trail, a bead, an icicle or a puddle. That's tried on single drips on a bare bottle.
@@ -112,7 +116,7 @@ These are only tested:
 - Wax hangs from the shoulder, to the end of a box, and puddles on the table. No drop falls through set wax. There's room for 320 icicles, and no box has been seen to make more than 272.
 - Later evenings never paint over wax that's in the upright cut.
 - Evenings end, through a whole box and under random fiddling.
-- Every finished evening is at least two millimeters thick somewhere in the slice. That's tried on whole boxes that are steered in five ways, and on random steering.
+- Every finished evening is at least two millimeters thick somewhere in the slice. That's tried on whole boxes that are steered in seven ways, and on random steering.
 - Sitting back, the whole bottle and its wax are in sight. That's worked out for five mounds, up to a whole box, at all twelve turns in 156 sizes of window, from a phone's up. In three sizes it's followed at every frame of a hurried box, with the glide, and read from pixels on four sides. Looking closer, the flame and the candle are in sight.
 - The slice is clear of the words and controls in five sizes of window, and stays in view as the bottle turns. The words' contrast is worked out from the style sheet, and not from pixels.
 - The picture and the page's text. Tests look at pixels for the room, the bottle, the candle, its pool, the wick and its ember, the flame, smoke, dust, running and set wax, an icicle, a falling drop, a puddle, the hot wire and the slice. The page has only been run on a software GPU.
