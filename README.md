@@ -50,6 +50,8 @@ These were measured in Chromium on four cores, with a software GPU, over a box t
 | Packing it, in one frame | 23 ms, and 59 at most | 100 ms |
 | Making its file, between later frames | 13 ms, and 30 at most | 100 ms |
 
+A box that's nicked and turned all the way through spreads its wax wider, and has taken up to 7.5 MB.
+
 The picture doesn't wait for the disk, except as a bottle leaves the table, since the page has to know whether to ask. From a whole box's last frame to a new bottle's first, that took 80 to 140 ms.
 
 ## Limits
