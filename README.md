@@ -85,25 +85,34 @@ These limits are left:
 
 ## The rules
 
-Wax is counted in whole micrograms, and a candle weighs 24 grams. These are proved. Most are claims on the types Wax and World, so they cover any method that's added later.
+Wax is counted in whole micrograms, and a candle weighs 24 grams. The rim is a ring of 24 posts. Wax sets at sites, which are tiny patches of the candle, the bottle or an icicle.
 
-- **All wax is unburned, burned, running or set, and the total never drifts.** It's always 24 grams for each candle so far, with the pool counted as running. The burned weight never falls, and the unburned weight rises only with a new candle. (wax.stet, world.stet)
-- **The page's four figures are those weights, and add up.** Unburned and Burned are rounded down to a tenth of a gram, and Set is rounded up. Running takes up the difference, so it's never negative and is less than 0.2 grams off. Printing each beside its label is only tested. (status.stet)
-- **The pool spills at the lowest point of its rim.** It's checked at every step in which the candle burns and at every nick, and spills just when it stands higher over the rim than surface tension allows. That varies from spill to spill, but the pool never stands more than 2.25 millimeters above any part of the rim. It drains down to the lowest point unless it runs dry first, and the drip starts at that post of the rim. Wax leaves the candle in no other way but by burning. That the picture has the drip and the notch in the same place is only tested. (candle.stet, wax.stet, melting.stet, world.stet)
-- **Wax that has set below the candle stays put.** All of it stays at the same site and depth, in the same evening's layer, and no icicle's root moves. So at each site, later wax lies over it. Nothing proves that two sites don't overlap, and some do (see Limits). New wax joins the present evening's layer, so a finished evening's band keeps its place and its thickness. Wax on the candle's own side may melt again, and all of it has by the step in which the candle goes. (crust.stet, icicles.stet, melting.stet, world.stet)
-- **Each evening has one color, which never changes.** It's the one that was next when its candle came. That the buttons pick it, and that the picture paints with it, are only tested. (world.stet)
-- **Layers lie in order, and a band has just its evening's wax.** At every site, older wax is nearer the glass. The rings that a slice is drawn from come from the world's own wax, and cover every place along each cut and every evening. An evening's two rings are at the two ends of its layer, and are the same where it left no wax. Choosing where to cut, and turning amounts into millimeters and pixels, are only tested. (crust.stet, slice.stet, picture/section.stet)
-- **A nick lowers just one of the rim's 24 posts,** by five millimeters, or to the pool's floor if that's nearer. It never goes below the floor, burns nothing, and ends neither the flame nor a hurry. When no candle is burning, it changes nothing at all. That the post is the one that faces the visitor, and that the button and K give that order, are only tested. (melting.stet, world.stet)
-- **Only time and a nick move wax.** Slicing, turning, looking closer, puffing, picking a color, hurrying and blowing out change no wax, weight or evening's color at the time, though they may steer the drips that follow. That covers every order from a button or a key but a nick in a burning candle, and those that bring another bottle to the table. That the page does nothing else to the world between its steps, except to blow it out for another tab, is only tested. (world.stet, session.stet)
-- **After Blow out, no more wax burns** until the visitor lights the candle, asks for the next or leaves it for another bottle. Until the box's last candle has gone, Blow out always leaves the candle out, and Light always undoes that. That the flame then comes back, that a hurry stops, and that the button and B give those orders, are only tested. (world.stet, session.stet)
-- **A packed bottle unpacks exactly as it was,** with every microgram in the same state, place and evening's layer, and with the same colors, next color, icicles, time and turn. That takes two things for granted, which are only tested: that the finished evenings which a packer remembers are still the bottle's, and that no drip is on an icicle that isn't there. Storing the bytes, and when that's done, are only tested. (parcel.stet, stratum.stet, world.stet)
-- **Whatever is unpacked keeps every rule of the wax, and its candle is out or its box is finished.** Any bytes either give such a bottle or are refused, unless the page panics. So one that's out burns nothing until it's lit or the next candle is asked for. That a changed or missing byte is refused is only tested. (parcel.stet, world.stet, wax.stet)
-- **The shelf's list loses a bottle only when it's thrown away, never grows past twelve, and gives out each name once.** In the browser's storage, a bottle is erased only by way of Throw away and after a question has been answered with yes, and is written only after the tab has found that it has the bottles. That it's the right bottle each time, and that the names outlast a reload, are only tested. (shelf.stet, app.stet)
-- **The picture's copy of the set wax misses no change.** Each site whose amount has changed gets a patch for the GPU. What's in a patch, and sending it, are only tested. (picture/coat.stet)
+These are proved, except where a rule says otherwise. Most are claims on the types Wax and World, so they cover any method that's added later.
 
-The proofs are about calls that return. Indexes and sums that aren't proved safe are checked as the program runs, so it may panic, and nothing proves that it can't. Nor do they say that a candle burns down, that a drip runs downhill, or that its wax sets where the drip is.
+- **All wax is unburned, burned, running or set, and the total never drifts.** It's always 24 grams for each candle so far, with the pool counted as running. As a bottle burns, the burned weight never falls, and the unburned weight rises only with a new candle. (wax.stet, world.stet)
+- **The page's four figures are those weights, and add up.** Unburned and Burned are rounded down to a tenth of a gram, and Set is rounded up. Running takes up the difference, so it's never negative and is less than 0.2 grams off. (status.stet)
+- **The pool spills at the lowest point of its rim,** and the drip starts there. While the candle burns, the pool spills as soon as it stands too high over that point, which is never more than 2.25 millimeters. It drains down to that point, unless it runs dry first. Wax leaves the candle only by a spill or by burning. (candle.stet, wax.stet, melting.stet, world.stet)
+- **Wax that has set below the candle stays put.** It keeps its site, its depth and its evening, and no icicle moves. Later wax at the same site lies over it, so a finished evening's layer keeps its place and its thickness. It isn't proved that later wax goes around it, and wax at two sites can overlap (see Limits). Wax on the candle's own side may melt again, and all of it has when the candle goes. (crust.stet, icicles.stet, melting.stet, world.stet)
+- **Each evening has one color, which never changes.** It's the one that was next when its candle came. (world.stet)
+- **Layers lie in order, and a band in the slice has just its evening's wax.** At every site, older wax is nearer the glass. All along each cut, an evening's band begins and ends where its wax does, and has no width where it left none. Choosing where to cut, and turning weights into millimeters, are only tested. (crust.stet, slice.stet, picture/section.stet)
+- **A nick lowers just one post,** by five millimeters, or to the pool's floor if that's nearer. It burns nothing, and ends neither the flame nor a hurry. When no candle is burning, it changes nothing at all. That it's the post that faces the visitor is only tested. The next drip needn't start there, since another post may be lower. (melting.stet, world.stet)
+- **Only time and a nick move wax.** Slicing, turning, looking closer, puffing, picking a color, hurrying and blowing out change no wax, weight or evening's color at the time, though they may steer the drips that follow. (world.stet, session.stet)
+- **After Blow out, no more wax burns** until the visitor lights the candle, asks for the next or leaves it for another bottle. Until the box's last candle has gone, Blow out always leaves the candle out, and Light always undoes that. That the flame then comes back, and that a hurry stops, are only tested. (world.stet, session.stet)
+- **A bottle that's packed into bytes unpacks with its wax exactly as it was.** Every microgram is in the same state, place and evening's layer, and the colors, next color, icicles, time and turn are the same. The proof assumes two things that are only tested: that the finished evenings, which are packed once and reused, belong to this bottle, and that any icicle that a drip is on exists. (parcel.stet, stratum.stet, world.stet)
+- **Any bottle that opens keeps the rules of the wax, and its candle is out or its box is finished.** That holds even for damaged bytes. That a changed or missing byte is noticed and refused is only tested. (parcel.stet, world.stet, wax.stet)
+- **The shelf loses a bottle only when it's thrown away, never grows past twelve, and gives out each name once.** This is proved only for the list that the page holds in memory. That list is read afresh at each visit and by Use them here, and it's only tested that the bottles and their names outlast that. (shelf.stet)
+- **A kept bottle is erased only by Throw away, after a yes,** and is written only after the tab has checked that it has the bottles. This is proved of the page's one way to erase a bottle and its one way to write one. It's only tested that they get the right bottle, and that nothing else harms what's stored. (app.stet)
+- **The picture gets an update for every site whose amount of set wax has changed.** What's in an update, and sending it to the GPU, are only tested. (picture/coat.stet)
 
-These are only tested:
+These gaps are shared by the rules above:
+
+- **The controls.** It's only tested that each button and key does what it's named for, and that the page doesn't change the bottle in some other way.
+- **What's shown.** It's only tested that each figure is beside its label, and that the picture has the right colors, and has the bands, drips and notches in the right places.
+- **Keeping.** It's only tested that a bottle is stored at all, and when. A reload goes back to the last copy, so the figures can go back by a few seconds.
+- **Panics.** The proofs are about calls that return. Indexes and sums that aren't proved safe are checked as the program runs, so it may panic.
+- **Movement.** Nothing proves that a candle burns down, that a drip runs downhill, or that its wax sets where the drip is.
+
+These, too, are only tested:
 
 - All that's said above of reloads, a full shelf, a browser that won't store, two tabs and the shelf's buttons. A bottle that's away doesn't change, and a reload loses under ten seconds.
 - A whole box takes under 10 MB, when it's steered in five ways.
