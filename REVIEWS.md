@@ -32,3 +32,39 @@ Each of these may be deliberate, but could hurt a user.
 - **Two waits show only a blank page.** `?evenings=20` took 7 seconds. A new tab stayed blank for as long as I kept an older one paused in a write, which was 20 seconds.
 
 I also saw these, which seem harmless: a blown-out pool stays Running, and a thrown-away name comes again if the ledger is lost. In the ticket's case 1, K four seconds after the page opens stops short of the floor for 6 seeds of 300, though the drip still starts at the front.
+
+## 2027-01-09, a second review, at 0e1ea31
+
+I found four more small bugs. None loses a kept bottle, and I found no fault in the account of the wax. I didn't try the two above again.
+
+In the built page, in Chromium with a software GPU, I tried an emulated touch screen in 18 sizes, windows from one pixel to 9,000 wide, high contrast, held Enter, other keyboard layouts, odd addresses, a tab opened in the background, blocked storage, a crashed GPU process, and five restarts after killing the browser. I put twelve whole boxes on the shelf, and looked at one cut and uncut. Keeping an 8 MB box fifty times used no more memory or disk as it went on.
+
+Off the page, 52,000 opening bottles each began on the right evening, with a flame. Bottles whose clocks were up to a year old burned as usual. I burned 84 whole boxes in 14 ways, with drafts, spinning, hurrying and nicks. Each ended, opened again, took about 8 MB or less, and had a band of at least 2.6 mm for every evening. Some made 288 icicles, which is over README.md's 272 but within the room for 320.
+
+### Bugs
+
+1. **`?evenings=` breaks the page if the address has a name and password, and each try takes a place on the shelf.**
+   - Input: open `http://me:pw@127.0.0.1:PORT/?evenings=1`, like a link to a site that's behind a password. Reload twice.
+   - Right: Evening 2 burns, `evenings` leaves the address, and the reloads return to that one bottle, as README.md says. The same address works without `?evenings=1`.
+   - Seen, all three times: only "Something went wrong", with no bottle or controls, and `evenings` still in the address. Afterward the shelf had Bottles 1, 2 and 3, none of which had been shown.
+2. **The controls don't fit a small phone that has a touch screen.**
+   - Input: open the page at 320 by 568, with touch emulated (DevTools, `Emulation.setTouchEmulationEnabled`). The buttons are larger then than with a mouse.
+   - Right: all the controls are in the window. The ticket says "The controls still fit a phone", and the tests count this size as one. They do fit with a mouse, or with Nick the rim hidden.
+   - Seen: the tray runs 20 pixels past the right edge. The Shelf button loses 8 of its 44 pixels, though it can still be tapped. The tray overflows at any width up to 340.
+3. **On that phone's side, the controls cover the slice's hint.**
+   - Input: burn a whole box, and press Slice at 568 by 320, with touch emulated.
+   - Right: the words can be read, as they can with a mouse. The slice's ticket says that they "must be readable in every view".
+   - Seen: the hint's last line is behind the tray and Next candle, and can hardly be read. At 21 evenings it's clear.
+4. **A speck of flame stays when there's no flame.**
+   - Input: at 1100 by 700, press Z and B, and wait ten seconds. Or let a box finish, and look above the bottle's mouth.
+   - Right: nothing is alight once the smoke and the ember have gone.
+   - Seen: a bright speck of two or three pixels lies beside the cold wick. After a box it hangs in the air over the empty bottle, also after a reload and in the slice.
+
+### For the owner to decide
+
+- **While one finger holds the flame, another can't press a button.** On an emulated touch screen, Blow out, Nick the rim and Turn right each got the touch, but no click. That's the browser's way, but it means that a phone can't steer and nick at once, as a mouse and K can.
+- **A nick can't be seen while slicing.** On a first visit at 1100 by 700, press S and then K. The rim is far above the top of the window. The ticket says both "I can see the dip" and that it works while slicing.
+- **With high contrast on, the colors can't be told apart.** Under `forced-colors`, the eight candles that aren't picked are all white, and so is the slice's legend. Their tooltips are all that's left to go by.
+- **The letter keys go by the letter, and not the key.** With a Russian layout, the B key did nothing. Nor did Shift and B, though Caps Lock works.
+- **A bottle that `?evenings=` starts in a background tab can be dropped without a question.** Open `?evenings=6` in the background, press Use them here in the first tab, and then go to the second. It shows Evening 7, which was never kept and doesn't say so. Use them here replaces it at once.
+- **The browser isn't asked to keep the shelf for good.** `navigator.storage.persisted()` is false, so it may empty the shelf by itself, as when the disk is low. I didn't see that happen. README.md warns only of clearing the data.
