@@ -5,7 +5,10 @@
 
 It takes about six minutes. The GPU is drawn in software, so each pass is cut down to one pixel.
 """
-import functools, http.server, json, os, statistics, subprocess, sys, tempfile, threading, time
+import json, pathlib, statistics, sys, time
+
+sys.path.insert(0, str(pathlib.Path(__file__).resolve().parents[1] / "test"))
+from chromium import fresh_browser
 
 # Keeping takes two goes. One ends a frame, and is timed from when that last measures the page until
 # the tab asks for its turn. The other lasts from finding that it has the bottles until the file is
@@ -40,64 +43,14 @@ GPUCommandEncoder.prototype.beginRenderPass = function (options) {
   seen.drawn_at ??= now;
   seen.longest_still = Math.max(seen.longest_still, now - seen.last_drawn);
   seen.last_drawn = now;
-  const pass = begin.call(this, options);
-  pass.setScissorRect(0, 0, 1, 1);
-  return pass;
+  return begin.call(this, options);
 };
-window.says = words => document.body?.innerText.includes(words) ?? false;
-window.press = label => [...document.querySelectorAll("button")]
-  .find(it => (it.ariaLabel ?? it.innerText.trim()) == label).click();
 """
 
 
-class QuietHandler(http.server.SimpleHTTPRequestHandler):
-    def log_message(self, *_):
-        pass
-
-
-class Tab:
-    """A tab of Chromium, driven over its debugging pipe."""
-
-    def __init__(self, profile):
-        (its_input, self.input), (self.output, its_output) = os.pipe(), os.pipe()
-        self.browser = subprocess.Popen(
-            ["bash", "-c", f'exec "$@" 3<&{its_input} 4>&{its_output}', "-",
-             os.environ.get("CHROME_PATH", "chromium"), "--headless", "--no-sandbox",
-             "--remote-debugging-pipe", f"--user-data-dir={profile}", "--window-size=480,480",
-             "--enable-unsafe-webgpu", "--use-webgpu-adapter=swiftshader",
-             "--enable-features=Vulkan", "--use-vulkan=swiftshader", "--use-angle=swiftshader"],
-            pass_fds=(its_input, its_output), stderr=subprocess.DEVNULL)
-        os.close(its_input), os.close(its_output)
-        self.unread, self.calls, self.session = b"", 0, {}
-        target = self.call("Target.createTarget", url="about:blank")
-        self.session = self.call("Target.attachToTarget", **target, flatten=True)
-        self.call("Page.enable")
-        self.call("Page.addScriptToEvaluateOnNewDocument", source=WATCH)
-
-    def call(self, method, **params):
-        self.calls += 1
-        request = {"id": self.calls, "method": method, "params": params, **self.session}
-        os.write(self.input, json.dumps(request).encode() + b"\0")
-        while True:
-            while b"\0" not in self.unread:
-                self.unread += os.read(self.output, 1 << 16) or sys.exit("Chromium has gone")
-            text, self.unread = self.unread.split(b"\0", 1)
-            if (reply := json.loads(text)).get("id") == self.calls:
-                return reply.get("result", {})
-
-    def ask(self, code):
-        reply = self.call("Runtime.evaluate", expression=code, returnByValue=True)
-        return reply.get("result", {}).get("value")
-
-    def wait_for(self, code):
-        deadline = time.monotonic() + 180
-        while not self.ask(code):
-            assert time.monotonic() < deadline, (code, self.ask("document.body.innerText"))
-            time.sleep(0.02)
-
-
-def measure(tab, address):
-    tab.call("Page.navigate", url=address + "?evenings=0")
+def measure(tab):
+    tab.run_before_each_page(WATCH)
+    tab.visit("/?evenings=0")
     for evening in range(1, 60):
         tab.wait_for(f"says('Evening {evening}')")
         tab.ask("press('Next candle')")
@@ -132,13 +85,5 @@ def measure(tab, address):
     assert max(map(max, seen["keeping"])) < 100
 
 
-site = sys.argv[1] if len(sys.argv) > 1 else "site/tmp/site"
-server = http.server.ThreadingHTTPServer(("127.0.0.1", 0), functools.partial(QuietHandler, directory=site))
-threading.Thread(target=server.serve_forever, daemon=True).start()
-with tempfile.TemporaryDirectory(ignore_cleanup_errors=True) as profile:
-    tab = Tab(profile)
-    try:
-        measure(tab, f"http://127.0.0.1:{server.server_port}/")
-    finally:
-        tab.browser.terminate()
-        tab.browser.wait()
+with fresh_browser(*sys.argv[1:]) as tab:
+    measure(tab)
