@@ -1,0 +1,67 @@
+"""What a visitor reads and does on the page."""
+import json
+
+
+def texts(tab, selector):
+    return tab.ask(f"[...document.querySelectorAll({json.dumps(selector)})].map(it => it.innerText)")
+
+
+def figures(tab):
+    return texts(tab, "dd")
+
+
+def notices(tab):
+    return texts(tab, ".notice")
+
+
+def is_lit(tab):
+    assert texts(tab, "[aria-label='Blow out'], [aria-label=Light]"), notices(tab)
+    return not texts(tab, "[aria-label=Light]")
+
+
+def table(tab):
+    """The evening, all the wax, and whether the candle is lit."""
+    assert figures(tab), texts(tab, "body")
+    return (*texts(tab, "header [role=status]"), figures(tab)[-1], is_lit(tab))
+
+
+def arrive(tab, step):
+    """Takes a step that leads to another visit, and waits for what that shows."""
+    tab.ask("window.is_left = true")
+    step()
+    tab.wait_for("!window.is_left && (says('Evening') || says('Something went wrong'))")
+
+
+def visit(tab, path):
+    arrive(tab, lambda: tab.visit(path))
+
+
+def reload(tab):
+    arrive(tab, lambda: tab.call("Page.reload"))
+
+
+def open_shelf(tab):
+    tab.ask("press('Shelf')")
+    tab.wait_for("document.querySelector('.shelf') != null && !says('Being looked over')")
+
+
+def shelf(tab):
+    """Each entry's name, its evening or its mark, and its buttons."""
+    open_shelf(tab)
+    entries = tab.ask("""[...document.querySelectorAll(".shelf .list > li")].map(entry =>
+      [...entry.querySelectorAll("h3, p, .row > *")].map(it => it.innerText.split(" · ")[0]))""")
+    tab.ask("press('Close')")
+    tab.wait_for("document.querySelector('.shelf') == null")
+    return entries
+
+
+def put_on_table(tab, number):
+    open_shelf(tab)
+    tab.ask(f"""press("Put on the table", "[aria-label='Bottle {number}']")""")
+
+
+def expect(seen, wanted):
+    assert seen == wanted, f"saw {seen}, and not {wanted}"
+
+
+BOTH_BUTTONS = ["Put on the table", "Throw away"]
