@@ -32,9 +32,15 @@ FAULTS = """{
     if (fails("bytes", keys.get(this))) throw new DOMException("", "NotReadableError");
     return arrayBuffer.call(this);
   };
-  IDBObjectStore.prototype.put = function (...args) {
-    window.written_at = performance.now();
-    return put.apply(this, args);
+
+  // Keeping a bottle writes its file, and then the ledger.
+  let last_key;
+  IDBObjectStore.prototype.put = function (value) {
+    const { key } = value;
+    const kept = key == "ledger" ? last_key : null;
+    this.transaction.addEventListener("complete", () => window.kept_last = kept);
+    [last_key, window.written_at] = [key, performance.now()];
+    return put.call(this, value);
   };
 }"""
 
@@ -73,7 +79,41 @@ def an_unread_bottle_can_be_tried_again(tab):
     expect(shelf(tab), [["Bottle 2", "Evening 4", *BOTH_BUTTONS], ["Bottle 1", "Evening 4", "On the table"]])
 
 
-for test in [an_unread_bottle_can_be_tried_again]:
+def any_failed_read_marks_just_its_own_bottle_and_loses_nothing(tab):
+    # Only the ledger knows that Bottle 1 is on the table, and that there has been a Bottle 3.
+    for evenings in [1, 2, 0]:
+        visit(tab, f"/?evenings={evenings}")
+    put_on_table(tab, 1)
+    tab.wait_for("says('48.0 g')")
+    throw_away(tab, 3)
+    tab.wait_for("kept_last == 'bottle/1'")
+
+    named = 3
+    for step, keys in [("bytes", "ledger"), ("file", "bottle/2"), ("bytes", "bottle/2"),
+                       ("file", "bottle/1"), ("bytes", "ledger|bottle/1|bottle/2")]:
+        fail_reads(tab, **{step: keys})
+        reload(tab)
+        second = ["Bottle 2", "Couldn't be read" if "bottle/2" in keys else "Evening 3", *BOTH_BUTTONS]
+        if "bottle/1" in keys:
+            named += 1
+            expect(notices(tab), ["Bottle 1 couldn't be read"])
+            expect(shelf(tab), [[f"Bottle {named}", "Evening 4", "On the table"], second,
+                                ["Bottle 1", "Couldn't be read", *BOTH_BUTTONS]])
+        else:
+            expect((notices(tab), shelf(tab)), ([], [second, ["Bottle 1", "Evening 2", "On the table"]]))
+        assert tab.ask("failures > 0")
+
+        fail_reads(tab)
+        for number, all_wax in [(2, "72.0 g"), (1, "48.0 g")]:
+            put_on_table(tab, number)
+            tab.wait_for(f"says('{all_wax}') && kept_last == 'bottle/{number}'")
+            expect(notices(tab), [])
+        if "bottle/1" in keys:
+            throw_away(tab, named)
+
+
+for test in [an_unread_bottle_can_be_tried_again,
+             any_failed_read_marks_just_its_own_bottle_and_loses_nothing]:
     with fresh_browser() as tab:
         tab.run_before_each_page(FAULTS)
         test(tab)

@@ -45,19 +45,32 @@ def open_shelf(tab):
     tab.wait_for("document.querySelector('.shelf') != null && !says('Being looked over')")
 
 
+def close_shelf(tab):
+    tab.ask("press('Close')")
+    tab.wait_for("document.querySelector('.shelf') == null")
+
+
 def shelf(tab):
     """Each entry's name, its evening or its mark, and its buttons."""
     open_shelf(tab)
     entries = tab.ask("""[...document.querySelectorAll(".shelf .list > li")].map(entry =>
       [...entry.querySelectorAll("h3, p, .row > *")].map(it => it.innerText.split(" · ")[0]))""")
-    tab.ask("press('Close')")
-    tab.wait_for("document.querySelector('.shelf') == null")
+    close_shelf(tab)
     return entries
 
 
 def put_on_table(tab, number):
     open_shelf(tab)
     tab.ask(f"""press("Put on the table", "[aria-label='Bottle {number}']")""")
+
+
+def throw_away(tab, number):
+    open_shelf(tab)
+    tab.ask(f"""press("Throw away", "[aria-label='Bottle {number}']")""")
+    tab.wait_for("says('Throw it away')")
+    tab.ask("press('Throw it away')")
+    tab.wait_for(f"!says('Bottle {number}')")
+    close_shelf(tab)
 
 
 def expect(seen, wanted):

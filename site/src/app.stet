@@ -7,6 +7,7 @@ import ./cellar
 import ./commands
 import ./controls { Controls, TakeBack }
 import ./keeper
+import ./parcel
 import ./readout { Readout }
 import ./session
 import ./shelf_sheet { ShelfSheet }
@@ -17,6 +18,9 @@ claim never uses cellar.erase_bottle except [commands.ask_to_throw_away]
 claim never uses cellar.write_bottle except [keeper.store]
 claim before cellar.erase_bottle(_) { dialog.confirm returned true }
 claim before cellar.write_bottle(_, _) { tabs.has_bottles returned true }
+
+// A bottle is judged only by bytes that the browser has really read.
+claim before parcel.unpack(packed) { Files.read_bytes returned some(packed) }
 
 view Page() {
   var keys = shortcuts.Listener()
