@@ -38,7 +38,8 @@ The bottles are kept in this browser and nowhere else, so **clearing the browser
 - **Starting another.** New bottle leaves the old one on the shelf. With twelve there it starts nothing, and opens the shelf to say so. `?evenings=` always starts one, and then leaves the address.
 - **No room.** If the browser won't store a bottle, or the page has to start one with the shelf full, the words say "This bottle isn't being kept". The page tries again every five seconds, and any last good copy stays. Leaving such a bottle asks first, even by Use them here.
 - **Two tabs.** The tab that opened last has the bottles. Any other blows out its candle, keeps nothing more, and offers only Use them here, which takes them back as they were last kept.
-- **Damage.** A kept bottle that's unreadable or cut short, or whose wax doesn't add up or lie in order, is marked "Can't be opened", and can only be thrown away. If it was on the table, the page says so and starts one as on a first visit. That notice stays until it's thrown away or another bottle comes to the table.
+- **Damage.** A kept bottle that's gone, or has been read and found garbled, cut short or with wax that doesn't add up or lie in order, is marked "Can't be opened", and can only be thrown away. If it was on the table, the page says so and starts one as on a first visit. That notice stays until it's thrown away or another bottle comes to the table.
+- **A failed read.** A bottle that the browser fails to read is marked "Couldn't be read", and what's kept of it stays as it is. It can be thrown away, or Put on the table tries again. If that fails too, the bottle on the table stays. If the unread one was on the table, the page says so, and goes on as for a damaged one.
 
 These were measured in Chromium on four cores, with a software GPU, over a box that was hurried from end to end:
 
@@ -62,6 +63,7 @@ The picture doesn't wait for the disk, except as a bottle leaves the table, sinc
 - **The shelf looks its bottles over at each visit,** which takes about half a second for each whole box. Until then an entry has only its name and its buttons.
 - **A new tab waits for a write that an older one has begun,** so it stays blank if the browser has frozen that tab in the middle of one.
 - **If the record of the names is damaged,** the newest bottle comes to the table, and names go on from that one's. So the name of a later one that was thrown away could come again.
+- **If the browser won't even list the bottles or give the record of their names,** the page starts one that isn't being kept, and the shelf looks empty. It tries again every five seconds, and writes nothing until it has read them.
 - **There's a wait at the start** of a first visit, or with `?evenings=`. The page is blank and doesn't respond while it burns its earlier evenings. In a test's browser that's about a second for three, and nine for twenty.
 
 ## The slice
@@ -102,6 +104,7 @@ These are proved, except where a rule says otherwise. Most are claims on the typ
 - **Any bottle that opens keeps the rules of the wax, and its candle is out or its box is finished.** That holds even for damaged bytes. That a changed or missing byte is noticed and refused is only tested. (parcel.stet, world.stet, wax.stet)
 - **The shelf loses a bottle only when it's thrown away, never grows past twelve, and gives out each name once.** This is proved only for the list that the page holds in memory. That list is read afresh at each visit and by Use them here, and it's only tested that the bottles and their names outlast that. (shelf.stet)
 - **A kept bottle is erased only by Throw away, after a yes,** and is written only after the tab has checked that it has the bottles. This is proved of the page's one way to erase a bottle and its one way to write one. It's only tested that they get the right bottle, and that nothing else harms what's stored. (app.stet)
+- **A bottle is only ever unpacked from bytes that the browser has really read,** so a failed read is never judged as if it were the bottle. It's only tested that those are the right bottle's bytes, and that a failed read gets the right mark and notice. (app.stet)
 - **The picture gets an update for every site whose amount of set wax has changed.** What's in an update, and sending it to the GPU, are only tested. (picture/coat.stet)
 
 These gaps are shared by the rules above:
@@ -114,7 +117,7 @@ These gaps are shared by the rules above:
 
 These, too, are only tested:
 
-- All that's said above of reloads, a full shelf, a browser that won't store, two tabs and the shelf's buttons. A bottle that's away doesn't change, and a reload loses under ten seconds.
+- All that's said above of reloads, a full shelf, a browser that won't store or read, two tabs and the shelf's buttons. A bottle that's away doesn't change, and a reload loses under ten seconds.
 - A whole box takes under 10 MB, when it's steered in five ways.
 - The rim gives way on the side that the flame leans to, and the flame leans toward the wax that's under the pointer.
 - A nick can be seen at the front and at the side, lets a drip down the front, melts the wax on the candle's side above it, evens out, and outlasts a reload. It ends no slice or closer look, and its button is disabled when there's no flame.

@@ -1462,13 +1462,24 @@ test "a damaged bottle on the shelf is marked, at the next visit or when it's as
   set_time_limit(600s)
   tab = first_visit()
   start_another(tab)
-  _ = damage(tab, 1, :one_microgram_too_many)
+  _ = damage(tab, 1, each(Damage.cut_short, :one_microgram_too_many))
   is_asked_for = each(false, true)
   if is_asked_for { put_on_table(tab, 1) } else { reload(tab) }
   expect tab.is_visible("Evening 1") and tab.is_visible("Bottle 1 can't be opened") == is_asked_for
   tab.click("Shelf")
   expect tab.texts(in_entry(1, ":is(p, ol, button)")) == ["Can't be opened", "Throw away"]
   expect tab.texts(in_entry(2, ".badge")) == ["On the table"]
+}
+
+test "a bottle that has gone from the browser's storage can't be opened" {
+  set_time_limit(300s)
+  tab = first_visit()
+  start_another(tab)
+  tab.store_file("bottle/1", none)
+  put_on_table(tab, 1)
+  expect tab.is_visible("Evening 1") and tab.texts(role(:alert)) == ["Bottle 1 can't be opened"]
+  tab.click("Shelf")
+  expect tab.texts(in_entry(1, ":is(p, ol, button)")) == ["Can't be opened", "Throw away"]
 }
 
 test "a damaged ledger harms no bottle, and the newest comes to the table" {

@@ -1,6 +1,7 @@
 // The browser's storage, which has a file for each bottle and one for the ledger. A file is
 // replaced whole or not at all, so a write that's refused leaves the last good copy.
 import bytes { Bytes }
+import codec
 import ./parcel { Parcel }
 import ./sealed { Sealed, seal, unseal }
 
@@ -15,26 +16,42 @@ pub fn contents() -> (List<Size>, Ledger)? {
   files = try await Storage.files(bottle_prefix)
   numbers = files.filter_map(((key, _)) => Size.of(try key[bottle_prefix.size..].to_int()))
   match await Storage.get_file(ledger_key) {
-    :found(file) => (numbers, await ledger_in(file) else Ledger {})
+    :found(file) => {
+      stored = await Files.read_bytes(file) else try spare_copy_in(file)
+      (numbers, ledger_in(stored) else Ledger {})
+    }
     :missing => (numbers, Ledger {})
     :failed(_) => none
   }
 }
 
-fn ledger_in(file: File) -> Ledger? {
-  stored = try await Files.read_bytes(file)
-  unseal<Ledger>(try bytes.try_decode<Sealed>(stored))
-}
+fn ledger_in(stored: [u8]) -> Ledger? { unseal<Ledger>(try bytes.try_decode<Sealed>(stored)) }
 
+// The file's name is a spare copy, so that a bottle can be named while no bytes can be read.
 pub fn write_ledger(ledger: Ledger) -> Bool {
-  await Storage.set_file(ledger_key, file_of(bytes.encode(seal(ledger))))
+  stored = bytes.encode(seal(ledger))
+  await Storage.set_file(ledger_key, file_of(stored, name: codec.hex(stored)))
 }
 
-fn file_of(contents: [u8]) -> File { Files.from_bytes("", "application/octet-stream", contents) }
+// A ledger from an earlier version of the page has none.
+fn spare_copy_in(file: File) -> List<u8>? {
+  name = Files.name(file)
+  if name.is_empty() { none } else { codec.from_hex(name) }
+}
 
-pub fn read_bottle(number: Size) -> List<u8>? {
-  :found(file) = await Storage.get_file("{bottle_prefix}{number}") else return none
-  await Files.read_bytes(file)
+fn file_of(contents: [u8], name: Str = "") -> File {
+  Files.from_bytes(name, "application/octet-stream", contents)
+}
+
+// A read that has failed says nothing about the bottle, and a later one may work.
+pub type Reading = found(List<u8>) | missing | failed
+
+pub fn read_bottle(number: Size) -> Reading {
+  match await Storage.get_file("{bottle_prefix}{number}") {
+    :found(file) => :found(await Files.read_bytes(file) else return :failed)
+    :missing => :missing
+    :failed(_) => :failed
+  }
 }
 
 pub fn write_bottle(number: Size, packed: Parcel) -> Bool {

@@ -2,7 +2,7 @@
 import worker
 import ./cellar { Ledger }
 import ./parcel { Packer, Parcel }
-import ./shelf { Label, Look, Shelf }
+import ./shelf { Label, Look, Shelf, Trouble }
 import ./tabs
 import ./world { World }
 
@@ -16,8 +16,8 @@ var is_shelf_read = false
 pub var on_table: Size? = none
 pub var is_unkept = false
 
-// A damaged bottle that should have come to the table.
-pub var unopened: Size? = none
+// A bottle that should have come to the table, and why it didn't.
+pub var unopened: (Size, Trouble)? = none
 
 // The bottle that a reload would return to, which stays the same until another has been kept.
 var last_on_table: Size? = none
@@ -42,8 +42,12 @@ action look_over_shelf() {
   restart if running
 
   for number in @kept.newest_first() {
-    packed = await cellar.read_bottle(number) else []
-    look = await worker.run(() => Look.of(packed)) else Look.of(packed)
+    look: Look = match await cellar.read_bottle(number) {
+      :found(packed) => await worker.run(() => Look.of(packed)) else Look.of(packed)
+      :missing => :unopened(:damaged)
+      :failed => :unopened(:unread)
+    }
+
     if @kept.bottles.get(number) == :unchecked { @kept.put(number, look) }
   }
 }
@@ -68,17 +72,24 @@ pub fn set_table(number: Size?) {
   (@last_copy, @last_look) = (none, none)
 }
 
-// Puts a bottle on the table, unless it's damaged.
+// Puts a bottle on the table, unless it's damaged or can't be read.
 pub fn fetch(number: Size) -> (World, Packer)? {
-  packed = await cellar.read_bottle(number) else []
-  bottle = parcel.unpack(packed) else {
-    if @kept.bottles.has(number) { @kept.put(number, :damaged) }
-    @unopened = number
-    return none
+  reading = await cellar.read_bottle(number)
+  if reading is :found(packed) and parcel.unpack(packed) is some(bottle) {
+    mark(number, :sound(Label.of(bottle.0)))
+    set_table(number)
+    return bottle
   }
 
-  set_table(number)
-  bottle
+  trouble: Trouble = if reading is :failed { :unread } else { :damaged }
+  mark(number, :unopened(trouble))
+  @unopened = (number, trouble)
+  none
+}
+
+// The bottle may have been thrown away while it was being read.
+fn mark(number: Size, take look: Look) {
+  if @kept.bottles.has(number) { @kept.put(number, look) }
 }
 
 pub action throw_away(number: Size) {
@@ -89,7 +100,7 @@ pub action throw_away(number: Size) {
   )
   if is_gone {
     @kept.throw_away(number)
-    if @unopened == number { @unopened = none }
+    if @unopened is some((it, _)) and it == number { @unopened = none }
   }
 }
 

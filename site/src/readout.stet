@@ -24,8 +24,13 @@ pub view Readout(now: Status) {
         }
       </ol>
     }
-    if keeper.unopened is some(number) {
-      <p class="notice" role="alert">"Bottle {number} can't be opened"</p>
+    if keeper.unopened is some((number, trouble)) {
+      <p class="notice" role="alert">
+        match trouble {
+          :damaged => "Bottle {number} can't be opened"
+          :unread => "Bottle {number} couldn't be read"
+        }
+      </p>
     }
     if keeper.is_unkept {
       <p class="notice" role="alert">"This bottle isn't being kept"</p>

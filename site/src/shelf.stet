@@ -13,11 +13,14 @@ pub fn Label.of(world: World) -> Label {
   Label { dyes: world.dyes, set: status.in_tenths(world.wax.tally()).set }
 }
 
+// Why a bottle didn't open. One that's gone counts as damaged, and one that's unread may be sound.
+pub type Trouble = damaged | unread
+
 // It takes a while to unpack a bottle, and until then nobody knows what's in it.
-pub type Look = unchecked | damaged | sound(Label)
+pub type Look = unchecked | unopened(Trouble) | sound(Label)
 
 pub fn Look.of(packed: [u8]) -> Look {
-  (world, _) = parcel.unpack(packed) else return :damaged
+  (world, _) = parcel.unpack(packed) else return :unopened(:damaged)
   :sound(Label.of(world))
 }
 

@@ -1,7 +1,7 @@
 test "the shelf lists the newest first, and doesn't reuse the name of one that's thrown away" {
   var shelf = Shelf([10, 2, 9], 0)
   shelf.throw_away(10)
-  shelf.put(shelf.new_name(), :damaged)
+  shelf.put(shelf.new_name(), :unopened(:damaged))
   expect shelf.newest_first() == [11, 9, 2]
 }
 
@@ -17,5 +17,5 @@ test "a bottle's label has its evenings' colors, and its set wax rounded up" {
   packed = parcel.Packer().pack(world, world.standing()).to_bytes()
   set = (world.wax.crust.weight + 99_999) / 100_000
   expect Look.of(packed) == :sound(Label { dyes: [:ivory, :crimson, :saffron], set })
-  expect Look.of(packed[..packed.size / 2]) == :damaged
+  expect Look.of(packed[..packed.size / 2]) == :unopened(:damaged)
 }

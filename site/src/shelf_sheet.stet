@@ -49,7 +49,8 @@ view Bottle(number: Size, look: Look) {
     <h3>"Bottle {number}"</h3>
     match look {
       :unchecked => <p class="muted">"Being looked over…"</p>
-      :damaged => <p class="danger">"Can't be opened"</p>
+      :unopened(:damaged) => <p class="danger">"Can't be opened"</p>
+      :unopened(:unread) => <p class="warning">"Couldn't be read"</p>
       :sound(label) => {
         <p class="muted">"Evening {label.dyes.size} · Set {grams(label.set)}"</p>
         <ol aria-label="The evenings' colors">
@@ -63,7 +64,7 @@ view Bottle(number: Size, look: Look) {
       if number == keeper.on_table {
         <span class="badge primary">"On the table"</span>
       } else {
-        if look != :damaged {
+        if look != :unopened(:damaged) {
           <button on.click={put_on_table(number)}>"Put on the table"</button>
         }
         <button class="ghost" on.click={commands.ask_to_throw_away(number)}>"Throw away"</button>
