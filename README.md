@@ -35,7 +35,7 @@ The bottles are kept in this browser and nowhere else, so **clearing the browser
 - **Keeping.** The bottle on the table is kept as it comes to the table, as it leaves, and every five seconds in between if it has changed. After a reload it's as it stood at the last of those moments.
 - **Coming back.** No time passes for a bottle that's away. It returns uncut and unhurried, with the visitor sitting back. Its candle is out, or the next one waits, and its drips run on and set. A finished box stays finished.
 - **The shelf** lists up to twelve bottles, newest first. Any but the one on the table can be put on the table, or thrown away after a question. A bottle gets its name when it's first kept, and no name is used twice.
-- **Starting another.** New bottle leaves the old one on the shelf. With twelve there it starts nothing, and opens the shelf to say so. `?evenings=` always starts one, and then leaves the address.
+- **Starting another.** New bottle leaves the old one on the shelf. With twelve there it starts nothing, and opens the shelf to say so. `?evenings=` always starts one, and then leaves the address, even one that has a name and password.
 - **No room.** If the browser won't store a bottle, or the page has to start one with the shelf full, the words say "This bottle isn't being kept". The page tries again every five seconds, and any last good copy stays. Leaving such a bottle asks first, even by Use them here.
 - **Two tabs.** The tab that opened last has the bottles. Any other blows out its candle, keeps nothing more, and offers only Use them here, which takes them back as they were last kept.
 - **Damage.** A kept bottle that's gone, or has been read and found garbled, cut short or with wax that doesn't add up or lie in order, is marked "Can't be opened", and can only be thrown away. If it was on the table, the page says so and starts one as on a first visit. That notice stays until it's thrown away or another bottle comes to the table.

@@ -109,7 +109,8 @@ task play {
 
 // The bottle that was on the table, unless there's none or the address asks for another.
 fn opening_bottle(seed: u32) -> (World, Packer) {
-  address = URL(window.location.href) catch _ { panic("the page has an address") }
+  // `location` leaves out any name and password, and the history refuses an address without them.
+  address = URL(document.url) catch _ { panic("the page has an address") }
   asked = address.search_params.get("evenings")
   last = await keeper.open()
   if asked is none and last is some(number) and await keeper.fetch(number) is some(bottle) {
