@@ -12,6 +12,19 @@ HELPERS = """{
   window.says = words => document.body?.innerText.includes(words) ?? false;
   window.press = (label, within = "") => [...document.querySelectorAll(within + " button")]
     .find(it => (it.ariaLabel ?? it.innerText.trim()) == label).click();
+
+  // Keeping a bottle writes its file, and then the ledger.
+  const { put } = IDBObjectStore.prototype;
+  let last_key;
+  IDBObjectStore.prototype.put = function (value) {
+    const { key } = value;
+    const kept = key == "ledger" ? last_key : null;
+    this.transaction.addEventListener("complete", () => window.kept_last = kept);
+    [last_key, window.written_at] = [key, performance.now()];
+    return put.call(this, value);
+  };
+
+  addEventListener("pageshow", event => [window.is_left, window.is_restored] = [false, event.persisted]);
 }"""
 
 PATIENCE = 180  # In seconds. The machine may be busy with other tests.

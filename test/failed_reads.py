@@ -6,7 +6,7 @@ from visitor import *
 # A read has two steps: finding the file, and getting its bytes. `failing` has the steps that fail,
 # each with a pattern for the keys.
 FAULTS = """{
-  const { get, put } = IDBObjectStore.prototype, { arrayBuffer } = Blob.prototype;
+  const { get } = IDBObjectStore.prototype, { arrayBuffer } = Blob.prototype;
   const keys = new WeakMap();
   window.failures = 0;
   const fails = (step, key) => {
@@ -31,16 +31,6 @@ FAULTS = """{
   Blob.prototype.arrayBuffer = async function () {
     if (fails("bytes", keys.get(this))) throw new DOMException("", "NotReadableError");
     return arrayBuffer.call(this);
-  };
-
-  // Keeping a bottle writes its file, and then the ledger.
-  let last_key;
-  IDBObjectStore.prototype.put = function (value) {
-    const { key } = value;
-    const kept = key == "ledger" ? last_key : null;
-    this.transaction.addEventListener("complete", () => window.kept_last = kept);
-    [last_key, window.written_at] = [key, performance.now()];
-    return put.call(this, value);
   };
 }"""
 

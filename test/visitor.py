@@ -40,6 +40,17 @@ def reload(tab):
     arrive(tab, lambda: tab.call("Page.reload"))
 
 
+def go(tab, steps):
+    """Presses Forward so many times at once, or Back if that's negative."""
+    arrive(tab, lambda: tab.ask(f"history.go({steps})"))
+
+
+def wait_until_kept(tab):
+    """Lets any write that has begun finish, and waits for the next. The candle has to be burning."""
+    tab.ask("window.had_turn = false; navigator.locks.request('turn', () => [had_turn, kept_last] = [true, null])")
+    tab.wait_for("had_turn && kept_last?.startsWith('bottle')")
+
+
 def open_shelf(tab):
     tab.ask("press('Shelf')")
     tab.wait_for("document.querySelector('.shelf') != null && !says('Being looked over')")
