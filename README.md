@@ -38,6 +38,7 @@ The bottles are kept in this browser and nowhere else, so **clearing the browser
 - **Starting another.** New bottle leaves the old one on the shelf. With twelve there it starts nothing, and opens the shelf to say so. `?evenings=` always starts one, and then leaves the address, even one that has a name and password.
 - **No room.** If the browser won't store a bottle, or the page has to start one with the shelf full, the words say "This bottle isn't being kept". The page tries again every five seconds, and any last good copy stays. Leaving such a bottle asks first, even by Use them here.
 - **Two tabs.** The tab that opened last has the bottles. Any other blows out its candle, keeps nothing more, and offers only Use them here, which takes them back as they were last kept.
+- **Back and Forward** are like a reload, even from another site. The exception is a page that the browser has saved with a bottle that isn't being kept. It holds on to that bottle, and if another visit has had the bottles since, it offers Use them here.
 - **Damage.** A kept bottle that's gone, or has been read and found garbled, cut short or with wax that doesn't add up or lie in order, is marked "Can't be opened", and can only be thrown away. If it was on the table, the page says so and starts one as on a first visit. That notice stays until it's thrown away or another bottle comes to the table.
 - **A failed read.** A bottle that the browser fails to read is marked "Couldn't be read", and what's kept of it stays as it is. It can be thrown away, or Put on the table tries again. If that fails too, the bottle on the table stays. If the unread one was on the table, the page says so, and goes on as for a damaged one.
 
@@ -117,7 +118,7 @@ These gaps are shared by the rules above:
 
 These, too, are only tested:
 
-- All that's said above of reloads, a full shelf, a browser that won't store or read, two tabs and the shelf's buttons. A bottle that's away doesn't change, and a reload loses under ten seconds.
+- All that's said above of reloads, Back and Forward, a full shelf, a browser that won't store or read, two tabs and the shelf's buttons. A bottle that's away doesn't change, and a reload loses under ten seconds.
 - A whole box takes under 10 MB, when it's steered in five ways.
 - The rim gives way on the side that the flame leans to, and the flame leans toward the wax that's under the pointer.
 - A nick can be seen at the front and at the side, lets a drip down the front, melts the wax on the candle's side above it, evens out, and outlasts a reload. It ends no slice or closer look, and its button is disabled when there's no flame.

@@ -56,8 +56,9 @@ pub action ask_to_throw_away(number: Size) {
   if is_sure { keeper.throw_away(number) }
 }
 
+// The page has no status while it's starting over.
 task withdraw_questions {
-  run while tabs.is_elsewhere
+  run while tabs.is_elsewhere or session.status is none
 
   ask_to_leave.stop()
   ask_to_throw_away.stop()

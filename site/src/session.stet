@@ -51,6 +51,7 @@ pub type Order =
 pub var status: Status? = none
 pub var has_gpu: Bool? = none
 var gpus_lost = 0
+var times_restored = 0
 var screen: HTMLCanvasElement? = none
 var pointing = Pointers()
 var orders: List<Order> = []
@@ -83,10 +84,24 @@ task find_gpu {
   }
 }
 
+// Back or Forward may restore the page as it was left, and other visits may have had the bottles
+// since. So it starts over, unless that would lose a bottle that isn't being kept.
+task start_over_when_restored {
+  window.on_pageshow(event => {
+    if event.persisted and not keeper.is_unkept {
+      (@status, @orders, @pointing) = (none, [], Pointers())
+      @times_restored += 1
+    }
+  })
+
+  await until false
+}
+
 // The world and the camera are on the CPU, so they outlast a lost GPU. They wait while they can't
 // be seen.
 task play {
   run while @screen is some(canvas)
+  restart on @times_restored
 
   // The browser's storage draws random numbers too, which would change a test's bottle.
   seed = new_seed()
