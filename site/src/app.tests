@@ -23,9 +23,10 @@ import ./world { Standing, World }
 with test_tabs
 
 // At this size a pixel is a millimeter. Ten frames a second are enough to keep the world on time.
-fn open_with_gpu(address: Str = "/?evenings=0") -> BrowserTab {
+fn open_with_gpu(address: Str = "/?evenings=0", has_touch: Bool = false) -> BrowserTab {
   tab = open_blank_tab()
   tab.add_gpu()
+  if has_touch { tab.add_touch_screen() }
   tab.resize(480, 483)
   tab.set_frame_rate(10)
   tab.set_gpu_drawing(false)
@@ -1095,6 +1096,56 @@ test "the controls fit on a phone" {
   expect tray.x >= 0 and tray.x + tray.width <= 360
   expect tray.y > 590 and tray.y + tray.height <= 740
   expect not tab.overflows_horizontally(css(".tray"))
+}
+
+// Whether each control is wholly in the window, with no other over it.
+fn do_controls_fit(tab: BrowserTab) -> Bool {
+  window = tab.bounding_box(css("canvas"))
+  boxes = tab.bounding_boxes(css(".tray button"))
+  boxes.all(box => {
+    0 <= box.x <= window.width - box.width
+      and 0 <= box.y <= window.height - box.height
+      and boxes.count(other => other.overlaps(box)) == 1
+  })
+}
+
+fn are_wide_enough_to_touch(tab: BrowserTab) -> Bool {
+  tab.bounding_boxes(css(".tray button:not(.swatch)")).all(box => min(box.width, box.height) >= 40)
+}
+
+test "the controls fit on a small phone that has a touch screen" {
+  set_time_limit(300s)
+  (width, height) = each((320, 568), (340, 600))
+  tab = open_with_gpu("/", has_touch: true)
+  tab.resize(width, height)
+  wait(500ms)
+  expect tab.count(css(".tray button")) == 18 and do_controls_fit(tab)
+  expect are_wide_enough_to_touch(tab) and is_candle_in_sight(screen_of(tab))
+}
+
+// Puts a bottle in the place of Bottle 1, which is quicker than burning it in the page.
+fn return_to(tab: BrowserTab, kept: World) {
+  wait(500ms)
+  tab.store_file("bottle/1", Packer().pack(kept, kept.standing()).to_bytes())
+  reload(tab)
+}
+
+test "on a small phone's side, a whole box's slice and its words are clear of the touch controls" {
+  set_time_limit(900s)
+  tab = open_with_gpu(has_touch: true)
+  tab.resize(568, 320)
+  return_to(tab, steered(:alone, 60))
+  tab.tap("Slice")
+  for is_full in [false, true] {
+    tab.set_storage_full(is_full)
+    tab.tap("Turn left")
+    watch(tab, 6s)
+    expect tab.count(css(".legend li")) == 60 and tab.is_visible(not_kept) == is_full
+    expect_words_clear_of_wax(tab)
+    window = tab.bounding_box(css("canvas"))
+    expect cut_wax_in(tab, window, 8).size > 3
+    expect sides_of(window).sum(side => cut_wax_in(tab, side, 5).size) == 0
+  }
 }
 
 test "a browser with no GPU is told what's missing" {
