@@ -127,6 +127,16 @@ test "a mound that's all steered to the right stays in sight, to the end of the 
   expect_fern_in_sight(tab)
 }
 
+test "nothing is cramped on a touch screen, in any window or view, or by any notice" {
+  set_time_limit(3000s)
+  expect_nothing_cramped(has_touch: true)
+}
+
+test "nothing is cramped with a mouse, in any window or view, or by any notice" {
+  set_time_limit(3000s)
+  expect_nothing_cramped(has_touch: false)
+}
+
 // Slices, reads the bands across the middle of the window, and closes the slice again.
 fn bands_in_new_slice(tab: BrowserTab) -> List<Text> {
   tab.resize(1100, 700)
@@ -982,19 +992,23 @@ fn screen_of(tab: BrowserTab) -> Screen {
   }
 }
 
-// The page's layout in 156 sizes of window, with the longest of the usual hints.
-fn screens_from_a_phone_up(tab: BrowserTab) -> List<Screen> {
-  wait(200ms)
-  tab.click("Tangerine")
-  wait(200ms)
+fn sizes_from_a_phone_up() -> List<(Int, Int)> {
   lengths = [320, 375, 450, 500, 568, 608, 609, 667, 762, 844, 1024, 1366, 1920]
   var sizes: List<(Int, Int)> = [(1100, 700), (740, 375), (375, 740)]
   for width in lengths {
     sizes += lengths.filter(height => max(width, height) >= 568).map(height => (width, height))
   }
 
+  sizes
+}
+
+// The page's layout in 156 sizes of window, with the longest of the usual hints.
+fn screens_from_a_phone_up(tab: BrowserTab) -> List<Screen> {
+  wait(200ms)
+  tab.click("Tangerine")
+  wait(200ms)
   var screens = List<Screen>()
-  for (width, height) in sizes {
+  for (width, height) in sizes_from_a_phone_up() {
     tab.resize(width, height)
     expect not tab.overflows_horizontally(css("main > header"))
     screens.push(screen_of(tab))
@@ -1003,12 +1017,14 @@ fn screens_from_a_phone_up(tab: BrowserTab) -> List<Screen> {
   screens
 }
 
-fn is_candle_in_sight(screen: Screen) -> Bool {
+fn are_words_in_sight(screen: Screen) -> Bool {
   Screen { window, words, tray } = screen
-  if not is_within(words, Area { low: Vec2.zero(), high: window }) or not are_apart(words, tray) {
-    return false
-  }
+  is_within(words, Area { low: Vec2.zero(), high: window }) and are_apart(words, tray)
+}
 
+fn is_candle_in_sight(screen: Screen) -> Bool {
+  if not are_words_in_sight(screen) { return false }
+  Screen { window, words, tray } = screen
   [(false, F32(0)), (true, F32(0)), (true, F32(60))].all(((is_close, pool_y)) => {
     var camera = Camera()
     camera.is_close = is_close
@@ -1123,10 +1139,14 @@ test "the controls fit on a small phone that has a touch screen" {
   expect are_wide_enough_to_touch(tab) and is_candle_in_sight(screen_of(tab))
 }
 
+fn store_as(tab: BrowserTab, number: Int, kept: World) {
+  tab.store_file("bottle/{number}", Packer().pack(kept, kept.standing()).to_bytes())
+}
+
 // Puts a bottle in the place of Bottle 1, which is quicker than burning it in the page.
 fn return_to(tab: BrowserTab, kept: World) {
   wait(500ms)
-  tab.store_file("bottle/1", Packer().pack(kept, kept.standing()).to_bytes())
+  store_as(tab, 1, kept)
   reload(tab)
 }
 
@@ -1645,6 +1665,60 @@ test "of three tabs that act at once, one gets the bottles, and none is lost" {
   put_on_table(owner, 1)
   expect owner.is_visible("Evening 4")
     and names_on_shelf(owner) == names([listed.size + 1]) + listed
+}
+
+// ## Room for the words
+
+// These are just too large for one of the style sheet's tighter layouts.
+const tight_sizes: List<(Int, Int)> = [
+  (353, 568), (568, 369), (568, 401), (602, 481), (682, 545), (897, 609),
+]
+
+// The windows in which the words, the controls or the bottle lack room.
+fn cramped_windows(tab: BrowserTab, has_touch: Bool) -> List<(Int, Int)> {
+  is_slicing = tab.count(css(".legend")) == 1
+  (sizes_from_a_phone_up() + tight_sizes).filter(((width, height)) => {
+    tab.resize(width, height)
+    screen = screen_of(tab)
+    free = clearing.left_by(screen.words, screen.tray, screen.window).size()
+    has_room = are_words_in_sight(screen)
+      and not tab.overflows_horizontally(css("main > header"))
+      and do_controls_fit(tab)
+      and (not has_touch or are_wide_enough_to_touch(tab))
+      and if is_slicing { min(free.x, free.y) > 120 } else { is_candle_in_sight(screen) }
+    not has_room
+  })
+}
+
+fn expect_nothing_cramped(has_touch: Bool) {
+  tab = open_with_gpu(has_touch: has_touch)
+
+  // One bottle's name makes a long notice, and the other has a full legend and the longest hint.
+  store_as(tab, 1000, World(1, :ivory))
+  return_to(tab, steered(:alone, 58))
+  for label in ["Tangerine", "Light"] { tab.click(label) }
+  for notices in 0..=2 {
+    if notices == 1 {
+      _ = damage(tab, 1000, :cut_short)
+      put_on_table(tab, 1000)
+    }
+
+    tab.set_storage_full(notices == 2)
+    wait(6s)
+    expect tab.count(role(:alert)) == notices
+    expect cramped_windows(tab, has_touch) == []
+    for key in ["s", "z"] {
+      tab.press(key)
+      wait(200ms)
+      expect cramped_windows(tab, has_touch) == []
+    }
+
+    if notices < 2 { tab.press("s") }
+  }
+
+  _ = first_visit()
+  expect tab.count(role(:alert)) == 3 and tab.count(css(".legend li")) == 59
+  expect cramped_windows(tab, has_touch) == []
 }
 
 // ## Nicking the rim
