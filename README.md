@@ -26,6 +26,8 @@ Nick the rim presses down the twenty-fourth of the rim that faces the visitor at
 
 While the visitor is sitting back and not slicing, the flame, the candle, the glass and all set wax are in the window, and clear of the words and controls. The view shifts or draws back as far as that takes, and glides as it does, except that it keeps up at once with a window that's resized. It leaves room for the mound at every turn, so turning the bottle never moves it.
 
+From 320 by 568 pixels up, either way round, every control is wholly in the window and none covers the words. On a touch screen the buttons, apart from the colors, are at least 44 pixels each way, or 40 on a small phone.
+
 A pointer that's at rest makes no draft, however the view moves. Of several fingers, the last to come down holds the flame. An arrow, A, D or N repeats while it's held, and S, Z, B and K don't.
 
 ## The shelf
@@ -133,7 +135,8 @@ These, too, are only tested:
 - Evenings end, through a whole box and under random fiddling.
 - Every finished evening is at least two millimeters thick somewhere in the slice. That's tried on whole boxes that are steered in seven ways, and on random steering.
 - Sitting back, the whole bottle and its wax are in sight. That's worked out for five mounds, up to a whole box, at all twelve turns in 156 sizes of window, from a phone's up. In three sizes it's followed at every frame of a hurried box, with the glide, and read from pixels on four sides. Looking closer, the flame and the candle are in sight.
-- The slice is clear of the words and controls in five sizes of window, and stays in view as the bottle turns. The words' contrast is worked out from the style sheet, and not from pixels.
+- The controls are in the window, and clear of each other and the words. That's tried in 162 sizes with touch and with a mouse, cut and uncut, with up to three notices, and in one machine's fonts.
+- The slice is clear of the words and controls in six sizes of window, and stays in view as the bottle turns. The words' contrast is worked out from the style sheet, and not from pixels.
 - The picture and the page's text. Tests look at pixels for the room, the bottle, the candle, its pool, the wick and its ember, the flame, smoke, dust, running and set wax, an icicle, a falling drop, a puddle, the hot wire and the slice. The page has only been run on a software GPU.
 
 ## The code

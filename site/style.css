@@ -23,6 +23,7 @@ main > header dt { color: #cdb79c; }
 main > header dd { margin: 0; }
 main > header .hint { width: 100%; margin: 0.9rem 0 0; color: inherit; font-size: 0.85rem; }
 main > header .notice { width: 100%; margin: 0.5rem 0 0; color: #ffb4a0; font-size: 0.85rem; font-weight: 600; }
+main > header .notice + .notice { margin-top: 0; }
 .trouble { position: fixed; inset: 45% 1rem auto; text-align: center; }
 
 .legend { display: flex; flex-wrap: wrap; gap: 0.2rem 0; width: 100%; margin: 0.7rem 0 0; padding: 0; font-size: 0.65rem; }
@@ -62,14 +63,15 @@ main > footer { inset: auto 0 0; display: grid; justify-items: center; gap: 0.3r
 .shelf .row { width: 100%; }
 
 /* A narrow window has no room beside the bottle, so the account goes along the top. A short one has
-   no room for a column with the legend in it. Both lay the words out in rows. */
-@media (max-aspect-ratio: 5 / 4), (max-height: 38rem) {
+   no room for a column with the legend in it, and nor has a touch screen whose controls take two
+   rows. They all lay the words out in rows. */
+@media (max-aspect-ratio: 5 / 4), (max-height: 38rem), (pointer: coarse) and (max-width: 56rem) {
   .legend { gap: 0.1rem 0; margin-top: 0.4rem; line-height: 1.15; }
   .legend .wax { height: 0.4rem; }
   main > header .hint { margin-top: 0.4rem; font-size: 0.75rem; line-height: 1.3; }
 }
 
-@media (max-height: 38rem) {
+@media (max-height: 38rem), (pointer: coarse) and (max-width: 56rem) {
   main > header:where(.slicing) { top: 0.5rem; right: 0.5rem; width: 21rem; padding: 0.6rem 1rem; translate: none; display: flex; flex-wrap: wrap; align-items: baseline; justify-content: space-between; }
   h1 { font-size: 1.2rem; }
   main > .slicing [role=status] { margin: 0; }
@@ -78,7 +80,7 @@ main > footer { inset: auto 0 0; display: grid; justify-items: center; gap: 0.3r
 }
 
 /* On a phone that's on its side, the column has to be small to fit above the controls. */
-@media (max-height: 30rem) and (min-aspect-ratio: 5 / 4) {
+@media (max-height: 30rem) and (min-aspect-ratio: 5 / 4), (pointer: coarse) and (max-height: 34rem) and (min-aspect-ratio: 5 / 4) {
   main > header:where(:not(.slicing)) { top: 0.5rem; padding: 0.5rem 0.75rem; translate: none; }
   main > header:where(:not(.slicing)) p { margin: 0; font-size: 0.85rem; }
   main > header:where(:not(.slicing)) dl { gap: 0; font-size: 0.75rem; line-height: 1.3; }
@@ -88,6 +90,22 @@ main > footer { inset: auto 0 0; display: grid; justify-items: center; gap: 0.3r
 @media (max-height: 30rem) {
   main > header:has(.notice) h1 { display: none; }
   main > header .notice { margin: 0; font-size: 0.75rem; line-height: 1.2; }
+}
+
+/* A small phone on its side has no height to spare, so the legend goes in three rows of twenty. */
+@media (max-height: 23rem), (pointer: coarse) and (max-height: 25rem) {
+  main > header:where(.slicing) { top: 0.25rem; padding: 0.3rem 0.5rem; border-radius: 0.5rem; }
+  main > header dt { font-size: inherit; }
+  .legend li { width: 1rem; }
+  main > footer { padding-block: 0.25rem; }
+  .tray { row-gap: 0; padding-block: 0.15rem; }
+}
+
+/* On a small phone, the buttons are as small as a finger allows. */
+@media (pointer: coarse) and (max-width: 22rem), (pointer: coarse) and (max-height: 25rem) {
+  .tray { padding-inline: 0.5rem; }
+  .tray button { min-height: 2.5rem; }
+  .tools button { width: 2.5rem; }
 }
 
 @media (max-aspect-ratio: 5 / 4) {
