@@ -545,6 +545,43 @@ test "a dark wick stands in the pool, and its tip glows for a while after it's b
   for x in [-5.0, 2.0] { expect not strip_of_cup(tab, x, 1, 2).any(is_dark) }
 }
 
+// How many pixels glow around the opening candle's wick, when it's seen close at 1100 by 700.
+fn glowing_by_wick(tab: BrowserTab) -> Int {
+  List
+    .filled_by(20 * 50, k => pixel_at(tab, F64(540 + k % 20) + 0.5, F64(115 + k / 20) + 0.5))
+    .count(color => color.r > 150 and color.r > color.b)
+}
+
+test "no speck of flame stays by a cold wick" {
+  set_time_limit(600s)
+  tab = first_visit()
+  tab.resize(1100, 700)
+  for key in ["z", "b"] { tab.press(key) }
+  watch(tab, 20s)
+  expect glowing_by_wick(tab) == 0
+  tab.press("b")
+  watch(tab, 1s)
+  expect glowing_by_wick(tab) > 300
+}
+
+test "the hint says when the box is finished, except in the slice" {
+  set_time_limit(900s)
+  finished = "The box is finished. Press New bottle to start another."
+  tab = open_with_gpu()
+  return_to(tab, steered(:alone, 59))
+  tab.click("Light")
+  wait(30s)
+  expect tab.texts(css(".hint")) == ["That's the last candle in the box."]
+  expect becomes_true(90s, () => tab.is_disabled("Blow out"))
+  wait(20s)
+  expect tab.texts(css(".hint")) == [finished]
+  reload(tab)
+  expect tab.texts(css(".hint")) == [finished]
+  tab.press("s")
+  wait(200ms)
+  expect tab.has_text(css(".hint"), "Each band is one evening.")
+}
+
 // The length in millimeters of each bright, thin mark on the wall beside the candle. The mortar and
 // the bulbs are blurred, so only dust is brighter than both the pixel above it and the one below.
 fn dust_marks(tab: BrowserTab) -> List<Int> {
