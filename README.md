@@ -4,6 +4,7 @@ A candle burns in a wine bottle on a restaurant table, and then another, one for
 
     stet run      # serves it at http://127.0.0.1:8080
     stet test     # takes about forty minutes, since the page's tests draw in software
+    stet test --scripts   # also runs test/, which tries failed reads, Back and passwords in the built page
     stet prove
     stet build && slow/whole_box.py   # measures a whole box, in five minutes
 
@@ -20,7 +21,7 @@ A candle burns in a wine bottle on a restaurant table, and then another, one for
 
 A first visit opens on the fourth evening. `?evenings=12` starts another bottle after twelve, and any number up to 20 works. A bottle takes a box of 60 candles. The bottle and the view outlast a sleep or a lost GPU.
 
-Blow out works at any moment. Between two flames it stops any hurry, the last drips set, and the next candle comes in the picked color and stands unlit. Light or Next candle ends that wait, or cancels it if it's pressed sooner, and the hint says how to light a candle that's out. The box's last candle takes only Light, since there's no next one. Once it has gone, the button is disabled.
+Blow out works at any moment. Between two flames it stops any hurry, the last drips set, and the next candle comes in the picked color and stands unlit. Light or Next candle ends that wait, or cancels it if it's pressed sooner, and the hint says how to light a candle that's out. The box's last candle takes only Light, since there's no next one. Once it has gone, the button is disabled, and the hint says that the box is finished, except in the slice. When a candle's smoke and ember have gone, nothing of its flame shows.
 
 Nick the rim presses down the twenty-fourth of the rim that faces the visitor at that moment, even in the middle of a turn. It goes down at once by five millimeters, or to the pool's floor if that's nearer, and another press deepens it. That wax joins the pool, as does any that had set on the candle's side there. The pool pours out as soon as it stands high enough, which may be at the press itself. It still spills at the rim's lowest point, so a tall side can take a second press. The flame evens the nick out in time. It works whenever the candle is burning, and ends no slice, closer look or hurry. Otherwise the button is disabled, and K does nothing, then or later.
 
@@ -125,6 +126,7 @@ These, too, are only tested:
 - The rim gives way on the side that the flame leans to, and the flame leans toward the wax that's under the pointer.
 - A nick can be seen at the front and at the side, lets a drip down the front, melts the wax on the candle's side above it, evens out, and outlasts a reload. It ends no slice or closer look, and its button is disabled when there's no flame.
 - Candles that are never nicked burn to the microgram as they did before there were nicks, over three evenings that are steered in four ways. A bottle that was kept then still opens as it was.
+- Nothing of the flame shows once its smoke has gone.
 - All that's said above of a resting pointer, fingers, held keys and a lost GPU.
 - No drip is ever higher than it was a step before, and two that run together do so at the lower one.
 - A drip's wax sets where the drip is, whether in a trail, a bead, an icicle or a puddle. That's tried on single drips on a bare bottle.

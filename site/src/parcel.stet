@@ -4,7 +4,7 @@ import ./crust { Crust, is_layered }
 import ./draft { Draft }
 import ./sealed { Sealed, is_sealed, seal, unseal }
 import ./stratum { Stratum, is_stratum_of, laying_adds_an_evening, was_once }
-import ./world { Standing, World, are_supported, is_same_bottle, is_standing_of }
+import ./world { Standing, World, are_supported, is_same_bottle, is_standing_of, smoking_seconds }
 
 // It has a Standing, and a Stratum for each evening. Each is sealed by itself, so that a checksum
 // needn't be worked out twice.
@@ -72,7 +72,9 @@ pub fn Parcel.to_bytes(self) -> List<u8> {
 // These few bytes change whenever a bottle does, but for its clocks and the air around it. No wax
 // sets or melts without a change to the drips or the candle.
 pub fn gist(standing: Standing) -> List<u8> {
-  bytes.encode(Standing { ..standing, time: 0, seconds_in_phase: 0, draft: Draft(0) })
+  // This clock counts until any smoke has gone.
+  seconds_in_phase = min(standing.seconds_in_phase, smoking_seconds)
+  bytes.encode(Standing { ..standing, time: 0, seconds_in_phase, draft: Draft(0) })
 }
 
 // Gives the bottle and a packer for it, or none if it's damaged.

@@ -54,6 +54,10 @@ fn hint(now: Status) -> Text {
       + "the dashes. Turn the bottle to move the upright one."
   }
 
+  if now.is_finished {
+    return "The box is finished. Press New bottle to start another."
+  }
+
   if now.is_out {
     next = if now.has_more_candles { "{now.next_dye.label} is next." } else { "It's the last one." }
     return "Press Light (the flame button) or B to light the candle. {next}"

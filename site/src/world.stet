@@ -22,7 +22,7 @@ pub const candles_in_box = 60
 
 const notches_in_a_turn: F32 = 12
 const hurried_steps = 20
-const smoking_seconds: F32 = 2.5
+pub const smoking_seconds: F32 = 2.5
 const arriving_seconds: F32 = 1.2
 
 // An evening goes from arriving to burning to spent. The candle may be blown out on the way.

@@ -15,6 +15,8 @@ pub fn color_at(at: Vec2, stage: Stage) -> Rgb {
 }
 
 fn fire(at: Vec2, stage: Stage) -> Rgb {
+  if stage.glow == 0 { return black }
+
   // A draft flattens the flame, and sends ripples up it.
   wind = stage.lean.length_squared()
   height = full_height * max(stage.glow, 0.01) * (1 - wind * 0.33)
