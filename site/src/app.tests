@@ -1,4 +1,3 @@
-import bytes
 import codec
 import colors
 import palette
@@ -10,37 +9,22 @@ import ./candle { post_per_mm }
 import ./commands
 import ./dye { Dye }
 import ./helpers { Steering, steered }
-import ./parcel { Packer, Parcel }
+import ./page/visitor {
+  Damage, Mishap, blow_out_and_slice, burn_to_the_right, damage, first_visit, how_to_light,
+  hurry_to, in_entry, kept_bytes, names, names_on_shelf, not_kept, open_with_gpu, origin_x,
+  origin_y, point_at, put_on_table, reload, return_to, start_another, store_as, suffer, throw_away,
+  watch, weights,
+}
+import ./parcel
 import ./picture/area { Area }
 import ./picture/camera { Camera }
 import ./picture/clearing
 import ./picture/coat { Coat }
 import ./picture/helpers as sight { Screen, all_there_is_to_see, are_apart, is_within, look }
 import ./picture/layout
-import ./sealed { seal, unseal }
-import ./world { Standing, World }
+import ./world { World }
 
 with test_tabs
-
-// At this size a pixel is a millimeter. Ten frames a second are enough to keep the world on time.
-fn open_with_gpu(address: Str = "/?evenings=0", has_touch: Bool = false) -> BrowserTab {
-  tab = open_blank_tab()
-  tab.add_gpu()
-  if has_touch { tab.add_touch_screen() }
-  tab.resize(480, 483)
-  tab.set_frame_rate(10)
-  tab.set_gpu_drawing(false)
-  tab.visit(address)
-  tab
-}
-
-// The GPU is slow in a test, so only the last frames are drawn.
-fn watch(tab: BrowserTab, time: Duration) {
-  tab.set_gpu_drawing(false)
-  wait(time)
-  tab.set_gpu_drawing(true)
-  wait(200ms)
-}
 
 // A tab's canvas reads as blank after some 20,000 reads of one frame. A test that something isn't
 // there would then pass, whatever was drawn.
@@ -50,17 +34,9 @@ fn pixel_at(tab: BrowserTab, x: F64, y: F64) -> TestColor {
   color
 }
 
-// Where the top of a new candle is in that window, until a large mound makes the view draw back.
-const origin_x = 240.0
-const origin_y = 159.0
-
 // x is from the bottle's axis, and y is the sheet's.
 fn color_at(tab: BrowserTab, x: F64, y: F64) -> TestColor {
   pixel_at(tab, origin_x + x, origin_y + y)
-}
-
-fn point_at(tab: BrowserTab, x: F64, y: F64) {
-  tab.point_at(css("canvas"), origin_x + x, origin_y + y)
 }
 
 fn is_green(color: TestColor) -> Bool { color.g > color.r + 8 and color.g > color.b + 8 }
@@ -307,25 +283,6 @@ test "the bottle stands on a checked cloth, in front of a window" {
   expect cloth.any(is_red) and cloth.any(color => color.g > 70)
 }
 
-// The page's figures in tenths of a gram: unburned, burned, running, set and all.
-fn weights(tab: BrowserTab) -> List<Int> {
-  tab.texts(css("dd"))
-    .map(it => it.replace(".", "").replace(" g", "").to_int() else panic("it's a weight"))
-}
-
-type Mishap = hide | show | lose_gpu | regain_gpu
-
-fn suffer(tab: BrowserTab, mishap: Mishap) {
-  match mishap {
-    :hide => tab.hide()
-    :show => tab.show()
-    :lose_gpu => tab.lose_gpu(missing_for: 1s)
-    :regain_gpu => wait(3s)
-  }
-
-  wait(200ms)
-}
-
 // A hidden tab gets no frames, so it may see both ends of a loss, or one, or neither.
 test "the bottle and the view outlast a lost GPU, whenever the tab is hidden and shown" {
   set_time_limit(600s)
@@ -392,8 +349,6 @@ test "the keys lean the flame, blow it out in a thread of smoke, and light it ag
   watch(tab, 2s)
   expect flame_y(tab) is not none
 }
-
-const how_to_light = "Press Light (the flame button) or B to light the candle."
 
 test "Blow out, pressed as a new evening begins, leaves its candle whole until it's lit" {
   set_time_limit(900s)
@@ -715,15 +670,6 @@ test "wax goes around with the bottle" {
   expect side_of_neck(tab, 1).count(is_ivory) > side_of_neck(tab, -1).count(is_ivory) + 3
 }
 
-// Steers one candle's wax to the right, and hurries it to its end.
-fn burn_to_the_right(tab: BrowserTab, next_evening: Int) {
-  point_at(tab, 160, 52)
-  tab.pointer_down()
-  tab.press("n")
-  expect becomes_true(6s, () => tab.is_visible("Evening {next_evening}"))
-  tab.pointer_up()
-}
-
 // With the flame out, a cut face is lit flatly, and more brightly than any other wax. So each dye
 // has one color there, but for the picture's darker corners.
 fn cut_dye(seen: TestColor, window: BoundingBox, x: F64, y: F64) -> Dye? {
@@ -748,15 +694,6 @@ fn cut_wax_in(tab: BrowserTab, part: BoundingBox, apart: Int) -> List<Dye> {
   }
 
   found
-}
-
-// A candle that has just arrived is blown out before its first drip.
-fn blow_out_and_slice(tab: BrowserTab) {
-  wait(1300ms)
-  tab.click("Blow out")
-  tab.resize(1100, 700)
-  tab.click("Slice")
-  watch(tab, 3s)
 }
 
 fn brightness(color: TestColor) -> Int { color.r + color.g + color.b }
@@ -1176,17 +1113,6 @@ test "the controls fit on a small phone that has a touch screen" {
   expect are_wide_enough_to_touch(tab) and is_candle_in_sight(screen_of(tab))
 }
 
-fn store_as(tab: BrowserTab, number: Int, kept: World) {
-  tab.store_file("bottle/{number}", Packer().pack(kept, kept.standing()).to_bytes())
-}
-
-// Puts a bottle in the place of Bottle 1, which is quicker than burning it in the page.
-fn return_to(tab: BrowserTab, kept: World) {
-  wait(500ms)
-  store_as(tab, 1, kept)
-  reload(tab)
-}
-
 test "on a small phone's side, a whole box's slice and its words are clear of the touch controls" {
   set_time_limit(900s)
   tab = open_with_gpu(has_touch: true)
@@ -1210,28 +1136,6 @@ test "a browser with no GPU is told what's missing" {
 }
 
 // ## Keeping
-
-const not_kept = "This bottle isn't being kept"
-
-fn first_visit() -> BrowserTab {
-  tab = open_with_gpu("/")
-  wait(500ms)
-  tab
-}
-
-fn reload(tab: BrowserTab) {
-  tab.reload()
-  tab.set_gpu_drawing(false)
-  wait(500ms)
-}
-
-fn hurry_to(tab: BrowserTab, last_evening: Int) {
-  while not tab.is_visible("Evening {last_evening}") {
-    before = tab.texts(role(:status))
-    tab.press("n")
-    expect becomes_true(6s, () => tab.texts(role(:status)) != before)
-  }
-}
 
 // The picture has a grain and the bulbs twinkle, so two of one bottle differ a little.
 fn count_unlike(these: [TestColor], those: [TestColor]) -> Int {
@@ -1348,40 +1252,10 @@ test "a cold bottle that's kept isn't written again, until something about it ch
 
 // ## The shelf
 
-fn names_on_shelf(tab: BrowserTab) -> List<Text> {
-  tab.click("Shelf")
-  names = tab.texts(css(".shelf h3"))
-  tab.click("Close")
-  names
-}
-
-// A part of a bottle's entry on the open shelf.
-fn in_entry(number: Int, part: Str, text: Str? = none) -> Text {
-  css(".shelf li:has([aria-label='Bottle {number}']) {part}", text: text)
-}
-
 fn colors_of(tab: BrowserTab, number: Int) -> List<Text> {
   List.filled_by(tab.count(in_entry(number, "ol li")), k => {
     tab.attribute(in_entry(number, "ol li:nth-child({k + 1})"), "aria-label") else ""
   })
-}
-
-fn start_another(tab: BrowserTab) {
-  tab.click("New bottle")
-  wait(600ms)
-}
-
-fn put_on_table(tab: BrowserTab, number: Int) {
-  tab.click("Shelf")
-  tab.click(in_entry(number, "button", "Put on the table"))
-  wait(600ms)
-}
-
-fn throw_away(tab: BrowserTab, number: Int, answer: Str = "Throw it away") {
-  tab.click("Shelf")
-  tab.click(in_entry(number, "button", "Throw away"))
-  tab.click(answer)
-  tab.click("Close")
 }
 
 test "New bottle leaves the old one on the shelf, to be put back or thrown away" {
@@ -1418,8 +1292,6 @@ test "New bottle leaves the old one on the shelf, to be put back or thrown away"
   start_another(tab)
   expect names_on_shelf(tab) == ["Bottle 3", "Bottle 1"]
 }
-
-fn names(numbers: [Int]) -> List<Text> { numbers.map(number => "Bottle {number}") }
 
 const one_must_go = "The shelf is full. One must go first, before another bottle can be kept."
 
@@ -1515,27 +1387,6 @@ test "the shelf works by keyboard, and fits a phone" {
 }
 
 // ## Damage
-
-type Damage = cut_short | one_microgram_too_many
-
-fn kept_bytes(tab: BrowserTab, number: Int) -> List<u8> {
-  (tab.stored_file("bottle/{number}") else panic("it's kept")).body
-}
-
-fn damage(tab: BrowserTab, number: Int, kind: Damage) -> List<u8> {
-  whole = kept_bytes(tab, number)
-  var contents = bytes.try_decode<Parcel>(whole) else panic("it's sound")
-  var standing = unseal<Standing>(contents.standing) else panic("it's sound")
-  standing.burned += 1
-  contents.standing = seal(standing)
-  damaged: List<u8> = match kind {
-    :cut_short => whole[..whole.size / 2]
-    :one_microgram_too_many => bytes.encode(contents)
-  }
-
-  tab.store_file("bottle/{number}", damaged)
-  damaged
-}
 
 // Gives the weights of Bottle 1, which is cold. Bottle 2 is on the table.
 fn keep_two_bottles(tab: BrowserTab) -> List<Int> {
