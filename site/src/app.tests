@@ -1,7 +1,7 @@
 import codec
 import colors
 import palette
-import shading { Vec2, exp, rgb, vec2 }
+import shading { Vec2, vec2 }
 import test_tabs {
   BoundingBox, BrowserTab, TestColor, becomes_true, css, open_blank_tab, open_tab, role, wait,
 }
@@ -9,6 +9,11 @@ import ./candle { post_per_mm }
 import ./commands
 import ./dye { Dye }
 import ./helpers { Steering, steered }
+import ./page/pixels {
+  bands_along, brightness, color_at, colors_under, cut_wax_in, enlarged_column, flame_y, is_blue,
+  is_dark, is_ember, is_fiery, is_green, is_ivory, is_paper, is_pink, is_purple, is_red, is_teal,
+  is_yellow, open_enlarged, pixel_at, row_of, sides_of,
+}
 import ./page/visitor {
   Damage, Mishap, blow_out_and_slice, burn_to_the_right, damage, first_visit, how_to_light,
   hurry_to, in_entry, kept_bytes, names, names_on_shelf, not_kept, open_with_gpu, origin_x,
@@ -25,48 +30,6 @@ import ./picture/layout
 import ./world { World }
 
 with test_tabs
-
-// A tab's canvas reads as blank after some 20,000 reads of one frame. A test that something isn't
-// there would then pass, whatever was drawn.
-fn pixel_at(tab: BrowserTab, x: F64, y: F64) -> TestColor {
-  color = tab.color_at(css("canvas"), x, y)
-  expect color.a == 255
-  color
-}
-
-// x is from the bottle's axis, and y is the sheet's.
-fn color_at(tab: BrowserTab, x: F64, y: F64) -> TestColor {
-  pixel_at(tab, origin_x + x, origin_y + y)
-}
-
-fn is_green(color: TestColor) -> Bool { color.g > color.r + 8 and color.g > color.b + 8 }
-
-fn is_red(color: TestColor) -> Bool { color.r > 2 * color.g and color.r > 2 * color.b }
-
-fn is_blue(color: TestColor) -> Bool { color.b > color.r + 25 and color.b > color.g + 15 }
-
-fn is_ivory(color: TestColor) -> Bool {
-  color.b > 75 and color.r >= color.g > color.b and color.g * 5 > color.r * 4
-}
-
-fn is_paper(color: TestColor) -> Bool {
-  color.r > color.g + 10 and color.g > color.b + 10 and color.b > 50
-}
-
-fn is_yellow(color: TestColor) -> Bool { color.r > color.g > 90 and color.b * 2 < color.g }
-
-fn is_pink(color: TestColor) -> Bool {
-  color.r > color.g + 45 and color.b > color.g - 8 and color.g > 80
-}
-
-fn is_purple(color: TestColor) -> Bool { color.r > color.g + 15 and color.b > color.g + 15 }
-
-fn is_teal(color: TestColor) -> Bool { color.g > color.r + 40 and color.b > color.r + 30 }
-
-// The colors at every other pixel along a row.
-fn row_of(tab: BrowserTab, from: Int, to: Int, y: F64) -> List<TestColor> {
-  List.filled_by((to - from) / 2 + 1, k => color_at(tab, F64(from + 2 * k), y))
-}
 
 // Tests start in about the order that they're written, so those that take longest come first.
 test "the words and controls are clear of a small slice, in every window and view" {
@@ -160,14 +123,6 @@ test "a teal candle stands on the drips of three earlier evenings, even after th
     expect shoulder.any(is_ivory) and shoulder.any(is_red) and shoulder.any(is_yellow)
     tab.lose_gpu(missing_for: 1s)
   }
-}
-
-fn is_fiery(color: TestColor) -> Bool { color.r > 245 and color.g > 225 }
-
-// The y of the flame's middle, if it's burning near the bottle's axis.
-fn flame_y(tab: BrowserTab) -> Int? {
-  lit = List.filled_by(36, k => k * 3 - 45).filter(y => row_of(tab, -4, 4, F64(y)).any(is_fiery))
-  (try lit.first() + try lit.last()) / 2
 }
 
 test "the flame sinks with its candle, goes out, and comes back on a rose one" {
@@ -461,30 +416,10 @@ test "an arrow that's held down keeps the flame leaning" {
   expect row_of(tab, -16, -12, -4).any(is_fiery)
 }
 
-// The wick and the dust are about a millimeter wide, so this has two pixels to each. The words are
-// along the top, which leaves the bottle in the middle.
-fn open_enlarged() -> BrowserTab {
-  tab = open_with_gpu()
-  tab.resize(480, 752)
-  tab
-}
-
-// The colors down a column of the enlarged picture, which is measured as `color_at`'s is.
-fn enlarged_column(tab: BrowserTab, x: F64, from_y: Int, to_y: Int) -> List<TestColor> {
-  List.filled_by(
-    2 * (to_y - from_y),
-    k => pixel_at(tab, origin_x + 2.0 * x, F64(207 + 2 * from_y + k)),
-  )
-}
-
 // The top of the candle, from this far to the right of its axis.
 fn strip_of_cup(tab: BrowserTab, from_x: F64, from_y: Int, to_y: Int) -> List<TestColor> {
   [0.0, 0.5, 1.0, 1.5, 2.0, 2.5].flat_map(x => enlarged_column(tab, from_x + x, from_y, to_y))
 }
-
-fn is_dark(color: TestColor) -> Bool { brightness(color) < 250 }
-
-fn is_ember(color: TestColor) -> Bool { color.r > 200 and color.r > color.b + 80 }
 
 test "a dark wick stands in the pool, and its tip glows for a while after it's blown out" {
   set_time_limit(600s)
@@ -670,56 +605,6 @@ test "wax goes around with the bottle" {
   expect side_of_neck(tab, 1).count(is_ivory) > side_of_neck(tab, -1).count(is_ivory) + 3
 }
 
-// With the flame out, a cut face is lit flatly, and more brightly than any other wax. So each dye
-// has one color there, but for the picture's darker corners.
-fn cut_dye(seen: TestColor, window: BoundingBox, x: F64, y: F64) -> Dye? {
-  from_middle = vec2(F32(x / window.width - 0.5), F32(y / window.height - 0.45))
-  light = rgb(1.2, 1.116, 1.02) * (1 - from_middle.length_squared() * 1.1)
-  Dye.all.first_where(it => {
-    wanted = (it.color() * light).map(part => 1 - exp(-part)).to_srgb() * 255
-    off = (wanted - rgb(F32(seen.r), F32(seen.g), F32(seen.b))).map(part => part.abs())
-    max(off.r, max(off.g, off.b)) < 5
-  })
-}
-
-// The cut wax in a part of the window, sampled this many pixels apart.
-fn cut_wax_in(tab: BrowserTab, part: BoundingBox, apart: Int) -> List<Dye> {
-  window = tab.bounding_box(css("canvas"))
-  var found = List<Dye>()
-  for down in 0..part.height.to_int_clamped(0, 9999) by apart {
-    for across in 0..part.width.to_int_clamped(0, 9999) by apart {
-      (x, y) = (part.x + F64(across), part.y + F64(down))
-      found.push(cut_dye(pixel_at(tab, x, y), window, x, y) else continue)
-    }
-  }
-
-  found
-}
-
-fn brightness(color: TestColor) -> Int { color.r + color.g + color.b }
-
-// The cut glass and wax along a row of the window, from left to right. Two bands of one color count
-// as two only if there's a plainly darker line between them.
-fn bands_along(tab: BrowserTab, y: F64) -> List<Text> {
-  window = tab.bounding_box(css("canvas"))
-  var names = List<Text>(), bright = 0, is_parted = false
-  for x in 0..window.width.to_int_clamped(0, 9999) {
-    // A read at a pixel's edge may give its neighbor, and so miss a line that's one pixel wide.
-    seen = pixel_at(tab, F64(x) + 0.5, y)
-    wax = cut_dye(seen, window, F64(x), y)
-    if wax is none and not (is_green(seen) and seen.g > 80 and seen.g > seen.r * 2) {
-      is_parted = is_parted or brightness(seen) * 5 < bright * 4
-      continue
-    }
-
-    name = wax?.name else "glass"
-    if is_parted or names.last() != name { names.push(name) }
-    (bright, is_parted) = (brightness(seen), false)
-  }
-
-  names
-}
-
 // How far down the window the dashed line is, with three evenings on one side of the bottle.
 const dashes_y = 174.0
 
@@ -840,16 +725,6 @@ test "no words lie over a slice of twenty evenings that's seen close" {
   expect cut_wax_in(tab, tab.bounding_box(css(".tray")), 6).size == 0
 }
 
-fn sides_of(box: BoundingBox) -> [BoundingBox; 4] {
-  BoundingBox { x, y, width, height } = box
-  [
-    BoundingBox { x, y, width, height: 1 },
-    BoundingBox { x, y, width: 1, height },
-    BoundingBox { x, y: y + height - 1, width, height: 1 },
-    BoundingBox { x: x + width - 1, y, width: 1, height },
-  ]
-}
-
 fn expect_words_clear_of_wax(tab: BrowserTab) {
   window = tab.bounding_box(css("canvas"))
   (words, tray) = (tab.bounding_box(css("main > header")), tab.bounding_box(css(".tray")))
@@ -880,18 +755,6 @@ fn expect_slice_clear_in_every_window(last_evening: Int) {
     expect_words_clear_of_wax(tab)
     tab.press("z")
   }
-}
-
-// The picture's colors under a part of the window.
-fn colors_under(tab: BrowserTab, part: BoundingBox) -> List<TestColor> {
-  var found = List<TestColor>()
-  for down in 0..part.height.to_int_clamped(0, 9999) by 4 {
-    for across in 0..part.width.to_int_clamped(0, 9999) by 4 {
-      found.push(pixel_at(tab, part.x + F64(across), part.y + F64(down)))
-    }
-  }
-
-  found
 }
 
 test "the words hide neither flame nor candle, in a square window or on a phone that's on its side" {
