@@ -1,4 +1,4 @@
-import test_tabs { BrowserTab, TestColor, becomes_true, css, open_blank_tab, open_tab, role, wait }
+import test_tabs { BrowserTab, TestColor, becomes_true, css, open_tab, role, wait }
 import ./candle { post_per_mm }
 import ./commands
 import ./dye { Dye }
@@ -6,13 +6,11 @@ import ./helpers { steered }
 import ./page/pixels {
   bands_along, brightness, color_at, cut_wax_in, enlarged_column, flame_y, is_blue, is_dark,
   is_ember, is_fiery, is_green, is_ivory, is_paper, is_pink, is_purple, is_red, is_teal, is_yellow,
-  open_enlarged, pixel_at, row_of,
+  open_between_candles, open_enlarged, pixel_at, row_of,
 }
 import ./page/visitor {
-  Damage, Mishap, blow_out_and_slice, burn_to_the_right, damage, first_visit, how_to_light,
-  hurry_to, in_entry, kept_bytes, names, names_on_shelf, not_kept, open_with_gpu, origin_x,
-  origin_y, point_at, put_on_table, reload, return_to, start_another, suffer, throw_away, watch,
-  weights,
+  Mishap, blow_out_and_slice, burn_to_the_right, first_visit, how_to_light, kept_bytes,
+  open_with_gpu, origin_x, origin_y, point_at, reload, return_to, suffer, watch, weights,
 }
 import ./parcel
 import ./world { World }
@@ -252,20 +250,6 @@ test "Blow out, pressed as a new evening begins, leaves its candle whole until i
   watch(tab, 2s)
   expect flame_y(tab) is not none and weights(tab)[1] > burned
   expect not tab.has_text(css(".hint"), how_to_light)
-}
-
-// Lets the first candle burn away in its own time, until its smoke is rising.
-fn open_between_candles() -> BrowserTab {
-  tab = open_with_gpu()
-  tab.click("Plum")
-  expect becomes_true(90s, () => weights(tab)[0] == 0)
-
-  // The flame lives on its pool for a moment longer.
-  watch(tab, 100ms)
-  while flame_y(tab) is not none { watch(tab, 100ms) }
-  tab.set_gpu_drawing(false)
-  expect tab.is_visible("Evening 1") and tab.is_visible("Blow out")
-  tab
 }
 
 test "Blow out, pressed while the smoke rises, leaves the picked candle waiting for Next candle" {
@@ -510,21 +494,6 @@ test "a new bottle is clean, and its label goes around when it's turned" {
   expect not is_paper(color_at(tab, -12, 185)) and is_paper(color_at(tab, 27, 182))
 }
 
-test "a bottle that isn't kept stays, with all its wax, if the visitor thinks better of a new one" {
-  set_time_limit(300s)
-  tab = open_with_gpu("/?evenings=1")
-  wait(500ms)
-  tab.set_storage_full(true)
-  tab.click("Blow out")
-  wait(15s)
-  before = weights(tab)
-  tab.click("New bottle")
-  wait(500ms)
-  tab.click("Cancel")
-  wait(500ms)
-  expect tab.is_visible("Evening 2") and weights(tab) == before and before[3] > 150
-}
-
 test "wax goes around with the bottle" {
   set_time_limit(300s)
   tab = open_with_gpu()
@@ -647,415 +616,6 @@ test "slicing and turning all the way around changes none of the five weights" {
 
 test "a browser with no GPU is told what's missing" {
   expect open_tab("/").is_visible("This page needs WebGPU.")
-}
-
-// ## Keeping
-
-// The picture has a grain and the bulbs twinkle, so two of one bottle differ a little.
-fn count_unlike(these: [TestColor], those: [TestColor]) -> Int {
-  List
-    .filled_by(these.size, k => (these[k], those[k]))
-    .count(((a, b)) => (a.r - b.r).abs() + (a.g - b.g).abs() + (a.b - b.b).abs() > 12)
-}
-
-fn face_of_bottle(tab: BrowserTab) -> List<TestColor> {
-  [112.0, 124.0, 136.0, 150.0].flat_map(y => row_of(tab, -24, 24, y))
-}
-
-test "after a reload the bottle is as it stood, and stays unlit until it's lit" {
-  set_time_limit(900s)
-  tab = first_visit()
-  watch(tab, 100ms)
-  unturned = face_of_bottle(tab)
-  tab.click("Plum")
-  for key in ["d", "d", "b"] { tab.press(key) }
-  watch(tab, 30s)
-  (before, face) = (weights(tab), face_of_bottle(tab))
-  for key in ["s", "z"] { tab.press(key) }
-
-  reload(tab)
-  watch(tab, 100ms)
-  expect tab.is_visible("Evening 4") and weights(tab) == before and before[4] == 960
-  expect count_unlike(face_of_bottle(tab), face) == 0 and count_unlike(unturned, face) > 30
-  expect flame_y(tab) is none and tab.is_visible("Light")
-  expect tab.has_text(css(".hint"), "Plum is next.")
-  expect tab.count(css(".legend")) == 0 and tab.is_visible("Look closer")
-
-  tab.set_gpu_drawing(false)
-  wait(150s)
-  expect weights(tab) == before
-  tab.press("b")
-  wait(3s)
-  expect weights(tab)[1] > before[1]
-}
-
-test "a reload loses under ten seconds of a burning bottle, which an address had asked for" {
-  set_time_limit(900s)
-  tab = open_with_gpu("/?from=menu&evenings=12#top")
-  wait(each(10s, 14800ms))
-  earlier = weights(tab)[1]
-  wait(10s)
-  latest = weights(tab)[1]
-  expect tab.address() == "/?from=menu#top"
-
-  reload(tab)
-  expect names_on_shelf(tab) == ["Bottle 1"]
-  back = weights(tab)
-  expect tab.is_visible("Evening 13") and back[4] == 3120 and earlier <= back[1] <= latest
-  wait(30s)
-  expect weights(tab)[1] == back[1] and weights(tab)[3] > back[3]
-}
-
-test "a bottle that's kept between two candles stands the next one unlit, in the picked color" {
-  set_time_limit(900s)
-  tab = open_between_candles()
-  start_another(tab)
-  put_on_table(tab, 1)
-  expect tab.is_visible("Evening 1") and tab.is_visible("Light")
-  watch(tab, 30s)
-  expect tab.is_visible("Evening 2") and weights(tab)[0] == 240
-  expect flame_y(tab) is none and is_purple(color_at(tab, 0, 10))
-}
-
-test "a bottle is kept as it last stood, though its tab is hidden or has lost its GPU" {
-  set_time_limit(300s)
-  tab = first_visit()
-  wait(3s)
-  burned = weights(tab)[1]
-  if each(true, false) { tab.hide() } else { tab.lose_gpu(missing_for: 9s) }
-  wait(10s)
-  tab.close()
-  expect weights(first_visit())[1] == burned
-}
-
-test "a bottle that the browser won't store says so, and its last good copy stays" {
-  set_time_limit(600s)
-  has_room_again = each(false, true)
-  tab = first_visit()
-  wait(10s)
-  expect not tab.is_visible(not_kept)
-  tab.set_storage_full(true)
-  expect becomes_true(10s, () => tab.is_visible(not_kept))
-  hurry_to(tab, 6)
-  tab.click("New bottle")
-  wait(500ms)
-  tab.click("Cancel")
-  wait(500ms)
-  expect tab.is_visible("Evening 6") and tab.is_visible(not_kept)
-
-  if has_room_again {
-    tab.set_storage_full(false)
-    expect becomes_true(10s, () => not tab.is_visible(not_kept))
-  }
-
-  reload(tab)
-  expect tab.is_visible(if has_room_again { "Evening 6" } else { "Evening 4" })
-}
-
-test "a cold bottle that's kept isn't written again, until something about it changes" {
-  set_time_limit(300s)
-  tab = first_visit()
-  tab.press("b")
-  wait(40s)
-  tab.set_storage_full(true)
-  wait(15s)
-  expect not tab.is_visible(not_kept)
-  tab.click(each("Plum", "Turn left", "Light"))
-  expect becomes_true(10s, () => tab.is_visible(not_kept))
-}
-
-// ## The shelf
-
-fn colors_of(tab: BrowserTab, number: Int) -> List<Text> {
-  List.filled_by(tab.count(in_entry(number, "ol li")), k => {
-    tab.attribute(in_entry(number, "ol li:nth-child({k + 1})"), "aria-label") else ""
-  })
-}
-
-test "New bottle leaves the old one on the shelf, to be put back or thrown away" {
-  set_time_limit(600s)
-  tab = first_visit()
-  wait(3s)
-  left = weights(tab)
-  start_another(tab)
-  expect tab.count(css("dialog")) == 0 and tab.is_visible("Evening 1")
-
-  tab.click("Shelf")
-  expect tab.texts(css(".shelf h3")) == ["Bottle 2", "Bottle 1"]
-  expect tab.texts(in_entry(2, ".row > *")) == ["On the table"] and colors_of(tab, 2) == ["Rose"]
-  expect tab.texts(in_entry(1, ".row > *")) == ["Put on the table", "Throw away"]
-  expect tab.texts(in_entry(1, "p")) == ["Evening 4 · Set {left[3] / 10}.{left[3] % 10} g"]
-  expect colors_of(tab, 1) == ["Ivory", "Crimson", "Saffron", "Teal"]
-  wait(120s)
-  expect tab.is_visible("Evening 2") and colors_of(tab, 2) == ["Rose", "Cobalt"]
-  tab.click("Close")
-
-  for key in ["s", "z", "n"] { tab.press(key) }
-  put_on_table(tab, 1)
-  expect tab.count(css("dialog")) == 0 and tab.is_visible("Evening 4") and tab.is_visible("Light")
-  expect weights(tab)[..2] == left[..2]
-  expect tab.count(css(".legend")) == 0 and tab.is_visible("Look closer")
-
-  throw_away(tab, 2, answer: "Cancel")
-  reload(tab)
-  expect names_on_shelf(tab) == ["Bottle 2", "Bottle 1"] and weights(tab)[..2] == left[..2]
-  throw_away(tab, 2)
-  expect names_on_shelf(tab) == ["Bottle 1"]
-  reload(tab)
-  expect names_on_shelf(tab) == ["Bottle 1"]
-  start_another(tab)
-  expect names_on_shelf(tab) == ["Bottle 3", "Bottle 1"]
-}
-
-const one_must_go = "The shelf is full. One must go first, before another bottle can be kept."
-
-test "a thirteenth bottle isn't started by the button, and isn't kept until one has gone" {
-  set_time_limit(600s)
-  tab = first_visit()
-  for _ in 0..11 {
-    expect tab.count(css("dialog")) == 0
-    start_another(tab)
-  }
-
-  wait(3s)
-  burned = weights(tab)[1]
-  start_another(tab)
-  expect tab.is_visible(one_must_go) and tab.texts(in_entry(12, ".badge")) == ["On the table"]
-  wait(10s)
-  expect burned > 0 and weights(tab)[1] >= burned + 10
-
-  tab.visit("/?evenings=0")
-  wait(12s)
-  expect tab.is_visible("Evening 1") and tab.is_visible("Blow out") and tab.is_visible(not_kept)
-  expect names_on_shelf(tab) == names([12, 11, 10, 9, 8, 7, 6, 5, 4, 3, 2, 1])
-  put_on_table(tab, 1)
-  tab.click("Cancel")
-
-  throw_away(tab, 5)
-  expect becomes_true(10s, () => not tab.is_visible(not_kept))
-  burned_when_kept = weights(tab)[1]
-  reload(tab)
-  expect tab.is_visible("Evening 1") and 0 <= burned_when_kept - weights(tab)[1] <= 1
-  expect names_on_shelf(tab) == names([13, 12, 11, 10, 9, 8, 7, 6, 4, 3, 2, 1])
-  tab.click("Shelf")
-  expect tab.texts(in_entry(13, ".badge")) == ["On the table"]
-}
-
-test "leaving asks as soon as the browser refuses, and the last good copy is there to come back to" {
-  set_time_limit(300s)
-  tab = first_visit()
-  start_another(tab)
-  wait(3s)
-  tab.set_storage_full(true)
-  expect not tab.is_visible(not_kept) and weights(tab)[1] > 0
-  put_on_table(tab, 1)
-  expect tab.is_visible("Evening 1")
-  tab.click("Leave it")
-  wait(600ms)
-  expect tab.is_visible("Evening 4")
-
-  tab.set_storage_full(false)
-  put_on_table(tab, 2)
-  expect weights(tab) == [240, 0, 0, 0, 240]
-}
-
-test "a bottle that was never stored has no name, and takes none from the next" {
-  set_time_limit(300s)
-  tab = open_blank_tab()
-  tab.add_gpu()
-  tab.set_frame_rate(10)
-  tab.set_gpu_drawing(false)
-  tab.set_storage_full(true)
-  tab.visit("/?evenings=1")
-  wait(500ms)
-  expect tab.is_visible(not_kept) and names_on_shelf(tab) == [] and tab.address() == "/"
-  start_another(tab)
-  tab.click("Leave it")
-  wait(600ms)
-  tab.set_storage_full(false)
-  expect becomes_true(10s, () => not tab.is_visible(not_kept))
-  expect tab.is_visible("Evening 1") and names_on_shelf(tab) == ["Bottle 1"]
-}
-
-test "the shelf works by keyboard, and fits a phone" {
-  set_time_limit(300s)
-  tab = first_visit()
-  tab.resize(320, 568)
-  for _ in 0..2 { start_another(tab) }
-  tab.press_in("Shelf", "enter")
-  expect tab.is_focused("Close") and not tab.overflows_horizontally(css(".shelf"))
-  for box in tab.bounding_boxes(css(".shelf button")) {
-    expect box.x >= 0 and box.x + box.width <= 320 and box.height >= 32
-  }
-
-  for key in ["tab", "tab", "enter"] { tab.press(key) }
-  expect tab.is_visible("Throw away Bottle 2?")
-  tab.press_in("Throw it away", "enter")
-  expect tab.texts(css(".shelf h3")) == ["Bottle 3", "Bottle 1"]
-  for key in ["tab", "enter"] { tab.press(key) }
-  wait(600ms)
-  expect tab.is_visible("Evening 4") and tab.is_focused("Shelf")
-
-  for key in ["enter", "escape"] { tab.press(key) }
-  expect tab.count(css("dialog")) == 0
-}
-
-// ## Damage
-
-// Gives the weights of Bottle 1, which is cold. Bottle 2 is on the table.
-fn keep_two_bottles(tab: BrowserTab) -> List<Int> {
-  tab.press("b")
-  wait(20s)
-  first = weights(tab)
-  start_another(tab)
-  first
-}
-
-test "a damaged bottle on the table gives way to a new one, and can only be thrown away" {
-  set_time_limit(600s)
-  tab = first_visit()
-  first = keep_two_bottles(tab)
-  damaged = damage(tab, 2, each(Damage.cut_short, :one_microgram_too_many))
-  reload(tab)
-  expect tab.texts(role(:alert)) == ["Bottle 2 can't be opened"]
-  expect tab.is_visible("Evening 4") and tab.is_visible("Blow out")
-
-  tab.click("Shelf")
-  expect tab.texts(css(".shelf h3")) == names([3, 2, 1])
-  expect tab.texts(in_entry(3, ".badge")) == ["On the table"]
-  expect tab.texts(in_entry(2, ":is(p, ol, button)")) == ["Can't be opened", "Throw away"]
-  tab.click("Close")
-  put_on_table(tab, 1)
-  expect weights(tab) == first and tab.count(role(:alert)) == 0 and kept_bytes(tab, 2) == damaged
-  throw_away(tab, 2)
-  expect names_on_shelf(tab) == names([3, 1]) and tab.stored_file("bottle/2") is none
-}
-
-test "a damaged bottle on the shelf is marked, at the next visit or when it's asked for" {
-  set_time_limit(600s)
-  tab = first_visit()
-  start_another(tab)
-  _ = damage(tab, 1, each(Damage.cut_short, :one_microgram_too_many))
-  is_asked_for = each(false, true)
-  if is_asked_for { put_on_table(tab, 1) } else { reload(tab) }
-  expect tab.is_visible("Evening 1") and tab.is_visible("Bottle 1 can't be opened") == is_asked_for
-  tab.click("Shelf")
-  expect tab.texts(in_entry(1, ":is(p, ol, button)")) == ["Can't be opened", "Throw away"]
-  expect tab.texts(in_entry(2, ".badge")) == ["On the table"]
-}
-
-test "a bottle that has gone from the browser's storage can't be opened" {
-  set_time_limit(300s)
-  tab = first_visit()
-  start_another(tab)
-  tab.store_file("bottle/1", none)
-  put_on_table(tab, 1)
-  expect tab.is_visible("Evening 1") and tab.texts(role(:alert)) == ["Bottle 1 can't be opened"]
-  tab.click("Shelf")
-  expect tab.texts(in_entry(1, ":is(p, ol, button)")) == ["Can't be opened", "Throw away"]
-}
-
-test "a damaged ledger harms no bottle, and the newest comes to the table" {
-  set_time_limit(300s)
-  tab = first_visit()
-  start_another(tab)
-  put_on_table(tab, 1)
-  tab.store_file("ledger", [1, 2, 3, 4, 5])
-  reload(tab)
-  expect tab.is_visible("Evening 1")
-  start_another(tab)
-  expect names_on_shelf(tab) == names([3, 2, 1])
-}
-
-// ## Two tabs
-
-const in_another_tab = "Your bottles are open in another tab"
-
-fn take_back(tab: BrowserTab) {
-  tab.click("Use them here")
-  wait(600ms)
-}
-
-test "the tab that opened last has the bottles, until another takes them back" {
-  set_time_limit(600s)
-  first = first_visit()
-  wait(10s)
-  expect not first.is_visible(in_another_tab)
-  second = first_visit()
-  expect second.is_visible("Evening 4") and second.is_visible("Light")
-  expect first.texts(role(:alert)) == [in_another_tab] and second.count(role(:alert)) == 0
-  expect first.texts(css("button")) == ["Use them here"]
-
-  burned = weights(first)[1]
-  hurry_to(second, 6)
-  wait(20s)
-  before = first.screen()
-  for command in commands.all { first.press(command.keys) }
-  wait(6s)
-  expect first.screen() == before and weights(first)[1] == burned
-
-  take_back(first)
-  expect first.is_visible("Evening 6") and first.is_visible("Light") and weights(first)[4] == 1440
-  expect second.texts(role(:alert)) == [in_another_tab] and first.count(role(:alert)) == 0
-  start_another(first)
-  take_back(second)
-  expect second.is_visible("Evening 1") and names_on_shelf(second) == names([2, 1])
-}
-
-test "a tab that has lost the bottles writes nothing, though it was hidden or couldn't store before" {
-  set_time_limit(600s)
-  first = first_visit()
-  wait(3s)
-  first.set_storage_full(true)
-  hurry_to(first, 5)
-  first.hide()
-  wait(6s)
-  second = first_visit()
-  second.close()
-  first.set_storage_full(false)
-  kept = kept_bytes(first, 1)
-  wait(12s)
-  first.show()
-  wait(12s)
-  expect kept_bytes(first, 1) == kept and first.texts(role(:alert)) == [not_kept, in_another_tab]
-
-  take_back(first)
-  first.click("Leave it")
-  wait(600ms)
-  expect first.is_visible("Evening 4") and first.count(role(:alert)) == 0
-}
-
-test "a question is withdrawn when another tab takes the bottles" {
-  set_time_limit(300s)
-  first = first_visit()
-  start_another(first)
-  first.click("Shelf")
-  first.click("Throw away")
-  expect first.count(css("dialog")) == 2
-  _ = first_visit()
-  expect first.count(css("dialog")) == 0
-  take_back(first)
-  expect first.count(css("dialog")) == 0 and names_on_shelf(first) == names([2, 1])
-}
-
-// Orders wait while the GPU is lost, so these are all carried out as it comes back.
-test "of three tabs that act at once, one gets the bottles, and none is lost" {
-  set_time_limit(600s)
-  all = [first_visit(), first_visit(), first_visit()]
-  for tab in all { tab.lose_gpu(missing_for: 1s) }
-  for k, label in ["Use them here", "Use them here", "New bottle"] { all[k].click(label) }
-  expect not all[2].is_visible(in_another_tab) and all[2].is_visible("Evening 4")
-  wait(8s)
-  [owner] = all.filter(it => not it.is_visible(in_another_tab)) else panic("just one has them")
-  expect owner != all[2]
-
-  // The third may or may not have had the time to start its bottle.
-  listed = names_on_shelf(owner)
-  expect listed == names([1]) or listed == names([2, 1])
-  start_another(owner)
-  put_on_table(owner, 1)
-  expect owner.is_visible("Evening 4")
-    and names_on_shelf(owner) == names([listed.size + 1]) + listed
 }
 
 // ## Nicking the rim

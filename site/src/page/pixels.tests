@@ -1,8 +1,8 @@
 // Reads the picture's pixels, and says what they show. The page's tests share these.
 import shading { exp, rgb, vec2 }
-import test_tabs { BoundingBox, BrowserTab, TestColor, css }
+import test_tabs { BoundingBox, BrowserTab, TestColor, becomes_true, css }
 import ../dye { Dye }
-import ./visitor { names, open_with_gpu, origin_x, origin_y }
+import ./visitor { names, open_with_gpu, origin_x, origin_y, watch, weights }
 
 // ## Colors
 
@@ -91,6 +91,20 @@ pub fn row_of(tab: BrowserTab, from: Int, to: Int, y: F64) -> List<TestColor> {
 pub fn flame_y(tab: BrowserTab) -> Int? {
   lit = List.filled_by(36, k => k * 3 - 45).filter(y => row_of(tab, -4, 4, F64(y)).any(is_fiery))
   (try lit.first() + try lit.last()) / 2
+}
+
+// Lets the first candle burn away in its own time, until its smoke is rising.
+pub fn open_between_candles() -> BrowserTab {
+  tab = open_with_gpu()
+  tab.click("Plum")
+  expect becomes_true(90s, () => weights(tab)[0] == 0)
+
+  // The flame lives on its pool for a moment longer.
+  watch(tab, 100ms)
+  while flame_y(tab) is not none { watch(tab, 100ms) }
+  tab.set_gpu_drawing(false)
+  expect tab.is_visible("Evening 1") and tab.is_visible("Blow out")
+  tab
 }
 
 // ## In an enlarged window
