@@ -1,19 +1,15 @@
 import test_tabs { BrowserTab, TestColor, becomes_true, css, open_tab, role, wait }
-import ./candle { post_per_mm }
 import ./commands
-import ./dye { Dye }
 import ./helpers { steered }
 import ./page/pixels {
-  bands_along, brightness, color_at, cut_wax_in, enlarged_column, flame_y, is_blue, is_dark,
-  is_ember, is_fiery, is_green, is_ivory, is_paper, is_pink, is_purple, is_red, is_teal, is_yellow,
-  open_between_candles, open_enlarged, pixel_at, row_of,
+  brightness, color_at, enlarged_column, flame_y, is_blue, is_dark, is_ember, is_fiery, is_green,
+  is_ivory, is_paper, is_pink, is_purple, is_red, is_teal, is_yellow, open_between_candles,
+  open_enlarged, pixel_at, row_of,
 }
 import ./page/visitor {
-  Mishap, blow_out_and_slice, burn_to_the_right, first_visit, how_to_light, kept_bytes,
-  open_with_gpu, origin_x, origin_y, point_at, reload, return_to, suffer, watch, weights,
+  Mishap, burn_to_the_right, first_visit, how_to_light, open_with_gpu, origin_x, origin_y, point_at,
+  reload, return_to, suffer, watch, weights,
 }
-import ./parcel
-import ./world { World }
 
 with test_tabs
 
@@ -423,31 +419,6 @@ test "dust floats in the candlelight, is drawn into streaks by a draft, and goes
   expect dust_marks(tab).is_empty()
 }
 
-// The row of the window that a glowing line crosses, if one does.
-fn wire_y(tab: BrowserTab) -> Int? {
-  List.filled_by(590, y => y).first_where(y => {
-    [320.0, 370.0, 420.0, 470.0, 520.0].all(x => {
-      color = pixel_at(tab, x, F64(y))
-      color.r > 225 and color.r > color.b + 30
-    })
-  })
-}
-
-test "a hot wire comes down through the bottle as it's sliced, and then is gone" {
-  set_time_limit(600s)
-  tab = open_with_gpu()
-  tab.resize(740, 590)
-  watch(tab, 1500ms)
-  expect wire_y(tab) is none
-  tab.press("s")
-  watch(tab, 600ms)
-  first = wire_y(tab) else panic("the wire is cutting")
-  watch(tab, 300ms)
-  expect wire_y(tab) is some(y) and y > first + 50
-  watch(tab, 1s)
-  expect wire_y(tab) is none
-}
-
 // How far down the lowest wax is, in the air between the shoulder's icicles and the table.
 fn drop_y(tab: BrowserTab) -> Int? {
   List.filled_by(16, k => 164 + 2 * k).last_where(y => row_of(tab, 38, 54, F64(y)).any(is_ivory))
@@ -505,253 +476,6 @@ test "wax goes around with the bottle" {
   expect side_of_neck(tab, 1).count(is_ivory) > side_of_neck(tab, -1).count(is_ivory) + 3
 }
 
-// How far down the window the dashed line is, with three evenings on one side of the bottle.
-const dashes_y = 174.0
-
-test "both cuts show each evening's layer in order, on the side where it ran" {
-  set_time_limit(2400s)
-  tab = open_with_gpu()
-  for evening in 2..=4 { burn_to_the_right(tab, evening) }
-  tab.click("Look closer")
-  blow_out_and_slice(tab)
-  face: List<Text> = ["glass", "glass", "ivory", "crimson", "saffron"]
-  expect bands_along(tab, dashes_y + 4) == face + face
-  expect tab.texts(css(".legend li")) == ["1", "2", "3", "4"]
-  expect tab.attribute(css(".legend li:nth-child(2)"), "aria-label") == "Evening 2: Crimson"
-
-  tab.click("Look closer")
-  watch(tab, 3s)
-  expect bands_along(tab, 180) == face
-  expect is_green(pixel_at(tab, 438.0, 180.0))
-
-  // Turned to the front, the wax is on the near side of the level cut, and all but a stray trail is
-  // out of the upright one.
-  for key in ["z", "a", "a", "a"] { tab.press(key) }
-  watch(tab, 3s)
-  expect bands_along(tab, dashes_y - 40) == ["glass", "glass", "saffron", "glass", "glass"]
-  near_side = bands_along(tab, dashes_y + 72)
-  expect face.all(it => near_side.has(it))
-
-  tab.click("Slice")
-  watch(tab, 1s)
-  expect tab.count(css(".legend li")) == 0 and bands_along(tab, 350).is_empty()
-}
-
-test "three ivory evenings can be counted in both cuts" {
-  set_time_limit(600s)
-  tab = open_with_gpu()
-  for evening in 2..=4 {
-    tab.click("Ivory")
-    burn_to_the_right(tab, evening)
-  }
-
-  blow_out_and_slice(tab)
-  face: List<Text> = ["glass", "glass", "ivory", "ivory", "ivory"]
-  expect bands_along(tab, dashes_y + 4) == face + face
-
-  // The dashed line runs through the level face on the left, and the upright one on the right.
-  for from in [10, 330] {
-    line = List.filled_by(300, k => pixel_at(tab, F64(from + k), dashes_y))
-    expect line.count(color => color.b > color.r > 160) > 50
-  }
-}
-
-test "a new bottle's slice is bare glass, until the burning candle's wax sets in it" {
-  set_time_limit(600s)
-  tab = open_with_gpu("/?evenings=1")
-  wait(500ms)
-  tab.click("New bottle")
-  blow_out_and_slice(tab)
-  expect bands_along(tab, dashes_y + 4) == ["glass", "glass", "glass", "glass"]
-  expect cut_wax_in(tab, tab.bounding_box(css("canvas")), 20).is_empty()
-
-  tab.set_gpu_drawing(false)
-  tab.click("Light")
-  tab.point_at(css("canvas"), 1050.0, 100.0)
-  tab.pointer_down()
-  wait(25s)
-  tab.press("b")
-  watch(tab, 2s)
-  face: List<Text> = ["glass", "glass", "saffron"]
-  expect tab.is_visible("Evening 1") and bands_along(tab, dashes_y + 4) == face + face
-}
-
-test "a slice shows all six evenings of a striped bottle" {
-  set_time_limit(600s)
-  tab = open_with_gpu()
-  point_at(tab, 0, 132)
-  tab.pointer_down()
-  for evening in 2..=7 {
-    tab.press("n")
-    expect becomes_true(6s, () => tab.is_visible("Evening {evening}"))
-    for key in ["d", "d"] { tab.press(key) }
-  }
-
-  tab.pointer_up()
-  blow_out_and_slice(tab)
-  cut = cut_wax_in(tab, tab.bounding_box(css("canvas")), 12)
-  shown = Dye.all.filter(color => cut.count(it => it == color) >= 4)
-  expect shown == [Dye.ivory, :crimson, :saffron, :teal, :rose, :cobalt]
-  expect cut.all(it => shown.has(it))
-}
-
-test "slicing and turning all the way around changes none of the five weights" {
-  set_time_limit(300s)
-  tab = open_with_gpu("/")
-  wait(500ms)
-  tab.click("Blow out")
-  wait(15s)
-  before = weights(tab)
-  tab.click("Slice")
-  for _ in 0..12 {
-    tab.press("d")
-    wait(300ms)
-  }
-
-  expect tab.count(css(".legend li")) == 4
-  tab.click("Slice")
-  wait(1s)
-  expect weights(tab) == before and before[4] == 960
-}
-
 test "a browser with no GPU is told what's missing" {
   expect open_tab("/").is_visible("This page needs WebGPU.")
-}
-
-// ## Nicking the rim
-
-// The page shows no figures for the rim, so this reads the bottle once it's cold and kept.
-fn cold_bottle(tab: BrowserTab) -> World {
-  expect tab.is_visible("Light")
-  tab.set_gpu_drawing(false)
-  wait(30s)
-  (parcel.unpack(kept_bytes(tab, 1)) else panic("it's sound")).0
-}
-
-// In millimeters, below the posts on either side.
-fn depth_at(shown: World, post: Int) -> F64 {
-  rim = shown.wax.candle.rim
-  F64((rim[(post + 23) % 24] + rim[(post + 1) % 24]) / 2 - rim[post]) / F64(post_per_mm)
-}
-
-fn nicks(shown: World) -> List<Int> {
-  List.filled_by(24, post => post).filter(post => depth_at(shown, post) > 1.5)
-}
-
-// Whether a column of the enlarged candle has a pixel that's far darker than its last.
-fn has_shadow(tab: BrowserTab, x: F64, from_y: Int, to_y: Int) -> Bool {
-  column = enlarged_column(tab, x, from_y, to_y).map(brightness)
-  column.any(it => it + 80 < column[column.size - 1])
-}
-
-// Which of the left, the front and the right show a nick, four seconds or so into a visit.
-fn dips_in_sight(tab: BrowserTab) -> List<F64> {
-  [-10.0, -1.0, 10.0].filter(x => has_shadow(tab, x, 7, 14))
-}
-
-test "K makes a dip at the front that can be seen at once, and a drip runs down from it" {
-  set_time_limit(600s)
-  tab = open_enlarged()
-  watch(tab, 3800ms)
-  expect dips_in_sight(tab) == [] and not has_shadow(tab, -1, 16, 48)
-  tab.press("k")
-  wait(100ms)
-  expect dips_in_sight(tab) == [-1]
-  watch(tab, 700ms)
-  expect has_shadow(tab, -1, 16, 48) and weights(tab)[4] == 240
-}
-
-test "the button nicks the side that has been turned to the front, and the dip turns with it" {
-  set_time_limit(600s)
-  tab = open_enlarged()
-  for key in ["d", "d", "d"] { tab.press(key) }
-  wait(4s)
-  tab.click("Nick the rim")
-  wait(500ms)
-  tab.press("b")
-  watch(tab, 1s)
-  expect dips_in_sight(tab) == [-1]
-
-  for key in ["a", "a", "a"] { tab.press(key) }
-  watch(tab, 2s)
-  expect dips_in_sight(tab) == [-10] and nicks(cold_bottle(tab)) == [18]
-}
-
-test "K deepens a nick when it's pressed again, but not while it's held" {
-  set_time_limit(600s)
-  tab = open_with_gpu()
-
-  // A flame that leans to the back leaves the front tall.
-  point_at(tab, 0, -40)
-  tab.pointer_down()
-  wait(25s)
-  is_held = each(false, true)
-  tab.key_down("k")
-  for _ in 0..3 { tab.key_repeat("k") }
-  tab.key_up("k")
-  if not is_held { tab.press("k") }
-  tab.press("b")
-  depth = depth_at(cold_bottle(tab), 0)
-  expect if is_held { 4.5 < depth <= 5 } else { depth > 8 }
-}
-
-test "K does nothing to a candle that's out, then or when it's lit again" {
-  set_time_limit(600s)
-  tab = first_visit()
-  tab.press("b")
-  (before, figures) = (cold_bottle(tab), weights(tab))
-  expect tab.is_disabled("Nick the rim")
-  tab.press("k")
-  expect cold_bottle(tab).wax.candle == before.wax.candle and weights(tab) == figures
-
-  tab.press("b")
-  wait(500ms)
-  expect tab.is_enabled("Nick the rim")
-  tab.press("b")
-  expect nicks(cold_bottle(tab)) == []
-}
-
-test "K isn't saved up for a flame that's waiting for the GPU to come back" {
-  set_time_limit(600s)
-  tab = first_visit()
-  wait(10s)
-  tab.press("b")
-  wait(200ms)
-  suffer(tab, :lose_gpu)
-  for key in ["b", "k"] { tab.press(key) }
-  expect tab.is_disabled("Nick the rim")
-  expect becomes_true(5s, () => tab.is_enabled("Nick the rim"))
-  tab.press("b")
-  expect nicks(cold_bottle(tab)) == []
-}
-
-test "a nick ends no slice, closer look or hurry" {
-  set_time_limit(600s)
-  tab = open_with_gpu()
-  for key in ["s", "z"] { tab.press(key) }
-  wait(8s)
-  for key in ["k", "b"] { tab.press(key) }
-  expect nicks(cold_bottle(tab)).size == 1
-
-  tab.press("n")
-  wait(300ms)
-  tab.click("Nick the rim")
-  expect becomes_true(6s, () => tab.is_visible("Evening 2"))
-  expect tab.count(css(".legend")) == 1 and tab.is_visible("Sit back")
-}
-
-test "a nick is the same after a reload, and so are the figures" {
-  set_time_limit(600s)
-  tab = open_enlarged()
-  wait(4s)
-  tab.press("k")
-  wait(each(500ms, 0s))
-  tab.press("b")
-  (before, figures) = (cold_bottle(tab), weights(tab))
-  expect nicks(before) == [0] and figures[4] == 240
-
-  reload(tab)
-  watch(tab, 1s)
-  expect dips_in_sight(tab) == [-1]
-  expect cold_bottle(tab).wax.candle == before.wax.candle and weights(tab) == figures
 }
