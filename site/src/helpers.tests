@@ -1,4 +1,5 @@
 import shading { vec2 }
+import ./candle { post_per_mm }
 import ./world { World }
 
 // The last two spread each evening thin, and give each drip a cold track.
@@ -32,4 +33,10 @@ pub fn steered(steering: Steering, evenings: Int) -> World {
   }
 
   world
+}
+
+// How far a post of the rim is below those on either side, in millimeters.
+pub fn depth_of_dip(world: World, post: Int) -> F64 {
+  rim = world.wax.candle.rim
+  F64((rim[(post + 23) % 24] + rim[(post + 1) % 24]) / 2 - rim[post]) / F64(post_per_mm)
 }

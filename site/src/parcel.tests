@@ -6,14 +6,11 @@ import ./helpers { Steering, steered }
 import ./sheet
 import ./stratum { Dab }
 import ./wax { Tally }
+import ./world { run_for }
 
-fn run_for(edit world: World, seconds: Int) {
-  for _ in 0..seconds * 60 { world.advance() }
-}
+pub fn bytes_of(world: World) -> List<u8> { Packer().pack(world, world.standing()).to_bytes() }
 
-fn bytes_of(world: World) -> List<u8> { Packer().pack(world, world.standing()).to_bytes() }
-
-fn opened(packed: [u8]) -> (World, Packer) { unpack(packed) else panic("it's sound") }
+pub fn opened(packed: [u8]) -> (World, Packer) { unpack(packed) else panic("it's sound") }
 
 fn expect_same_bottle(back: World, kept: World) {
   expect back.wax == kept.wax and back.flow.icicles == kept.flow.icicles

@@ -1,11 +1,12 @@
 import shading { vec2 }
 import ./bottle
 import ./drip { Drip }
-import ./helpers { Steering, steered }
+import ./helpers { Steering, depth_of_dip, steered }
 import ./icicles { IcicleId }
 import ./sheet
 
-fn run_for(edit world: World, seconds: Int) {
+// These are the world's own seconds, which a hurry doesn't multiply.
+pub fn run_for(edit world: World, seconds: Int) {
   for _ in 0..seconds * 60 { world.step() }
 }
 
@@ -508,19 +509,13 @@ test "a nick in a new candle goes to the floor, and soon a drip runs down the fr
   })
 }
 
-// In millimeters, below the posts on either side.
-fn depth_at_front(world: World) -> F32 {
-  rim = world.wax.candle.rim
-  F32((rim[23] + rim[1]) / 2 - rim[0]) / F32(post_per_mm)
-}
-
 // For as long as spills run through it, they keep it about a millimeter deep, like any notch.
 test "a nick evens out, well before the candle has gone" {
   var world = World(u32(each(0..8)), :ivory)
   run_for(edit world, 15)
   world.nick()
-  expect depth_at_front(world) > 2
-  while depth_at_front(world) > 0.5 { world.step() }
+  expect depth_of_dip(world, 0) > 2
+  while depth_of_dip(world, 0) > 0.5 { world.step() }
   expect world.wax.candle.floor() > 5 * post_per_mm
 }
 

@@ -23,6 +23,10 @@ with test_tabs
 
 // ## The slice is clear of the words and controls
 
+fn cut_wax_around(tab: BrowserTab, box: BoundingBox) -> Int {
+  sides_of(box).sum(side => cut_wax_in(tab, side, 5).size)
+}
+
 fn expect_words_clear_of_wax(tab: BrowserTab) {
   window = tab.bounding_box(css("canvas"))
   (words, tray) = (tab.bounding_box(css("main > header")), tab.bounding_box(css(".tray")))
@@ -31,7 +35,7 @@ fn expect_words_clear_of_wax(tab: BrowserTab) {
     expect box.x >= 0 and box.x + box.width <= window.width
     expect box.y >= 0 and box.y + box.height <= window.height
     expect cut_wax_in(tab, box, 12).size == 0
-    expect sides_of(box).sum(side => cut_wax_in(tab, side, 5).size) == 0
+    expect cut_wax_around(tab, box) == 0
   }
 }
 
@@ -46,7 +50,7 @@ fn expect_slice_clear_in_every_window(last_evening: Int) {
     expect_words_clear_of_wax(tab)
     window = tab.bounding_box(css("canvas"))
     expect cut_wax_in(tab, window, 16).size > 3
-    expect sides_of(window).sum(side => cut_wax_in(tab, side, 5).size) == 0
+    expect cut_wax_around(tab, window) == 0
 
     tab.press("z")
     watch(tab, 1s)
@@ -79,7 +83,7 @@ test "on a small phone's side, a whole box's slice and its words are clear of th
     expect_words_clear_of_wax(tab)
     window = tab.bounding_box(css("canvas"))
     expect cut_wax_in(tab, window, 8).size > 3
-    expect sides_of(window).sum(side => cut_wax_in(tab, side, 5).size) == 0
+    expect cut_wax_around(tab, window) == 0
   }
 }
 

@@ -1,9 +1,9 @@
 // The bottle on the table is kept, and comes back after a reload.
-import test_tabs { BrowserTab, TestColor, becomes_true, css, open_blank_tab, wait }
+import test_tabs { BrowserTab, TestColor, becomes_true, css, wait }
 import ./pixels { color_at, flame_y, is_purple, open_between_candles, row_of }
 import ./visitor {
-  first_visit, hurry_to, names_on_shelf, not_kept, open_with_gpu, put_on_table, reload,
-  start_another, watch, weights,
+  blank_tab_with_gpu, first_visit, hurry_to, names_on_shelf, not_kept, open_with_gpu, put_on_table,
+  reload, start_another, watch, weights,
 }
 
 with test_tabs
@@ -160,10 +160,7 @@ test "leaving asks as soon as the browser refuses, and the last good copy is the
 
 test "a bottle that was never stored has no name, and takes none from the next" {
   set_time_limit(300s)
-  tab = open_blank_tab()
-  tab.add_gpu()
-  tab.set_frame_rate(10)
-  tab.set_gpu_drawing(false)
+  tab = blank_tab_with_gpu()
   tab.set_storage_full(true)
   tab.visit("/?evenings=1")
   wait(500ms)

@@ -1,7 +1,7 @@
 // Nick the rim, and its key.
 import test_tabs { BrowserTab, becomes_true, css, wait }
-import ../candle { post_per_mm }
-import ../parcel
+import ../helpers { depth_of_dip }
+import ../parcel { opened }
 import ../world { World }
 import ./pixels { brightness, enlarged_column, open_enlarged }
 import ./visitor {
@@ -15,17 +15,11 @@ fn cold_bottle(tab: BrowserTab) -> World {
   expect tab.is_visible("Light")
   tab.set_gpu_drawing(false)
   wait(30s)
-  (parcel.unpack(kept_bytes(tab, 1)) else panic("it's sound")).0
-}
-
-// In millimeters, below the posts on either side.
-fn depth_at(shown: World, post: Int) -> F64 {
-  rim = shown.wax.candle.rim
-  F64((rim[(post + 23) % 24] + rim[(post + 1) % 24]) / 2 - rim[post]) / F64(post_per_mm)
+  opened(kept_bytes(tab, 1)).0
 }
 
 fn nicks(shown: World) -> List<Int> {
-  List.filled_by(24, post => post).filter(post => depth_at(shown, post) > 1.5)
+  List.filled_by(24, post => post).filter(post => depth_of_dip(shown, post) > 1.5)
 }
 
 // Whether a column of the enlarged candle has a pixel that's far darker than its last.
@@ -81,7 +75,7 @@ test "K deepens a nick when it's pressed again, but not while it's held" {
   tab.key_up("k")
   if not is_held { tab.press("k") }
   tab.press("b")
-  depth = depth_at(cold_bottle(tab), 0)
+  depth = depth_of_dip(cold_bottle(tab), 0)
   expect if is_held { 4.5 < depth <= 5 } else { depth > 8 }
 }
 

@@ -1,20 +1,25 @@
 // What a visitor does and reads on the page. The page's tests share these steps.
 import bytes
 import test_tabs { BrowserTab, becomes_true, css, open_blank_tab, role, wait }
-import ../parcel { Packer, Parcel }
+import ../parcel { Parcel, bytes_of }
 import ../sealed { seal, unseal }
 import ../world { Standing, World }
 
 // ## Arriving
 
 // At this size a pixel is a millimeter. Ten frames a second are enough to keep the world on time.
-pub fn open_with_gpu(address: Str = "/?evenings=0", has_touch: Bool = false) -> BrowserTab {
+pub fn blank_tab_with_gpu(has_touch: Bool = false) -> BrowserTab {
   tab = open_blank_tab()
   tab.add_gpu()
   if has_touch { tab.add_touch_screen() }
   tab.resize(480, 483)
   tab.set_frame_rate(10)
   tab.set_gpu_drawing(false)
+  tab
+}
+
+pub fn open_with_gpu(address: Str = "/?evenings=0", has_touch: Bool = false) -> BrowserTab {
+  tab = blank_tab_with_gpu(has_touch: has_touch)
   tab.visit(address)
   tab
 }
@@ -53,10 +58,12 @@ pub const not_kept = "This bottle isn't being kept"
 
 // ## Burning candles
 
-// Where the top of a new candle is in that window, until a large mound makes the view draw back.
+// Where the top of a new candle is in a tab of that size, until a large mound makes the view draw
+// back.
 pub const origin_x = 240.0
 pub const origin_y = 159.0
 
+// x is from the bottle's axis, and y is the sheet's.
 pub fn point_at(tab: BrowserTab, x: F64, y: F64) {
   tab.point_at(css("canvas"), origin_x + x, origin_y + y)
 }
@@ -93,9 +100,9 @@ pub fn names(numbers: [Int]) -> List<Text> { numbers.map(number => "Bottle {numb
 
 pub fn names_on_shelf(tab: BrowserTab) -> List<Text> {
   tab.click("Shelf")
-  names = tab.texts(css(".shelf h3"))
+  listed = tab.texts(css(".shelf h3"))
   tab.click("Close")
-  names
+  listed
 }
 
 // A part of a bottle's entry on the open shelf.
@@ -128,7 +135,7 @@ pub fn kept_bytes(tab: BrowserTab, number: Int) -> List<u8> {
 }
 
 pub fn store_as(tab: BrowserTab, number: Int, kept: World) {
-  tab.store_file("bottle/{number}", Packer().pack(kept, kept.standing()).to_bytes())
+  tab.store_file("bottle/{number}", bytes_of(kept))
 }
 
 // Puts a bottle in the place of Bottle 1, which is quicker than burning it in the page.
