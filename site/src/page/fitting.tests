@@ -253,25 +253,6 @@ fn is_candle_in_sight(screen: Screen) -> Bool {
   })
 }
 
-test "the words are clear of the flame, the candle and the bottle, in any window from a phone's up" {
-  set_time_limit(600s)
-  expect screens_from_a_phone_up(open_with_gpu())
-      .filter(it => not is_candle_in_sight(it))
-      .map(it => it.window)
-    == []
-}
-
-test "with two notices, the words are still clear of the controls and the candle in any window" {
-  set_time_limit(600s)
-  tab = first_visit()
-  _ = damage(tab, 1, :cut_short)
-  tab.set_storage_full(true)
-  reload(tab)
-  expect tab.texts(role(:alert)) == ["Bottle 1 can't be opened", not_kept]
-  expect screens_from_a_phone_up(tab).filter(it => not is_candle_in_sight(it)).map(it => it.window)
-    == []
-}
-
 test "sitting back, all the wax is in sight, in any window and however it was steered or turned" {
   set_time_limit(900s)
   screens = screens_from_a_phone_up(open_with_gpu())

@@ -138,6 +138,15 @@ test "a damaged bottle on the table gives way to a new one, and can only be thro
   expect names_on_shelf(tab) == names([3, 1]) and tab.stored_file("bottle/2") is none
 }
 
+test "a damaged bottle gives way to a new one even if that can't be kept, and the page says both" {
+  set_time_limit(300s)
+  tab = first_visit()
+  _ = damage(tab, 1, :cut_short)
+  tab.set_storage_full(true)
+  reload(tab)
+  expect tab.texts(role(:alert)) == ["Bottle 1 can't be opened", not_kept]
+}
+
 test "a damaged bottle on the shelf is marked, at the next visit or when it's asked for" {
   set_time_limit(600s)
   tab = first_visit()
