@@ -51,6 +51,14 @@ def wait_until_kept(tab):
     tab.wait_for("had_turn && kept_last?.startsWith('bottle')")
 
 
+def figures_once_cold(tab):
+    tab.ask("press('Blow out')")
+
+    # A bottle is written every five seconds, until it's cold.
+    tab.wait_for("says('Press Light') && performance.now() - written_at > 12000")
+    return figures(tab)
+
+
 def open_shelf(tab):
     tab.ask("press('Shelf')")
     tab.wait_for("document.querySelector('.shelf') != null && !says('Being looked over')")
@@ -75,10 +83,14 @@ def put_on_table(tab, number):
     tab.ask(f"""press("Put on the table", "[aria-label='Bottle {number}']")""")
 
 
-def throw_away(tab, number):
+def ask_to_throw_away(tab, number):
     open_shelf(tab)
     tab.ask(f"""press("Throw away", "[aria-label='Bottle {number}']")""")
     tab.wait_for("says('Throw it away')")
+
+
+def throw_away(tab, number):
+    ask_to_throw_away(tab, number)
     tab.ask("press('Throw it away')")
     tab.wait_for(f"!says('Bottle {number}')")
     close_shelf(tab)

@@ -2,7 +2,7 @@
 import test_tabs { BrowserTab, css, open_tab, wait }
 import ./commands
 import ./page/pixels { color_at, is_ivory, is_red, is_teal, is_yellow, row_of }
-import ./page/visitor { Mishap, open_with_gpu, suffer, watch, weights }
+import ./page/visitor { Mishap, in_entry, names, open_with_gpu, suffer, watch, weights }
 
 with test_tabs
 
@@ -14,6 +14,24 @@ test "an address asks for up to twenty earlier evenings, and nonsense gets the u
   tab = open_with_gpu("/?evenings={asked}")
   wait(500ms)
   expect tab.is_visible("Evening {shown}") and weights(tab)[4] == 240 * shown
+}
+
+test "an address with no whole number of evenings still starts another bottle" {
+  set_time_limit(600s)
+  tab = open_with_gpu("/?evenings=1")
+  wait(500ms)
+  for asked in ["", "2.5"] {
+    tab.visit("/?evenings={asked}")
+    wait(500ms)
+    expect tab.is_visible("Evening 4") and tab.is_enabled("Nick the rim") and weights(tab)[4] == 960
+    expect tab.address() == "/"
+  }
+
+  tab.click("Shelf")
+  expect tab.texts(css(".shelf h3")) == names([3, 2, 1])
+  expect tab.texts(in_entry(3, ".badge")) == ["On the table"]
+  expect tab.has_text(in_entry(2, "p"), "Evening 4 ·")
+    and tab.has_text(in_entry(1, "p"), "Evening 2 ·")
 }
 
 // ## The GPU

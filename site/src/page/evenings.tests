@@ -5,7 +5,7 @@ import ./pixels {
   color_at, flame_y, is_blue, is_fiery, is_pink, is_purple, is_red, is_teal, open_between_candles,
   row_of,
 }
-import ./visitor { how_to_light, open_with_gpu, reload, return_to, watch, weights }
+import ./visitor { hint, how_to_light, open_with_gpu, reload, return_to, watch, weights }
 
 with test_tabs
 
@@ -35,6 +35,27 @@ test "the last candle can wait like any other, and once it has gone there's noth
   expect tab.screen() == before
 }
 
+test "the last candle, once it's blown out, takes only Light" {
+  set_time_limit(900s)
+  tab = open_with_gpu()
+  return_to(tab, steered(:alone, 59))
+  tab.click("Light")
+  wait(5s)
+  expect tab.is_visible("Evening 60") and tab.is_enabled("Nick the rim")
+  tab.press("b")
+  wait(20s)
+  expect hint(tab) == "{how_to_light} It's the last one." and tab.is_disabled("Next candle")
+
+  before = (weights(tab), hint(tab))
+  tab.press("n")
+  wait(10s)
+  expect (weights(tab), hint(tab)) == before
+
+  tab.press("b")
+  wait(3s)
+  expect weights(tab)[1] > before.0[1] and hint(tab) == "That's the last candle in the box."
+}
+
 test "the hint says when the box is finished, except in the slice" {
   set_time_limit(900s)
   finished = "The box is finished. Press New bottle to start another."
@@ -42,12 +63,12 @@ test "the hint says when the box is finished, except in the slice" {
   return_to(tab, steered(:alone, 59))
   tab.click("Light")
   wait(30s)
-  expect tab.texts(css(".hint")) == ["That's the last candle in the box."]
+  expect hint(tab) == "That's the last candle in the box."
   expect becomes_true(90s, () => tab.is_disabled("Blow out"))
   wait(20s)
-  expect tab.texts(css(".hint")) == [finished]
+  expect hint(tab) == finished
   reload(tab)
-  expect tab.texts(css(".hint")) == [finished]
+  expect hint(tab) == finished
   tab.press("s")
   wait(200ms)
   expect tab.has_text(css(".hint"), "Each band is one evening.")

@@ -1,8 +1,8 @@
 // The shelf, and the bottles on it that are damaged.
 import test_tabs { BrowserTab, becomes_true, css, role, wait }
 import ./visitor {
-  Damage, damage, first_visit, in_entry, kept_bytes, names, names_on_shelf, not_kept, put_on_table,
-  reload, start_another, throw_away, weights,
+  Damage, damage, first_visit, hint, in_entry, kept_bytes, names, names_on_shelf, not_kept,
+  put_on_table, reload, start_another, throw_away, weights,
 }
 
 with test_tabs
@@ -48,6 +48,25 @@ test "New bottle leaves the old one on the shelf, to be put back or thrown away"
   expect names_on_shelf(tab) == ["Bottle 1"]
   start_another(tab)
   expect names_on_shelf(tab) == ["Bottle 3", "Bottle 1"]
+}
+
+test "a new bottle begins uncut and in the picked color, which is still next for the old one" {
+  set_time_limit(300s)
+  tab = first_visit()
+  tab.click("Plum")
+  for key in ["s", "z"] { tab.press(key) }
+  start_another(tab)
+  expect tab.count(css(".legend")) == 0 and tab.is_visible("Look closer")
+  expect hint(tab).ends_with("Ivory is next.")
+
+  tab.click("Slice")
+  wait(200ms)
+  expect tab.count(css(".legend li")) == 1
+  expect tab.attribute(css(".legend li"), "aria-label") == "Evening 1: Plum"
+
+  put_on_table(tab, 1)
+  expect tab.is_visible("Evening 4") and tab.is_visible("Light")
+  expect hint(tab).ends_with("Plum is next.")
 }
 
 const one_must_go = "The shelf is full. One must go first, before another bottle can be kept."

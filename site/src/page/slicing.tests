@@ -2,7 +2,9 @@
 import test_tabs { BrowserTab, becomes_true, css, wait }
 import ../dye { Dye }
 import ./pixels { bands_along, cut_wax_in, is_green, pixel_at }
-import ./visitor { blow_out_and_slice, burn_to_the_right, open_with_gpu, point_at, watch, weights }
+import ./visitor {
+  blow_out_and_slice, burn_to_the_right, first_visit, hint, open_with_gpu, point_at, watch, weights,
+}
 
 with test_tabs
 
@@ -94,6 +96,29 @@ test "a slice shows all six evenings of a striped bottle" {
   shown = Dye.all.filter(color => cut.count(it => it == color) >= 4)
   expect shown == [Dye.ivory, :crimson, :saffron, :teal, :rose, :cobalt]
   expect cut.all(it => shown.has(it))
+}
+
+test "the hint follows the view, which stays close when a slice ends but not when one begins" {
+  set_time_limit(300s)
+  tab = first_visit()
+  for key in ["s", "z"] { tab.press(key) }
+  wait(200ms)
+  expect hint(tab)
+    == "Each band is one evening. Turn the bottle to cut it somewhere else, or sit back to see the "
+      + "round cut, which has every evening."
+
+  tab.press("s")
+  wait(200ms)
+  expect tab.is_visible("Sit back")
+  expect hint(tab)
+    == "Lean the flame with the arrow keys, or hold or wave the pointer. Rose is next."
+
+  tab.press("s")
+  wait(200ms)
+  expect tab.is_visible("Look closer")
+  expect hint(tab)
+    == "Each band is one evening. The round cut is seen from above, and the two cuts meet at the "
+      + "dashes. Turn the bottle to move the upright one."
 }
 
 test "slicing and turning all the way around changes none of the five weights" {

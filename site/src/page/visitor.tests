@@ -52,6 +52,8 @@ pub fn weights(tab: BrowserTab) -> List<Int> {
     .map(it => it.replace(".", "").replace(" g", "").to_int() else panic("it's a weight"))
 }
 
+pub fn hint(tab: BrowserTab) -> Text { tab.texts(css(".hint")).join("\n") }
+
 pub const how_to_light = "Press Light (the flame button) or B to light the candle."
 
 pub const not_kept = "This bottle isn't being kept"
