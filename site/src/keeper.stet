@@ -9,31 +9,40 @@ import ./world { World }
 // A reload may lose ten seconds, and the rest of those are for a slow disk.
 const time_between_copies = 5s
 
-pub var kept = Shelf([], 0)
-var is_shelf_read = false
+// What this tab knows of the browser's storage. The shelf looks empty until it `is_read`. A reload
+// would return to `last_on_table`, which stays the same until another bottle has been kept.
+pub type Stored {
+  pub readonly shelf: Shelf = Shelf([], 0),
+  is_read: Bool = false,
+  last_on_table: Size? = none,
+}
 
-// The number of the bottle on the table, which it gets when it's first kept.
-pub var on_table: Size? = none
-pub var is_unkept = false
+// What's forgotten when another bottle comes to the table.
+pub type OnTable {
+  // A bottle gets its number when it's first kept.
+  pub readonly number: Size? = none,
+  pub readonly is_unkept: Bool = false,
+  // A bottle that should have come in this one's place, and why it didn't.
+  pub readonly unopened: (Size, Trouble)? = none,
+  // The gist of the copy that's stored, if that's known.
+  stored_gist: List<u8>? = none,
+  // When `keep_when_due` last looked for a change.
+  checked_at: MonotonicTime? = none,
+}
 
-// A bottle that should have come to the table, and why it didn't.
-pub var unopened: (Size, Trouble)? = none
-
-// The bottle that a reload would return to, which stays the same until another has been kept.
-var last_on_table: Size? = none
-var last_copy: List<u8>? = none
-var last_look: MonotonicTime? = none
+pub var stored = Stored {}
+pub var on_table = OnTable {}
 
 fn read_shelf() -> Bool {
   (numbers, ledger) = await cellar.contents() else return false
-  (@kept, @is_shelf_read) = (Shelf(numbers, ledger.named), true)
-  look_over_shelf()
-  @last_on_table = if numbers.any(it => it == ledger.on_table) {
+  last_on_table = if numbers.any(it => it == ledger.on_table) {
     ledger.on_table
   } else {
     numbers.max()
   }
 
+  @stored = Stored { shelf: Shelf(numbers, ledger.named), is_read: true, last_on_table }
+  look_over_shelf()
   true
 }
 
@@ -41,14 +50,14 @@ fn read_shelf() -> Bool {
 action look_over_shelf() {
   restart if running
 
-  for number in @kept.newest_first() {
+  for number in @stored.shelf.newest_first() {
     look: Look = match await cellar.read_bottle(number) {
       :found(packed) => await worker.run(() => Look.of(packed)) else Look.of(packed)
       :missing => :unopened(:damaged)
       :failed => :unopened(:unread)
     }
 
-    if @kept.bottles.get(number) == :unchecked { @kept.put(number, look) }
+    if @stored.shelf.bottles.get(number) == :unchecked { @stored.shelf.put(number, look) }
   }
 }
 
@@ -60,17 +69,13 @@ pub fn take_over() {
 
 // Clears the table and reads the shelf, and gives the number of the bottle that was on the table.
 pub fn open() -> Size? {
-  set_table(none)
-  (@kept, @is_shelf_read, @last_on_table) = (Shelf([], 0), false, none)
+  (@stored, @on_table) = (Stored {}, OnTable {})
   _ = await tabs.in_turn(() => await read_shelf())
-  @last_on_table
+  @stored.last_on_table
 }
 
 // From now on the table has this bottle, or else a new one.
-pub fn set_table(number: Size?) {
-  (@on_table, @is_unkept, @unopened) = (number, false, none)
-  (@last_copy, @last_look) = (none, none)
-}
+pub fn set_table(number: Size?) { @on_table = OnTable { number } }
 
 // Puts a bottle on the table, unless it's damaged or can't be read.
 pub fn fetch(number: Size) -> (World, Packer)? {
@@ -83,24 +88,26 @@ pub fn fetch(number: Size) -> (World, Packer)? {
 
   trouble: Trouble = if reading is :failed { :unread } else { :damaged }
   mark(number, :unopened(trouble))
-  @unopened = (number, trouble)
+  @on_table.unopened = (number, trouble)
   none
 }
 
 // The bottle may have been thrown away while it was being read.
 fn mark(number: Size, take look: Look) {
-  if @kept.bottles.has(number) { @kept.put(number, look) }
+  if @stored.shelf.bottles.has(number) { @stored.shelf.put(number, look) }
 }
 
 pub action throw_away(number: Size) {
   queue if running
 
   is_gone = await tabs.in_turn(
-    () => await tabs.has_bottles() and number != @on_table and await cellar.erase_bottle(number)
+    () => await tabs.has_bottles()
+      and number != @on_table.number
+      and await cellar.erase_bottle(number)
   )
   if is_gone {
-    @kept.throw_away(number)
-    if @unopened is some((it, _)) and it == number { @unopened = none }
+    @stored.shelf.throw_away(number)
+    if @on_table.unopened is some((it, _)) and it == number { @on_table.unopened = none }
   }
 }
 
@@ -109,11 +116,10 @@ pub fn keep_when_due(world: World, edit packer: Packer) {
   if tabs.is_elsewhere { return }
   packer.catch_up(world)
   now = Clock.monotonic()
-  if store_soon.running or (@last_look is some(then) and now - then < time_between_copies) {
-    return
-  }
+  is_too_soon = @on_table.checked_at is some(then) and now - then < time_between_copies
+  if store_soon.running or is_too_soon { return }
 
-  @last_look = now
+  @on_table.checked_at = now
   if copy_if_changed(world, packer) is some(fresh) { store_soon(fresh) }
 }
 
@@ -130,8 +136,7 @@ data BottleCopy { packed: Parcel, label: Label, gist: List<u8> }
 fn copy_if_changed(world: World, packer: Packer) -> BottleCopy? {
   standing = world.standing()
   gist = parcel.gist(standing)
-  if @last_copy == gist { return none }
-  @last_copy = none
+  if @on_table.stored_gist == gist { return none }
   BottleCopy { packed: packer.pack(world, standing), label: Label.of(world), gist }
 }
 
@@ -142,31 +147,37 @@ action store_soon(take fresh: BottleCopy) {
 }
 
 fn store(fresh: BottleCopy) -> Bool {
+  // The old copy is about to be written over. If the bottle changed back to match it meanwhile, it
+  // mustn't pass for kept.
+  @on_table.stored_gist = none
   is_stored = await tabs.in_turn(() => await tabs.has_bottles() and await write(fresh))
-  if is_stored or not tabs.is_elsewhere { @is_unkept = not is_stored }
-  @last_copy = if is_stored { fresh.gist } else { none }
+  if is_stored or not tabs.is_elsewhere { @on_table.is_unkept = not is_stored }
+  @on_table.stored_gist = if is_stored { fresh.gist } else { none }
   is_stored
 }
 
 // The page may close between any two of these writes.
 fn write(fresh: BottleCopy) -> Bool {
   // A shelf that can't be read may have bottles on it, which mustn't be written over.
-  if not @is_shelf_read and not await read_shelf() { return false }
-  number = @on_table else await name_bottle() else return false
-  if not @kept.has_room_for(number) or not await cellar.write_bottle(number, fresh.packed) {
+  if not @stored.is_read and not await read_shelf() { return false }
+  number = @on_table.number else await name_bottle() else return false
+  if not @stored.shelf.has_room_for(number) or not await cellar.write_bottle(number, fresh.packed) {
     return false
   }
 
-  @kept.put(number, :sound(fresh.label))
-  if not await cellar.write_ledger(Ledger { named: @kept.named, on_table: number }) { return false }
-  @last_on_table = number
+  @stored.shelf.put(number, :sound(fresh.label))
+  if not await cellar.write_ledger(Ledger { named: @stored.shelf.named, on_table: number }) {
+    return false
+  }
+
+  @stored.last_on_table = number
   true
 }
 
 // A name is written down before it's used, so that it can't be given out again.
 fn name_bottle() -> Size? {
-  ledger = Ledger { named: @kept.named + 1, on_table: @last_on_table }
-  if @kept.is_full() or not await cellar.write_ledger(ledger) { return none }
-  @on_table = @kept.new_name()
-  @on_table
+  ledger = Ledger { named: @stored.shelf.named + 1, on_table: @stored.last_on_table }
+  if @stored.shelf.is_full() or not await cellar.write_ledger(ledger) { return none }
+  @on_table.number = @stored.shelf.new_name()
+  @on_table.number
 }

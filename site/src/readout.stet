@@ -24,7 +24,7 @@ pub view Readout(now: Status) {
         }
       </ol>
     }
-    if keeper.unopened is some((number, trouble)) {
+    if keeper.on_table.unopened is some((number, trouble)) {
       <p class="notice" role="alert">
         match trouble {
           :damaged => "Bottle {number} can't be opened"
@@ -32,7 +32,7 @@ pub view Readout(now: Status) {
         }
       </p>
     }
-    if keeper.is_unkept {
+    if keeper.on_table.is_unkept {
       <p class="notice" role="alert">"This bottle isn't being kept"</p>
     }
     if tabs.is_elsewhere {

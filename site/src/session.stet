@@ -88,7 +88,7 @@ task find_gpu {
 // since. So it starts over, unless that would lose a bottle that isn't being kept.
 task start_over_when_restored {
   window.on_pageshow(event => {
-    if event.persisted and not keeper.is_unkept {
+    if event.persisted and not keeper.on_table.is_unkept {
       (@status, @orders, @pointing) = (none, [], Pointers())
       @times_restored += 1
     }
@@ -259,13 +259,13 @@ fn carry_out(
 // stay.
 fn leave(world: World, packer: Packer, next: NextBottle, is_sure: Bool) -> (World, Packer)? {
   is_kept = if next == :from_other_tab {
-    not keeper.is_unkept
+    not keeper.on_table.is_unkept
   } else {
     await keeper.keep_now(world, packer)
   }
 
   if tabs.is_elsewhere and next != :from_other_tab { return none }
-  if next == :new_bottle and keeper.kept.is_full() {
+  if next == :new_bottle and keeper.stored.shelf.is_full() {
     shelf_sheet.open()
     return none
   }

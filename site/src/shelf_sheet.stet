@@ -23,19 +23,21 @@ pub view ShelfSheet(now: Status) {
         <Icon name={icons.x}/>
       </button>
     </header>
-    if keeper.kept.is_full() {
+    if keeper.stored.shelf.is_full() {
       <p class="alert warning" role="alert">
         "The shelf is full. One must go first, before another bottle can be kept."
       </p>
     }
-    if keeper.kept.bottles.is_empty() { <p class="empty">"No bottle has been kept yet."</p> }
+    if keeper.stored.shelf.bottles.is_empty() {
+      <p class="empty">"No bottle has been kept yet."</p>
+    }
     <ul class="list" tabindex="-1">
-      for number in keeper.kept.newest_first() {
+      for number in keeper.stored.shelf.newest_first() {
         // The one on the table burns on, so its last copy is a little behind.
-        look = if number == keeper.on_table {
+        look = if number == keeper.on_table.number {
           Look.sound(Label { dyes: copy now.dyes, set: now.tally.set })
         } else {
-          keeper.kept.bottles.get(number) else continue
+          keeper.stored.shelf.bottles.get(number) else continue
         }
 
         <Bottle number={number} look={look}/>
@@ -61,7 +63,7 @@ view Bottle(number: Size, look: Look) {
       }
     }
     <div class="row" role="group" aria-label="Bottle {number}">
-      if number == keeper.on_table {
+      if number == keeper.on_table.number {
         <span class="badge primary">"On the table"</span>
       } else {
         if look != :unopened(:damaged) {
