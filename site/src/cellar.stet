@@ -4,6 +4,7 @@ import bytes { Bytes }
 import codec
 import ./parcel { Parcel }
 import ./sealed { Sealed, seal, unseal }
+import ./shelf { Trouble }
 
 const bottle_prefix = "bottle/"
 const ledger_key = "ledger"
@@ -43,14 +44,15 @@ fn file_of(contents: [u8], name: Str = "") -> File {
   Files.from_bytes(name, "application/octet-stream", contents)
 }
 
-// A read that has failed says nothing about the bottle, and a later one may work.
-pub type Reading = found(List<u8>) | missing | failed
+pub type Reading = found(List<u8>) | trouble(Trouble)
 
+// A bottle that's gone counts as damaged. But a read that has failed says nothing about the bottle,
+// and a later one may work.
 pub fn read_bottle(number: Size) -> Reading {
   match await Storage.get_file("{bottle_prefix}{number}") {
-    :found(file) => :found(await Files.read_bytes(file) else return :failed)
-    :missing => :missing
-    :failed(_) => :failed
+    :found(file) => :found(await Files.read_bytes(file) else return :trouble(:unread))
+    :missing => :trouble(:damaged)
+    :failed(_) => :trouble(:unread)
   }
 }
 

@@ -53,8 +53,7 @@ action look_over_shelf() {
   for number in @stored.shelf.newest_first() {
     look: Look = match await cellar.read_bottle(number) {
       :found(packed) => await worker.run(() => Look.of(packed)) else Look.of(packed)
-      :missing => :unopened(:damaged)
-      :failed => :unopened(:unread)
+      :trouble(why) => :unopened(why)
     }
 
     if @stored.shelf.bottles.get(number) == :unchecked { @stored.shelf.put(number, look) }
@@ -79,14 +78,19 @@ pub fn set_table(number: Size?) { @on_table = OnTable { number } }
 
 // Puts a bottle on the table, unless it's damaged or can't be read.
 pub fn fetch(number: Size) -> (World, Packer)? {
-  reading = await cellar.read_bottle(number)
-  if reading is :found(packed) and parcel.unpack(packed) is some(bottle) {
-    mark(number, :sound(Label.of(bottle.0)))
-    set_table(number)
-    return bottle
+  trouble: Trouble = match await cellar.read_bottle(number) {
+    :found(packed) => {
+      if parcel.unpack(packed) is some(bottle) {
+        mark(number, :sound(Label.of(bottle.0)))
+        set_table(number)
+        return bottle
+      }
+
+      :damaged
+    }
+    :trouble(why) => why
   }
 
-  trouble: Trouble = if reading is :failed { :unread } else { :damaged }
   mark(number, :unopened(trouble))
   @on_table.unopened = (number, trouble)
   none

@@ -13,7 +13,7 @@ pub fn Label.of(world: World) -> Label {
   Label { dyes: world.dyes, set: status.in_tenths(world.wax.tally()).set }
 }
 
-// Why a bottle didn't open. One that's gone counts as damaged, and one that's unread may be sound.
+// Why a bottle didn't open. One that's unread may be sound.
 pub type Trouble = damaged | unread
 
 // It takes a while to unpack a bottle, and until then nobody knows what's in it.
