@@ -1,10 +1,9 @@
 // Keeps the bottle that's on the table, and fetches others from the shelf.
 import worker
 import ./cellar { Ledger }
-import ./parcel { Packer, Parcel }
+import ./parcel { OpenBottle, Parcel }
 import ./shelf { Label, Look, Shelf, Trouble }
 import ./tabs
-import ./world { World }
 
 // A reload may lose ten seconds, and the rest of those are for a slow disk.
 const time_between_copies = 5s
@@ -77,11 +76,11 @@ pub fn open() -> Size? {
 pub fn set_table(number: Size?) { @on_table = OnTable { number } }
 
 // Puts a bottle on the table, unless it's damaged or can't be read.
-pub fn fetch(number: Size) -> (World, Packer)? {
+pub fn fetch(number: Size) -> OpenBottle? {
   trouble: Trouble = match await cellar.read_bottle(number) {
     :found(packed) => {
       if parcel.unpack(packed) is some(bottle) {
-        mark(number, :sound(Label.of(bottle.0)))
+        mark(number, :sound(Label.of(bottle.world)))
         set_table(number)
         return bottle
       }
@@ -116,20 +115,20 @@ pub action throw_away(number: Size) {
 }
 
 // This is called at every frame, and doesn't wait for the disk.
-pub fn keep_when_due(world: World, edit packer: Packer) {
+pub fn keep_when_due(edit bottle: OpenBottle) {
   if tabs.is_elsewhere { return }
-  packer.catch_up(world)
+  bottle.packer.catch_up(bottle.world)
   now = Clock.monotonic()
   is_too_soon = @on_table.checked_at is some(then) and now - then < time_between_copies
   if store_soon.running or is_too_soon { return }
 
   @on_table.checked_at = now
-  if copy_if_changed(world, packer) is some(fresh) { store_soon(fresh) }
+  if copy_if_changed(bottle) is some(fresh) { store_soon(fresh) }
 }
 
 // Gives true once the bottle is kept as it stands.
-pub fn keep_now(world: World, packer: Packer) -> Bool {
-  fresh = copy_if_changed(world, packer) else return true
+pub fn keep_now(bottle: OpenBottle) -> Bool {
+  fresh = copy_if_changed(bottle) else return true
   await store(fresh)
 }
 
@@ -137,7 +136,8 @@ pub fn keep_now(world: World, packer: Packer) -> Bool {
 data BottleCopy { packed: Parcel, label: Label, gist: List<u8> }
 
 // A cold bottle may stand there for days, and needn't be written again and again.
-fn copy_if_changed(world: World, packer: Packer) -> BottleCopy? {
+fn copy_if_changed(bottle: OpenBottle) -> BottleCopy? {
+  OpenBottle { world, packer } = bottle
   standing = world.standing()
   gist = parcel.gist(standing)
   if @on_table.stored_gist == gist { return none }

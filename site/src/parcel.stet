@@ -63,6 +63,9 @@ pub fn Packer.pack(self, world: World, standing: Standing) -> Parcel {
   Parcel { standing: seal(standing), strata }
 }
 
+// A bottle that isn't packed away, and the packer that serves it. They come and go together.
+pub data OpenBottle { world: World, packer: Packer = Packer() }
+
 pub fn Parcel.to_bytes(self) -> List<u8> {
   claim bytes.spells(result, self)
 
@@ -77,24 +80,26 @@ pub fn gist(standing: Standing) -> List<u8> {
   bytes.encode(Standing { ..standing, time: 0, seconds_in_phase, draft: Draft(0) })
 }
 
-// Gives the bottle and a packer for it, or none if it's damaged.
-pub fn unpack(packed: [u8]) -> (World, Packer)? {
+// Gives none if the bottle is damaged.
+pub fn unpack(packed: [u8]) -> OpenBottle? {
   // A bottle comes back exactly as it was packed, and its candle is out.
   claim every parcel: Parcel, left: World {
     if bytes.spells(packed, parcel)
         and is_parcel_of(parcel, left)
         and are_supported(left.wax.drips, left.flow.icicles) {
-      result is some((back, packer)) and is_same_bottle(back, left) and is_true_to(packer, back)
+      result is some(back)
+        and is_same_bottle(back.world, left)
+        and is_true_to(back.packer, back.world)
     }
   }
 
-  claim if result is some((back, _)) { back.is_out() or back.is_finished() }
+  claim if result is some(back) { back.world.is_out() or back.world.is_finished() }
 
   parcel = try bytes.try_decode<Parcel>(packed)
   standing = try unseal<Standing>(parcel.standing)
   if parcel.strata.size != standing.dyes.size { return none }
   (crust, packer) = try rebuilt(parcel.strata)
-  (try World.restored(standing, crust), packer)
+  OpenBottle { world: try World.restored(standing, crust), packer }
 }
 
 spec fn are_all_strata_of(strata: [Sealed], crust: Crust) -> Bool {

@@ -10,7 +10,7 @@ import ./world { run_for }
 
 pub fn bytes_of(world: World) -> List<u8> { Packer().pack(world, world.standing()).to_bytes() }
 
-pub fn opened(packed: [u8]) -> (World, Packer) { unpack(packed) else panic("it's sound") }
+pub fn opened(packed: [u8]) -> OpenBottle { unpack(packed) else panic("it's sound") }
 
 fn expect_same_bottle(back: World, kept: World) {
   expect back.wax == kept.wax and back.flow.icicles == kept.flow.icicles
@@ -33,10 +33,10 @@ test "a bottle comes back as it stood, whenever it's kept and however often" (vi
       packer.catch_up(world)
     }
 
-    (back, its_packer) = opened(packer.pack(world, world.standing()).to_bytes())
-    expect_same_bottle(back, world)
-    expect back.is_out() and back.flame == 0
-    if visit.comes_back { (world, packer) = (back, its_packer) }
+    back = opened(packer.pack(world, world.standing()).to_bytes())
+    expect_same_bottle(back.world, world)
+    expect back.world.is_out() and back.world.flame == 0
+    if visit.comes_back { (world, packer) = (back.world, back.packer) }
   }
 }
 
@@ -47,7 +47,7 @@ test "a bottle that has come back goes on just as if it had been blown out" {
   stayed.draft.held_at = vec2(90, 30)
   stayed.hurry()
   for _ in 0..each(1, 90) { stayed.advance() }
-  var back = opened(bytes_of(stayed)).0
+  var back = opened(bytes_of(stayed)).world
   expect not back.wax.drips.is_empty()
 
   burned = stayed.wax.burned
@@ -79,7 +79,7 @@ test "a bottle that's kept between two candles stands the next one unlit, in the
     while world.phase != :arriving { world.advance() }
   }
 
-  var back = opened(bytes_of(world)).0
+  var back = opened(bytes_of(world)).world
   run_for(edit back, 60)
   expect back.dyes == [Dye.ivory, :plum] and back.wax.candle == Candle() and back.is_out()
 }
@@ -90,7 +90,7 @@ test "a whole box takes under 10 MB however it was steered, and comes back finis
   packed = bytes_of(world)
   expect packed.size < 10_000_000
 
-  back = opened(packed).0
+  back = opened(packed).world
   expect_same_bottle(back, world)
   expect back.is_finished() and not back.is_out()
 }
@@ -98,7 +98,7 @@ test "a whole box takes under 10 MB however it was steered, and comes back finis
 const before_nicks: [u8] = embed "golden/before_nicks.bottle"
 
 test "a bottle that was kept before the rim could be nicked opens just as it was" {
-  back = opened(before_nicks).0
+  back = opened(before_nicks).world
   expect back.wax.tally()
     == Tally { unburned: 22_332_216, burned: 598_094, running: 1_014_070, set: 55_620 }
   expect back.wax.candle.rim[5..8] == [473_322, 469_848, 474_257] and back.wax.drips.size == 4
@@ -111,7 +111,7 @@ test "a bottle that's kept straight after a nick comes back with it" {
   world.turn_by(each(0, 6))
   run_for(edit world, 4)
   world.nick()
-  expect_same_bottle(opened(bytes_of(world)).0, world)
+  expect_same_bottle(opened(bytes_of(world)).world, world)
 }
 
 fn small_parcel() -> List<u8> { bytes_of(World.well_used(1, 1)) }

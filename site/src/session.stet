@@ -9,7 +9,7 @@ import shading { Vec2, vec2 }
 import ./commands
 import ./dye { Dye }
 import ./keeper
-import ./parcel { Packer }
+import ./parcel { OpenBottle }
 import ./picture/area { Area }
 import ./picture/camera { Camera }
 import ./picture/clearing
@@ -112,42 +112,41 @@ task play {
 
   // Burning the earlier evenings takes a while, so the page finishes loading first.
   _ = await Window.next_frame()
-  var (world, packer) = await opening_bottle(seed), camera = Camera()
+  var bottle = await opening_bottle(seed), camera = Camera()
   loop {
     if @has_gpu == true {
-      await play_until_gpu_is_lost(canvas, edit world, edit packer, edit camera)
+      await play_until_gpu_is_lost(canvas, edit bottle, edit camera)
     }
 
-    _ = await next_frame(world, edit packer)
+    _ = await next_frame(edit bottle)
   }
 }
 
 // The bottle that was on the table, unless there's none or the address asks for another.
-fn opening_bottle(seed: u32) -> (World, Packer) {
+fn opening_bottle(seed: u32) -> OpenBottle {
   // `location` leaves out any name and password, and the history refuses an address without them.
   address = URL(document.url) catch _ { panic("the page has an address") }
   asked = address.search_params.get("evenings")
   last = await keeper.open()
-  if asked is none and last is some(number) and await keeper.fetch(number) is some(bottle) {
-    return bottle
+  if asked is none and last is some(number) and await keeper.fetch(number) is some(kept) {
+    return kept
   }
 
-  world = World.well_used(seed, earlier_evenings(asked))
-  var packer = Packer()
-  packer.catch_up(world)
-  _ = await keeper.keep_now(world, packer)
+  var bottle = OpenBottle { world: World.well_used(seed, earlier_evenings(asked)) }
+  bottle.packer.catch_up(bottle.world)
+  _ = await keeper.keep_now(bottle)
   if asked is not none {
     address.search_params.delete("evenings")
     window.history.replace_state(window.history.state, "", address)
   }
 
-  (world, packer)
+  bottle
 }
 
 // A hidden tab gets no frames, and its bottle has to be kept all the same.
-fn next_frame(world: World, edit packer: Packer) -> F64 {
+fn next_frame(edit bottle: OpenBottle) -> F64 {
   loop {
-    keeper.keep_when_due(world, edit packer)
+    keeper.keep_when_due(edit bottle)
     frame = await runs.race(
       () => some(await Window.next_frame()),
       () => {
@@ -160,18 +159,13 @@ fn next_frame(world: World, edit packer: Packer) -> F64 {
   }
 }
 
-fn play_until_gpu_is_lost(
-  canvas: HTMLCanvasElement,
-  edit world: World,
-  edit packer: Packer,
-  edit camera: Camera,
-) {
+fn play_until_gpu_is_lost(canvas: HTMLCanvasElement, edit bottle: OpenBottle, edit camera: Camera) {
   // A hidden tab gets no frames, so a GPU may have gone and another come between two of them.
   lost_before = @gpus_lost
   var coat = Coat()
-  var last_frame = await next_frame(world, edit packer), unspent = step_seconds / 4
+  var last_frame = await next_frame(edit bottle), unspent = step_seconds / 4
   loop {
-    now = await next_frame(world, edit packer)
+    now = await next_frame(edit bottle)
     if @gpus_lost != lost_before { return }
 
     // A hidden tab gets no frames, so the gap is limited.
@@ -179,9 +173,10 @@ fn play_until_gpu_is_lost(
     last_frame = now
     for wanted in replace(edit @orders, []) {
       if tabs.is_elsewhere != (wanted is :leave(:from_other_tab, _)) { continue }
-      await carry_out(wanted, edit world, edit packer, edit coat, edit camera)
+      await carry_out(wanted, edit bottle, edit coat, edit camera)
     }
 
+    edit world = bottle.world
     if tabs.is_elsewhere {
       if not world.is_out() { world.blow_out_or_light() }
       @pointing = Pointers()
@@ -216,52 +211,48 @@ fn area_of(selector: Str) -> Area? {
   Area { low, high: low + vec2(F32(box.width), F32(box.height)) }
 }
 
-fn carry_out(
-  wanted: Order,
-  edit world: World,
-  edit packer: Packer,
-  edit coat: Coat,
-  edit camera: Camera,
-) {
+fn carry_out(wanted: Order, edit bottle: OpenBottle, edit coat: Coat, edit camera: Camera) {
   // Short of leaving for another bottle, nothing that the visitor asks for recolors any wax, and
   // only a nick in a burning candle moves any.
   claim if wanted is not :leave(_, _) {
-    (identical(world.wax, old world.wax) or (wanted is :nick and old world.phase == :burning))
-      and world.dyes == old world.dyes
+    (identical(bottle.world.wax, old bottle.world.wax)
+        or (wanted is :nick and old bottle.world.phase == :burning))
+      and bottle.world.dyes == old bottle.world.dyes
   }
 
   // Only these three can light a candle that's out.
-  claim if old world.is_out() and wanted is not :blow_out_or_light | :next_candle | :leave(_, _) {
-    world.is_out()
+  claim if old bottle.world.is_out()
+      and wanted is not :blow_out_or_light | :next_candle | :leave(_, _) {
+    bottle.world.is_out()
   }
 
   match wanted {
-    :choose(choice) => world.next_dye = choice
-    :next_candle => world.hurry()
-    :puff(toward) => world.draft.puff(toward)
-    :turn(notches) => world.turn_by(notches)
-    :nick => world.nick()
-    :blow_out_or_light => world.blow_out_or_light()
+    :choose(choice) => bottle.world.next_dye = choice
+    :next_candle => bottle.world.hurry()
+    :puff(toward) => bottle.world.draft.puff(toward)
+    :turn(notches) => bottle.world.turn_by(notches)
+    :nick => bottle.world.nick()
+    :blow_out_or_light => bottle.world.blow_out_or_light()
     :leave(next, is_sure) => {
-      (world, packer) = await leave(world, packer, next, is_sure) else return
+      bottle = await leave(bottle, next, is_sure) else return
       coat = Coat()
       camera.start_over()
     }
     :zoom => camera.is_close = not camera.is_close
     :slice => {
       camera.start_or_stop_slicing()
-      if camera.is_slicing { world.turn_for_slicing() }
+      if camera.is_slicing { bottle.world.turn_for_slicing() }
     }
   }
 }
 
 // Puts the bottle on the shelf, and gives the one that takes its place. It's none if it has to
 // stay.
-fn leave(world: World, packer: Packer, next: NextBottle, is_sure: Bool) -> (World, Packer)? {
+fn leave(bottle: OpenBottle, next: NextBottle, is_sure: Bool) -> OpenBottle? {
   is_kept = if next == :from_other_tab {
     not keeper.on_table.is_unkept
   } else {
-    await keeper.keep_now(world, packer)
+    await keeper.keep_now(bottle)
   }
 
   if tabs.is_elsewhere and next != :from_other_tab { return none }
@@ -283,7 +274,7 @@ fn leave(world: World, packer: Packer, next: NextBottle, is_sure: Bool) -> (Worl
     }
     :new_bottle => {
       keeper.set_table(none)
-      (World(new_seed(), world.next_dye), Packer())
+      OpenBottle { world: World(new_seed(), bottle.world.next_dye) }
     }
   }
 }

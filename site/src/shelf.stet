@@ -20,8 +20,8 @@ pub type Trouble = damaged | unread
 pub type Look = unchecked | unopened(Trouble) | sound(Label)
 
 pub fn Look.of(packed: [u8]) -> Look {
-  (world, _) = parcel.unpack(packed) else return :unopened(:damaged)
-  :sound(Label.of(world))
+  bottle = parcel.unpack(packed) else return :unopened(:damaged)
+  :sound(Label.of(bottle.world))
 }
 
 // `named` is the highest number that any bottle has had.

@@ -15,7 +15,7 @@ fn cold_bottle(tab: BrowserTab) -> World {
   expect tab.is_visible("Light")
   tab.set_gpu_drawing(false)
   wait(30s)
-  opened(kept_bytes(tab, 1)).0
+  opened(kept_bytes(tab, 1)).world
 }
 
 fn nicks(shown: World) -> List<Int> {
