@@ -3,7 +3,7 @@ import shading { vec2 }
 import widgets/dialog
 import widgets/shortcuts { Command }
 import ./keeper
-import ./session { NextBottle, Order }
+import ./session { Order }
 import ./shelf_sheet
 import ./tabs
 
@@ -32,7 +32,7 @@ pub fn run_by_key(wanted: Order, is_repeat: Bool) {
   session.order(wanted)
 }
 
-pub action ask_to_leave(next: NextBottle) {
+pub action ask_to_leave(if_sure: Order) {
   skip if running
 
   is_sure = await dialog.confirm(
@@ -41,7 +41,7 @@ pub action ask_to_leave(next: NextBottle) {
     accept: "Leave it",
     is_destructive: true,
   )
-  if is_sure { session.order(:leave(next, true)) }
+  if is_sure { session.order(if_sure) }
 }
 
 pub action ask_to_throw_away(number: Size) {

@@ -39,7 +39,7 @@ pub view Controls(now: Status) {
 pub view TakeBack() {
   <footer>
     <div class="tray">
-      <button class="primary" on.click={session.order(:leave(:from_other_tab, false))}>
+      <button class="primary" on.click={session.order(:take_back(false))}>
         "Use them here"
       </button>
     </div>

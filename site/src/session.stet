@@ -33,7 +33,7 @@ fn earlier_evenings(asked: Str?) -> Size {
 
 fn new_seed() -> u32 { u32(Random.below(1_000_000)) }
 
-pub type NextBottle = new_bottle | from_shelf(Size) | from_other_tab
+pub type NextBottle = new_bottle | from_shelf(Size)
 
 // Something that the visitor has asked for, which is done at the next frame. They're `is_sure` if
 // they've agreed to leave a bottle that isn't being kept.
@@ -45,6 +45,7 @@ pub type Order =
   | nick
   | blow_out_or_light
   | leave(NextBottle, is_sure: Bool)
+  | take_back(is_sure: Bool)
   | slice
   | zoom
 
@@ -172,8 +173,7 @@ fn play_until_gpu_is_lost(canvas: HTMLCanvasElement, edit bottle: OpenBottle, ed
     seconds = min(F32(now - last_frame) / 1000, 0.1)
     last_frame = now
     for wanted in replace(edit @orders, []) {
-      if tabs.is_elsewhere != (wanted is :leave(:from_other_tab, _)) { continue }
-      await carry_out(wanted, edit bottle, edit coat, edit camera)
+      if still_applies(wanted) { await carry_out(wanted, edit bottle, edit coat, edit camera) }
     }
 
     edit world = bottle.world
@@ -211,18 +211,24 @@ fn area_of(selector: Str) -> Area? {
   Area { low, high: low + vec2(F32(box.width), F32(box.height)) }
 }
 
+// The bottles may have changed tabs since an order was given, even by the order before it. Only a
+// tab that has lost them can take them back, and it can do nothing else.
+fn still_applies(wanted: Order) -> Bool {
+  if wanted is :take_back(_) { tabs.is_elsewhere } else { not tabs.is_elsewhere }
+}
+
 fn carry_out(wanted: Order, edit bottle: OpenBottle, edit coat: Coat, edit camera: Camera) {
   // Short of leaving for another bottle, nothing that the visitor asks for recolors any wax, and
   // only a nick in a burning candle moves any.
-  claim if wanted is not :leave(_, _) {
+  claim if wanted is not :leave(_, _) | :take_back(_) {
     (identical(bottle.world.wax, old bottle.world.wax)
         or (wanted is :nick and old bottle.world.phase == :burning))
       and bottle.world.dyes == old bottle.world.dyes
   }
 
-  // Only these three can light a candle that's out.
+  // Only these can light a candle that's out.
   claim if old bottle.world.is_out()
-      and wanted is not :blow_out_or_light | :next_candle | :leave(_, _) {
+      and wanted is not :blow_out_or_light | :next_candle | :leave(_, _) | :take_back(_) {
     bottle.world.is_out()
   }
 
@@ -238,6 +244,11 @@ fn carry_out(wanted: Order, edit bottle: OpenBottle, edit coat: Coat, edit camer
       coat = Coat()
       camera.start_over()
     }
+    :take_back(is_sure) => {
+      bottle = await take_back(is_sure) else return
+      coat = Coat()
+      camera.start_over()
+    }
     :zoom => camera.is_close = not camera.is_close
     :slice => {
       camera.start_or_stop_slicing()
@@ -249,32 +260,37 @@ fn carry_out(wanted: Order, edit bottle: OpenBottle, edit coat: Coat, edit camer
 // Puts the bottle on the shelf, and gives the one that takes its place. It's none if it has to
 // stay.
 fn leave(bottle: OpenBottle, next: NextBottle, is_sure: Bool) -> OpenBottle? {
-  is_kept = if next == :from_other_tab {
-    not keeper.on_table.is_unkept
-  } else {
-    await keeper.keep_now(bottle)
-  }
+  is_kept = await keeper.keep_now(bottle)
 
-  if tabs.is_elsewhere and next != :from_other_tab { return none }
+  // Another tab may have taken the bottles meanwhile.
+  if tabs.is_elsewhere { return none }
   if next == :new_bottle and keeper.stored.shelf.is_full() {
     shelf_sheet.open()
     return none
   }
 
   if not is_kept and not is_sure {
-    commands.ask_to_leave(next)
+    commands.ask_to_leave(:leave(next, true))
     return none
   }
 
   match next {
     :from_shelf(number) => await keeper.fetch(number)
-    :from_other_tab => {
-      await keeper.take_over()
-      await opening_bottle(new_seed())
-    }
     :new_bottle => {
       keeper.set_table(none)
       OpenBottle { world: World(new_seed(), bottle.world.next_dye) }
     }
   }
+}
+
+// Takes the bottles from another tab, and gives the one that's to be on the table. It's too late to
+// keep the one that's here, so it's none if that would be lost unasked.
+fn take_back(is_sure: Bool) -> OpenBottle? {
+  if keeper.on_table.is_unkept and not is_sure {
+    commands.ask_to_leave(:take_back(true))
+    return none
+  }
+
+  await keeper.take_over()
+  await opening_bottle(new_seed())
 }
