@@ -6,6 +6,8 @@ import widgets/tooltips
 import ./cellar
 import ./commands
 import ./controls { Controls, TakeBack }
+import ./gpu_finder
+import ./input
 import ./keeper
 import ./parcel
 import ./readout { Readout }
@@ -37,13 +39,13 @@ view Page() {
       role="img"
       aria-label="A candle drips down a wine bottle on a restaurant table. The pointer and the arrow keys lean its flame."
       on.mount={session.draw_on(element)}
-      on.pointerdown={session.press_pointer(event, true)}
-      on.pointermove={session.move_pointer(event)}
-      on.pointerup={session.press_pointer(event, false)}
-      on.pointercancel={session.lose_pointer(event)}
-      on.pointerleave={session.lose_pointer(event)}
+      on.pointerdown={input.press_pointer(event, true)}
+      on.pointermove={input.move_pointer(event)}
+      on.pointerup={input.press_pointer(event, false)}
+      on.pointercancel={input.lose_pointer(event)}
+      on.pointerleave={input.lose_pointer(event)}
     ></canvas>
-    if session.has_gpu == false {
+    if gpu_finder.has_gpu == false {
       <p class="trouble" role="alert">"This page needs WebGPU."</p>
     } else if session.status is some(now) {
       <Readout now={now}/>

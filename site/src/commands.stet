@@ -2,8 +2,9 @@
 import shading { vec2 }
 import widgets/dialog
 import widgets/shortcuts { Command }
+import ./input { Order }
 import ./keeper
-import ./session { Order }
+import ./session
 import ./shelf_sheet
 import ./tabs
 
@@ -29,7 +30,7 @@ pub fn run_by_key(wanted: Order, is_repeat: Bool) {
 
   // An order waits while the page loads or has no GPU, and there may be a flame by then.
   if wanted is :nick and session.status?.is_burning != true { return }
-  session.order(wanted)
+  input.order(wanted)
 }
 
 pub action ask_to_leave(if_sure: Order) {
@@ -41,7 +42,7 @@ pub action ask_to_leave(if_sure: Order) {
     accept: "Leave it",
     is_destructive: true,
   )
-  if is_sure { session.order(if_sure) }
+  if is_sure { input.order(if_sure) }
 }
 
 pub action ask_to_throw_away(number: Size) {

@@ -1,7 +1,7 @@
 // The row of candles to choose from, and the buttons beside it.
 import icons { Icon }
 import ./dye { Dye }
-import ./session
+import ./input
 import ./shelf_sheet
 import ./status { Status }
 
@@ -18,7 +18,7 @@ pub view Controls(now: Status) {
         disabled={not now.has_more_candles}
         data-tip="Burn this one down quickly"
         data-tip-keys="N"
-        on.click={session.order(:next_candle)}
+        on.click={input.order(:next_candle)}
       >
         <Icon name={icons.fast_forward}/>"Next candle"
       </button>
@@ -26,7 +26,7 @@ pub view Controls(now: Status) {
         aria-pressed={now.is_slicing}
         data-tip="See every evening's layer"
         data-tip-keys="S"
-        on.click={session.order(:slice)}
+        on.click={input.order(:slice)}
       >
         <Icon name={icons.slice}/>"Slice"
       </button>
@@ -39,9 +39,7 @@ pub view Controls(now: Status) {
 pub view TakeBack() {
   <footer>
     <div class="tray">
-      <button class="primary" on.click={session.order(:take_back(false))}>
-        "Use them here"
-      </button>
+      <button class="primary" on.click={input.order(:take_back(false))}>"Use them here"</button>
     </div>
   </footer>
 }
@@ -51,21 +49,21 @@ view Tools(now: Status) {
     <Tool
       label={if now.is_close { "Sit back" } else { "Look closer" }}
       data-tip-keys="Z"
-      on.click={session.order(:zoom)}
+      on.click={input.order(:zoom)}
     >
       <Icon name={if now.is_close { icons.zoom_out } else { icons.zoom_in }}/>
     </Tool>
-    <Tool label="Turn left" data-tip-keys="A" on.click={session.order(:turn(-1))}>
+    <Tool label="Turn left" data-tip-keys="A" on.click={input.order(:turn(-1))}>
       <Icon name={icons.rotate_cw}/>
     </Tool>
-    <Tool label="Turn right" data-tip-keys="D" on.click={session.order(:turn(1))}>
+    <Tool label="Turn right" data-tip-keys="D" on.click={input.order(:turn(1))}>
       <Icon name={icons.rotate_ccw}/>
     </Tool>
     <Tool
       label="Nick the rim"
       disabled={not now.is_burning}
       data-tip-keys="K"
-      on.click={session.order(:nick)}
+      on.click={input.order(:nick)}
     >
       <Icon name={icons.pointer}/>
     </Tool>
@@ -73,11 +71,11 @@ view Tools(now: Status) {
       label={if now.is_out { "Light" } else { "Blow out" }}
       disabled={now.is_finished}
       data-tip-keys="B"
-      on.click={session.order(:blow_out_or_light)}
+      on.click={input.order(:blow_out_or_light)}
     >
       <Icon name={if now.is_out { icons.flame } else { icons.wind }}/>
     </Tool>
-    <Tool label="New bottle" on.click={session.order(:leave(:new_bottle, false))}>
+    <Tool label="New bottle" on.click={input.order(:leave(:new_bottle, false))}>
       <Icon name={icons.bottle_wine}/>
     </Tool>
     <Tool label="Shelf" on.click={shelf_sheet.open()}><Icon name={icons.library}/></Tool>
@@ -94,7 +92,7 @@ view Swatch(choice: Dye, is_next: Bool) {
     aria-label={choice.label}
     aria-pressed={is_next}
     data-tip={choice.label}
-    on.click={session.order(:choose(choice))}
+    on.click={input.order(:choose(choice))}
   >
     <Chip choice={choice}/>
   </button>

@@ -3,9 +3,9 @@ import icons { Icon }
 import widgets/dialog
 import ./commands
 import ./controls { Chip }
+import ./input
 import ./keeper
 import ./readout { grams }
-import ./session
 import ./shelf { Label, Look }
 import ./status { Status }
 
@@ -77,5 +77,5 @@ view Bottle(number: Size, look: Look) {
 
 fn put_on_table(number: Size) {
   close()
-  session.order(:leave(:from_shelf(number), false))
+  input.order(:leave(:from_shelf(number), false))
 }
