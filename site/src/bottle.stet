@@ -27,7 +27,7 @@ const bare_radii: List<F32> = List.filled_by(sheet.row_count, row => {
   if row < sheet.candle_rows { candle.radius } else { glass_radius(sheet.middle_of_row(row)) }
 })
 
-pub fn bare_radius(row: Row) -> F32 { bare_radii[row] }
+pub fn bare_radius_in_row(row: Row) -> F32 { bare_radii[row] }
 
 // A site on the wall is a thin wedge around the bottle's axis, and a site on an icicle is a whole
 // disk around the icicle's own.

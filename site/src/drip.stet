@@ -65,7 +65,8 @@ fn Drip.is_on_candle(self) -> Bool { @motion.y < sheet.mouth_y }
 
 // This is 1 where the bottle is upright, and less on the slope of its shoulder.
 fn steepness(y: F32) -> F32 {
-  slope = (bottle.bare_radius(sheet.row_at(y + 3)) - bottle.bare_radius(sheet.row_at(y - 3))) / 6
+  (row_above, row_below) = (sheet.row_at(y - 3), sheet.row_at(y + 3))
+  slope = (bottle.bare_radius_in_row(row_below) - bottle.bare_radius_in_row(row_above)) / 6
   1 / sqrt(1 + slope * slope)
 }
 

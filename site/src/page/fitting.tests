@@ -260,16 +260,16 @@ test "sitting back, all the wax is in sight, in any window and however it was st
     (:alone, 3), (:to_the_right, 29), (:to_the_right, 60), (:alone, 60), (:drip_by_drip, 20),
   ]
   for (steering, evenings) in mounds {
-    var shown = steered(steering, evenings), set_wax = Coat(), cameras = screens.map(_ => Camera())
+    var shown = steered(steering, evenings), coat = Coat(), cameras = screens.map(_ => Camera())
     shown.blow_out_or_light()
-    set_wax.catch_up(shown)
+    coat.catch_up(shown)
     for _ in 0..12 {
       shown.turn_by(1)
       for _ in 0..60 { shown.advance() }
       all = all_there_is_to_see(shown)
       var spoiled = List<Vec2>()
       for k, screen in screens {
-        view = look(edit cameras[k], shown, set_wax, screen, 1)
+        view = look(edit cameras[k], shown, coat, screen, 1)
         if not screen.shows(all, view) { spoiled.push(screen.window) }
       }
 
@@ -284,10 +284,10 @@ test "the opening bottle fills a laptop's window, and an upright phone's" {
   tab = open_with_gpu()
   tab.resize(width, height)
   wait(200ms)
-  var camera = Camera(), set_wax = Coat()
+  var camera = Camera(), coat = Coat()
   shown = World.well_used(each(1, 2, 3), 3)
-  set_wax.catch_up(shown)
-  view = look(edit camera, shown, set_wax, screen_of(tab), 10)
+  coat.catch_up(shown)
+  view = look(edit camera, shown, coat, screen_of(tab), 10)
   expect (F32(height) / view.size.y - pixels_per_mm).abs() < 0.002
 }
 

@@ -44,10 +44,10 @@ const screens: List<(Vec2, Area)> = [
 test "all the cut wax is in the clearing, and large enough to see, even as the bottle turns" {
   set_time_limit(600s)
   (steering, evenings): (Steering, Int) = each((:stripes(2), 6), (:alone, 59), (:to_the_right, 59))
-  var shown = steered(steering, evenings), set_wax = Coat()
+  var shown = steered(steering, evenings), coat = Coat()
   for _ in 0..80 { shown.advance() }
   shown.blow_out_or_light()
-  set_wax.catch_up(shown)
+  coat.catch_up(shown)
   for (window, free) in screens {
     var camera = Camera()
     camera.start_or_stop_slicing()
@@ -56,8 +56,8 @@ test "all the cut wax is in the clearing, and large enough to see, even as the b
       for _ in 0..6 { shown.advance() }
       camera.glide(
         shown.pool_y(),
-        Layout.of(shown, set_wax.widest),
-        set_wax.reach(shown.flow.icicles.roots),
+        Layout.of(shown, coat.widest),
+        coat.reach(shown.flow.icicles.roots),
         free,
         window,
         0.1,
@@ -100,11 +100,9 @@ fn pixels_moved(from: Camera2d, to: Camera2d, window: Vec2) -> F32 {
 
 // Hurries through some evenings at ten frames a second, which is the fastest that wax can grow.
 fn expect_in_sight_at_every_frame(hands: [(Vec2, Int)]) {
-  var shown = World(1, :ivory), set_wax = Coat(), cameras = uncut_screens.map(_ => Camera())
+  var shown = World(1, :ivory), coat = Coat(), cameras = uncut_screens.map(_ => Camera())
   var views = List<Camera2d>()
-  for k, screen in uncut_screens {
-    views.push(look(edit cameras[k], shown, set_wax, screen, 10))
-  }
+  for k, screen in uncut_screens { views.push(look(edit cameras[k], shown, coat, screen, 10)) }
 
   for evening, (hand, notches) in hands {
     shown.draft.held_at = hand
@@ -112,10 +110,10 @@ fn expect_in_sight_at_every_frame(hands: [(Vec2, Int)]) {
     shown.hurry()
     while shown.wax.evening == evening {
       for _ in 0..6 { shown.advance() }
-      set_wax.catch_up(shown)
+      coat.catch_up(shown)
       all = all_there_is_to_see(shown)
       for k, screen in uncut_screens {
-        view = look(edit cameras[k], shown, set_wax, screen, 0.1)
+        view = look(edit cameras[k], shown, coat, screen, 0.1)
         expect screen.shows(all, view)
         expect pixels_moved(views[k], view, screen.window) < 10
         views[k] = view
@@ -138,13 +136,13 @@ test "the view glides, and keeps up with the wax, however it's steered and turne
 
 test "the view glides back in for a new bottle, which is seen just as the first one was" {
   set_time_limit(300s)
-  var shown = steered(:to_the_right, 40), set_wax = Coat()
-  set_wax.catch_up(shown)
+  var shown = steered(:to_the_right, 40), coat = Coat()
+  coat.catch_up(shown)
   (clean, no_wax) = (World(1, :ivory), Coat())
   for screen in uncut_screens {
     var camera = Camera(), first_camera = Camera()
     first = look(edit first_camera, clean, no_wax, screen, 10)
-    var view = look(edit camera, shown, set_wax, screen, 10)
+    var view = look(edit camera, shown, coat, screen, 10)
     distance = pixels_moved(view, first, screen.window)
     expect distance > 20
 

@@ -48,7 +48,10 @@ pub fn Coat.catch_up(edit self, shown: World) {
 // How far from the bottle's axis its glass and wax extend, on whichever side that's farthest.
 pub fn Coat.reach(self, roots: [Spot]) -> F32 {
   var reach: F32 = 0
-  for row in 0..row_count { reach = max(reach, bottle.bare_radius(row) + @thickest[row]) }
+  for row in 0..row_count {
+    reach = max(reach, bottle.bare_radius_in_row(row) + @thickest[row])
+  }
+
   for id, root in roots { reach = max(reach, root.radius + @widest[id]) }
   reach
 }

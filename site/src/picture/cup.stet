@@ -7,7 +7,9 @@ import ./stage { Stage, candlelight, lamplight, tilt }
 
 const wick_length: F32 = 8
 
-pub fn bounds(stage: Stage) -> Quad { Quad.square(vec2(0, stage.crown.pool_y - stage.lift), 20) }
+pub fn bounds(stage: Stage) -> Quad {
+  Quad.square(vec2(0, stage.drawn_crown.pool_y - stage.lift), 20)
+}
 
 // The answer is premultiplied.
 pub fn color_at(seen_at: Vec2, stage: Stage) -> Rgba {
@@ -15,7 +17,7 @@ pub fn color_at(seen_at: Vec2, stage: Stage) -> Rgba {
   facing = clamp(at.x / radius, -1, 1).asin()
   below_far_rim = at.y - stage.rim_y(pi - facing)
   inside = min(radius - at.x.abs(), min(below_far_rim, stage.rim_y(facing) + 8 - at.y))
-  from_wick = at - vec2(0, stage.crown.pool_y)
+  from_wick = at - vec2(0, stage.drawn_crown.pool_y)
   hollow = shaded_by_nick(hollow_color(from_wick, below_far_rim, stage), at.y, facing, stage)
       .opaque()
     * stage.coverage(inside)

@@ -5,7 +5,7 @@ import ./stage { Stage }
 const full_height: F32 = 31
 const full_width: F32 = 5
 
-fn base(stage: Stage) -> Vec2 { vec2(0, stage.crown.pool_y - 1.8) }
+fn base(stage: Stage) -> Vec2 { vec2(0, stage.drawn_crown.pool_y - 1.8) }
 
 pub fn bounds(stage: Stage) -> Quad { Quad.square(base(stage) - vec2(0, 46), 50) }
 

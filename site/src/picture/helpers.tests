@@ -17,21 +17,14 @@ pub data Screen { window: Vec2, words: Area, tray: Area }
 pub fn look(
   edit camera: Camera,
   shown: World,
-  set_wax: Coat,
+  coat: Coat,
   screen: Screen,
   seconds: F32,
 ) -> Camera2d {
   free = clearing.left_by(screen.words, screen.tray, screen.window)
-  reach = set_wax.reach(shown.flow.icicles.roots)
-  camera.glide(
-    shown.pool_y(),
-    Layout.of(shown, set_wax.widest),
-    reach,
-    free,
-    screen.window,
-    seconds,
-  )
-  camera.shot(screen.window, set_wax.thickest.max() else 0).view
+  reach = coat.reach(shown.flow.icicles.roots)
+  camera.glide(shown.pool_y(), Layout.of(shown, coat.widest), reach, free, screen.window, seconds)
+  camera.shot(screen.window, coat.thickest.max() else 0).view
 }
 
 // The part of the picture that the flame, the candle, the glass and the set wax are drawn in. It's

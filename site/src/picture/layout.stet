@@ -18,7 +18,7 @@ pub const bare = Layout {
     low: vec2(-bottle.shoulder_radius, mouth_y),
     high: vec2(bottle.shoulder_radius, table_y),
   },
-  level: Area.around(Vec2.zero(), bottle.bare_radius(slice.level_row)),
+  level: Area.around(Vec2.zero(), bottle.bare_radius_in_row(slice.level_row)),
 }
 
 // The room that the wax needs now. `widest` is the greatest radius of each icicle.

@@ -17,17 +17,17 @@ import ./section
 import ./stage { Stage }
 import ./wall
 
-pub fn draw(canvas: HTMLCanvasElement, shown: World, set_wax: Coat, shot: Shot) {
+pub fn draw(canvas: HTMLCanvasElement, shown: World, coat: Coat, shot: Shot) {
   var frame = Frame.new(canvas)
   stage = Stage.of(shown, shot.view, frame.height, shot.knife_y)
-  wax = Relief.render(edit frame, shown, set_wax)
+  wax = Relief.render(edit frame, shown, coat)
   scene = frame.render_to_texture(frame.width, frame.height, transparent, (edit pass) => {
     pass.camera = stage.view
     draw_room(edit pass, shown, stage)
     draw_cup_and_flame(edit pass, stage)
-    strands = hanging.strands(shown.flow.icicles.roots, set_wax.widest, stage.turn)
+    strands = hanging.strands(shown.flow.icicles.roots, coat.widest, stage.turn)
     hanging.draw(edit pass, strands.filter(it => it.nearness < 0), stage, wax)
-    wall.draw(edit pass, stage, wax, set_wax.thickest)
+    wall.draw(edit pass, stage, wax, coat.thickest)
     hanging.draw(edit pass, strands.filter(it => it.nearness >= 0), stage, wax)
     section.draw(edit pass, shown, strands, shot, stage)
     hide_outside_clearing(edit pass, shown, shot, stage)

@@ -44,12 +44,12 @@ pub fn Relief.surface_at(self, place: Vec2) -> Surface {
   }
 }
 
-pub fn Relief.render(edit frame: Frame, shown: World, set_wax: Coat) -> Relief {
+pub fn Relief.render(edit frame: Frame, shown: World, coat: Coat) -> Relief {
   drips = swellings.render(edit frame, shown.wax)
   (color, time) = (shown.dye().color(), shown.time())
   formats: [graphics.Format; 3] = [:rgba16_float, :rgba16_float, :r16_float]
   textures = frame.render_to_textures(column_count, row_count, formats, (edit pass) => {
-    pass.fill_with_output(:replace, pixel => describe(set_wax.grid, drips, pixel, color, time))
+    pass.fill_with_output(:replace, pixel => describe(coat.grid, drips, pixel, color, time))
   })
 
   Relief { form: textures[0], paint: textures[1], sheen: textures[2] }

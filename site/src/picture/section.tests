@@ -6,8 +6,8 @@ import ./hanging
 // The upright cut as it's drawn, without the flame's light, at points two millimeters apart. Its
 // pixels are so small that each is one color.
 fn upright_cut(shown: World, turn: F32) -> List<Rgba> {
-  var set_wax = Coat()
-  set_wax.catch_up(shown)
+  var coat = Coat()
+  coat.catch_up(shown)
   all = Area.around(Vec2.zero(), 300)
   view = Camera2d { top_left: all.low, size: all.size() }
   shot = Shot {
@@ -21,7 +21,7 @@ fn upright_cut(shown: World, turn: F32) -> List<Rgba> {
   }
 
   stage = Stage { ..Stage.of(shown, view, 1, shot.knife_y), turn, glow: 0, pixel: 0.0001 }
-  strands = hanging.strands(shown.flow.icicles.roots, set_wax.widest, turn)
+  strands = hanging.strands(shown.flow.icicles.roots, coat.widest, turn)
   (faces, radii) = lay_out(shown, strands, shot, stage)
   colors = shown.dyes.map(it => it.color())
   List.filled_by(160 * 73, k => {

@@ -20,8 +20,10 @@ pub const tilt: F32 = 0.3
 
 // `pixel` is a pixel's width in millimeters. `glow` is the flame's brightness, which flickers
 // around 1 while it burns. As a new candle is lowered, its `lift` falls to 0 millimeters and its
-// `presence` rises to 1. The bottle is cut open above `knife_y`. `unnicked` is the `crown` with
-// its nicks filled in.
+// `presence` rises to 1. The bottle is cut open above `knife_y`.
+//
+// Neither crown is the candle's true top. `drawn_crown` is the one in the picture, whose nicks
+// `dents.widened` has redrawn so that they show from the side. `unnicked_crown` has them filled in.
 pub data Stage {
   view: Camera2d,
   pixel: F32,
@@ -31,8 +33,8 @@ pub data Stage {
   glow: F32,
   lean: Vec2,
   smoke: F32,
-  crown: Crown,
-  unnicked: Crown,
+  drawn_crown: Crown,
+  unnicked_crown: Crown,
   dye: Rgb,
   lift: F32,
   presence: F32,
@@ -53,8 +55,8 @@ pub fn Stage.of(shown: World, view: Camera2d, rows: Int, knife_y: F32) -> Stage 
     glow: shown.flame * (1 + flicker),
     lean,
     smoke: shown.smoke(),
-    crown: dents.widened(top, shown.turn),
-    unnicked: dents.filled(top),
+    drawn_crown: dents.widened(top, shown.turn),
+    unnicked_crown: dents.filled(top),
     dye: shown.dye().color(),
     lift: 30 * (1 - shown.arrival()).powi(3),
     presence: smoothstep(
@@ -67,12 +69,12 @@ pub fn Stage.of(shown: World, view: Camera2d, rows: Int, knife_y: F32) -> Stage 
 
 // Where the rim is in the picture, at this angle from the viewer.
 pub fn Stage.rim_y(self, facing: F32) -> F32 {
-  @crown.rim_y(facing - @turn) + tilt * candle.radius * facing.cos()
+  @drawn_crown.rim_y(facing - @turn) + tilt * candle.radius * facing.cos()
 }
 
 // How far a nick has lowered the rim, at this angle from the viewer.
 pub fn Stage.nick_depth(self, facing: F32) -> F32 {
-  @crown.rim_y(facing - @turn) - @unnicked.rim_y(facing - @turn)
+  @drawn_crown.rim_y(facing - @turn) - @unnicked_crown.rim_y(facing - @turn)
 }
 
 // Things that stand nearer to the viewer meet the cloth lower in the picture, by this much for each

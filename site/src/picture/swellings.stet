@@ -27,7 +27,7 @@ pub fn render(edit frame: Frame, shown: Wax) -> Texture {
 // `middle` is in lanes and rows, and `scale` is how many of each there are to a millimeter.
 data Swelling { middle: Vec2, scale: Vec2, bead: Bead, veer: F32 = 0, is_on_wall: Bool }
 
-fn swellings_of(running: Drip, set_wax: Crust) -> List<Swelling> {
+fn swellings_of(running: Drip, crust: Crust) -> List<Swelling> {
   (motion, bead) = (running.motion, Bead.of(running.amount))
   row = motion.y / row_height
   if motion.icicle() is some(id) {
@@ -40,7 +40,7 @@ fn swellings_of(running: Drip, set_wax: Crust) -> List<Swelling> {
   // A second copy, one turn away, supplies any part that lies across the seam.
   lane = modulo(motion.angle / lane_angle, F32(wall_lanes))
   other_lane = lane + F32(wall_lanes) * sign(F32(wall_lanes / 2) - lane)
-  lane_width = bottle.wall_radius(set_wax, motion.angle, motion.y) * lane_angle
+  lane_width = bottle.wall_radius(crust, motion.angle, motion.y) * lane_angle
   scale = vec2(1 / lane_width, 1 / row_height)
   [lane, other_lane].map(x => Swelling {
     middle: vec2(x, row),

@@ -29,7 +29,7 @@ fn search_limits(thickest: [F32]) -> List<F32> {
   })
 }
 
-fn bare_radius(y: F32) -> F32 {
+fn bare_radius_at_height(y: F32) -> F32 {
   if y < mouth_y { candle.radius } else { bottle.glass_radius(y) }
 }
 
@@ -45,7 +45,7 @@ fn color_at(seen_at: Vec2, stage: Stage, wax: Relief, limits: [F32]) -> Rgba? {
   if not is_candle and seen_at.y < stage.knife_y { return none }
   at = vec2(seen_at.x, sheet_y(seen_at, stage))
   thickest = limits.get(sheet.row_at(at.y)) else 0
-  if at.x.abs() > bare_radius(at.y) + thickest { return none }
+  if at.x.abs() > bare_radius_at_height(at.y) + thickest { return none }
 
   sight = find_facing_part(at, stage, wax, thickest)
   surface = wax.surface_at(place_on_wall(sight.facing - stage.turn, at.y))
@@ -71,7 +71,7 @@ const most_search_steps = 96
 // Goes around the row from the front, to the first part that reaches as far sideways as the pixel.
 // So a ridge hides what's behind it. If nothing reaches, the answer is what came closest.
 fn find_facing_part(at: Vec2, stage: Stage, wax: Relief, thickest: F32) -> Sight {
-  (bare, wanted) = (bare_radius(at.y), at.x.abs())
+  (bare, wanted) = (bare_radius_at_height(at.y), at.x.abs())
   side: F32 = if at.x < 0 { -1 } else { 1 }
   first = saturate(wanted / (bare + thickest)).asin()
   last = if wanted < bare { (wanted / bare).asin() } else { pi - first }
@@ -104,7 +104,7 @@ pub fn normal_at(facing: F32, slope: Vec2) -> Vec3 {
 // The flame shines through the top of the candle.
 fn candle_color(at: Vec2, below_rim: F32, facing: F32, surface: Surface, stage: Stage) -> Rgb {
   normal = normal_at(facing, surface.slope / vec2(candle.radius + surface.thickness, 1))
-  depth = max(at.y - stage.crown.pool_y, 0) + max(below_rim, 0) * 0.5 + surface.thickness * 2
+  depth = max(at.y - stage.drawn_crown.pool_y, 0) + max(below_rim, 0) * 0.5 + surface.thickness * 2
   shining = (stage.dye * 1.9 + 0.07) * candlelight * (stage.glow * exp(-depth / 11))
   stage.shade_wax(stage.dye, at, normal, surface.openness, surface.wetness * surface.paint.a)
     + shining
@@ -113,7 +113,7 @@ fn candle_color(at: Vec2, below_rim: F32, facing: F32, surface: Surface, stage: 
 fn bottle_color(at: Vec2, facing: F32, surface: Surface, stage: Stage) -> Rgb {
   glass_slope = vec2(0, bottle.glass_radius(at.y + 0.5) - bottle.glass_radius(at.y - 0.5))
   under = glass.color_at(at, facing - stage.turn, normal_at(facing, glass_slope), stage)
-  slope = glass_slope + surface.slope / vec2(bare_radius(at.y) + surface.thickness, 1)
+  slope = glass_slope + surface.slope / vec2(bare_radius_at_height(at.y) + surface.thickness, 1)
   over =
     stage.shade_wax(surface.dye(), at, normal_at(facing, slope), surface.openness, surface.wetness)
   (under * min(0.35 + surface.openness * 0.8, 1)).mix(over, smoothstep(0.35, 0.65, surface.paint.a))
