@@ -395,20 +395,19 @@ test "the controls fit on a small phone that has a touch screen" {
 
 const style_sheet: [u8] = embed "../../style.css"
 
-// The red, green, blue and any alpha of the color that comes after some text in the style sheet.
-fn color_after(text: Str) -> List<Int> {
-  rest = style_sheet.cut_bytes("{text}#").1 else panic("the style sheet has that rule")
-  digits = rest.cut(';').0
+// The red, green, blue and any alpha of a color that the style sheet names once, and uses.
+fn color_named(name: Str) -> List<Int> {
+  rest = style_sheet.cut_bytes("--{name}:").1 else panic("the style sheet names that color")
+  expect rest.contains("var(--{name})") and not rest.contains("--{name}:")
+  digits = rest.cut(';').0.trim().strip_prefix("#") else panic("it's in hex")
   (codec.from_hex(digits.utf8_lossy()) else panic("it's a color")).map(part => Int(part))
 }
 
 // A tab only gives the canvas's own pixels, so this goes by the style sheet.
 test "the words can be read on their backing, even with white wax behind it" {
-  backing = color_after("main > header \{ background: ")
+  backing = color_named("backing")
   behind = backing[..3].map(part => u8(255 - (255 - part) * backing[3] / 255))
-  ink = color_after(
-    each("overflow: hidden; color: ", "0.9rem; color: ", "0.5rem 0 0; color: ", "dt \{ color: ")
-  ).map(it => u8(it))
+  ink = color_named(each("page-ink", "evening-ink", "notice-ink", "label-ink")).map(it => u8(it))
   expect palette.contrast(
     colors.rgb(ink[0], ink[1], ink[2]),
     colors.rgb(behind[0], behind[1], behind[2]),
