@@ -3,7 +3,7 @@
 
     stet build && slow/whole_box.py [site/tmp/site]
 
-It takes about six minutes. The GPU is drawn in software, so each pass is cut down to one pixel.
+It takes about five minutes. The GPU is drawn in software, so each pass is cut down to one pixel.
 """
 import json, pathlib, statistics, sys, time
 

@@ -1,10 +1,42 @@
 // The page as a whole. Its other tests are in page/, with a file for each subject.
-import test_tabs { BrowserTab, css, open_tab, wait }
+import test_tabs { BrowserTab, becomes_true, css, open_tab, wait }
 import ./commands
-import ./page/pixels { color_at, is_ivory, is_red, is_teal, is_yellow, row_of }
-import ./page/visitor { Mishap, in_entry, names, open_with_gpu, suffer, watch, weights }
+import ./page/pixels { bands_along, color_at, is_ivory, is_red, is_teal, is_yellow, row_of }
+import ./page/visitor {
+  Mishap, first_visit, hint, in_entry, names, open_with_gpu, suffer, watch, weights,
+}
 
 with test_tabs
+
+// ## README.md's example
+
+test "a first mound is made just as README.md says" {
+  set_time_limit(900s)
+  tab = first_visit()
+  tab.resize(1100, 700)
+  expect tab.is_visible("Evening 4")
+  tab.click("Plum")
+  wait(200ms)
+  expect hint(tab).ends_with("Plum is next.")
+
+  tab.point_at(css("canvas"), 750.0, 150.0)
+  tab.pointer_down()
+  wait(8s)
+  for evening in 5..=7 {
+    tab.press("n")
+    expect becomes_true(6s, () => tab.is_visible("Evening {evening}"))
+  }
+
+  tab.pointer_up()
+  tab.press("s")
+  watch(tab, 3s)
+  expect tab.attribute(css(".legend li:last-child"), "aria-label") == "Evening 7: Crimson"
+
+  // The colors are read with the flame out, and just below the dashes.
+  tab.press("b")
+  watch(tab, 1s)
+  expect bands_along(tab, 180) is [.., "teal", "plum", "ivory"]
+}
 
 // ## The address
 

@@ -8,7 +8,7 @@ import shading { floor, modulo }
 
 pub const wall_lanes = 384
 
-// A whole box makes from 200 to about 270 icicles.
+// A whole box has been seen to make from 200 to 288 icicles.
 pub const icicle_lanes = 320
 pub const lane_count = wall_lanes + icicle_lanes
 pub const candle_rows = 125
